@@ -22,3 +22,56 @@ test "names are unique, and not blank" {
 test "a game can't be over before it starts" {
   expect fault(main_phase + `,"counters":[{"name":"life","ends_at":0}]`) == "counters[0].ends_at"
 }
+
+fn card_fault(members: Str) -> Text? {
+  fault(main_phase + `,"counters":[{"name":"life"}],"cards":[{"name":"A",` + members + "}]")
+}
+
+test "a deck has room for the starting hand, and at most 120 cards" {
+  expect fault(main_phase + `,"starting_hand":1`) == "starting_hand"
+  expect card_fault(`"copies":120`) is none
+  expect card_fault(`"copies":120},{"name":"B"`) == "cards"
+}
+
+test "an effect has just the fields that suit it" {
+  (effect, field) = each(
+    (`{"do":"gain"}`, ".counter"),
+    (`{"do":"gain","counter":"mana"}`, ".counter"),
+    (`{"do":"draw","counter":"life"}`, ".counter"),
+    (`{"do":"draw","amount":-1}`, ".amount"),
+    (`{"do":"draw","of_event":{}}`, ".of_event"),
+    (`{"do":"draw","who":"that_player"}`, ".who"),
+    (`{"do":"cancel","amount":2}`, ""),
+    (`{"do":"destroy","who":"you"}`, ""),
+  )
+
+  expect card_fault(`"effects":[` + effect + "]") == "cards[0].effects[0]{field}"
+}
+
+test "a trigger names counters and phases that exist" {
+  (pattern, field) = each(
+    (`{"event":"lose","counter":"mana"}`, "counter"),
+    (`{"event":"draw","counter":"life"}`, "counter"),
+    (`{"event":"phase","phase":"dusk"}`, "phase"),
+  )
+
+  expect card_fault(`"triggers":[{"effect":{"do":"draw"},"when":` + pattern + "}]")
+    == "cards[0].triggers[0].when.{field}"
+}
+
+fn replacement_fault(event: Str, instead: Str) -> Text? {
+  card_fault(`"replacements":[{"when":{"event":"` + event + `"},"instead":` + instead + "}]")
+}
+
+test "a replacement replaces an effect, and asks for no target" {
+  expect replacement_fault("draw", `{"do":"draw","who":"that_player","of_event":{}}`) is none
+  expect replacement_fault("play", "null") == "cards[0].replacements[0].when.event"
+
+  instead = each(
+    `{"do":"destroy"}`,
+    `{"do":"draw","who":"chosen_player"}`,
+    `{"do":"draw","amount":1,"of_event":{}}`,
+  )
+
+  expect replacement_fault("draw", instead) == "cards[0].replacements[0].instead"
+}

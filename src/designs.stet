@@ -6,11 +6,11 @@ import server/verbs { Verbs }
 import ./design { Design }
 import ./state { database }
 
+// allow(mass-assignment): every field of a design is its designer's to set.
 pub fn add_routes(edit router: http.Router<Text>) { router.write("POST /designs", create) }
 
 data Summary is Json { id: Text, name: Text }
 
-// allow(mass-assignment): every field of a design is its designer's to set.
 fn create(caller: SignedIn<Text>, request: Request, design: Design) -> Response {
   design.check()
   database.write(request, caller, (state, tx) => {

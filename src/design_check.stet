@@ -1,0 +1,94 @@
+// Refusing a design that couldn't be played, so that the referee can trust every name in one.
+part of design
+
+// Where an effect is written, which decides what it can refer to.
+type Setting = plain | trigger | replacement
+
+// Fails with 400, and the path of the field at fault, unless the design can be played.
+pub fn Design.check(self) {
+  check_unique("phases", @phases.map(phase => phase.name))
+  check_unique("counters", @counters.map(counter => counter.name))
+  check_unique("cards", @cards.map(card => card.name))
+
+  // Otherwise turns would go by for ever, with nobody to ask.
+  demand(@phases.any(phase => phase.plays > 0), "phases", "one phase has to allow plays")
+
+  deck_size = @deck().size
+  demand(deck_size <= max_deck_size, "cards", "a deck has at most {max_deck_size} cards")
+  demand(@starting_hand <= deck_size, "starting_hand", "the deck has too few cards")
+  for at, counter in @counters {
+    demand(counter.ends_at != counter.start, "counters[{at}].ends_at", "must differ from start")
+  }
+
+  for at, phase in @phases { @check_effects(phase.effects, "phases[{at}]") }
+  for at, card in @cards { @check_card(card, "cards[{at}]") }
+}
+
+fn Design.check_card(self, card: Card, path: Str) {
+  @check_effects(card.effects, path)
+  for at, trigger in card.triggers {
+    @check_pattern(trigger.when, "{path}.triggers[{at}].when")
+    @check_effect(trigger.effect, :trigger, "{path}.triggers[{at}].effect")
+  }
+
+  for at, replacement in card.replacements {
+    here = "{path}.replacements[{at}]"
+    @check_pattern(replacement.when, "{here}.when")
+    is_effect = replacement.when.event is not (:play | :phase)
+    demand(is_effect, "{here}.when.event", "only an effect can be replaced")
+    if replacement.instead is some(effect) { @check_effect(effect, :replacement, "{here}.instead") }
+  }
+}
+
+fn Design.check_effects(self, effects: [Effect], path: Str) {
+  for at, effect in effects { @check_effect(effect, :plain, "{path}.effects[{at}]") }
+}
+
+fn Design.check_effect(self, effect: Effect, setting: Setting, path: Str) {
+  has_counter = effect.counter is not none
+  demand(has_counter == effect.do.has_counter, "{path}.counter", "is for every gain and loss only")
+  @check_counter(effect.counter, path)
+
+  if not effect.do.acts_on_player {
+    is_bare = effect.amount is none and effect.of_event is none and effect.who is none
+    demand(is_bare, path, "acts on one chosen target, so it takes no amount and no player")
+  }
+
+  is_scaled = effect.of_event is not none
+  demand(not is_scaled or effect.amount is none, path, "takes amount or of_event, but not both")
+  if setting is :plain {
+    demand(not is_scaled, "{path}.of_event", "there's no event here")
+    demand(effect.who != Who.that_player, "{path}.who", "there's no event here")
+  }
+
+  // A replacement happens in the middle of another effect, when nobody can choose a target.
+  if setting is :replacement {
+    has_target =
+      not effect.do.acts_on_player or effect.who is some(:chosen_player | :chosen_opponent)
+    demand(not has_target, path, "a replacement can't have a chosen target")
+  }
+}
+
+fn Design.check_pattern(self, pattern: Pattern, path: Str) {
+  has_counter = pattern.event is :gain | :lose
+  demand(pattern.counter is none or has_counter, "{path}.counter", "this event has no counter")
+  @check_counter(pattern.counter, path)
+  if pattern.phase is some(name) {
+    demand(@phases.any(phase => phase.name == name), "{path}.phase", "there's no such phase")
+  }
+}
+
+fn Design.check_counter(self, counter: Name?, path: Str) {
+  name = counter else return
+  demand(@counters.any(each => each.name == name), "{path}.counter", "there's no such counter")
+}
+
+fn check_unique(path: Str, names: [Name]) {
+  for at, name in names {
+    demand(not names[..at].has(name), "{path}[{at}].name", "this name is used twice")
+  }
+}
+
+fn demand(holds: Bool, path: Str, take reason: Sentence) {
+  if not holds { fail error.with_field(error.bad_request(reason), path) }
+}
