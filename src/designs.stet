@@ -1,15 +1,41 @@
-// The routes by which a designer enters their games.
+// The routes by which a designer enters and revises their games.
+import error
 import json { Json }
 import server/http { Created, Reply, Request, Response, SignedIn }
 import server/private_rows { Private }
 import server/verbs { Verbs }
+import ./access
 import ./design { Design }
-import ./state { database }
+import ./paging { Listing, Wanted }
+import ./state { database, State }
 
 // allow(mass-assignment): every field of a design is its designer's to set.
-pub fn add_routes(edit router: http.Router<Text>) { router.write("POST /designs", create) }
+pub fn add_routes(edit router: http.Router<Text>) {
+  router.read("GET /designs", list)
+  router.read("GET /designs/:id", show)
+  router.write("POST /designs", create)
+  router.write("PUT /designs/:id", revise)
+}
+
+// Someone else's design gets 404, as if it didn't exist.
+pub fn find(state: State, caller: SignedIn<Text>, id: Str) -> Design {
+  error.found(access.read_design(caller, error.found(state.designs.get((caller.id, id)))))
+}
 
 data Summary is Json { id: Text, name: Text }
+
+fn list(caller: SignedIn<Text>, request: Request, wanted: Wanted) -> Listing<Summary> {
+  database.read(request, state => {
+    rows = state.designs.all().under(caller.id)
+    paging.listing(rows.page(wanted.from, wanted.limit, ((_, id), stored) => {
+      Summary { id, name: (try access.read_design(caller, stored)).name }
+    }))
+  })
+}
+
+fn show(caller: SignedIn<Text>, request: Request, id: Str) -> Design {
+  database.read(request, state => find(state, caller, id))
+}
 
 fn create(caller: SignedIn<Text>, request: Request, design: Design) -> Response {
   design.check()
@@ -17,5 +43,14 @@ fn create(caller: SignedIn<Text>, request: Request, design: Design) -> Response 
     id = tx.new_id()
     state.designs.insert((tx.user_id, id), Private(tx.user_id, design))
     Created(Summary { id, name: design.name }).respond()
+  })
+}
+
+fn revise(caller: SignedIn<Text>, request: Request, id: Str, design: Design) -> Response {
+  design.check()
+  database.write(request, caller, (state, tx) => {
+    _ = find(state, caller, id)
+    state.designs.put((tx.user_id, id), Private(tx.user_id, design))
+    http.json_of(200, Summary { id, name: design.name })
   })
 }

@@ -7,10 +7,15 @@ import server/auth
 import server/config
 import server/http
 import server/members
+import server/private_rows
 import server/saved_state
+import ./access
 import ./accounts
 import ./designs
 import ./state { database }
+
+// A stored row can only be read through these, and each claims whom it lets in.
+claim never uses private_rows.read_as except [access.read_design]
 
 fn add_routes(edit router: http.Router<Text>) {
   accounts.add_routes(edit router)

@@ -1,7 +1,7 @@
 // These tests run the real server on a simulated network, disk and clock.
 import server/access_test { Customer }
 import server/request_search
-import server/scenarios { TestClient, anonymous, as_user, kill, start, stored_rows }
+import server/scenarios { TestClient, anonymous, as_user, kill, start }
 
 fn with_server(scene: fn()) { scenarios.run(main, scene) }
 
@@ -16,12 +16,19 @@ fn log_in(name: Str) -> TestClient {
 
 const duel = `{"name":"Duel","phases":[{"name":"main","plays":1}]}`
 
-test "a design survives a crash" with scenarios {
+test "a design can be revised by its designer alone, and survives a crash" with scenarios {
   with_server(() => {
-    expect sign_up("dee").post("/designs", duel).status() == 201
+    (dee, bo) = (sign_up("dee"), sign_up("bo"))
+    path = "/designs/" + dee.post("/designs", duel).text_at("id")
+    expect dee.put(path, duel.replace("Duel", "Duel 2")).status() == 200
+    expect bo.put(path, duel).status() == 404 and bo.get(path).status() == 404
+    expect dee.put(path, duel.replace(`"plays":1`, `"plays":0`)).status() == 400
+
     kill()
     start([])
-    expect stored_rows("designs").size == 1
+    expect dee.get(path).text_at("phases.0.name") == "main"
+    expect dee.get("/designs").text_at("items.0.name") == "Duel 2"
+    expect bo.get("/designs").int_at("items.size") == 0
   })
 }
 
