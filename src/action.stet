@@ -1,0 +1,28 @@
+// An effect as it's met in play, once "you" and "that much" have become a player and a number.
+import ./design { Effect, Name, Verb }
+
+// A player's position in the turn order.
+pub type Seat = Size
+
+// A card is named by its number in play, and an effect by its position in the chain.
+pub type Target = unchosen(Scope) | player(Seat) | card(Int) | effect(Size)
+pub type Scope = players | opponents | cards | effects
+
+pub data Action { verb: Verb, counter: Name?, amount: Size, target: Target }
+
+// `source` is the name of the card or the phase that it came from.
+pub data Pending { source: Name, controller: Seat, action: Action }
+
+// Returns what `effect` does for `controller`.
+pub fn from_effect(effect: Effect, controller: Seat) -> Action {
+  target: Target = match (effect.do, effect.who else :you) {
+    (:destroy, _) => :unchosen(:cards)
+    (:cancel, _) => :unchosen(:effects)
+    (_, :you) => :player(controller)
+    (_, :that_player) => panic("a checked design has that_player only where there's an event")
+    (_, :chosen_player) => :unchosen(:players)
+    (_, :chosen_opponent) => :unchosen(:opponents)
+  }
+
+  Action { verb: effect.do, counter: effect.counter, amount: effect.amount else 1, target }
+}

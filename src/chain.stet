@@ -1,0 +1,96 @@
+// The effects of one chain, from its first until none is pending, and what became of each. Only
+// this module can add an effect or end one.
+import server/store
+import ./action { Pending, Target }
+
+pub type Fate = resolved | canceled
+
+// Effects that arrive together are `unordered` until someone has said which goes first. Of those
+// that are `stacked`, the one with the highest rank resolves next.
+pub type Status = unordered | stacked(Rank) | ended(Fate)
+
+// Effects that arrived later have a higher `batch`, and `place` orders those of one batch.
+pub data Rank is Ordered { batch: Size, place: Size }
+
+pub data Link { effect: Pending, status: Status }
+
+pub type Chain { pub readonly first_number: Int = 1, pub readonly links: List<Link> = [] }
+  // No effect is dropped, and once one has been resolved or canceled, that's final.
+  claim every method except [close] {
+    @first_number == old @first_number
+      and @links.size >= old @links.size
+      and every at, link in old @links {
+        if link.status is :ended(_) { @links[at] == link }
+      }
+  }
+
+pub Chain is store.Row
+
+pub fn Chain.new() -> Chain { Chain {} }
+
+// The number that people know an effect by, which no other effect in the game has.
+pub fn Chain.number(self, at: Size) -> Int { @first_number + at }
+
+pub fn Chain.is_pending(self, at: Size) -> Bool { @links[at].status is not :ended(_) }
+
+pub fn Chain.is_over(self) -> Bool { @links.all(link => link.status is :ended(_)) }
+
+// The positions of the effects that haven't been ordered yet.
+pub fn Chain.unordered(self) -> List<Size> {
+  var found = List<Size>()
+  for at, link in @links {
+    if link.status is :unordered { found.push(at) }
+  }
+
+  found
+}
+
+// The positions of the stacked effects, beginning with the one that resolves next.
+pub fn Chain.stack(self) -> List<Size> {
+  var ranked = List<(Rank, Size)>()
+  for at, link in @links {
+    if link.status is :stacked(rank) { ranked.push((rank, at)) }
+  }
+
+  ranked.sorted().reversed().map(((_, at)) => at)
+}
+
+// Returns the new effect's position.
+pub fn Chain.add(edit self, take effect: Pending) -> Size {
+  claim result == old @links.size
+  claim @links == old @links + [Link { effect, status: :unordered }]
+
+  @links.push(Link { effect, status: :unordered })
+  @links.size - 1
+}
+
+// Has this effect resolve before the ones that are still unordered, and before all older ones. A
+// batch has to be ordered in full before another effect is added.
+pub fn Chain.put_next(edit self, at: Size) {
+  require @links[at].status is :unordered
+
+  @links[at].status = :stacked(Rank { batch: @links.size, place: @unordered().size })
+}
+
+pub fn Chain.aim(edit self, at: Size, target: Target) {
+  require @is_pending(at)
+
+  @links[at].effect.action.target = target
+}
+
+pub fn Chain.end(edit self, at: Size, fate: Fate) {
+  require @is_pending(at)
+  claim @links.size == old @links.size and @links[at].status == :ended(fate)
+  claim every other, link in @links { other == at or link == (old @links)[other] }
+
+  @links[at].status = :ended(fate)
+}
+
+// Makes way for the next chain.
+pub fn Chain.close(edit self) {
+  proved require @is_over()
+  claim @links.is_empty() and @first_number == old @first_number + old @links.size
+
+  @first_number += @links.size
+  @links.clear()
+}
