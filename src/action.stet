@@ -1,11 +1,14 @@
 // An effect as it's met in play, once "you" and "that much" have become a player and a number.
-import ./design { Effect, Name, Verb }
+import ./design { CardId, Effect, Name, Verb }
 
 // A player's position in the turn order.
 pub type Seat = Size
 
-// A card is named by its number in play, and an effect by its position in the chain.
-pub type Target = unchosen(Scope) | player(Seat) | card(Int) | effect(Size)
+// `number` tells it from other copies of the same card.
+pub data InPlay { number: Int, card: CardId, owner: Seat }
+
+// An effect is named by its position in the chain.
+pub type Target = unchosen(Scope) | player(Seat) | card(InPlay) | effect(Size)
 pub type Scope = players | opponents | cards | effects
 
 pub data Action { verb: Verb, counter: Name?, amount: Size, target: Target }

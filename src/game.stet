@@ -1,0 +1,49 @@
+// The state of a game in play. referee.stet changes it.
+import ./action { InPlay, Seat }
+import ./design { CardId, Design, Name, Phase }
+import ./piles { Piles }
+
+// What never changes during a game. `players` has their names, in turn order.
+pub data Setup { design: Design, players: List<Text> }
+
+pub data Game { board: Board, piles: Piles }
+
+// Everything that all players may know. Hidden cards belong in Piles, and never here.
+pub data Board {
+  players: List<Player>,
+  in_play: List<InPlay> = [],
+  cards_played: Int = 0,
+  turn: Int = 1,
+  phase: Size = 0,
+  plays_left: Size = 0,
+  stage: Stage = :running,
+  prompt: Int = 1,  // The open question's number, which its answer has to give.
+}
+
+// `counters` is in the order of `Design.counters`.
+pub data Player { counters: List<Int>, discards: List<CardId> = [] }
+
+// A game is only `running` while the referee works on it.
+pub type Stage = running | asking(Question) | over(Text)
+
+pub type Question = player(Seat, Ask)
+pub type Ask = play
+
+// Someone's part in a playtest. One person may have several.
+pub data Role { seat: Seat? = none, is_designer: Bool = false, is_instructor: Bool = false }
+
+// A line of the log, which everyone in the playtest may read.
+pub data Entry { turn: Int, phase: Name, kind: EntryKind, effect: Int?, text: Text }
+pub type EntryKind = phase | played | over
+
+pub fn Question.is_for(self, role: Role) -> Bool {
+  match self {
+    :player(seat, _) => role.seat == seat
+  }
+}
+
+pub fn Board.active(self) -> Seat { (@turn - 1) % @players.size }
+
+pub fn Setup.phase(self, board: Board) -> read Phase { @design.phases[board.phase] }
+
+pub fn Setup.card_name(self, card: CardId) -> Str { @design.cards[card].name }

@@ -1,0 +1,63 @@
+// Helpers for tests that play a game by the words of its prompts.
+import json
+import ./choices
+import ./design { Design }
+import ./game { EntryKind, Question, Role, Setup }
+import ./referee { Referee }
+import ./wording
+
+pub const names: List<Text> = ["ann", "bo", "cy"]
+
+// Starts a game in which each player has 10 life, and holds the cards that are named for them,
+// as in "Spark Spark". Any cards after a "/" are their deck. `more` adds members to the design.
+pub fn deal(cards: [Str], held: [Str], more: Str = one_phase) -> Referee {
+  head = `{"name":"Test","counters":[{"name":"life","start":10,"ends_at":0},{"name":"gold"}],`
+  var design = json.decode_strict<Design>(head + `"cards":[` + cards.join(",") + "]," + more + "}")
+  design.check()
+  design.starting_hand = held[0].cut('/').0.words().count()
+  decks = held.map(list => list.replace("/", " ").words().map(name => {
+    Size(design.cards.find_where(card => card.name == name) else panic("no card is named {name}"))
+  }))
+
+  referee.start(Setup { design, players: copy names[..held.size] }, decks)
+}
+
+pub const one_phase = `"phases":[{"name":"main","plays":9}]`
+
+fn open_question(duel: Referee) -> Question {
+  :asking(question) = duel.board.stage else panic("the game is over")
+  question
+}
+
+pub fn role_asked(duel: Referee) -> Role {
+  match open_question(duel) {
+    :player(seat, _) => Role { seat }
+  }
+}
+
+// Says who is asked for what, as in "ann: play".
+pub fn asked(duel: Referee) -> Text {
+  if duel.board.stage is :over(why) { return "over: {why}" }
+  match open_question(duel) {
+    :player(seat, ask) => "{names[seat]}: {ask.name}"
+  }
+}
+
+pub fn options(duel: Referee) -> List<Text> {
+  hand = if role_asked(duel).seat is some(seat) { duel.piles.hand(seat) } else { [] }
+  choices.list(open_question(duel), hand).map(choice => wording.choice(duel.setup, choice))
+}
+
+// Gives each answer in turn, by choosing the first option that contains it.
+pub fn say(edit duel: Referee, answers: [Str]) {
+  for answer in answers {
+    offered = options(duel)
+    choice = offered.find_where(option => option.contains(answer))
+      else panic("{asked(duel)} offers {offered}, and not {answer}")
+    duel.answer(role_asked(duel), duel.board.prompt, choice)
+  }
+}
+
+pub fn logged(duel: Referee, kind: EntryKind) -> List<Text> {
+  duel.log.filter(entry => entry.kind == kind).map(entry => entry.text)
+}

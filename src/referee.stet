@@ -1,0 +1,125 @@
+// Runs a game from one question to the next. It uses no port, so the same answers always lead to
+// the same game.
+import ./action { InPlay, Seat }
+import ./choices { Choice }
+import ./design { CardId }
+import ./game { Board, Entry, EntryKind, Game, Player, Question, Role, Setup }
+import ./piles { Piles }
+
+// `log` has the entries that were made since this Referee was.
+pub type Referee {
+  pub readonly setup: Setup,
+  pub readonly board: Board,
+  pub readonly piles: Piles,
+  pub readonly log: List<Entry> = [],
+}
+
+pub type Refusal = game_over | stale_prompt | not_asked | no_such_choice
+
+// Deals, and plays up to the first question. `decks` has each player's deck, from the top down.
+pub fn start(take setup: Setup, decks: [List<CardId>]) -> Referee {
+  require decks.size == setup.players.size
+
+  player = Player { counters: setup.design.counters.map(counter => Int(counter.start)) }
+  board = Board { players: List.filled(decks.size, player) }
+  var referee = Referee { setup, board, piles: Piles(decks) }
+  for seat in 0..decks.size {
+    _ = referee.piles.draw(seat, referee.setup.design.starting_hand)
+  }
+
+  referee.begin_phase()
+  referee.advance()
+  referee
+}
+
+pub fn resume(take setup: Setup, take saved: Game) -> Referee {
+  Referee { setup, board: saved.board, piles: saved.piles }
+}
+
+pub fn Referee.game(self) -> Game { Game { board: @board, piles: @piles } }
+
+// Takes an answer to the open question, and plays up to the next one. `choice` is a position in the
+// question's list of choices.
+pub fn Referee.answer(edit self, role: Role, prompt: Int, choice: Int) {
+  claim if fails { identical(self, old self) }
+  claim if succeeds {
+    old @board.stage is :asking(question) and question.is_for(role)
+  }
+
+  claim if succeeds { prompt == old @board.prompt and @board.prompt == prompt + 1 }
+
+  :asking(question) = @board.stage else fail Refusal.game_over
+  if prompt != @board.prompt { fail Refusal.stale_prompt }
+
+  // This comes first, or another player could count the choices by trying each.
+  if not question.is_for(role) { fail Refusal.not_asked }
+  hand = if role.seat is some(seat) { @piles.hand(seat) } else { [] }
+  chosen = choices.list(question, hand).get(choice) else fail Refusal.no_such_choice
+
+  @board.stage = :running
+  @apply(chosen)
+  @advance()
+  @board.prompt = prompt + 1
+}
+
+// Ends the game where it stands, for the designer.
+pub fn Referee.stop(edit self) {
+  if @board.stage is :over(_) { fail Refusal.game_over }
+  @end_game("The designer stopped the playtest")
+}
+
+fn Referee.apply(edit self, chosen: Choice) {
+  match chosen {
+    :pass => @board.plays_left = 0
+    :play(seat, card) => {
+      @board.plays_left -= 1
+      @play(seat, card)
+    }
+  }
+}
+
+// This ends within a turn, since a checked design has a phase that asks for a play.
+fn Referee.advance(edit self) {
+  // So who is asked what says nothing about anyone's cards.
+  claim never uses Piles.hand
+
+  while @board.stage is :running { @step() }
+}
+
+fn Referee.step(edit self) {
+  if @board.plays_left > 0 { return @ask(:player(@board.active(), :play)) }
+  @board.phase = (@board.phase + 1) % @setup.design.phases.size
+  if @board.phase == 0 { @board.turn += 1 }
+  @begin_phase()
+}
+
+fn Referee.begin_phase(edit self) {
+  phase = copy @setup.phase(@board)
+  @board.plays_left = phase.plays
+  @record(:phase, "{@name(@board.active())} begins {phase.name}")
+}
+
+fn Referee.play(edit self, seat: Seat, id: CardId) {
+  card = @setup.design.cards[id]
+  @piles.remove(seat, id)
+  @board.cards_played += 1
+  @record(:played, "{@name(seat)} plays {card.name}")
+  if card.stays_in_play() {
+    @board.in_play.push(InPlay { number: @board.cards_played, card: id, owner: seat })
+  } else {
+    @board.players[seat].discards.push(id)
+  }
+}
+
+fn Referee.end_game(edit self, why: Str) {
+  @record(:over, why)
+  @board.stage = :over(why)
+}
+
+fn Referee.ask(edit self, question: Question) { @board.stage = :asking(question) }
+
+fn Referee.record(edit self, kind: EntryKind, text: Str, effect: Int? = none) {
+  @log.push(Entry { turn: @board.turn, phase: @setup.phase(@board).name, kind, effect, text })
+}
+
+fn Referee.name(self, seat: Seat) -> Str { @setup.players[seat] }
