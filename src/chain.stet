@@ -55,6 +55,8 @@ pub fn Chain.stack(self) -> List<Size> {
   ranked.sorted().reversed().map(((_, at)) => at)
 }
 
+pub fn Chain.pending(self) -> List<Size> { @unordered() + @stack() }
+
 // Returns the new effect's position.
 pub fn Chain.add(edit self, take effect: Pending) -> Size {
   claim result == old @links.size

@@ -1,17 +1,32 @@
 // The answers that a question allows.
-import ./action { Seat }
+import ./action { Seat, Target }
 import ./design { CardId }
-import ./game { Question }
+import ./game { Board, Question }
 
-pub type Choice = pass | play(Seat, CardId)
+pub type Choice = pass | play(Seat, CardId) | aim(Size, Target) | discard(Seat, CardId)
 
 // `hand` is that of whoever is asked. It's the only hidden thing that this can see.
-pub fn list(question: Question, hand: [CardId]) -> List<Choice> {
+pub fn list(board: Board, question: Question, hand: [CardId]) -> List<Choice> {
   match question {
     :player(seat, :play) => pass_or_play(seat, hand)
+    :player(_, :target(at)) => targets(board, at).map(target => Choice.aim(at, target))
+    :player(seat, :discard) => Set.of(hand).map(card => Choice.discard(seat, card))
   }
 }
 
 fn pass_or_play(seat: Seat, cards: [CardId]) -> List<Choice> {
   [Choice.pass] + Set.of(cards).map(card => Choice.play(seat, card))
+}
+
+// What the effect at this position of the chain may be aimed at.
+pub fn targets(board: Board, at: Size) -> List<Target> {
+  effect = board.chain.links[at].effect
+  :unchosen(scope) = effect.action.target else panic("a target is only chosen once")
+  players = List.filled_by(board.players.size, seat => Target.player(seat))
+  match scope {
+    :players => players
+    :opponents => players.filter(player => player != :player(effect.controller))
+    :cards => board.in_play.map(card => Target.card(card))
+    :effects => board.chain.stack().filter(other => other != at).map(other => Target.effect(other))
+  }
 }

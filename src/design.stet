@@ -85,6 +85,11 @@ pub data Pattern {
 
 pub type Whose = you | opponent | anyone
 
+pub fn Counter.ends_game(self, value: Int) -> Bool {
+  mark = @ends_at else return false
+  if mark < @start { value <= mark } else { value >= mark }
+}
+
 pub fn Card.stays_in_play(self) -> Bool { not (@triggers.is_empty() and @replacements.is_empty()) }
 
 // Each player's deck before it's shuffled, from the top down.

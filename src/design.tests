@@ -75,3 +75,10 @@ test "a replacement replaces an effect, and asks for no target" {
 
   expect replacement_fault("draw", instead) == "cards[0].replacements[0].instead"
 }
+
+test "a counter ends the game at its mark, or past it" {
+  life = Counter { name: "life", start: 10, ends_at: 0 }
+  points = Counter { name: "points", ends_at: 5 }
+  expect [-1, 0, 1, 11].map(value => life.ends_game(value)) == [true, true, false, false]
+  expect [-1, 4, 5, 6].map(value => points.ends_game(value)) == [false, false, true, true]
+}

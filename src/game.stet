@@ -1,5 +1,6 @@
 // The state of a game in play. referee.stet changes it.
-import ./action { InPlay, Seat }
+import ./action { Action, InPlay, Seat, Target }
+import ./chain { Chain }
 import ./design { CardId, Design, Name, Phase }
 import ./piles { Piles }
 
@@ -16,6 +17,8 @@ pub data Board {
   turn: Int = 1,
   phase: Size = 0,
   plays_left: Size = 0,
+  chain: Chain = Chain(),
+  discarding: Discarding? = none,
   stage: Stage = :running,
   prompt: Int = 1,  // The open question's number, which its answer has to give.
 }
@@ -23,18 +26,21 @@ pub data Board {
 // `counters` is in the order of `Design.counters`.
 pub data Player { counters: List<Int>, discards: List<CardId> = [] }
 
+// Cards that a player still has to choose, for an effect that has just resolved.
+pub data Discarding { seat: Seat, count: Size }
+
 // A game is only `running` while the referee works on it.
 pub type Stage = running | asking(Question) | over(Text)
 
 pub type Question = player(Seat, Ask)
-pub type Ask = play
+pub type Ask = play | target(Size) | discard
 
 // Someone's part in a playtest. One person may have several.
 pub data Role { seat: Seat? = none, is_designer: Bool = false, is_instructor: Bool = false }
 
 // A line of the log, which everyone in the playtest may read.
 pub data Entry { turn: Int, phase: Name, kind: EntryKind, effect: Int?, text: Text }
-pub type EntryKind = phase | played | over
+pub type EntryKind = phase | played | added | aimed | resolved | canceled | discarded | over
 
 pub fn Question.is_for(self, role: Role) -> Bool {
   match self {
@@ -44,6 +50,29 @@ pub fn Question.is_for(self, role: Role) -> Bool {
 
 pub fn Board.active(self) -> Seat { (@turn - 1) % @players.size }
 
+pub fn Board.has_target(self, target: Target) -> Bool {
+  match target {
+    :unchosen(_) => false
+    :player(_) => true
+    :card(card) => @in_play.has(card)
+    :effect(at) => @chain.is_pending(at)
+  }
+}
+
+pub fn Ask.kind(self) -> Str {
+  match self {
+    :play => "play"
+    :target(_) => "target"
+    :discard => "discard"
+  }
+}
+
 pub fn Setup.phase(self, board: Board) -> read Phase { @design.phases[board.phase] }
 
 pub fn Setup.card_name(self, card: CardId) -> Str { @design.cards[card].name }
+
+// The position of the counter that a gain or a loss changes.
+pub fn Setup.counter_of(self, change: Action) -> Size {
+  @design.counters.find_where(counter => change.counter == counter.name)
+    else panic("a checked design names only its own counters")
+}

@@ -23,13 +23,12 @@ pub fn Piles.sizes(self) -> List<Sizes> {
 
 pub fn Piles.hand(self, seat: Seat) -> [CardId] { @piles[seat].hand }
 
-// Returns how many were drawn, which is fewer than `wanted` if the deck runs out.
-pub fn Piles.draw(edit self, seat: Seat, wanted: Size) -> Size {
+// Draws fewer than `wanted` if the deck runs out.
+pub fn Piles.draw(edit self, seat: Seat, wanted: Size) {
   edit pile = @piles[seat]
   count = min(wanted, pile.deck.size)
   pile.hand.extend(pile.deck[..count])
   pile.deck.remove_range(0, count)
-  count
 }
 
 // Takes a card out of a hand, to put it face up on the table.

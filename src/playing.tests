@@ -1,5 +1,6 @@
 // Helpers for tests that play a game by the words of its prompts.
 import json
+import ./cards
 import ./choices
 import ./design { Design }
 import ./game { EntryKind, Question, Role, Setup }
@@ -10,9 +11,10 @@ pub const names: List<Text> = ["ann", "bo", "cy"]
 
 // Starts a game in which each player has 10 life, and holds the cards that are named for them,
 // as in "Spark Spark". Any cards after a "/" are their deck. `more` adds members to the design.
-pub fn deal(cards: [Str], held: [Str], more: Str = one_phase) -> Referee {
+pub fn deal(held: [Str], more: Str = one_phase) -> Referee {
   head = `{"name":"Test","counters":[{"name":"life","start":10,"ends_at":0},{"name":"gold"}],`
-  var design = json.decode_strict<Design>(head + `"cards":[` + cards.join(",") + "]," + more + "}")
+  var design =
+    json.decode_strict<Design>(head + `"cards":[` + cards.all.join(",") + "]," + more + "}")
   design.check()
   design.starting_hand = held[0].cut('/').0.words().count()
   decks = held.map(list => list.replace("/", " ").words().map(name => {
@@ -39,13 +41,14 @@ pub fn role_asked(duel: Referee) -> Role {
 pub fn asked(duel: Referee) -> Text {
   if duel.board.stage is :over(why) { return "over: {why}" }
   match open_question(duel) {
-    :player(seat, ask) => "{names[seat]}: {ask.name}"
+    :player(seat, ask) => "{names[seat]}: {ask.kind()}"
   }
 }
 
 pub fn options(duel: Referee) -> List<Text> {
   hand = if role_asked(duel).seat is some(seat) { duel.piles.hand(seat) } else { [] }
-  choices.list(open_question(duel), hand).map(choice => wording.choice(duel.setup, choice))
+  choices.list(duel.board, open_question(duel), hand)
+    .map(choice => wording.choice(duel.setup, duel.board, choice))
 }
 
 // Gives each answer in turn, by choosing the first option that contains it.
@@ -61,3 +64,5 @@ pub fn say(edit duel: Referee, answers: [Str]) {
 pub fn logged(duel: Referee, kind: EntryKind) -> List<Text> {
   duel.log.filter(entry => entry.kind == kind).map(entry => entry.text)
 }
+
+pub fn life(duel: Referee) -> List<Int> { duel.board.players.map(player => player.counters[0]) }

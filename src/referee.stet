@@ -1,10 +1,13 @@
 // Runs a game from one question to the next. It uses no port, so the same answers always lead to
 // the same game.
-import ./action { InPlay, Seat }
+part resolving
+
+import ./action { Action, InPlay, Pending, Seat, Target }
 import ./choices { Choice }
-import ./design { CardId }
-import ./game { Board, Entry, EntryKind, Game, Player, Question, Role, Setup }
+import ./design { CardId, Effect, Name }
+import ./game { Board, Discarding, Entry, EntryKind, Game, Player, Question, Role, Setup }
 import ./piles { Piles }
+import ./wording
 
 // `log` has the entries that were made since this Referee was.
 pub type Referee {
@@ -23,9 +26,7 @@ pub fn start(take setup: Setup, decks: [List<CardId>]) -> Referee {
   player = Player { counters: setup.design.counters.map(counter => Int(counter.start)) }
   board = Board { players: List.filled(decks.size, player) }
   var referee = Referee { setup, board, piles: Piles(decks) }
-  for seat in 0..decks.size {
-    _ = referee.piles.draw(seat, referee.setup.design.starting_hand)
-  }
+  for seat in 0..decks.size { referee.piles.draw(seat, referee.setup.design.starting_hand) }
 
   referee.begin_phase()
   referee.advance()
@@ -54,7 +55,7 @@ pub fn Referee.answer(edit self, role: Role, prompt: Int, choice: Int) {
   // This comes first, or another player could count the choices by trying each.
   if not question.is_for(role) { fail Refusal.not_asked }
   hand = if role.seat is some(seat) { @piles.hand(seat) } else { [] }
-  chosen = choices.list(question, hand).get(choice) else fail Refusal.no_such_choice
+  chosen = choices.list(@board, question, hand).get(choice) else fail Refusal.no_such_choice
 
   @board.stage = :running
   @apply(chosen)
@@ -75,6 +76,8 @@ fn Referee.apply(edit self, chosen: Choice) {
       @board.plays_left -= 1
       @play(seat, card)
     }
+    :aim(at, target) => @aim(at, target)
+    :discard(seat, card) => @discard(seat, card)
   }
 }
 
@@ -86,7 +89,21 @@ fn Referee.advance(edit self) {
   while @board.stage is :running { @step() }
 }
 
+// Does the one thing that has to come next, or asks about it.
 fn Referee.step(edit self) {
+  if @board.discarding is some(owed) { return @ask(:player(owed.seat, :discard)) }
+  if @board.chain.is_over() { return @continue_turn() }
+
+  stack = @board.chain.stack()
+  unaimed = stack.first_where(at => @board.chain.links[at].effect.action.target is :unchosen(_))
+  if unaimed is some(at) { return @find_target(at) }
+  @resolve(stack[0])
+}
+
+fn Referee.continue_turn(edit self) {
+  proved require @board.chain.is_over()
+
+  @board.chain.close()
   if @board.plays_left > 0 { return @ask(:player(@board.active(), :play)) }
   @board.phase = (@board.phase + 1) % @setup.design.phases.size
   if @board.phase == 0 { @board.turn += 1 }
@@ -97,10 +114,11 @@ fn Referee.begin_phase(edit self) {
   phase = copy @setup.phase(@board)
   @board.plays_left = phase.plays
   @record(:phase, "{@name(@board.active())} begins {phase.name}")
+  @add_effects(phase.name, @board.active(), phase.effects)
 }
 
 fn Referee.play(edit self, seat: Seat, id: CardId) {
-  card = @setup.design.cards[id]
+  card = copy @setup.design.cards[id]
   @piles.remove(seat, id)
   @board.cards_played += 1
   @record(:played, "{@name(seat)} plays {card.name}")
@@ -109,9 +127,12 @@ fn Referee.play(edit self, seat: Seat, id: CardId) {
   } else {
     @board.players[seat].discards.push(id)
   }
+
+  @add_effects(card.name, seat, card.effects)
 }
 
 fn Referee.end_game(edit self, why: Str) {
+  @cancel_chain("the game is over")
   @record(:over, why)
   @board.stage = :over(why)
 }

@@ -1,11 +1,8 @@
-import ./playing { asked, deal, logged, options, say }
-
-const blank = `{"name":"Blank"}`
-const idol = `{"name":"Idol","replacements":[{"when":{"event":"discard"}}]}`
+import ./playing { asked, deal, life, logged, options, say }
 
 test "turns go round the table, and stop at each phase that allows plays" {
   phases = `"phases":[{"name":"dawn"},{"name":"day","plays":2},{"name":"dusk","plays":1}]`
-  var duel = deal([blank], ["Blank Blank Blank", "Blank Blank Blank"], phases)
+  var duel = deal(["Blank Blank Blank", "Blank Blank Blank"], phases)
   expect asked(duel) == "ann: play" and options(duel) == ["Pass", "Play Blank"]
 
   say(edit duel, ["Blank", "Blank"])
@@ -17,7 +14,7 @@ test "turns go round the table, and stop at each phase that allows plays" {
 }
 
 test "a card with a trigger or a replacement stays in play, and any other is discarded" {
-  var duel = deal([blank, idol], ["Blank Idol", "Blank Blank"])
+  var duel = deal(["Blank Idol", "Blank Blank"])
   say(edit duel, ["Blank", "Idol"])
   expect duel.board.players[0].discards == [0]
   expect duel.board.in_play == [InPlay { number: 2, card: 1, owner: 0 }]
@@ -25,7 +22,7 @@ test "a card with a trigger or a replacement stays in play, and any other is dis
 }
 
 test "only the player who was asked can answer, and only once" {
-  var duel = deal([blank], ["Blank Blank", "Blank Blank"])
+  var duel = deal(["Blank Blank", "Blank Blank"])
   (ann, bo) = (Role { seat: 0 }, Role { seat: 1 })
   expect duel.answer(bo, 1, each(0, 99)) fails :not_asked
   expect duel.answer(Role { is_designer: true, is_instructor: true }, 1, 0) fails :not_asked
@@ -36,4 +33,58 @@ test "only the player who was asked can answer, and only once" {
   duel.stop()
   expect duel.answer(ann, 2, 0) fails :game_over
   expect duel.stop() fails :game_over
+}
+
+test "an effect's controller is asked for its target, unless there's only one" {
+  var duel = deal(["Spark Heal", "Blank Blank"])
+  say(edit duel, ["Spark", "Heal"])
+  expect life(duel) == [10, 8]
+  expect asked(duel) == "ann: target" and options(duel) == ["ann", "bo"]
+  say(edit duel, ["bo"])
+  expect life(duel) == [10, 9]
+
+  var three = deal(["Spark", "Blank", "Blank"])
+  say(edit three, ["Spark"])
+  expect options(three) == ["bo", "cy"]
+}
+
+test "a card's effects resolve in the order that they're written" {
+  var duel = deal(["Study / Spark Heal Blank", "Blank"])
+  say(edit duel, ["Study"])
+  expect asked(duel) == "ann: discard" and options(duel) == ["Discard Spark", "Discard Heal"]
+  say(edit duel, ["Spark"])
+  expect options(duel) == ["Pass", "Play Heal"]
+  expect logged(duel, :resolved)
+    == ["#1 (Study) resolves: ann draws 2 cards", "#2 (Study) resolves: ann discards 1 card"]
+}
+
+test "whoever has to discard chooses, and is asked even if their cards are all alike" {
+  var duel = deal(["Rob Rob Rob", "Blank Blank Blank"])
+  say(edit duel, ["Rob"])
+  expect asked(duel) == "bo: discard" and options(duel) == ["Discard Blank"]
+  say(edit duel, ["Blank", "Blank", "Rob", "Blank", "Rob"])
+  expect asked(duel) == "ann: play" and duel.board.players[1].discards.size == 3
+}
+
+test "a destroyed card is discarded, and an effect with no target is canceled" {
+  var duel = deal(["Smash Idol Smash", "Blank Blank Blank"])
+  say(edit duel, ["Smash", "Idol", "Smash"])
+  expect logged(duel, :canceled) == ["#1 (Smash) is canceled: it has no target"]
+  expect logged(duel, :resolved) == ["#2 (Smash) resolves: destroy ann's Idol (card 2)"]
+  expect duel.board.in_play.is_empty() and duel.board.players[0].discards.has(1)
+}
+
+test "a phase's effects are the active player's" {
+  phases = `"phases":[{"name":"main","plays":1,"effects":[{"do":"gain","counter":"life"}]}]`
+  var duel = deal(["Blank", "Blank"], phases)
+  expect life(duel) == [11, 10]
+  say(edit duel, ["Pass"])
+  expect life(duel) == [11, 11]
+}
+
+test "the game ends when a counter reaches its mark, and what's pending is canceled" {
+  var duel = deal(["Doom / Blank", "Blank"])
+  say(edit duel, ["Doom"])
+  expect asked(duel) == "over: ann has 0 life"
+  expect logged(duel, :canceled) == ["#2 (Doom) is canceled: the game is over"]
 }

@@ -1,0 +1,96 @@
+// Putting effects on the chain, finding their targets, and carrying them out.
+part of referee
+
+// Adds a card's or a phase's own effects, which resolve in the order that they're written.
+fn Referee.add_effects(edit self, source: Name, controller: Seat, effects: [Effect]) {
+  added = effects.map(effect => {
+    @add(:added, Pending { source, controller, action: action.from_effect(effect, controller) })
+  })
+
+  for at in added { @board.chain.put_next(at) }
+}
+
+fn Referee.add(edit self, kind: EntryKind, take effect: Pending) -> Size {
+  at = @board.chain.add(effect)
+  @record_effect(kind, at, wording.effect(@setup, @board, at))
+  at
+}
+
+// The controller is only asked if there's a choice to make.
+fn Referee.find_target(edit self, at: Size) {
+  match choices.targets(@board, at) {
+    [] => @cancel(at, "it has no target")
+    [only] => @aim(at, only)
+    _ => @ask(:player(@board.chain.links[at].effect.controller, :target(at)))
+  }
+}
+
+fn Referee.aim(edit self, at: Size, target: Target) {
+  @board.chain.aim(at, target)
+  @record_effect(:aimed, at, wording.effect(@setup, @board, at))
+}
+
+fn Referee.resolve(edit self, at: Size) {
+  done = copy @board.chain.links[at].effect.action
+  if not @board.has_target(done.target) { return @cancel(at, "its target is gone") }
+  @perform(at, done)
+}
+
+// The only place where an effect happens. It's marked as resolved first, which the chain refuses
+// for an effect that has already ended.
+fn Referee.perform(edit self, at: Size, take done: Action) {
+  @board.chain.end(at, :resolved)
+  if done.target is :player(seat) {
+    sizes = @piles.sizes()[seat]
+    if done.verb is :draw { done.amount = min(done.amount, sizes.deck) }
+    if done.verb is :discard { done.amount = min(done.amount, sizes.hand) }
+  }
+
+  title = wording.title(@board, at)
+  @record_effect(:resolved, at, "{title} resolves: {wording.action(@setup, @board, done)}")
+  match (done.verb, done.target) {
+    (:gain, :player(seat)) => @change_counter(seat, done, done.amount)
+    (:lose, :player(seat)) => @change_counter(seat, done, -Int(done.amount))
+    (:draw, :player(seat)) => @piles.draw(seat, done.amount)
+    (:discard, :player(seat)) => @owe_discards(seat, done.amount)
+    (:destroy, :card(destroyed)) => {
+      @board.in_play.retain(card => card != destroyed)
+      @board.players[destroyed.owner].discards.push(destroyed.card)
+    }
+    (:cancel, :effect(other)) => @cancel(other, "{title} canceled it")
+    _ => panic("an effect is given a target that suits its verb")
+  }
+}
+
+fn Referee.change_counter(edit self, seat: Seat, done: Action, by: Int) {
+  at = @setup.counter_of(done)
+  counter = copy @setup.design.counters[at]
+  @board.players[seat].counters[at] += by
+  value = @board.players[seat].counters[at]
+  if counter.ends_game(value) { @end_game("{@name(seat)} has {value} {counter.name}") }
+}
+
+fn Referee.owe_discards(edit self, seat: Seat, count: Size) {
+  @board.discarding = if count > 0 { Discarding { seat, count } } else { none }
+}
+
+fn Referee.discard(edit self, seat: Seat, card: CardId) {
+  owed = @board.discarding else panic("a discard is only asked for when it's owed")
+  @piles.remove(seat, card)
+  @board.players[seat].discards.push(card)
+  @record(:discarded, "{@name(seat)} discards {@setup.card_name(card)}")
+  @owe_discards(seat, owed.count - 1)
+}
+
+fn Referee.cancel(edit self, at: Size, why: Str) {
+  @board.chain.end(at, :canceled)
+  @record_effect(:canceled, at, "{wording.title(@board, at)} is canceled: {why}")
+}
+
+fn Referee.cancel_chain(edit self, why: Str) {
+  for at in @board.chain.pending() { @cancel(at, why) }
+}
+
+fn Referee.record_effect(edit self, kind: EntryKind, at: Size, text: Str) {
+  @record(kind, text, @board.chain.number(at))
+}
