@@ -1,7 +1,15 @@
 // The game in English. Nothing here can see a hand or a deck.
 import ./action { Action, Target }
 import ./choices { Choice }
-import ./game { Board, Setup }
+import ./game { Board, Question, Setup }
+
+pub fn question(setup: Setup, board: Board, asked: Question) -> Text {
+  match asked {
+    :player(_, :play) => "Play a card in {setup.phase(board).name}, or pass."
+    :player(_, :target(at)) => "Choose the target of {effect(setup, board, at)}."
+    :player(_, :discard) => "Choose a card to discard."
+  }
+}
 
 pub fn choice(setup: Setup, board: Board, chosen: Choice) -> Text {
   match chosen {

@@ -1,0 +1,17 @@
+import ./playing { deal, say }
+
+test "only the player who is asked gets the prompt, and each sees just their own hand" {
+  var duel = deal(["Rob Blank / Doom", "Spark Heal / Doom"])
+  say(edit duel, ["Rob"])
+
+  asked = of(duel.setup, duel.game(), Role { seat: 1 })
+  expect asked.hand == ["Spark", "Heal"]
+  expect asked.prompt is some(shown)
+    and shown.options.map(option => option.text) == ["Discard Spark", "Discard Heal"]
+
+  role = each(Role { seat: 0 }, Role { is_designer: true }, Role { is_instructor: true })
+  other = of(duel.setup, duel.game(), role)
+  expect other.prompt is none and other.waiting_for == Waiting { player: "bo", kind: "discard" }
+  expect other.players[1].hand_size == 2 and other.players[1].deck_size == 1
+  expect not ["Spark", "Heal", "Doom"].any(name => json.encode(other).contains(name))
+}
