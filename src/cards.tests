@@ -1,6 +1,14 @@
 // The cards that tests play with.
 
-pub const all: List<Str> = [
+pub const one_phase = `"phases":[{"name":"main","plays":9}]`
+
+// A design with all the cards, in which each player has 10 life. `more` is its other members.
+pub fn design(more: Str) -> Text {
+  head = `{"name":"Test","counters":[{"name":"life","start":10,"ends_at":0},{"name":"gold"}],`
+  head + `"cards":[` + all.join(",") + "]," + more + "}"
+}
+
+const all: List<Str> = [
   `{"name":"Blank"}`,
   `{"name":"Idol","triggers":[{"when":{"event":"cancel","who":"you"},"effect":{"do":"draw"}}]}`,
   `{"name":"Spark","effects":[{"do":"lose","counter":"life","amount":2,"who":"chosen_opponent"}]}`,

@@ -12,14 +12,24 @@ import server/saved_state
 import ./access
 import ./accounts
 import ./designs
+import ./piles
+import ./playtests
+import ./referee
+import ./seating
+import ./view
 import ./state { database }
 
 // A stored row can only be read through these, and each claims whom it lets in.
-claim never uses private_rows.read_as except [access.read_design]
+claim never uses private_rows.read_as except [access.read_design, access.viewer_for]
+
+// A hand is only looked at to show it to its holder, or to take their answer.
+claim never uses piles.Piles.hand except [view.of, referee.Referee.answer]
 
 fn add_routes(edit router: http.Router<Text>) {
   accounts.add_routes(edit router)
   designs.add_routes(edit router)
+  seating.add_routes(edit router)
+  playtests.add_routes(edit router)
   router.health("/healthz", () => true)
 }
 

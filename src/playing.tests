@@ -11,10 +11,8 @@ pub const names: List<Text> = ["ann", "bo", "cy"]
 
 // Starts a game in which each player has 10 life, and holds the cards that are named for them,
 // as in "Spark Spark". Any cards after a "/" are their deck. `more` adds members to the design.
-pub fn deal(held: [Str], more: Str = one_phase) -> Referee {
-  head = `{"name":"Test","counters":[{"name":"life","start":10,"ends_at":0},{"name":"gold"}],`
-  var design =
-    json.decode_strict<Design>(head + `"cards":[` + cards.all.join(",") + "]," + more + "}")
+pub fn deal(held: [Str], more: Str = cards.one_phase) -> Referee {
+  var design = json.decode_strict<Design>(cards.design(more))
   design.check()
   design.starting_hand = held[0].cut('/').0.words().count()
   decks = held.map(list => list.replace("/", " ").words().map(name => {
@@ -23,8 +21,6 @@ pub fn deal(held: [Str], more: Str = one_phase) -> Referee {
 
   referee.start(Setup { design, players: copy names[..held.size] }, decks)
 }
-
-pub const one_phase = `"phases":[{"name":"main","plays":9}]`
 
 fn open_question(duel: Referee) -> Question {
   :asking(question) = duel.board.stage else panic("the game is over")

@@ -3,9 +3,30 @@ import server/private_rows { Private }
 import server/saved_state { Tx }
 import server/store
 import ./design { Design }
+import ./game { Entry, Game, Role, Setup }
 
+// `setup` has its own copy of the design, so a revision doesn't change a game in play.
+pub data Playtest { setup: Setup, designer: Text, instructor: Text }
+
+pub data RoleIndexes { designer: store.Index<Text> }
+
+pub RoleIndexes is store.Indexes<(Text, Text), Role> {
+  fn add_keys(edit self, key: (Text, Text), role: Role) {
+    if role.is_designer { @designer.add(key.0) }
+  }
+}
+
+// A design's owner is its designer, and every other private row's is its playtest.
 pub type State {
   pub designs: store.Table<(Text, Text), Private<Design>> = store.Table(),  // by designer and id
+
+  // By member and playtest.
+  pub roles: store.Table<(Text, Text), Role, store.InMemory, RoleIndexes> = store.Table(),
+
+  // By playtest.
+  pub playtests: store.Table<Text, Private<Playtest>> = store.Table(),
+  pub games: store.Table<Text, Private<Game>> = store.Table(),
+  pub log: store.Table<(Text, Int), Private<Entry>> = store.Table(),
 }
 
 pub State is store.Tables
@@ -16,7 +37,8 @@ pub State is saved_state.Stored {
   keeps_members = true
 
   fn rules(before: State, after: State, edit tx: Tx) {
-    State { designs } = after  // A new table won't compile until it's listed here.
+    // A new table won't compile until it's listed here.
+    State { designs, roles, playtests, games, log } = after
 
     only_own = designs.all_changes(before.designs, ((owner, _), _, _) => owner == tx.user_id)
       and designs.all_new_values(before.designs, row => row.owner, id => id == tx.user_id)
@@ -26,6 +48,20 @@ pub State is saved_state.Stored {
       "a designer has at most 1,000 designs",
       designs.count_under(tx.user_id) <= 1_000,
       message: "You have too many designs.",
+    )
+
+    is_fixed = playtests.all_old_rows(before.playtests, _ => false)
+      and roles.all_changes(before.roles, ((_, id), _, _) => not before.playtests.has(id))
+    tx.guard_rule("a playtest's design and people never change", is_fixed)
+
+    by_participant = games.all_changes(before.games, (id, _, _) => roles.has((tx.user_id, id)))
+    tx.guard_rule("only someone in a playtest can change its game", by_participant)
+    tx.guard_rule("the log is only added to", log.all_old_rows(before.log, _ => false))
+
+    tx.guard_rule(
+      "a designer has at most 1,000 playtests",
+      roles.count_by(it => it.designer, tx.user_id) <= 1_000,
+      message: "You have too many playtests.",
     )
   }
 }

@@ -1,0 +1,46 @@
+// Helpers for tests that run the real server, on a simulated network, disk and clock.
+import json
+import server/scenarios { Reply, TestClient, anonymous, as_user }
+import ./cards
+
+pub fn sign_up(name: Str) -> TestClient {
+  as_user(name).with_login(anonymous().post("/join", "name={name}&password={name}+password", :form))
+}
+
+pub fn log_in(name: Str) -> TestClient {
+  as_user(name)
+    .with_login(anonymous().post("/login", "name={name}&password={name}+password", :form))
+}
+
+// Dee is the designer and Ivy the instructor. Ann and Bo play.
+pub data Class { dee: TestClient, ivy: TestClient, ann: TestClient, bo: TestClient, design: Text }
+
+pub fn enroll(prefix: Str = "") -> Class {
+  dee = sign_up("{prefix}dee")
+  design = cards.design(`"starting_hand":2,` + cards.one_phase).replace("Test", "{prefix}Test")
+  Class {
+    dee,
+    ivy: sign_up("{prefix}ivy"),
+    ann: sign_up("{prefix}ann"),
+    bo: sign_up("{prefix}bo"),
+    design: dee.post("/designs", design).text_at("id"),
+  }
+}
+
+data Player is json.Json { name: Text, deck: List<Text>? }
+
+// Each deck is its cards' names from the top down, or "" for a shuffled one.
+pub fn Class.post_playtest(self, ann_deck: Str, bo_deck: Str) -> Reply {
+  players = [(@ann, ann_deck), (@bo, bo_deck)].map(((client, deck)) => Player {
+    name: client.name,
+    deck: if deck == "" { none } else { deck.words().map(name => Text(name)) },
+  })
+
+  body = json.object().put("design", @design).put("instructor", @ivy.name).put("players", players)
+  @dee.post("/playtests", body.finish())
+}
+
+// Returns the new playtest's path.
+pub fn Class.start(self, ann_deck: Str, bo_deck: Str) -> Text {
+  "/playtests/" + @post_playtest(ann_deck, bo_deck).text_at("id")
+}
