@@ -28,6 +28,12 @@ pub fn viewer_for(state: State, caller: SignedIn<Text>, id: Str) -> Viewer {
 
 pub fn Viewer.id(self) -> Str { @reader.owner }
 
+pub fn Viewer.must_be_designer(self) {
+  if not @role.is_designer {
+    fail error.forbidden("only the designer may", code: "not_designer")
+  }
+}
+
 // Opens one of this playtest's rows.
 pub fn Viewer.open<T>(self, stored: Private<T>) -> read T {
   stored.read(@reader) else panic("a playtest's rows are stored under its id")

@@ -44,3 +44,18 @@ pub fn Class.post_playtest(self, ann_deck: Str, bo_deck: Str) -> Reply {
 pub fn Class.start(self, ann_deck: Str, bo_deck: Str) -> Text {
   "/playtests/" + @post_playtest(ann_deck, bo_deck).text_at("id")
 }
+
+pub fn answer(prompt: Int, choice: Int) -> Text {
+  json.object().put("prompt", prompt).put("choice", choice).finish()
+}
+
+// Answers the client's open prompt with the first option that contains `words`.
+pub fn choose(client: TestClient, path: Str, words: Str) -> Reply {
+  seen = client.get(path)
+  texts = List.filled_by(seen.int_at("prompt.options.size"), at => {
+    seen.text_at("prompt.options.{at}.text")
+  })
+
+  choice = texts.find_where(text => text.contains(words)) else panic("{texts} lacks {words}")
+  client.post("{path}/answers", answer(seen.int_at("prompt.number"), choice))
+}

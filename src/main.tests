@@ -1,8 +1,10 @@
 // These tests run the real server on a simulated network, disk and clock.
+import tasks
 import server/access_test { Customer }
 import server/request_search
 import server/scenarios { anonymous, kill, start }
-import ./client { Class, enroll, log_in, sign_up }
+import server/two_worlds
+import ./client { Class, answer, choose, enroll, log_in, sign_up }
 
 fn with_server(scene: fn()) { scenarios.run(main, scene) }
 
@@ -76,10 +78,81 @@ test "a playtest needs real people, different players and decks of real cards" w
   })
 }
 
+test "a game goes on from its open prompt after a crash, until it's stopped" with scenarios {
+  with_server(() => {
+    class = enroll()
+    path = class.start("Spark Heal", "Blank Blank")
+    expect choose(class.ann, path, "Heal").text_at("waiting_for.kind") == "target"
+
+    kill()
+    start([])
+    expect class.bo.post("{path}/answers", answer(2, 0)).text_at("error") == "not_asked"
+    expect class.ann.post("{path}/answers", answer(1, 0)).text_at("error") == "stale_prompt"
+    expect class.ann.post("{path}/answers", answer(2, 2)).text_at("error") == "no_such_choice"
+    expect choose(class.ann, path, "bo").int_at("players.1.counters.life") == 11
+
+    first = class.ivy.get("{path}/log?limit=4")
+    rest = class.ivy.get("{path}/log?from={first.text_at("next")}")
+    expect rest.text_at("items.0.text") == "#1 (Heal) resolves: bo gains 1 life"
+
+    expect class.ann.post("{path}/stop", "").status() == 403
+    expect class.dee.post("{path}/stop", "").text_at("outcome").contains("stopped")
+    expect class.ann.post("{path}/answers", answer(3, 0)).text_at("error") == "game_over"
+  })
+}
+
+test "of several answers at once to one prompt, only one counts" with scenarios {
+  with_server(() => {
+    class = enroll()
+    path = class.start("Spark Spark", "Blank Blank")
+    statuses = simulate(only: [], () => {
+      tasks.map(
+        [class.ann, class.ann, class.bo],
+        it => it.post("{path}/answers", answer(1, 1)).status(),
+      )
+    })
+
+    expect statuses[..2].sorted() == [200, 409] and statuses[2] is 403 | 409
+    expect class.bo.get(path).int_at("players.0.hand_size") == 1
+  })
+}
+
+test "whatever fails, an answer that's sent again takes effect once" with scenarios {
+  with_server(() => {
+    class = enroll()
+    path = class.start("Heal Heal", "Blank Blank")
+    _ = choose(class.ann, path, "Heal")
+    first = simulate(() => class.ann.post("{path}/answers", answer(2, 1)))
+
+    again = class.ann.post("{path}/answers", answer(2, 1)).status()
+    expect again == 409 or (again == 200 and first.end is not :status(200))
+    expect class.bo.get(path).int_at("players.1.counters.life") == 11
+    expect class.bo.get("{path}/log").int_at("items.size") == 5
+  })
+}
+
+// The two worlds differ in Bo's hidden cards. Everyone else then tries every route.
+test "nobody else can tell what Bo holds" with scenarios {
+  set_time_limit(3m)
+  two_worlds.run(with_server, worlds => {
+    class = enroll()
+    started = worlds.secretly_either(
+      owner: class.bo,
+      outsiders: [class.ann, class.dee, class.ivy, anonymous()],
+      () => class.post_playtest("Rob Heal Spark", "Blank Blank Blank"),
+      () => class.post_playtest("Rob Heal Spark", "Smash Doom Study"),
+    )
+
+    _ = choose(class.ann, "/playtests/" + started.text_at("id"), "Rob")
+  })
+}
+
 // The next two tests find each route by themselves, and copy the requests that are sent here.
 fn set_up_customer(name: Str) -> Customer {
   class = enroll(name)
-  _ = class.start("Spark Heal Doom", "")
+  path = class.start("Spark Heal Doom", "")
+  _ = choose(class.ann, path, "Heal")
+  _ = class.dee.post(class.start("", "") + "/stop", "")
   spare = log_in(class.dee.name)
   Customer {
     people: [class.dee, class.ivy, class.ann, class.bo],

@@ -1,12 +1,14 @@
-// The routes by which people follow a playtest.
+// The routes by which people follow a playtest and answer its prompts.
+import error
 import json { Json }
-import server/http { Request, SignedIn }
+import server/http { Request, Response, SignedIn }
 import server/private_rows { Private }
 import server/verbs { Verbs }
-import ./access
+import ./access { Viewer }
 import ./design { Design }
+import ./game { Entry, EntryKind }
 import ./paging { Listing, Wanted }
-import ./referee { Referee }
+import ./referee { Referee, Refusal }
 import ./state { database, State }
 import ./view { View }
 
@@ -14,6 +16,9 @@ pub fn add_routes(edit router: http.Router<Text>) {
   router.read("GET /playtests", list)
   router.read("GET /playtests/:id", show)
   router.read("GET /playtests/:id/design", show_design)
+  router.read("GET /playtests/:id/log", show_log)
+  router.write("POST /playtests/:id/answers", answer)
+  router.write("POST /playtests/:id/stop", stop)
 }
 
 // Saves what the referee has done.
@@ -63,4 +68,63 @@ fn show(caller: SignedIn<Text>, request: Request, id: Str) -> View {
 // The design as it was when the playtest began.
 fn show_design(caller: SignedIn<Text>, request: Request, id: Str) -> Design {
   database.read(request, state => access.viewer_for(state, caller, id).playtest(state).setup.design)
+}
+
+data Line is Json { number: Int, turn: Int, phase: Text, kind: EntryKind, effect: Int?, text: Text }
+
+fn show_log(caller: SignedIn<Text>, request: Request, id: Str, wanted: Wanted) -> Listing<Line> {
+  database.read(request, state => {
+    viewer = access.viewer_for(state, caller, id)
+    rows = state.log.all().under(id)
+    paging.listing(rows.page(wanted.from, wanted.limit, ((_, number), stored) => {
+      Entry { turn, phase, kind, effect, text } = viewer.open(stored)
+      Line { number, turn, phase, kind, effect, text }
+    }))
+  })
+}
+
+data Answer is Json { prompt: Int, choice: Int }
+
+fn answer(caller: SignedIn<Text>, request: Request, id: Str, given: Answer) -> Response {
+  database.write(request, caller, (state, _) => {
+    viewer = access.viewer_for(state, caller, id)
+    var playing = resume(state, viewer)
+    playing.answer(viewer.role, given.prompt, given.choice) catch e { fail refused(e) }
+    check_room(state, id)
+    save(edit state, id, playing)
+    http.json_of(200, view.of(playing.setup, playing.game(), viewer.role))
+  })
+}
+
+fn stop(caller: SignedIn<Text>, request: Request, id: Str) -> Response {
+  database.write(request, caller, (state, _) => {
+    viewer = access.viewer_for(state, caller, id)
+    viewer.must_be_designer()
+    var playing = resume(state, viewer)
+    playing.stop() catch e { fail refused(e) }
+    save(edit state, id, playing)
+    http.json_of(200, view.of(playing.setup, playing.game(), viewer.role))
+  })
+}
+
+fn resume(state: State, viewer: Viewer) -> Referee {
+  referee.resume(viewer.playtest(state).setup, viewer.game(state))
+}
+
+const max_log_size = 50_000
+
+// This isn't a rule of the store, since a playtest that's full can still be stopped.
+fn check_room(state: State, id: Str) {
+  if state.log.count_under(id) >= max_log_size {
+    fail error.conflict("this playtest's log is full, so it can only be stopped", code: "log_full")
+  }
+}
+
+fn refused(why: Refusal) -> error.Error {
+  match why {
+    :game_over => error.conflict("the game is over", code: "game_over")
+    :stale_prompt => error.conflict("that isn't the open prompt", code: "stale_prompt")
+    :not_asked => error.forbidden("this prompt is for someone else", code: "not_asked")
+    :no_such_choice => error.bad_request("the prompt has no such choice", code: "no_such_choice")
+  }
 }
