@@ -2,10 +2,12 @@
 
 pub const one_phase = `"phases":[{"name":"main","plays":9}]`
 
-// A design with all the cards, in which each player has 10 life. `more` is its other members.
-pub fn design(more: Str) -> Text {
+// A design with the cards that `names` mentions, in which each player has 10 life. `more` is its
+// other members.
+pub fn design(names: Str, more: Str) -> Text {
+  cards = all.filter(card => names.words().any(name => card.starts_with(`{"name":"` + name + `"`)))
   head = `{"name":"Test","counters":[{"name":"life","start":10,"ends_at":0},{"name":"gold"}],`
-  head + `"cards":[` + all.join(",") + "]," + more + "}"
+  head + `"cards":[` + cards.join(",") + "]," + more + "}"
 }
 
 const all: List<Str> = [
@@ -17,4 +19,6 @@ const all: List<Str> = [
   `{"name":"Rob","effects":[{"do":"discard","amount":2,"who":"chosen_opponent"}]}`,
   `{"name":"Smash","effects":[{"do":"destroy"}]}`,
   `{"name":"Doom","effects":[{"do":"lose","counter":"life","amount":10},{"do":"draw"}]}`,
+  `{"name":"Deny","is_response":true,"effects":[{"do":"cancel"}]}`,
+  `{"name":"Salve","is_response":true,"effects":[{"do":"gain","counter":"life","amount":3}]}`,
 ]

@@ -1,21 +1,27 @@
 // The answers that a question allows.
 import ./action { Seat, Target }
-import ./design { CardId }
+import ./design { CardId, Design }
 import ./game { Board, Question }
 
-pub type Choice = pass | play(Seat, CardId) | aim(Size, Target) | discard(Seat, CardId)
+pub type Choice =
+  | pass
+  | play(Seat, CardId)
+  | decline
+  | respond(Seat, CardId)
+  | aim(Size, Target)
+  | discard(Seat, CardId)
 
 // `hand` is that of whoever is asked. It's the only hidden thing that this can see.
-pub fn list(board: Board, question: Question, hand: [CardId]) -> List<Choice> {
+pub fn list(design: Design, board: Board, question: Question, hand: [CardId]) -> List<Choice> {
   match question {
-    :player(seat, :play) => pass_or_play(seat, hand)
+    :player(seat, :play) => [Choice.pass] + Set.of(hand).map(card => Choice.play(seat, card))
+    :player(seat, :respond) => {
+      responses = Set.of(hand.filter(card => design.cards[card].is_response))
+      [Choice.decline] + responses.map(card => Choice.respond(seat, card))
+    }
     :player(_, :target(at)) => targets(board, at).map(target => Choice.aim(at, target))
     :player(seat, :discard) => Set.of(hand).map(card => Choice.discard(seat, card))
   }
-}
-
-fn pass_or_play(seat: Seat, cards: [CardId]) -> List<Choice> {
-  [Choice.pass] + Set.of(cards).map(card => Choice.play(seat, card))
 }
 
 // What the effect at this position of the chain may be aimed at.

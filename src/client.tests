@@ -15,9 +15,12 @@ pub fn log_in(name: Str) -> TestClient {
 // Dee is the designer and Ivy the instructor. Ann and Bo play.
 pub data Class { dee: TestClient, ivy: TestClient, ann: TestClient, bo: TestClient, design: Text }
 
+const class_cards = "Blank Idol Spark Heal Study Rob Smash Doom"
+
 pub fn enroll(prefix: Str = "") -> Class {
   dee = sign_up("{prefix}dee")
-  design = cards.design(`"starting_hand":2,` + cards.one_phase).replace("Test", "{prefix}Test")
+  design = cards.design(class_cards, `"starting_hand":2,` + cards.one_phase)
+    .replace("Test", "{prefix}Test")
   Class {
     dee,
     ivy: sign_up("{prefix}ivy"),

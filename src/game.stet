@@ -19,6 +19,7 @@ pub data Board {
   plays_left: Size = 0,
   chain: Chain = Chain(),
   discarding: Discarding? = none,
+  declined: Size? = none,  // While players may respond, how many in a row haven't.
   stage: Stage = :running,
   prompt: Int = 1,  // The open question's number, which its answer has to give.
 }
@@ -33,7 +34,7 @@ pub data Discarding { seat: Seat, count: Size }
 pub type Stage = running | asking(Question) | over(Text)
 
 pub type Question = player(Seat, Ask)
-pub type Ask = play | target(Size) | discard
+pub type Ask = play | respond | target(Size) | discard
 
 // Someone's part in a playtest. One person may have several.
 pub data Role { seat: Seat? = none, is_designer: Bool = false, is_instructor: Bool = false }
@@ -62,6 +63,7 @@ pub fn Board.has_target(self, target: Target) -> Bool {
 pub fn Ask.kind(self) -> Str {
   match self {
     :play => "play"
+    :respond => "respond"
     :target(_) => "target"
     :discard => "discard"
   }

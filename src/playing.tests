@@ -12,7 +12,7 @@ pub const names: List<Text> = ["ann", "bo", "cy"]
 // Starts a game in which each player has 10 life, and holds the cards that are named for them,
 // as in "Spark Spark". Any cards after a "/" are their deck. `more` adds members to the design.
 pub fn deal(held: [Str], more: Str = cards.one_phase) -> Referee {
-  var design = json.decode_strict<Design>(cards.design(more))
+  var design = json.decode_strict<Design>(cards.design(held.join(" "), more))
   design.check()
   design.starting_hand = held[0].cut('/').0.words().count()
   decks = held.map(list => list.replace("/", " ").words().map(name => {
@@ -43,7 +43,7 @@ pub fn asked(duel: Referee) -> Text {
 
 pub fn options(duel: Referee) -> List<Text> {
   hand = if role_asked(duel).seat is some(seat) { duel.piles.hand(seat) } else { [] }
-  choices.list(duel.board, open_question(duel), hand)
+  choices.list(duel.setup.design, duel.board, open_question(duel), hand)
     .map(choice => wording.choice(duel.setup, duel.board, choice))
 }
 

@@ -55,7 +55,8 @@ pub fn Referee.answer(edit self, role: Role, prompt: Int, choice: Int) {
   // This comes first, or another player could count the choices by trying each.
   if not question.is_for(role) { fail Refusal.not_asked }
   hand = if role.seat is some(seat) { @piles.hand(seat) } else { [] }
-  chosen = choices.list(@board, question, hand).get(choice) else fail Refusal.no_such_choice
+  chosen =
+    choices.list(@setup.design, @board, question, hand).get(choice) else fail Refusal.no_such_choice
 
   @board.stage = :running
   @apply(chosen)
@@ -76,6 +77,8 @@ fn Referee.apply(edit self, chosen: Choice) {
       @board.plays_left -= 1
       @play(seat, card)
     }
+    :decline => @decline()
+    :respond(seat, card) => @play(seat, card)
     :aim(at, target) => @aim(at, target)
     :discard(seat, card) => @discard(seat, card)
   }
@@ -97,13 +100,32 @@ fn Referee.step(edit self) {
   stack = @board.chain.stack()
   unaimed = stack.first_where(at => @board.chain.links[at].effect.action.target is :unchosen(_))
   if unaimed is some(at) { return @find_target(at) }
+  if @board.declined is some(count) { return @offer_response(stack[0], count) }
   @resolve(stack[0])
+}
+
+// Goes round the table, ending with the controller of the effect that would resolve next. Anyone
+// who holds a card is asked, since skipping those who have no response would give that away.
+fn Referee.offer_response(edit self, top: Size, declined: Size) {
+  if declined == @board.players.size or not @setup.design.cards.any(card => card.is_response) {
+    @board.declined = none
+    return
+  }
+
+  seat = (@board.chain.links[top].effect.controller + 1 + declined) % @board.players.size
+  if @piles.sizes()[seat].hand == 0 { @decline() } else { @ask(:player(seat, :respond)) }
+}
+
+fn Referee.decline(edit self) {
+  @board.declined =
+    (@board.declined else panic("a response is only declined when it's offered")) + 1
 }
 
 fn Referee.continue_turn(edit self) {
   proved require @board.chain.is_over()
 
   @board.chain.close()
+  @board.declined = none
   if @board.plays_left > 0 { return @ask(:player(@board.active(), :play)) }
   @board.phase = (@board.phase + 1) % @setup.design.phases.size
   if @board.phase == 0 { @board.turn += 1 }
@@ -129,6 +151,7 @@ fn Referee.play(edit self, seat: Seat, id: CardId) {
   }
 
   @add_effects(card.name, seat, card.effects)
+  @board.declined = 0
 }
 
 fn Referee.end_game(edit self, why: Str) {

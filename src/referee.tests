@@ -71,7 +71,7 @@ test "a destroyed card is discarded, and an effect with no target is canceled" {
   say(edit duel, ["Smash", "Idol", "Smash"])
   expect logged(duel, :canceled) == ["#1 (Smash) is canceled: it has no target"]
   expect logged(duel, :resolved) == ["#2 (Smash) resolves: destroy ann's Idol (card 2)"]
-  expect duel.board.in_play.is_empty() and duel.board.players[0].discards.has(1)
+  expect duel.board.in_play.is_empty() and duel.board.players[0].discards == [2, 2, 1]
 }
 
 test "a phase's effects are the active player's" {
@@ -87,4 +87,41 @@ test "the game ends when a counter reaches its mark, and what's pending is cance
   say(edit duel, ["Doom"])
   expect asked(duel) == "over: ann has 0 life"
   expect logged(duel, :canceled) == ["#2 (Doom) is canceled: the game is over"]
+}
+
+test "players may respond in turn, and the last response resolves first" {
+  var three = deal(["Spark Blank", "Salve Blank", "Blank Blank"])
+  say(edit three, ["Spark", "bo"])
+  expect asked(three) == "bo: respond" and options(three) == ["Pass", "Play Salve"]
+  say(edit three, ["Salve"])
+  for name in ["cy", "ann", "bo"] {
+    expect asked(three) == "{name}: respond" and options(three) == ["Pass"]
+    say(edit three, ["Pass"])
+  }
+
+  expect logged(three, :resolved)
+    == ["#2 (Salve) resolves: bo gains 3 life", "#1 (Spark) resolves: bo loses 2 life"]
+  expect asked(three) == "ann: play"
+}
+
+test "a canceled effect doesn't happen" {
+  var duel = deal(["Spark", "Deny"])
+  say(edit duel, ["Spark", "Deny"])  // Nobody has a card left, so nobody is asked again.
+  expect life(duel) == [10, 10] and asked(duel) == "ann: play"
+  expect logged(duel, :canceled) == ["#1 (Spark) is canceled: #2 (Deny) canceled it"]
+}
+
+test "a cancel can be canceled" {
+  var duel = deal(["Spark Deny", "Deny Blank"])
+  say(edit duel, ["Spark", "Deny", "Deny"])
+  expect options(duel) == ["bo's #2 (Deny): cancel #1 (Spark)", "ann's #1 (Spark): bo loses 2 life"]
+  say(edit duel, ["#2", "Pass"])
+  expect life(duel) == [10, 8] and logged(duel, :canceled).size == 1
+}
+
+test "nobody responds to a phase's own effects" {
+  phases = `"phases":[{"name":"main","plays":1,"effects":[{"do":"gain","counter":"life"}]}]`
+  var duel = deal(["Blank", "Deny"], phases)
+  say(edit duel, ["Blank"])
+  expect asked(duel) == "bo: play" and life(duel) == [11, 11]
 }

@@ -79,7 +79,7 @@ pub fn waiting(setup: Setup, question: Question) -> Waiting {
 
 fn prompt(setup: Setup, board: Board, question: Question, hand: [CardId]) -> Prompt {
   var options = List<Option>()
-  for choice, each in choices.list(board, question, hand) {
+  for choice, each in choices.list(setup.design, board, question, hand) {
     options.push(Option { choice, text: wording.choice(setup, board, each) })
   }
 

@@ -6,6 +6,7 @@ import ./game { Board, Question, Setup }
 pub fn question(setup: Setup, board: Board, asked: Question) -> Text {
   match asked {
     :player(_, :play) => "Play a card in {setup.phase(board).name}, or pass."
+    :player(_, :respond) => "Respond to {effect(setup, board, board.chain.stack()[0])}, or pass."
     :player(_, :target(at)) => "Choose the target of {effect(setup, board, at)}."
     :player(_, :discard) => "Choose a card to discard."
   }
@@ -13,8 +14,8 @@ pub fn question(setup: Setup, board: Board, asked: Question) -> Text {
 
 pub fn choice(setup: Setup, board: Board, chosen: Choice) -> Text {
   match chosen {
-    :pass => "Pass"
-    :play(_, card) => "Play {setup.card_name(card)}"
+    :pass | :decline => "Pass"
+    :play(_, card) | :respond(_, card) => "Play {setup.card_name(card)}"
     :aim(_, :effect(at)) => effect(setup, board, at)
     :aim(_, aimed) => target(setup, board, aimed)
     :discard(_, card) => "Discard {setup.card_name(card)}"
