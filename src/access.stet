@@ -34,6 +34,12 @@ pub fn Viewer.must_be_designer(self) {
   }
 }
 
+pub fn Viewer.must_see_trace(self) {
+  if not (@role.is_instructor or @role.is_designer) {
+    fail error.forbidden("only the instructor and the designer may", code: "not_instructor")
+  }
+}
+
 // Opens one of this playtest's rows.
 pub fn Viewer.open<T>(self, stored: Private<T>) -> read T {
   stored.read(@reader) else panic("a playtest's rows are stored under its id")

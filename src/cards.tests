@@ -21,4 +21,5 @@ const all: List<Str> = [
   `{"name":"Doom","effects":[{"do":"lose","counter":"life","amount":10},{"do":"draw"}]}`,
   `{"name":"Deny","is_response":true,"effects":[{"do":"cancel"}]}`,
   `{"name":"Salve","is_response":true,"effects":[{"do":"gain","counter":"life","amount":3}]}`,
+  `{"name":"Spend","effects":[{"do":"gain","counter":"gold"},{"do":"lose","counter":"gold","amount":3}]}`,
 ]

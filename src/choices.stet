@@ -2,6 +2,7 @@
 import ./action { Seat, Target }
 import ./design { CardId, Design }
 import ./game { Board, Question }
+import ./issues { Remedy }
 
 pub type Choice =
   | pass
@@ -10,6 +11,7 @@ pub type Choice =
   | respond(Seat, CardId)
   | aim(Size, Target)
   | discard(Seat, CardId)
+  | remedy(Remedy)
 
 // `hand` is that of whoever is asked. It's the only hidden thing that this can see.
 pub fn list(design: Design, board: Board, question: Question, hand: [CardId]) -> List<Choice> {
@@ -21,6 +23,7 @@ pub fn list(design: Design, board: Board, question: Question, hand: [CardId]) ->
     }
     :player(_, :target(at)) => targets(board, at).map(target => Choice.aim(at, target))
     :player(seat, :discard) => Set.of(hand).map(card => Choice.discard(seat, card))
+    :designer(issue) => issue.remedies().map(remedy => Choice.remedy(remedy))
   }
 }
 

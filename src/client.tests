@@ -15,7 +15,7 @@ pub fn log_in(name: Str) -> TestClient {
 // Dee is the designer and Ivy the instructor. Ann and Bo play.
 pub data Class { dee: TestClient, ivy: TestClient, ann: TestClient, bo: TestClient, design: Text }
 
-const class_cards = "Blank Idol Spark Heal Study Rob Smash Doom"
+const class_cards = "Blank Idol Spark Heal Study Rob Smash Doom Spend"
 
 pub fn enroll(prefix: Str = "") -> Class {
   dee = sign_up("{prefix}dee")

@@ -4,6 +4,7 @@ part design_check
 import error { Sentence }
 import json { Json }
 import unicode
+import ./issues { Issue, Remedy }
 
 pub type Name = Text
   where 1 <= it.char_count() <= 60 and not unicode.trim(it).is_empty(), "needs 1 to 60 characters"
@@ -22,6 +23,14 @@ pub data Design is Json {
   counters: List<Counter> where it.size <= 16 = [],
   cards: List<Card> where it.size <= max_deck_size = [],
   starting_hand: CardCount = 0,
+  rules: Rules = Rules {},
+}
+
+// The design's answers to common issues. Where it has none, play pauses for a ruling.
+pub data Rules {
+  below_zero: Remedy? = none,
+  empty_deck: Remedy? = none,
+  lost_target: Remedy? = none,
 }
 
 // A part of each turn. Its effects happen, and then the active player plays up to `plays` cards.
@@ -84,6 +93,14 @@ pub data Pattern {
 }
 
 pub type Whose = you | opponent | anyone
+
+pub fn Rules.remedy_for(self, issue: Issue) -> Remedy? {
+  match issue {
+    :below_zero => @below_zero
+    :empty_deck => @empty_deck
+    :lost_target => @lost_target
+  }
+}
 
 pub fn Counter.ends_game(self, value: Int) -> Bool {
   mark = @ends_at else return false

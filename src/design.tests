@@ -82,3 +82,8 @@ test "a counter ends the game at its mark, or past it" {
   expect [-1, 0, 1, 11].map(value => life.ends_game(value)) == [true, true, false, false]
   expect [-1, 4, 5, 6].map(value => points.ends_game(value)) == [false, false, true, true]
 }
+
+test "a rule has to suit its issue" {
+  expect fault(main_phase + `,"rules":{"empty_deck":"end_game"}`) is none
+  expect fault(main_phase + `,"rules":{"empty_deck":"stop_at_zero"}`) == "rules.empty_deck"
+}

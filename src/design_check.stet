@@ -20,6 +20,11 @@ pub fn Design.check(self) {
     demand(counter.ends_at != counter.start, "counters[{at}].ends_at", "must differ from start")
   }
 
+  for issue in Issue.all {
+    remedy = @rules.remedy_for(issue) else continue
+    demand(issue.remedies().has(remedy), "rules.{issue.name}", "this doesn't answer that issue")
+  }
+
   for at, phase in @phases { @check_effects(phase.effects, "phases[{at}]") }
   for at, card in @cards { @check_card(card, "cards[{at}]") }
 }

@@ -2,6 +2,7 @@
 import ./action { Action, InPlay, Seat, Target }
 import ./chain { Chain }
 import ./design { CardId, Design, Name, Phase }
+import ./issues { Issue }
 import ./piles { Piles }
 
 // What never changes during a game. `players` has their names, in turn order.
@@ -18,6 +19,7 @@ pub data Board {
   phase: Size = 0,
   plays_left: Size = 0,
   chain: Chain = Chain(),
+  resolving: Resolution? = none,
   discarding: Discarding? = none,
   declined: Size? = none,  // While players may respond, how many in a row haven't.
   stage: Stage = :running,
@@ -27,13 +29,16 @@ pub data Board {
 // `counters` is in the order of `Design.counters`.
 pub data Player { counters: List<Int>, discards: List<CardId> = [] }
 
+// The effect at this position of the chain has begun to resolve, and would do `action`.
+pub data Resolution { at: Size, action: Action }
+
 // Cards that a player still has to choose, for an effect that has just resolved.
 pub data Discarding { seat: Seat, count: Size }
 
 // A game is only `running` while the referee works on it.
 pub type Stage = running | asking(Question) | over(Text)
 
-pub type Question = player(Seat, Ask)
+pub type Question = player(Seat, Ask) | designer(Issue)
 pub type Ask = play | respond | target(Size) | discard
 
 // Someone's part in a playtest. One person may have several.
@@ -41,15 +46,31 @@ pub data Role { seat: Seat? = none, is_designer: Bool = false, is_instructor: Bo
 
 // A line of the log, which everyone in the playtest may read.
 pub data Entry { turn: Int, phase: Name, kind: EntryKind, effect: Int?, text: Text }
-pub type EntryKind = phase | played | added | aimed | resolved | canceled | discarded | over
+
+pub type EntryKind =
+  | phase
+  | played
+  | added
+  | aimed
+  | resolved
+  | canceled
+  | discarded
+  | paused
+  | ruled
+  | over
 
 pub fn Question.is_for(self, role: Role) -> Bool {
   match self {
     :player(seat, _) => role.seat == seat
+    :designer(_) => role.is_designer
   }
 }
 
 pub fn Board.active(self) -> Seat { (@turn - 1) % @players.size }
+
+pub fn Board.resolution(self) -> read Resolution {
+  @resolving else panic("this is only called while an effect resolves")
+}
 
 pub fn Board.has_target(self, target: Target) -> Bool {
   match target {

@@ -16,11 +16,17 @@ import ./piles
 import ./playtests
 import ./referee
 import ./seating
+import ./trace
 import ./view
 import ./state { database }
 
-// A stored row can only be read through these, and each claims whom it lets in.
-claim never uses private_rows.read_as except [access.read_design, access.viewer_for]
+// A stored row can only be read through the first two, which claim whom they let in, and by the
+// store's rules.
+claim never uses private_rows.read_as except [
+  access.read_design,
+  access.viewer_for,
+  state.State.rules,
+]
 
 // A hand is only looked at to show it to its holder, or to take their answer.
 claim never uses piles.Piles.hand except [view.of, referee.Referee.answer]
@@ -30,6 +36,7 @@ fn add_routes(edit router: http.Router<Text>) {
   designs.add_routes(edit router)
   seating.add_routes(edit router)
   playtests.add_routes(edit router)
+  trace.add_routes(edit router)
   router.health("/healthz", () => true)
 }
 

@@ -101,6 +101,48 @@ test "a game goes on from its open prompt after a crash, until it's stopped" wit
   })
 }
 
+test "the trace has every ruling that was needed, even one that was never made" with scenarios {
+  with_server(() => {
+    class = enroll()
+    path = class.start("Spend Study", "Blank Blank")
+    expect choose(class.ann, path, "Spend").text_at("waiting_for.kind") == "ruling"
+    ruling = `{"prompt":2,"choice":1,"note":"Debts are fun."}`
+    expect class.ann.post("{path}/answers", ruling).status() == 403
+    expect class.ivy.post("{path}/answers", ruling).status() == 403
+    expect class.dee.post("{path}/answers", ruling).int_at("players.0.counters.gold") == -2
+    expect class.ann.post("{path}/answers", `{"prompt":3,"choice":0,"note":"a"}`).status() == 400
+    _ = choose(class.ann, path, "Study")
+    _ = class.dee.post("{path}/stop", "")
+
+    kill()
+    start([])
+    seen = class.ivy.get("{path}/trace")
+    expect seen.int_at("items.size") == 2 and seen.text_at("items.0.issue") == "below_zero"
+    expect seen.text_at("items.0.decision.text") == "Go below zero"
+    expect seen.text_at("items.0.decision.note") == "Debts are fun."
+    expect seen.text_at("items.1.issue") == "empty_deck"
+      and seen.int_at("items.1.pending.size") == 2
+    expect not seen.json_at("items.1").contains("decision")
+
+    entry = seen.int_at("items.1.log_entry") - 1
+    expect class.ivy.get("{path}/log").text_at("items.{entry}.text")
+      == seen.text_at("items.1.question")
+    expect class.ivy.get("/playtests").int_at("items.0.rulings_needed") == 2
+    expect class.ann.get("{path}/trace").status() == 403
+  })
+}
+
+test "a designer who plays gets both kinds of prompt, and sees no other hand" with scenarios {
+  with_server(() => {
+    enrolled = enroll()
+    class = Class { ..enrolled, ann: enrolled.dee }
+    path = class.start("Spend Blank", "Doom Doom")
+    paused = choose(class.dee, path, "Spend")
+    expect paused.text_at("prompt.options.0.text") == "Stop at zero" and not paused.contains("Doom")
+    expect choose(class.dee, path, "Stop at zero").text_at("prompt.options.1.text") == "Play Blank"
+  })
+}
+
 test "of several answers at once to one prompt, only one counts" with scenarios {
   with_server(() => {
     class = enroll()
@@ -152,6 +194,11 @@ fn set_up_customer(name: Str) -> Customer {
   class = enroll(name)
   path = class.start("Spark Heal Doom", "")
   _ = choose(class.ann, path, "Heal")
+
+  paused = class.start("Spend Spend", "")
+  _ = choose(class.ann, paused, "Spend")
+  _ = choose(class.dee, paused, "Stop at zero")
+  _ = choose(class.ann, paused, "Spend")
   _ = class.dee.post(class.start("", "") + "/stop", "")
   spare = log_in(class.dee.name)
   Customer {

@@ -30,6 +30,7 @@ fn open_question(duel: Referee) -> Question {
 pub fn role_asked(duel: Referee) -> Role {
   match open_question(duel) {
     :player(seat, _) => Role { seat }
+    :designer(_) => Role { is_designer: true }
   }
 }
 
@@ -38,6 +39,7 @@ pub fn asked(duel: Referee) -> Text {
   if duel.board.stage is :over(why) { return "over: {why}" }
   match open_question(duel) {
     :player(seat, ask) => "{names[seat]}: {ask.kind()}"
+    :designer(issue) => "designer: {issue.name}"
   }
 }
 
@@ -62,3 +64,8 @@ pub fn logged(duel: Referee, kind: EntryKind) -> List<Text> {
 }
 
 pub fn life(duel: Referee) -> List<Int> { duel.board.players.map(player => player.counters[0]) }
+
+pub fn gold(duel: Referee) -> List<Int> { duel.board.players.map(player => player.counters[1]) }
+
+// The members of a design that has these rules.
+pub fn with_rules(rules: Str) -> Text { cards.one_phase + `,"rules":{` + rules + "}" }

@@ -9,7 +9,8 @@ import ./design { Design }
 import ./game { Entry, EntryKind }
 import ./paging { Listing, Wanted }
 import ./referee { Referee, Refusal }
-import ./state { database, State }
+import ./state { database, Decision, Note, State }
+import ./trace
 import ./view { View }
 
 pub fn add_routes(edit router: http.Router<Text>) {
@@ -22,10 +23,11 @@ pub fn add_routes(edit router: http.Router<Text>) {
 }
 
 // Saves what the referee has done.
-pub fn save(edit state: State, id: Str, done: Referee) {
+pub fn save(edit state: State, id: Str, done: Referee, now: Moment) {
   state.games.put(id, Private(id, done.game()))
   written = state.log.count_under(id)
   for at, entry in done.log { state.log.insert((id, written + at + 1), Private(id, entry)) }
+  trace.add_if_paused(edit state, id, done, now)
 }
 
 data Summary is Json {
@@ -34,6 +36,7 @@ data Summary is Json {
   designer: Text,
   instructor: Text,
   players: List<Text>,
+  rulings_needed: Int,
   is_over: Bool,
   waits_for_you: Bool,
 }
@@ -51,6 +54,7 @@ fn list(caller: SignedIn<Text>, request: Request, wanted: Wanted) -> Listing<Sum
         designer: playtest.designer,
         instructor: playtest.instructor,
         players: playtest.setup.players,
+        rulings_needed: state.rulings.count_under(id),
         is_over: stage is :over(_),
         waits_for_you: stage is :asking(question) and question.is_for(viewer.role),
       }
@@ -83,26 +87,34 @@ fn show_log(caller: SignedIn<Text>, request: Request, id: Str, wanted: Wanted) -
   })
 }
 
-data Answer is Json { prompt: Int, choice: Int }
+// With a ruling, `note` tells the instructor why.
+data Answer is Json { prompt: Int, choice: Int, note: Note = "" }
 
 fn answer(caller: SignedIn<Text>, request: Request, id: Str, given: Answer) -> Response {
-  database.write(request, caller, (state, _) => {
+  database.write(request, caller, (state, tx) => {
     viewer = access.viewer_for(state, caller, id)
     var playing = resume(state, viewer)
+    is_ruling = playing.board.stage is :asking(:designer(_))
     playing.answer(viewer.role, given.prompt, given.choice) catch e { fail refused(e) }
     check_room(state, id)
-    save(edit state, id, playing)
+    error.check(is_ruling or given.note.is_empty(), "only a ruling takes a note")
+    if is_ruling {
+      decision = Decision { choice: given.choice, note: given.note, at: tx.now }
+      state.decisions.insert((id, given.prompt), Private(id, decision))
+    }
+
+    save(edit state, id, playing, tx.now)
     http.json_of(200, view.of(playing.setup, playing.game(), viewer.role))
   })
 }
 
 fn stop(caller: SignedIn<Text>, request: Request, id: Str) -> Response {
-  database.write(request, caller, (state, _) => {
+  database.write(request, caller, (state, tx) => {
     viewer = access.viewer_for(state, caller, id)
     viewer.must_be_designer()
     var playing = resume(state, viewer)
     playing.stop() catch e { fail refused(e) }
-    save(edit state, id, playing)
+    save(edit state, id, playing, tx.now)
     http.json_of(200, view.of(playing.setup, playing.game(), viewer.role))
   })
 }

@@ -1,11 +1,14 @@
 // Runs a game from one question to the next. It uses no port, so the same answers always lead to
 // the same game.
-part resolving
+part resolving, rulings
 
 import ./action { Action, InPlay, Pending, Seat, Target }
 import ./choices { Choice }
 import ./design { CardId, Effect, Name }
-import ./game { Board, Discarding, Entry, EntryKind, Game, Player, Question, Role, Setup }
+import ./game {
+  Board, Discarding, Entry, EntryKind, Game, Player, Question, Resolution, Role, Setup,
+}
+import ./issues { Issue, Remedy }
 import ./piles { Piles }
 import ./wording
 
@@ -58,6 +61,10 @@ pub fn Referee.answer(edit self, role: Role, prompt: Int, choice: Int) {
   chosen =
     choices.list(@setup.design, @board, question, hand).get(choice) else fail Refusal.no_such_choice
 
+  if question is :designer(_) {
+    @record(:ruled, "The designer rules: {wording.choice(@setup, @board, chosen)}")
+  }
+
   @board.stage = :running
   @apply(chosen)
   @advance()
@@ -81,6 +88,7 @@ fn Referee.apply(edit self, chosen: Choice) {
     :respond(seat, card) => @play(seat, card)
     :aim(at, target) => @aim(at, target)
     :discard(seat, card) => @discard(seat, card)
+    :remedy(remedy) => @remedy(remedy)
   }
 }
 
@@ -96,12 +104,13 @@ fn Referee.advance(edit self) {
 fn Referee.step(edit self) {
   if @board.discarding is some(owed) { return @ask(:player(owed.seat, :discard)) }
   if @board.chain.is_over() { return @continue_turn() }
+  if @board.resolving is not none { return @continue_resolving() }
 
   stack = @board.chain.stack()
   unaimed = stack.first_where(at => @board.chain.links[at].effect.action.target is :unchosen(_))
   if unaimed is some(at) { return @find_target(at) }
   if @board.declined is some(count) { return @offer_response(stack[0], count) }
-  @resolve(stack[0])
+  @begin_resolving(stack[0])
 }
 
 // Goes round the table, ending with the controller of the effect that would resolve next. Anyone

@@ -1,4 +1,4 @@
-import ./playing { asked, deal, life, logged, options, say }
+import ./playing { asked, deal, gold, life, logged, options, say, with_rules }
 
 test "turns go round the table, and stop at each phase that allows plays" {
   phases = `"phases":[{"name":"dawn"},{"name":"day","plays":2},{"name":"dusk","plays":1}]`
@@ -124,4 +124,55 @@ test "nobody responds to a phase's own effects" {
   var duel = deal(["Blank", "Deny"], phases)
   say(edit duel, ["Blank"])
   expect asked(duel) == "bo: play" and life(duel) == [11, 11]
+}
+
+test "a counter that would go below zero waits for the designer, unless the design has a rule" {
+  (ruling, rule, left) = each(
+    ("Stop at zero", "stop_at_zero", 0),
+    ("Go below", "go_below_zero", -2),
+    ("Cancel", "cancel_effect", 1),
+  )
+
+  var duel = deal(["Spend", "Blank"])
+  say(edit duel, ["Spend"])
+  expect asked(duel) == "designer: below_zero" and gold(duel) == [1, 0]
+  expect duel.answer(Role { seat: 0 }, duel.board.prompt, 0) fails :not_asked
+  say(edit duel, [ruling])
+  expect gold(duel) == [left, 0] and asked(duel) == "ann: play"
+
+  var ruled = deal(["Spend", "Blank"], with_rules(`"below_zero":"` + rule + `"`))
+  say(edit ruled, ["Spend"])
+  expect gold(ruled) == [left, 0] and logged(ruled, :paused).is_empty()
+}
+
+test "a loss that ends the game needs no ruling" {
+  var duel = deal(["Spark", "Doom"])
+  say(edit duel, ["Spark", "Pass", "Doom"])
+  expect asked(duel) == "over: bo has -2 life"
+}
+
+test "drawing more than the deck has waits for the designer" {
+  var duel = deal(["Study / Blank", "Blank"])
+  say(edit duel, ["Study"])
+  expect logged(duel, :paused)
+    == ["#1 (Study) says: ann draws 2 cards, but the deck has too few. What happens?"]
+
+  (ruling, next) = each(
+    ("Draw what", "ann: discard"),
+    ("Cancel", "ann: play"),
+    ("End", "over: The game was ended at #1 (Study)"),
+  )
+
+  say(edit duel, [ruling])
+  expect asked(duel) == next and logged(duel, :ruled).size == 1
+}
+
+test "an effect whose target has gone waits for the designer" {
+  var duel = deal(["Spark Deny", "Deny Salve"])
+  say(edit duel, ["Spark", "Salve", "Deny", "bo's #2", "Deny", "bo's #2"])
+  expect asked(duel) == "designer: lost_target"
+
+  (ruling, left) = each(("Cancel", 8), ("Choose another", 10))
+  say(edit duel, [ruling])
+  expect life(duel) == [10, left] and asked(duel) == "ann: play"
 }

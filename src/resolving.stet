@@ -30,15 +30,22 @@ fn Referee.aim(edit self, at: Size, target: Target) {
   @record_effect(:aimed, at, wording.effect(@setup, @board, at))
 }
 
-fn Referee.resolve(edit self, at: Size) {
-  done = copy @board.chain.links[at].effect.action
-  if not @board.has_target(done.target) { return @cancel(at, "its target is gone") }
-  @perform(at, done)
+fn Referee.begin_resolving(edit self, at: Size) {
+  @board.resolving = Resolution { at, action: @board.chain.links[at].effect.action }
+}
+
+fn Referee.continue_resolving(edit self) {
+  done = copy @board.resolution().action
+  if not @board.has_target(done.target) { return @settle(:lost_target) }
+  if @obstacle(done) is some(issue) { return @settle(issue) }
+  @perform(done)
 }
 
 // The only place where an effect happens. It's marked as resolved first, which the chain refuses
 // for an effect that has already ended.
-fn Referee.perform(edit self, at: Size, take done: Action) {
+fn Referee.perform(edit self, take done: Action) {
+  at = @board.resolution().at
+  @board.resolving = none
   @board.chain.end(at, :resolved)
   if done.target is :player(seat) {
     sizes = @piles.sizes()[seat]
@@ -87,7 +94,14 @@ fn Referee.cancel(edit self, at: Size, why: Str) {
   @record_effect(:canceled, at, "{wording.title(@board, at)} is canceled: {why}")
 }
 
+fn Referee.cancel_resolution(edit self, why: Str) {
+  at = @board.resolution().at
+  @board.resolving = none
+  @cancel(at, why)
+}
+
 fn Referee.cancel_chain(edit self, why: Str) {
+  @board.resolving = none
   for at in @board.chain.pending() { @cancel(at, why) }
 }
 

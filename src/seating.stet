@@ -54,7 +54,7 @@ fn start(caller: SignedIn<Text>, request: Request, new: NewPlaytest) -> Response
     setup = Setup { design, players: players.map(player => player.name) }
     playtest = Playtest { setup, designer: designer.name, instructor: instructor.name }
     state.playtests.insert(id, Private(id, playtest))
-    playtests.save(edit state, id, referee.start(setup, decks))
+    playtests.save(edit state, id, referee.start(setup, decks), tx.now)
     Created(Started { id }).respond()
   })
 }

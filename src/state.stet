@@ -4,9 +4,27 @@ import server/saved_state { Tx }
 import server/store
 import ./design { Design }
 import ./game { Entry, Game, Role, Setup }
+import ./issues { Issue }
 
 // `setup` has its own copy of the design, so a revision doesn't change a game in play.
 pub data Playtest { setup: Setup, designer: Text, instructor: Text }
+
+// A ruling that was needed, as it was put to the designer.
+pub data Ruling {
+  issue: Issue,
+  turn: Int,
+  phase: Text,
+  question: Text,
+  options: List<Text>,
+  pending: List<Text>,
+  log_entry: Int,
+  asked_at: Moment,
+}
+
+pub type Note = Text where it.char_count() <= 2_000
+
+// `choice` is a position in its Ruling's options.
+pub data Decision { choice: Int, note: Note, at: Moment }
 
 pub data RoleIndexes { designer: store.Index<Text> }
 
@@ -27,6 +45,10 @@ pub type State {
   pub playtests: store.Table<Text, Private<Playtest>> = store.Table(),
   pub games: store.Table<Text, Private<Game>> = store.Table(),
   pub log: store.Table<(Text, Int), Private<Entry>> = store.Table(),
+
+  // By playtest and prompt.
+  pub rulings: store.Table<(Text, Int), Private<Ruling>> = store.Table(),
+  pub decisions: store.Table<(Text, Int), Private<Decision>> = store.Table(),
 }
 
 pub State is store.Tables
@@ -38,7 +60,7 @@ pub State is saved_state.Stored {
 
   fn rules(before: State, after: State, edit tx: Tx) {
     // A new table won't compile until it's listed here.
-    State { designs, roles, playtests, games, log } = after
+    State { designs, roles, playtests, games, log, rulings, decisions } = after
 
     only_own = designs.all_changes(before.designs, ((owner, _), _, _) => owner == tx.user_id)
       and designs.all_new_values(before.designs, row => row.owner, id => id == tx.user_id)
@@ -57,6 +79,30 @@ pub State is saved_state.Stored {
     by_participant = games.all_changes(before.games, (id, _, _) => roles.has((tx.user_id, id)))
     tx.guard_rule("only someone in a playtest can change its game", by_participant)
     tx.guard_rule("the log is only added to", log.all_old_rows(before.log, _ => false))
+
+    trace_is_kept = rulings.all_old_rows(before.rulings, _ => false)
+      and decisions.all_old_rows(before.decisions, _ => false)
+    tx.guard_rule("the trace is only added to", trace_is_kept)
+
+    by_designer = decisions.all_changes(before.decisions, (key, _, _) => {
+      before.rulings.has(key) and roles.get((tx.user_id, key.0)) is some(role) and role.is_designer
+    })
+
+    tx.guard_rule("only the designer decides a ruling", by_designer)
+
+    // A game whose prompt has moved on from a pause got its answer.
+    is_traced = games.all_changes(before.games, (id, was, now) => {
+      reader = private_rows.read_as(id)
+      board = now?.read(reader)?.board else return false
+      is_paused = board.stage is :asking(:designer(_))
+      was_decided = was?.read(reader)?.board is some(earlier)
+        and earlier.stage is :asking(:designer(_))
+        and earlier.prompt != board.prompt
+      (not is_paused or rulings.has((id, board.prompt)))
+        and (not was_decided or decisions.has((id, board.prompt - 1)))
+    })
+
+    tx.guard_rule("every pause and every decision is on the trace", is_traced)
 
     tx.guard_rule(
       "a designer has at most 1,000 playtests",

@@ -1,16 +1,20 @@
 // These tests break each rule in `State.rules` on purpose. The routes never do, so nothing else
 // would notice if a rule were weakened or removed.
 import ./design { Phase }
+import ./game { Stage }
 import ./referee
 
 const duel = Design { name: "Duel", phases: [Phase { name: "main", plays: 1 }] }
 
 // Returns whether the rules let `user_id` make this edit, starting from a State in which Dee has
-// one design and one playtest.
+// one design and one playtest, which waits for her ruling.
 fn is_allowed(user_id: Str, make_edit: fn(edit State)) -> Bool {
   var before = State {}
   add_design(edit before, "dee", 0)
   add_playtest(edit before, "0")
+  before.roles.put(("ann", "0"), Role { seat: 0 })
+  set_stage(edit before, "0", 1, paused)
+  add_ruling(edit before, 1)
   var after = copy before, tx = saved_state.fake_tx(user_id, Moment.epoch())
   make_edit(edit after)
   saved_state.run_rules(before, after, edit tx)
@@ -28,6 +32,35 @@ fn add_playtest(edit state: State, id: Str) {
   state.playtests.put(id, Private(id, Playtest { setup, designer: "dee", instructor: "ivy" }))
   state.games.put(id, Private(id, started.game()))
   state.log.put((id, 1), Private(id, started.log[0]))
+}
+
+const paused: Stage = :asking(:designer(:empty_deck))
+
+fn set_stage(edit state: State, id: Str, prompt: Int, stage: Stage) {
+  var changed = referee.start(Setup { design: duel, players: ["ann", "bo"] }, [[], []]).game()
+  changed.board.prompt = prompt
+  changed.board.stage = stage
+  state.games.put(id, Private(id, changed))
+}
+
+fn add_ruling(edit state: State, prompt: Int) {
+  ruling = Ruling {
+    issue: :empty_deck,
+    turn: 1,
+    phase: "main",
+    question: "What happens?",
+    options: [],
+    pending: [],
+    log_entry: 1,
+    asked_at: Moment.epoch(),
+  }
+
+  state.rulings.put(("0", prompt), Private("0", ruling))
+}
+
+fn decide(edit state: State, prompt: Int) {
+  decision = Decision { choice: 0, note: "", at: Moment.epoch() }
+  state.decisions.put(("0", prompt), Private("0", decision))
 }
 
 test "a designer can change only their own designs" {
@@ -49,12 +82,30 @@ test "nobody joins or leaves a playtest, and its design stays" {
 }
 
 test "only someone in a playtest can change its game, and nobody its log" {
-  expect is_allowed("dee", state => state.games.remove("0"))
-  expect not is_allowed("eve", state => state.games.remove("0"))
+  expect is_allowed("dee", state => set_stage(edit state, "0", 1, :over("stopped")))
+  expect not is_allowed("eve", state => set_stage(edit state, "0", 1, :over("stopped")))
   expect not is_allowed("dee", state => state.log.remove(("0", 1)))
 }
 
 test "a designer has at most 1,000 playtests" {
   expect is_allowed("dee", state => for i in 1..1_000 { add_playtest(edit state, "{i}") })
   expect not is_allowed("dee", state => for i in 1..1_001 { add_playtest(edit state, "{i}") })
+}
+
+test "only the designer decides a ruling, and none is removed" {
+  expect is_allowed("dee", state => decide(edit state, 1))
+  expect not is_allowed("ann", state => decide(edit state, 1))
+  expect not is_allowed("dee", state => decide(edit state, 2))
+  expect not is_allowed("dee", state => state.rulings.remove(("0", 1)))
+}
+
+test "a game can't pause, or go on from a pause, without a trace of it" {
+  (is_decided, is_traced) = (each(true, false), each(true, false))
+  allowed = is_allowed("dee", state => {
+    set_stage(edit state, "0", 2, paused)
+    if is_decided { decide(edit state, 1) }
+    if is_traced { add_ruling(edit state, 2) }
+  })
+
+  expect allowed == (is_decided and is_traced)
 }

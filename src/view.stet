@@ -71,9 +71,10 @@ fn player(setup: Setup, board: Board, seat: Seat, sizes: Sizes) -> PlayerView {
   }
 }
 
-pub fn waiting(setup: Setup, question: Question) -> Waiting {
+fn waiting(setup: Setup, question: Question) -> Waiting {
   match question {
     :player(seat, ask) => Waiting { player: setup.players[seat], kind: ask.kind() }
+    :designer(_) => Waiting { player: none, kind: "ruling" }
   }
 }
 

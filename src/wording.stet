@@ -2,6 +2,7 @@
 import ./action { Action, Target }
 import ./choices { Choice }
 import ./game { Board, Question, Setup }
+import ./issues { Issue, Remedy }
 
 pub fn question(setup: Setup, board: Board, asked: Question) -> Text {
   match asked {
@@ -9,7 +10,30 @@ pub fn question(setup: Setup, board: Board, asked: Question) -> Text {
     :player(_, :respond) => "Respond to {effect(setup, board, board.chain.stack()[0])}, or pass."
     :player(_, :target(at)) => "Choose the target of {effect(setup, board, at)}."
     :player(_, :discard) => "Choose a card to discard."
+    :designer(open) => issue(setup, board, open)
   }
+}
+
+pub fn issue(setup: Setup, board: Board, open: Issue) -> Text {
+  match open {
+    :below_zero => "{resolving(setup, board)}, which would leave less than zero. What happens?"
+    :empty_deck => "{resolving(setup, board)}, but the deck has too few. What happens?"
+    :lost_target => "{resolving(setup, board)}, but that target is gone. What happens?"
+  }
+}
+
+fn resolving(setup: Setup, board: Board) -> Text {
+  resolution = board.resolution()
+  "{title(board, resolution.at)} says: {action(setup, board, resolution.action)}"
+}
+
+table remedy(chosen: Remedy) -> Str {
+  :stop_at_zero      => "Stop at zero"
+  :go_below_zero     => "Go below zero"
+  :draw_what_is_left => "Draw what is left"
+  :choose_again      => "Choose another target"
+  :cancel_effect     => "Cancel this effect"
+  :end_game          => "End the game"
 }
 
 pub fn choice(setup: Setup, board: Board, chosen: Choice) -> Text {
@@ -19,6 +43,7 @@ pub fn choice(setup: Setup, board: Board, chosen: Choice) -> Text {
     :aim(_, :effect(at)) => effect(setup, board, at)
     :aim(_, aimed) => target(setup, board, aimed)
     :discard(_, card) => "Discard {setup.card_name(card)}"
+    :remedy(way_out) => remedy(way_out)
   }
 }
 

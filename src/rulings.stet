@@ -1,0 +1,54 @@
+// Pausing for the designer, and doing what they or the design's rules say.
+part of referee
+
+// Follows the design's rule for this issue, or pauses if it has none.
+fn Referee.settle(edit self, issue: Issue) {
+  match @setup.design.rules.remedy_for(issue) {
+    some(remedy) => @remedy(remedy)
+    none => @pause(issue)
+  }
+}
+
+fn Referee.pause(edit self, issue: Issue) {
+  @record(:paused, wording.issue(@setup, @board, issue))
+  @ask(:designer(issue))
+}
+
+fn Referee.remedy(edit self, remedy: Remedy) {
+  match remedy {
+    :stop_at_zero => {
+      var done = copy @board.resolution().action
+      done.amount = min(done.amount, max(@counter_value(done), 0))
+      @perform(done)
+    }
+    :go_below_zero | :draw_what_is_left => @perform(@board.resolution().action)
+    :choose_again => {
+      (at, verb) = (@board.resolution().at, @board.resolution().action.verb)
+      @board.resolving = none
+      @board.chain.aim(at, :unchosen(if verb is :destroy { :cards } else { :effects }))
+    }
+    :cancel_effect => @cancel_resolution("it can't be carried out as written")
+    :end_game => @end_game("The game was ended at {wording.title(@board, @board.resolution().at)}")
+  }
+}
+
+// Returns what keeps this action from being carried out as it's written.
+fn Referee.obstacle(self, done: Action) -> Issue? {
+  :player(seat) = done.target else return none
+  if done.verb is :draw and done.amount > @piles.sizes()[seat].deck { return :empty_deck }
+  if done.verb is not :lose or done.amount == 0 { return none }
+
+  // A loss that ends the game needs no ruling on what would be left.
+  left = @counter_value(done) - done.amount
+  is_final = @setup.design.counters[@setup.counter_of(done)].ends_game(left)
+  if left < 0 and (not is_final or @setup.design.rules.below_zero is not none) {
+    :below_zero
+  } else {
+    none
+  }
+}
+
+fn Referee.counter_value(self, change: Action) -> Int {
+  :player(seat) = change.target else panic("a gain or a loss is a player's")
+  @board.players[seat].counters[@setup.counter_of(change)]
+}

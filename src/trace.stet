@@ -1,0 +1,72 @@
+// The instructor's trace: every ruling that a playtest needed, and what the designer decided.
+import json { Json }
+import server/http { Request, SignedIn }
+import server/private_rows { Private }
+import server/verbs { Verbs }
+import ./access
+import ./choices
+import ./issues { Issue }
+import ./paging { Listing, Wanted }
+import ./referee { Referee }
+import ./state { database, Decision, Ruling, State }
+import ./wording
+
+pub fn add_routes(edit router: http.Router<Text>) { router.read("GET /playtests/:id/trace", show) }
+
+// The log has the rest of a long chain.
+const pending_shown = 20
+
+// Call this once the log is saved. A ruling is on the trace as soon as it's needed, so it stays
+// there even if the designer never makes it.
+pub fn add_if_paused(edit state: State, id: Str, done: Referee, now: Moment) {
+  :asking(:designer(issue)) = done.board.stage else return
+  (setup, board) = (done.setup, done.board)
+  offered = choices.list(setup.design, board, :designer(issue), [])
+  ruling = Ruling {
+    issue,
+    turn: board.turn,
+    phase: setup.phase(board).name,
+    question: wording.issue(setup, board, issue),
+    options: offered.map(choice => wording.choice(setup, board, choice)),
+    pending: board.chain.pending()
+      .first_items(pending_shown)
+      .map(at => wording.effect(setup, board, at)),
+    log_entry: state.log.count_under(id),
+    asked_at: now,
+  }
+
+  state.rulings.insert((id, board.prompt), Private(id, ruling))
+}
+
+data Traced is Json {
+  prompt: Int,
+  issue: Issue,
+  turn: Int,
+  phase: Text,
+  question: Text,
+  options: List<Text>,
+  pending: List<Text>,
+  log_entry: Int,
+  asked_at: Moment,
+  decision: Decided?,
+}
+
+data Decided { text: Text, note: Text, at: Moment }
+
+fn show(caller: SignedIn<Text>, request: Request, id: Str, wanted: Wanted) -> Listing<Traced> {
+  database.read(request, state => {
+    viewer = access.viewer_for(state, caller, id)
+    viewer.must_see_trace()
+    rows = state.rulings.all().under(id)
+    paging.listing(rows.page(wanted.from, wanted.limit, (key, stored) => {
+      decision = state.decisions.get(key).map(row => viewer.open(row))
+      traced(key.1, viewer.open(stored), decision)
+    }))
+  })
+}
+
+fn traced(prompt: Int, ruling: Ruling, made: Decision?) -> Traced {
+  Ruling { issue, turn, phase, question, options, pending, log_entry, asked_at } = ruling
+  decision = made.map(it => Decided { text: options[it.choice], note: it.note, at: it.at })
+  Traced { prompt, issue, turn, phase, question, options, pending, log_entry, asked_at, decision }
+}
