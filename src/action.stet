@@ -16,13 +16,13 @@ pub data Action { verb: Verb, counter: Name?, amount: Size, target: Target }
 // `source` is the name of the card or the phase that it came from.
 pub data Pending { source: Name, controller: Seat, action: Action }
 
-// Returns what `effect` does for `controller`.
-pub fn from_effect(effect: Effect, controller: Seat) -> Action {
+// Returns what `effect` does for `controller`. Only a trigger or a replacement has a `that_player`.
+pub fn from_effect(effect: Effect, controller: Seat, that_player: Seat? = none) -> Action {
   target: Target = match (effect.do, effect.who else :you) {
     (:destroy, _) => :unchosen(:cards)
     (:cancel, _) => :unchosen(:effects)
     (_, :you) => :player(controller)
-    (_, :that_player) => panic("a checked design has that_player only where there's an event")
+    (_, :that_player) => :player(that_player else panic("a checked design has an event here"))
     (_, :chosen_player) => :unchosen(:players)
     (_, :chosen_opponent) => :unchosen(:opponents)
   }

@@ -22,4 +22,16 @@ const all: List<Str> = [
   `{"name":"Deny","is_response":true,"effects":[{"do":"cancel"}]}`,
   `{"name":"Salve","is_response":true,"effects":[{"do":"gain","counter":"life","amount":3}]}`,
   `{"name":"Spend","effects":[{"do":"gain","counter":"gold"},{"do":"lose","counter":"gold","amount":3}]}`,
+  `{"name":"Leech","triggers":[{"when":{"event":"lose"},"effect":{"do":"gain","counter":"life","of_event":{}}}]}`,
+  `{"name":"Toll","triggers":[{"when":{"event":"lose"},"effect":{"do":"gain","counter":"gold"}}]}`,
+  `{"name":"Mine","triggers":[{"when":{"event":"phase","who":"you"},"effect":{"do":"gain","counter":"gold"}}]}`,
+  `{"name":"Trap","triggers":[{"when":{"event":"play"},"effect":{"do":"gain","counter":"gold","who":"chosen_player"}}]}`,
+  `{"name":"Ebb","triggers":[{"when":{"event":"gain","counter":"life"},"effect":{"do":"lose","counter":"life","who":"that_player"}}]}`,
+  `{"name":"Flow","triggers":[{"when":{"event":"lose","counter":"life"},"effect":{"do":"gain","counter":"life","who":"that_player"}}]}`,
+  `{"name":"Coin","effects":[{"do":"gain","counter":"gold"}]}`,
+  `{"name":"Greed","triggers":[{"when":{"event":"gain"},"effect":{"do":"gain","counter":"gold"}}]}`,
+  `{"name":"Boom","triggers":[{"when":{"event":"gain"},"effect":{"do":"gain","counter":"gold","of_event":{"times":100}}}]}`,
+  `{"name":"Seesaw","effects":[{"do":"gain","counter":"gold"},{"do":"lose","counter":"gold"},{"do":"gain","counter":"gold"}]}`,
+  `{"name":"Echo","triggers":[{"when":{"event":"cancel"},"effect":{"do":"cancel"}},{"when":{"event":"cancel"},"effect":{"do":"draw"}}]}`,
+  `{"name":"Fizzle","effects":[{"do":"cancel"},{"do":"draw"}]}`,
 ]

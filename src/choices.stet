@@ -9,6 +9,7 @@ pub type Choice =
   | play(Seat, CardId)
   | decline
   | respond(Seat, CardId)
+  | put_next(Size)
   | aim(Size, Target)
   | discard(Seat, CardId)
   | remedy(Remedy)
@@ -21,6 +22,7 @@ pub fn list(design: Design, board: Board, question: Question, hand: [CardId]) ->
       responses = Set.of(hand.filter(card => design.cards[card].is_response))
       [Choice.decline] + responses.map(card => Choice.respond(seat, card))
     }
+    :player(seat, :order) => board.unordered_of(seat).map(at => Choice.put_next(at))
     :player(_, :target(at)) => targets(board, at).map(target => Choice.aim(at, target))
     :player(seat, :discard) => Set.of(hand).map(card => Choice.discard(seat, card))
     :designer(issue) => issue.remedies().map(remedy => Choice.remedy(remedy))

@@ -28,6 +28,7 @@ pub data Design is Json {
 
 // The design's answers to common issues. Where it has none, play pauses for a ruling.
 pub data Rules {
+  trigger_order: Remedy? = none,
   below_zero: Remedy? = none,
   empty_deck: Remedy? = none,
   lost_target: Remedy? = none,
@@ -96,9 +97,11 @@ pub type Whose = you | opponent | anyone
 
 pub fn Rules.remedy_for(self, issue: Issue) -> Remedy? {
   match issue {
+    :trigger_order => @trigger_order
     :below_zero => @below_zero
     :empty_deck => @empty_deck
     :lost_target => @lost_target
+    :repeat | :long_chain | :chain_limit | :huge_amount => none
   }
 }
 

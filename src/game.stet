@@ -4,6 +4,7 @@ import ./chain { Chain }
 import ./design { CardId, Design, Name, Phase }
 import ./issues { Issue }
 import ./piles { Piles }
+import ./watch { Watch }
 
 // What never changes during a game. `players` has their names, in turn order.
 pub data Setup { design: Design, players: List<Text> }
@@ -19,9 +20,11 @@ pub data Board {
   phase: Size = 0,
   plays_left: Size = 0,
   chain: Chain = Chain(),
+  watch: Watch = Watch(),
   resolving: Resolution? = none,
   discarding: Discarding? = none,
-  declined: Size? = none,  // While players may respond, how many in a row haven't.
+  ordering: List<Seat> = [],  // Whose triggered effects go next, once that has been settled.
+  declined: Size? = none,     // While players may respond, how many in a row haven't.
   stage: Stage = :running,
   prompt: Int = 1,  // The open question's number, which its answer has to give.
 }
@@ -39,7 +42,7 @@ pub data Discarding { seat: Seat, count: Size }
 pub type Stage = running | asking(Question) | over(Text)
 
 pub type Question = player(Seat, Ask) | designer(Issue)
-pub type Ask = play | respond | target(Size) | discard
+pub type Ask = play | respond | order | target(Size) | discard
 
 // Someone's part in a playtest. One person may have several.
 pub data Role { seat: Seat? = none, is_designer: Bool = false, is_instructor: Bool = false }
@@ -51,6 +54,8 @@ pub type EntryKind =
   | phase
   | played
   | added
+  | triggered
+  | ordered
   | aimed
   | resolved
   | canceled
@@ -72,6 +77,10 @@ pub fn Board.resolution(self) -> read Resolution {
   @resolving else panic("this is only called while an effect resolves")
 }
 
+pub fn Board.unordered_of(self, seat: Seat) -> List<Size> {
+  @chain.unordered().filter(at => @chain.links[at].effect.controller == seat)
+}
+
 pub fn Board.has_target(self, target: Target) -> Bool {
   match target {
     :unchosen(_) => false
@@ -85,6 +94,7 @@ pub fn Ask.kind(self) -> Str {
   match self {
     :play => "play"
     :respond => "respond"
+    :order => "order"
     :target(_) => "target"
     :discard => "discard"
   }

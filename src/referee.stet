@@ -1,15 +1,17 @@
 // Runs a game from one question to the next. It uses no port, so the same answers always lead to
 // the same game.
-part resolving, rulings
+part resolving, rulings, triggering
 
 import ./action { Action, InPlay, Pending, Seat, Target }
 import ./choices { Choice }
 import ./design { CardId, Effect, Name }
+import ./events { Event }
 import ./game {
   Board, Discarding, Entry, EntryKind, Game, Player, Question, Resolution, Role, Setup,
 }
 import ./issues { Issue, Remedy }
 import ./piles { Piles }
+import ./watch { Watch }
 import ./wording
 
 // `log` has the entries that were made since this Referee was.
@@ -86,6 +88,7 @@ fn Referee.apply(edit self, chosen: Choice) {
     }
     :decline => @decline()
     :respond(seat, card) => @play(seat, card)
+    :put_next(at) => @put_next(at)
     :aim(at, target) => @aim(at, target)
     :discard(seat, card) => @discard(seat, card)
     :remedy(remedy) => @remedy(remedy)
@@ -104,7 +107,9 @@ fn Referee.advance(edit self) {
 fn Referee.step(edit self) {
   if @board.discarding is some(owed) { return @ask(:player(owed.seat, :discard)) }
   if @board.chain.is_over() { return @continue_turn() }
+  if @board.watch.length_issue(@board.chain.links.size) is some(issue) { return @pause(issue) }
   if @board.resolving is not none { return @continue_resolving() }
+  if not @board.chain.unordered().is_empty() { return @order_triggers() }
 
   stack = @board.chain.stack()
   unaimed = stack.first_where(at => @board.chain.links[at].effect.action.target is :unchosen(_))
@@ -134,6 +139,7 @@ fn Referee.continue_turn(edit self) {
   proved require @board.chain.is_over()
 
   @board.chain.close()
+  @board.watch = Watch()
   @board.declined = none
   if @board.plays_left > 0 { return @ask(:player(@board.active(), :play)) }
   @board.phase = (@board.phase + 1) % @setup.design.phases.size
@@ -146,6 +152,7 @@ fn Referee.begin_phase(edit self) {
   @board.plays_left = phase.plays
   @record(:phase, "{@name(@board.active())} begins {phase.name}")
   @add_effects(phase.name, @board.active(), phase.effects)
+  @announce(Event { happening: :phase, player: @board.active(), phase: phase.name })
 }
 
 fn Referee.play(edit self, seat: Seat, id: CardId) {
@@ -153,14 +160,16 @@ fn Referee.play(edit self, seat: Seat, id: CardId) {
   @piles.remove(seat, id)
   @board.cards_played += 1
   @record(:played, "{@name(seat)} plays {card.name}")
+  @add_effects(card.name, seat, card.effects)
+  @board.declined = 0
+
+  // The card isn't in play yet, so it doesn't trigger on being played itself.
+  @announce(Event { happening: :play, player: seat, phase: @setup.phase(@board).name })
   if card.stays_in_play() {
     @board.in_play.push(InPlay { number: @board.cards_played, card: id, owner: seat })
   } else {
     @board.players[seat].discards.push(id)
   }
-
-  @add_effects(card.name, seat, card.effects)
-  @board.declined = 0
 }
 
 fn Referee.end_game(edit self, why: Str) {

@@ -176,3 +176,110 @@ test "an effect whose target has gone waits for the designer" {
   say(edit duel, [ruling])
   expect life(duel) == [10, left] and asked(duel) == "ann: play"
 }
+
+test "a player orders their own triggered effects, unless they're alike" {
+  var duel = deal(["Toll Toll Leech Spark Spark", "Blank"])
+  say(edit duel, ["Toll", "Toll", "Spark"])
+  expect gold(duel) == [2, 0] and asked(duel) == "ann: play"
+
+  say(edit duel, ["Leech", "Spark"])
+  expect asked(duel) == "ann: order" and options(duel).size == 3
+  say(edit duel, ["#6", "Leech"])
+  expect logged(duel, :resolved).last_items(3) == [
+    "#6 (Toll) resolves: ann gains 1 gold",
+    "#7 (Leech) resolves: ann gains 2 life",
+    "#5 (Toll) resolves: ann gains 1 gold",
+  ]
+}
+
+test "the design or its designer says whose triggered effects go first" {
+  (ruling, rule, order) = each(
+    ("player's first", "active_player_first", ["bo", "cy", "ann"]),
+    ("player's last", "active_player_last", ["ann", "cy", "bo"]),
+  )
+
+  has_rule = each(true, false)
+  rules = with_rules(if has_rule { `"trigger_order":"` + rule + `"` } else { "" })
+  var three = deal(["Toll Blank", "Toll Spark", "Toll Blank"], rules)
+  say(edit three, ["Toll", "Pass", "Toll", "Pass", "Toll", "Pass", "Pass", "Spark", "ann"])
+  if not has_rule {
+    expect asked(three) == "designer: trigger_order" and gold(three) == [0, 0, 0]
+    say(edit three, [ruling])
+  }
+
+  expect logged(three, :resolved)[1..].map(line => line.words().get(3) else "") == order
+}
+
+test "a triggered effect resolves before older ones, and its controller chooses its target" {
+  var duel = deal(["Trap Blank", "Spark Blank"])
+  say(edit duel, ["Trap", "Pass", "Spark"])
+  expect asked(duel) == "ann: target" and life(duel) == [10, 10]
+  say(edit duel, ["bo"])
+  expect logged(duel, :resolved)
+    == ["#2 (Trap) resolves: bo gains 1 gold", "#1 (Spark) resolves: ann loses 2 life"]
+}
+
+test "a phase can trigger an effect, and so can canceling one" {
+  var duel = deal(["Mine Idol / Blank", "Deny Blank"])
+  say(edit duel, ["Mine", "Idol", "Pass", "Pass"])
+  expect asked(duel) == "bo: respond"
+  say(edit duel, ["Deny", "Pass", "Pass"])
+  expect gold(duel) == [0, 0]
+    and logged(duel, :resolved).has("#3 (Idol) resolves: ann draws 1 card")
+}
+
+test "an exact repeat pauses play, at the first state that comes round again" {
+  var duel = deal(["Ebb Flow Heal", "Blank"])
+  say(edit duel, ["Ebb", "Flow", "Heal", "bo"])
+  expect asked(duel) == "designer: repeat" and logged(duel, :resolved).size == 3
+
+  (ruling, next, resolved) = each(
+    ("Cancel this", "ann: play", 3),
+    ("Cancel every", "ann: play", 3),
+    ("anyway", "designer: repeat", 4),
+    ("End", "over: The game was ended at #4 (Ebb)", 3),
+  )
+
+  say(edit duel, [ruling])
+  expect asked(duel) == next and logged(duel, :resolved).size == resolved
+}
+
+test "a repeat is noticed across prompts, and when a cancel aims at a new effect each time" {
+  var duel = deal(["Echo Fizzle", "Blank"])
+  say(edit duel, ["Echo", "Fizzle", "cancel an effect"])
+  expect asked(duel) == "ann: order"
+  say(edit duel, ["cancel an effect"])
+  expect asked(duel) == "designer: repeat" and logged(duel, :resolved).size == 2
+}
+
+test "the same counters aren't a repeat if other effects are pending, or in another chain" {
+  var duel = deal(["Seesaw", "Blank"])
+  say(edit duel, ["Seesaw"])
+  expect gold(duel) == [1, 0] and asked(duel) == "ann: play"
+
+  idle = `"phases":[{"name":"main","plays":1,"effects":[{"do":"draw","amount":0}]}]`
+  var quiet = deal(["Blank", "Blank"], idle)
+  say(edit quiet, ["Pass", "Pass", "Pass"])
+  expect logged(quiet, :resolved).size == 4 and logged(quiet, :paused).is_empty()
+}
+
+test "a loop that never repeats pauses every 100 effects, and can't pass 1,000" {
+  var duel = deal(["Greed Coin", "Blank"])
+  say(edit duel, ["Greed", "Coin"])
+  for round in 1..10 {
+    expect asked(duel) == "designer: long_chain" and gold(duel) == [100 * round - 1, 0]
+    say(edit duel, ["Go on"])
+  }
+
+  expect asked(duel) == "designer: chain_limit"
+  (ruling, next) =
+    each(("Cancel", "ann: play"), ("End", "over: The game was ended in a long chain"))
+  say(edit duel, [ruling])
+  expect asked(duel) == next and logged(duel, :canceled).size == 1
+}
+
+test "an amount that has grown past a billion pauses play" {
+  var duel = deal(["Boom Coin", "Blank"])
+  say(edit duel, ["Boom", "Coin"])
+  expect asked(duel) == "designer: huge_amount" and gold(duel) == [101_010_101, 0]
+}

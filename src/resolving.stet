@@ -30,13 +30,27 @@ fn Referee.aim(edit self, at: Size, target: Target) {
   @record_effect(:aimed, at, wording.effect(@setup, @board, at))
 }
 
+// Amounts that feed on each other can grow without bound. This keeps every sum within an Int.
+const max_amount = 1_000_000_000
+
 fn Referee.begin_resolving(edit self, at: Size) {
+  spec state = watch.fingerprint(old @board, (old @piles).sizes())
+  claim @board.watch.seen.has(state)
+  claim if (old @board).watch.seen.has(state) {
+    @board.stage is :asking(:designer(:repeat))
+  } else {
+    @board.stage == old @board.stage
+  }
+
+  is_repeat = @board.watch.sees_again(watch.fingerprint(@board, @piles.sizes()))
   @board.resolving = Resolution { at, action: @board.chain.links[at].effect.action }
+  if is_repeat { @pause(:repeat) }
 }
 
 fn Referee.continue_resolving(edit self) {
   done = copy @board.resolution().action
   if not @board.has_target(done.target) { return @settle(:lost_target) }
+  if done.amount > max_amount { return @pause(:huge_amount) }
   if @obstacle(done) is some(issue) { return @settle(issue) }
   @perform(done)
 }
@@ -66,6 +80,25 @@ fn Referee.perform(edit self, take done: Action) {
     }
     (:cancel, :effect(other)) => @cancel(other, "{title} canceled it")
     _ => panic("an effect is given a target that suits its verb")
+  }
+
+  if @board.stage is :running { @announce(@event_of(done)) }
+}
+
+fn Referee.event_of(self, done: Action) -> Event {
+  player = match done.target {
+    :player(seat) => seat
+    :card(card) => card.owner
+    :effect(at) => @board.chain.links[at].effect.controller
+    :unchosen(_) => panic("an effect has its target before it resolves")
+  }
+
+  Event {
+    happening: done.verb.happening,
+    player,
+    phase: @setup.phase(@board).name,
+    counter: done.counter,
+    amount: done.amount,
   }
 }
 
@@ -102,6 +135,7 @@ fn Referee.cancel_resolution(edit self, why: Str) {
 
 fn Referee.cancel_chain(edit self, why: Str) {
   @board.resolving = none
+  @board.ordering = []
   for at in @board.chain.pending() { @cancel(at, why) }
 }
 

@@ -16,6 +16,8 @@ fn Referee.pause(edit self, issue: Issue) {
 
 fn Referee.remedy(edit self, remedy: Remedy) {
   match remedy {
+    :active_player_first => @board.ordering = @triggered_seats()
+    :active_player_last => @board.ordering = @triggered_seats().reversed()
     :stop_at_zero => {
       var done = copy @board.resolution().action
       done.amount = min(done.amount, max(@counter_value(done), 0))
@@ -27,8 +29,14 @@ fn Referee.remedy(edit self, remedy: Remedy) {
       @board.resolving = none
       @board.chain.aim(at, :unchosen(if verb is :destroy { :cards } else { :effects }))
     }
-    :cancel_effect => @cancel_resolution("it can't be carried out as written")
-    :end_game => @end_game("The game was ended at {wording.title(@board, @board.resolution().at)}")
+    :cancel_effect => @cancel_resolution("that was the ruling")
+    :cancel_chain => @cancel_chain("the designer ended the chain")
+    :resolve_anyway => {}
+    :go_on => @board.watch.allow_more(@board.chain.links.size)
+    :end_game => match @board.resolving {
+      some(open) => @end_game("The game was ended at {wording.title(@board, open.at)}")
+      none => @end_game("The game was ended in a long chain")
+    }
   }
 }
 

@@ -8,6 +8,7 @@ pub fn question(setup: Setup, board: Board, asked: Question) -> Text {
   match asked {
     :player(_, :play) => "Play a card in {setup.phase(board).name}, or pass."
     :player(_, :respond) => "Respond to {effect(setup, board, board.chain.stack()[0])}, or pass."
+    :player(_, :order) => "Choose which of your triggered effects resolves before the others."
     :player(_, :target(at)) => "Choose the target of {effect(setup, board, at)}."
     :player(_, :discard) => "Choose a card to discard."
     :designer(open) => issue(setup, board, open)
@@ -16,9 +17,19 @@ pub fn question(setup: Setup, board: Board, asked: Question) -> Text {
 
 pub fn issue(setup: Setup, board: Board, open: Issue) -> Text {
   match open {
+    :trigger_order => {
+      titles = board.chain.unordered().map(at => title(board, at)).join(", ")
+      "Different players' effects triggered together: {titles}. Whose resolve first?"
+    }
     :below_zero => "{resolving(setup, board)}, which would leave less than zero. What happens?"
     :empty_deck => "{resolving(setup, board)}, but the deck has too few. What happens?"
     :lost_target => "{resolving(setup, board)}, but that target is gone. What happens?"
+    :repeat => "{resolving(setup, board)}, but the game was in this very state earlier in the chain. What happens?"
+    :long_chain =>
+      "This chain has had {board.chain.links.size} effects, and may never end. What happens?"
+    :chain_limit =>
+      "This chain has had {board.chain.links.size} effects, and is too long to go on. What happens?"
+    :huge_amount => "{resolving(setup, board)}, which is too much to keep count of. What happens?"
   }
 }
 
@@ -28,19 +39,24 @@ fn resolving(setup: Setup, board: Board) -> Text {
 }
 
 table remedy(chosen: Remedy) -> Str {
-  :stop_at_zero      => "Stop at zero"
-  :go_below_zero     => "Go below zero"
-  :draw_what_is_left => "Draw what is left"
-  :choose_again      => "Choose another target"
-  :cancel_effect     => "Cancel this effect"
-  :end_game          => "End the game"
+  :active_player_first => "The active player's first, and then the others' in turn order"
+  :active_player_last  => "The active player's last, after the others' in reverse turn order"
+  :stop_at_zero        => "Stop at zero"
+  :go_below_zero       => "Go below zero"
+  :draw_what_is_left   => "Draw what is left"
+  :choose_again        => "Choose another target"
+  :cancel_effect       => "Cancel this effect"
+  :cancel_chain        => "Cancel every pending effect"
+  :resolve_anyway      => "Resolve this effect anyway"
+  :go_on               => "Go on"
+  :end_game            => "End the game"
 }
 
 pub fn choice(setup: Setup, board: Board, chosen: Choice) -> Text {
   match chosen {
     :pass | :decline => "Pass"
     :play(_, card) | :respond(_, card) => "Play {setup.card_name(card)}"
-    :aim(_, :effect(at)) => effect(setup, board, at)
+    :put_next(at) | :aim(_, :effect(at)) => effect(setup, board, at)
     :aim(_, aimed) => target(setup, board, aimed)
     :discard(_, card) => "Discard {setup.card_name(card)}"
     :remedy(way_out) => remedy(way_out)

@@ -1,0 +1,39 @@
+// Finding the effects that an event triggers, and putting them in order.
+part of referee
+
+fn Referee.announce(edit self, event: Event) {
+  for effect in events.triggered(@setup.design, @board.in_play, event) {
+    _ = @add(:triggered, effect)
+    @board.declined = 0
+  }
+}
+
+// The players who have effects to order, in turn order from the active player.
+fn Referee.triggered_seats(self) -> List<Seat> {
+  controllers = Set.of(@board.chain.unordered().map(at => @board.chain.links[at].effect.controller))
+  count = @board.players.size
+  List
+    .filled_by(count, step => Size((@board.active() + step) % count))
+    .filter(seat => controllers.has(seat))
+}
+
+// The design or its designer orders the players, and each player orders their own effects.
+fn Referee.order_triggers(edit self) {
+  seats = @triggered_seats()
+  if @board.ordering.is_empty() and seats.size > 1 { return @settle(:trigger_order) }
+
+  seat = @board.ordering.first() else seats[0]
+  own = @board.unordered_of(seat)
+  first = copy @board.chain.links[own[0]].effect
+  if own.any(at => @board.chain.links[at].effect != first) { return @ask(:player(seat, :order)) }
+
+  // They're all alike, so their order makes no difference.
+  for at in own { @board.chain.put_next(at) }
+  @board.ordering.retain(other => other != seat)
+}
+
+fn Referee.put_next(edit self, at: Size) {
+  seat = @board.chain.links[at].effect.controller
+  @board.chain.put_next(at)
+  @record_effect(:ordered, at, "{@name(seat)} puts {wording.title(@board, at)} next")
+}

@@ -1,0 +1,73 @@
+// Noticing that a chain is going round in a loop.
+import bytes { Bytes }
+import sha256
+import server/store
+import ./action { InPlay, Pending }
+import ./game { Board, Player }
+import ./issues { Issue }
+import ./piles { Sizes }
+
+// A loop that changes something each time round never repeats exactly. So a chain also pauses each
+// time it has grown by `pause_every` effects, and can't go on once it has `max_length`.
+const pause_every = 100
+const max_length = 1_000
+
+pub type Fingerprint = [u8; 32]
+
+// `seen` has each state of the game in which one of this chain's effects was about to resolve.
+pub type Watch { pub readonly seen: Set<Fingerprint> = Set(), pause_at: Int = pause_every }
+  claim every method {
+    every state in old @seen { @seen.has(state) }
+  }
+
+pub Watch is store.Row
+
+pub fn Watch.new() -> Watch { Watch {} }
+
+// Remembers this state, and returns whether it has been seen before.
+pub fn Watch.sees_again(edit self, state: Fingerprint) -> Bool {
+  claim result == (old @seen).has(state) and @seen.has(state)
+
+  is_repeat = @seen.has(state)
+  @seen.add(state)
+  is_repeat
+}
+
+pub fn Watch.length_issue(self, length: Size) -> Issue? {
+  if length >= max_length { :chain_limit } else if length >= @pause_at { :long_chain } else { none }
+}
+
+pub fn Watch.allow_more(edit self, length: Size) { @pause_at = length + pause_every }
+
+// All that can change within a chain, between one effect and the next.
+//
+// The piles' sizes stand for the hidden cards. That's exact because no effect returns a card to a
+// deck or a hand, and it means that a pause can't give a card away.
+data Situation is Bytes {
+  players: List<Player>,
+  in_play: List<InPlay>,
+  sizes: List<Sizes>,
+  stack: List<Pending>,
+}
+
+pub fn fingerprint(board: Board, sizes: [Sizes]) -> Fingerprint {
+  stack = board.chain.stack()
+  situation = Situation {
+    players: board.players,
+    in_play: board.in_play,
+    sizes,
+    stack: stack.map(at => without_numbers(board.chain.links[at].effect, stack)),
+  }
+
+  sha256.sha256(bytes.encode(situation))
+}
+
+// Each time round a loop makes new effects, so one that's a target is named by its depth in the
+// stack. Any that has ended gets the depth below the last.
+fn without_numbers(take effect: Pending, stack: [Size]) -> Pending {
+  if effect.action.target is :effect(at) {
+    effect.action.target = :effect(stack.find(at) else stack.size)
+  }
+
+  effect
+}
