@@ -34,4 +34,10 @@ const all: List<Str> = [
   `{"name":"Seesaw","effects":[{"do":"gain","counter":"gold"},{"do":"lose","counter":"gold"},{"do":"gain","counter":"gold"}]}`,
   `{"name":"Echo","triggers":[{"when":{"event":"cancel"},"effect":{"do":"cancel"}},{"when":{"event":"cancel"},"effect":{"do":"draw"}}]}`,
   `{"name":"Fizzle","effects":[{"do":"cancel"},{"do":"draw"}]}`,
+  `{"name":"Double","replacements":[{"when":{"event":"lose"},"instead":{"do":"lose","counter":"life","who":"that_player","of_event":{"times":2}}}]}`,
+  `{"name":"Armor","replacements":[{"when":{"event":"lose"},"instead":{"do":"lose","counter":"life","who":"that_player","of_event":{"plus":-1}}}]}`,
+  `{"name":"Ward","replacements":[{"when":{"event":"lose"},"priority":1}]}`,
+  `{"name":"Bless","replacements":[{"when":{"event":"lose"},"instead":{"do":"gain","counter":"life","who":"that_player"}}]}`,
+  `{"name":"Curse","replacements":[{"when":{"event":"gain"},"instead":{"do":"lose","counter":"life","who":"that_player"}}]}`,
+  `{"name":"Rooted","replacements":[{"when":{"event":"destroy","who":"you"}}]}`,
 ]

@@ -101,7 +101,7 @@ pub fn Rules.remedy_for(self, issue: Issue) -> Remedy? {
     :below_zero => @below_zero
     :empty_deck => @empty_deck
     :lost_target => @lost_target
-    :repeat | :long_chain | :chain_limit | :huge_amount => none
+    :replacement_order | :repeat | :long_chain | :chain_limit | :huge_amount => none
   }
 }
 

@@ -2,8 +2,10 @@
 import ./action { Action, InPlay, Seat, Target }
 import ./chain { Chain }
 import ./design { CardId, Design, Name, Phase }
+import ./events { Event }
 import ./issues { Issue }
 import ./piles { Piles }
+import ./resolution { Replacer, Resolution }
 import ./watch { Watch }
 
 // What never changes during a game. `players` has their names, in turn order.
@@ -32,9 +34,6 @@ pub data Board {
 // `counters` is in the order of `Design.counters`.
 pub data Player { counters: List<Int>, discards: List<CardId> = [] }
 
-// The effect at this position of the chain has begun to resolve, and would do `action`.
-pub data Resolution { at: Size, action: Action }
-
 // Cards that a player still has to choose, for an effect that has just resolved.
 pub data Discarding { seat: Seat, count: Size }
 
@@ -57,6 +56,7 @@ pub type EntryKind =
   | triggered
   | ordered
   | aimed
+  | replaced
   | resolved
   | canceled
   | discarded
@@ -108,4 +108,39 @@ pub fn Setup.card_name(self, card: CardId) -> Str { @design.cards[card].name }
 pub fn Setup.counter_of(self, change: Action) -> Size {
   @design.counters.find_where(counter => change.counter == counter.name)
     else panic("a checked design names only its own counters")
+}
+
+pub fn Setup.event_of(self, board: Board, done: Action) -> Event {
+  player = match done.target {
+    :player(seat) => seat
+    :card(card) => card.owner
+    :effect(at) => board.chain.links[at].effect.controller
+    :unchosen(_) => panic("an effect has its target before it resolves")
+  }
+
+  Event {
+    happening: done.verb.happening,
+    player,
+    phase: @phase(board).name,
+    counter: done.counter,
+    amount: done.amount,
+  }
+}
+
+// The replacements that could apply next to the effect that's resolving.
+pub fn Setup.replacers(self, board: Board) -> List<Replacer> {
+  claim every replacer in result { board.may_apply(replacer) }
+
+  open = board.resolution()
+  open.candidates(@design, board.in_play, @event_of(board, open.action))
+}
+
+// What would happen instead of the effect that's resolving, or none if it would be prevented.
+pub fn Setup.instead(self, board: Board, replacer: Replacer) -> Action? {
+  event = @event_of(board, board.resolution().action)
+  events.react(try replacer.rule(@design).instead, replacer.held.owner, event)
+}
+
+pub spec fn Board.may_apply(self, replacer: Replacer) -> Bool {
+  @resolving is some(open) and not open.applied.has(replacer)
 }

@@ -2,6 +2,7 @@
 
 pub type Issue =
   | trigger_order
+  | replacement_order
   | below_zero
   | empty_deck
   | lost_target
@@ -26,6 +27,7 @@ pub type Remedy =
 pub fn Issue.remedies(self) -> List<Remedy> {
   match self {
     :trigger_order => [:active_player_first, :active_player_last]
+    :replacement_order => []  // The designer picks one of the replacements instead.
     :below_zero => [:stop_at_zero, :go_below_zero, :cancel_effect]
     :empty_deck => [:draw_what_is_left, :cancel_effect, :end_game]
     :lost_target => [:cancel_effect, :choose_again]

@@ -45,7 +45,7 @@ pub fn asked(duel: Referee) -> Text {
 
 pub fn options(duel: Referee) -> List<Text> {
   hand = if role_asked(duel).seat is some(seat) { duel.piles.hand(seat) } else { [] }
-  choices.list(duel.setup.design, duel.board, open_question(duel), hand)
+  choices.list(duel.setup, duel.board, open_question(duel), hand)
     .map(choice => wording.choice(duel.setup, duel.board, choice))
 }
 

@@ -6,11 +6,10 @@ import ./action { Action, InPlay, Pending, Seat, Target }
 import ./choices { Choice }
 import ./design { CardId, Effect, Name }
 import ./events { Event }
-import ./game {
-  Board, Discarding, Entry, EntryKind, Game, Player, Question, Resolution, Role, Setup,
-}
+import ./game { Board, Discarding, Entry, EntryKind, Game, Player, Question, Role, Setup }
 import ./issues { Issue, Remedy }
 import ./piles { Piles }
+import ./resolution { Replacer, Resolution }
 import ./watch { Watch }
 import ./wording
 
@@ -60,8 +59,7 @@ pub fn Referee.answer(edit self, role: Role, prompt: Int, choice: Int) {
   // This comes first, or another player could count the choices by trying each.
   if not question.is_for(role) { fail Refusal.not_asked }
   hand = if role.seat is some(seat) { @piles.hand(seat) } else { [] }
-  chosen =
-    choices.list(@setup.design, @board, question, hand).get(choice) else fail Refusal.no_such_choice
+  chosen = choices.list(@setup, @board, question, hand).get(choice) else fail Refusal.no_such_choice
 
   if question is :designer(_) {
     @record(:ruled, "The designer rules: {wording.choice(@setup, @board, chosen)}")
@@ -80,6 +78,8 @@ pub fn Referee.stop(edit self) {
 }
 
 fn Referee.apply(edit self, chosen: Choice) {
+  proved require if chosen is :replace(replacer) { @board.may_apply(replacer) }
+
   match chosen {
     :pass => @board.plays_left = 0
     :play(seat, card) => {
@@ -91,6 +91,7 @@ fn Referee.apply(edit self, chosen: Choice) {
     :put_next(at) => @put_next(at)
     :aim(at, target) => @aim(at, target)
     :discard(seat, card) => @discard(seat, card)
+    :replace(replacer) => @replace(replacer)
     :remedy(remedy) => @remedy(remedy)
   }
 }
@@ -107,7 +108,7 @@ fn Referee.advance(edit self) {
 fn Referee.step(edit self) {
   if @board.discarding is some(owed) { return @ask(:player(owed.seat, :discard)) }
   if @board.chain.is_over() { return @continue_turn() }
-  if @board.watch.length_issue(@board.chain.links.size) is some(issue) { return @pause(issue) }
+  if @board.watch.length_issue(@board.chain) is some(issue) { return @pause(issue) }
   if @board.resolving is not none { return @continue_resolving() }
   if not @board.chain.unordered().is_empty() { return @order_triggers() }
 

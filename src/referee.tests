@@ -283,3 +283,53 @@ test "an amount that has grown past a billion pauses play" {
   say(edit duel, ["Boom", "Coin"])
   expect asked(duel) == "designer: huge_amount" and gold(duel) == [101_010_101, 0]
 }
+
+test "a replacement doesn't apply to its own result, but each copy of it applies" {
+  var duel = deal(["Double Spark Double Spark", "Blank"])
+  say(edit duel, ["Double", "Spark"])
+  expect life(duel) == [10, 6]
+  expect logged(duel, :replaced)
+    == ["#1 (Spark) would resolve, but ann's Double (card 1) replaces it: bo loses 4 life"]
+
+  say(edit duel, ["Double", "Spark"])
+  expect asked(duel) == "over: bo has -2 life"
+}
+
+test "two replacements that undo each other apply once each" {
+  var duel = deal(["Bless Curse Spark", "Blank"])
+  say(edit duel, ["Bless", "Curse", "Spark"])
+  expect life(duel) == [10, 9] and logged(duel, :replaced).size == 2
+}
+
+test "the designer says which of two replacements applies first" {
+  var duel = deal(["Double Armor Spark", "Blank"])
+  say(edit duel, ["Double", "Armor", "Spark"])
+  expect asked(duel) == "designer: replacement_order" and life(duel) == [10, 10]
+  expect options(duel) == [
+    "ann's Double (card 1) replaces it: bo loses 4 life",
+    "ann's Armor (card 2) replaces it: bo loses 1 life",
+  ]
+
+  (first, left) = each(("Double", 7), ("Armor", 8))
+  say(edit duel, [first])
+  expect life(duel) == [10, left] and asked(duel) == "ann: play"
+}
+
+test "a priority settles it, and a prevented effect is canceled and triggers nothing" {
+  var duel = deal(["Double Ward Armor Toll Spark", "Blank"])
+  say(edit duel, ["Double", "Ward", "Armor", "Toll", "Spark"])
+  expect life(duel) == [10, 10] and gold(duel) == [0, 0] and logged(duel, :paused).is_empty()
+  expect logged(duel, :canceled) == ["#1 (Spark) is canceled: ann's Ward (card 2) prevents it"]
+}
+
+test "triggers see what happened, and not what was replaced" {
+  var duel = deal(["Bless Toll Spark", "Blank"])
+  say(edit duel, ["Bless", "Toll", "Spark"])
+  expect life(duel) == [10, 11] and gold(duel) == [0, 0]
+}
+
+test "a card can be kept from being destroyed" {
+  var duel = deal(["Rooted", "Smash"])
+  say(edit duel, ["Rooted", "Pass", "Smash"])
+  expect duel.board.in_play.size == 1 and logged(duel, :canceled).size == 1
+}

@@ -43,7 +43,7 @@ fn Referee.begin_resolving(edit self, at: Size) {
   }
 
   is_repeat = @board.watch.sees_again(watch.fingerprint(@board, @piles.sizes()))
-  @board.resolving = Resolution { at, action: @board.chain.links[at].effect.action }
+  @board.resolving = Resolution(at, @board.chain.links[at].effect.action)
   if is_repeat { @pause(:repeat) }
 }
 
@@ -51,8 +51,23 @@ fn Referee.continue_resolving(edit self) {
   done = copy @board.resolution().action
   if not @board.has_target(done.target) { return @settle(:lost_target) }
   if done.amount > max_amount { return @pause(:huge_amount) }
-  if @obstacle(done) is some(issue) { return @settle(issue) }
-  @perform(done)
+  match @setup.replacers(@board) {
+    [] => if @obstacle(done) is some(issue) { @settle(issue) } else { @perform(done) }
+    [only] => @replace(only)
+    _ => @pause(:replacement_order)
+  }
+}
+
+fn Referee.replace(edit self, replacer: Replacer) {
+  proved require @board.may_apply(replacer)
+
+  how = wording.replacement(@setup, @board, replacer)
+  instead = @setup.instead(@board, replacer) else return @cancel_resolution(how)
+  edit open = @board.resolving else panic("only an effect that's resolving is replaced")
+  open.replace(replacer, instead)
+  at = open.at
+  @board.watch.count_replacement()
+  @record_effect(:replaced, at, "{wording.title(@board, at)} would resolve, but {how}")
 }
 
 // The only place where an effect happens. It's marked as resolved first, which the chain refuses
@@ -82,24 +97,7 @@ fn Referee.perform(edit self, take done: Action) {
     _ => panic("an effect is given a target that suits its verb")
   }
 
-  if @board.stage is :running { @announce(@event_of(done)) }
-}
-
-fn Referee.event_of(self, done: Action) -> Event {
-  player = match done.target {
-    :player(seat) => seat
-    :card(card) => card.owner
-    :effect(at) => @board.chain.links[at].effect.controller
-    :unchosen(_) => panic("an effect has its target before it resolves")
-  }
-
-  Event {
-    happening: done.verb.happening,
-    player,
-    phase: @setup.phase(@board).name,
-    counter: done.counter,
-    amount: done.amount,
-  }
+  if @board.stage is :running { @announce(@setup.event_of(@board, done)) }
 }
 
 fn Referee.change_counter(edit self, seat: Seat, done: Action, by: Int) {

@@ -32,7 +32,7 @@ fn Referee.remedy(edit self, remedy: Remedy) {
     :cancel_effect => @cancel_resolution("that was the ruling")
     :cancel_chain => @cancel_chain("the designer ended the chain")
     :resolve_anyway => {}
-    :go_on => @board.watch.allow_more(@board.chain.links.size)
+    :go_on => @board.watch.allow_more(@board.chain)
     :end_game => match @board.resolving {
       some(open) => @end_game("The game was ended at {wording.title(@board, open.at)}")
       none => @end_game("The game was ended in a long chain")

@@ -21,7 +21,7 @@ const pending_shown = 20
 pub fn add_if_paused(edit state: State, id: Str, done: Referee, now: Moment) {
   :asking(:designer(issue)) = done.board.stage else return
   (setup, board) = (done.setup, done.board)
-  offered = choices.list(setup.design, board, :designer(issue), [])
+  offered = choices.list(setup, board, :designer(issue), [])
   ruling = Ruling {
     issue,
     turn: board.turn,

@@ -80,7 +80,7 @@ fn waiting(setup: Setup, question: Question) -> Waiting {
 
 fn prompt(setup: Setup, board: Board, question: Question, hand: [CardId]) -> Prompt {
   var options = List<Option>()
-  for choice, each in choices.list(setup.design, board, question, hand) {
+  for choice, each in choices.list(setup, board, question, hand) {
     options.push(Option { choice, text: wording.choice(setup, board, each) })
   }
 

@@ -3,6 +3,7 @@ import bytes { Bytes }
 import sha256
 import server/store
 import ./action { InPlay, Pending }
+import ./chain { Chain }
 import ./game { Board, Player }
 import ./issues { Issue }
 import ./piles { Sizes }
@@ -15,7 +16,11 @@ const max_length = 1_000
 pub type Fingerprint = [u8; 32]
 
 // `seen` has each state of the game in which one of this chain's effects was about to resolve.
-pub type Watch { pub readonly seen: Set<Fingerprint> = Set(), pause_at: Int = pause_every }
+pub type Watch {
+  pub readonly seen: Set<Fingerprint> = Set(),
+  replacements: Size = 0,
+  pause_at: Int = pause_every,
+}
   claim every method {
     every state in old @seen { @seen.has(state) }
   }
@@ -33,11 +38,17 @@ pub fn Watch.sees_again(edit self, state: Fingerprint) -> Bool {
   is_repeat
 }
 
-pub fn Watch.length_issue(self, length: Size) -> Issue? {
+pub fn Watch.count_replacement(edit self) { @replacements += 1 }
+
+// The result of each replacement counts as another effect.
+pub fn Watch.length(self, watched: Chain) -> Int { watched.links.size + @replacements }
+
+pub fn Watch.length_issue(self, watched: Chain) -> Issue? {
+  length = @length(watched)
   if length >= max_length { :chain_limit } else if length >= @pause_at { :long_chain } else { none }
 }
 
-pub fn Watch.allow_more(edit self, length: Size) { @pause_at = length + pause_every }
+pub fn Watch.allow_more(edit self, watched: Chain) { @pause_at = @length(watched) + pause_every }
 
 // All that can change within a chain, between one effect and the next.
 //

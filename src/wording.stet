@@ -3,6 +3,7 @@ import ./action { Action, Target }
 import ./choices { Choice }
 import ./game { Board, Question, Setup }
 import ./issues { Issue, Remedy }
+import ./resolution { Replacer }
 
 pub fn question(setup: Setup, board: Board, asked: Question) -> Text {
   match asked {
@@ -21,14 +22,14 @@ pub fn issue(setup: Setup, board: Board, open: Issue) -> Text {
       titles = board.chain.unordered().map(at => title(board, at)).join(", ")
       "Different players' effects triggered together: {titles}. Whose resolve first?"
     }
+    :replacement_order =>
+      "{resolving(setup, board)}, and several cards would replace that. Which applies first?"
     :below_zero => "{resolving(setup, board)}, which would leave less than zero. What happens?"
     :empty_deck => "{resolving(setup, board)}, but the deck has too few. What happens?"
     :lost_target => "{resolving(setup, board)}, but that target is gone. What happens?"
     :repeat => "{resolving(setup, board)}, but the game was in this very state earlier in the chain. What happens?"
-    :long_chain =>
-      "This chain has had {board.chain.links.size} effects, and may never end. What happens?"
-    :chain_limit =>
-      "This chain has had {board.chain.links.size} effects, and is too long to go on. What happens?"
+    :long_chain => "This chain has had {board.watch.length(board.chain)} effects, and may never end. What happens?"
+    :chain_limit => "This chain has had {board.watch.length(board.chain)} effects, and is too long to go on. What happens?"
     :huge_amount => "{resolving(setup, board)}, which is too much to keep count of. What happens?"
   }
 }
@@ -59,8 +60,16 @@ pub fn choice(setup: Setup, board: Board, chosen: Choice) -> Text {
     :put_next(at) | :aim(_, :effect(at)) => effect(setup, board, at)
     :aim(_, aimed) => target(setup, board, aimed)
     :discard(_, card) => "Discard {setup.card_name(card)}"
+    :replace(replacer) => replacement(setup, board, replacer)
     :remedy(way_out) => remedy(way_out)
   }
+}
+
+// Says what a replacement would do about the effect that's resolving.
+pub fn replacement(setup: Setup, board: Board, replacer: Replacer) -> Text {
+  card = target(setup, board, :card(replacer.held))
+  instead = setup.instead(board, replacer) else return "{card} prevents it"
+  "{card} replaces it: {action(setup, board, instead)}"
 }
 
 // As in "#3 (Spark)".
