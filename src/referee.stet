@@ -3,6 +3,7 @@
 part resolving, rulings, triggering
 
 import ./action { Action, InPlay, Pending, Seat, Target }
+import ./chain { Chain }
 import ./choices { Choice }
 import ./design { CardId, Effect, Name }
 import ./events { Event }
@@ -52,6 +53,11 @@ pub fn Referee.answer(edit self, role: Role, prompt: Int, choice: Int) {
   }
 
   claim if succeeds { prompt == old @board.prompt and @board.prompt == prompt + 1 }
+
+  // Nothing forgets a chain's effects, its states or an effect's replacements before its time.
+  claim never uses Chain.new
+  claim never uses Watch.new except [Referee.continue_turn]
+  claim never uses Resolution.new except [Referee.begin_resolving]
 
   :asking(question) = @board.stage else fail Refusal.game_over
   if prompt != @board.prompt { fail Refusal.stale_prompt }
@@ -174,6 +180,8 @@ fn Referee.play(edit self, seat: Seat, id: CardId) {
 }
 
 fn Referee.end_game(edit self, why: Str) {
+  claim @board.chain.is_over()
+
   @cancel_chain("the game is over")
   @record(:over, why)
   @board.stage = :over(why)

@@ -132,9 +132,17 @@ fn Referee.cancel_resolution(edit self, why: Str) {
 }
 
 fn Referee.cancel_chain(edit self, why: Str) {
+  claim @board.chain.is_over()
+
   @board.resolving = none
   @board.ordering = []
-  for at in @board.chain.pending() { @cancel(at, why) }
+  size = @board.chain.links.size
+  for at in 0..size {
+    invariant @board.chain.links.size == size
+    invariant every earlier in 0..at { @board.chain.links[earlier].status is :ended(_) }
+
+    if @board.chain.is_pending(at) { @cancel(at, why) }
+  }
 }
 
 fn Referee.record_effect(edit self, kind: EntryKind, at: Size, text: Str) {
