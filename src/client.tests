@@ -15,11 +15,11 @@ pub fn log_in(name: Str) -> TestClient {
 // Dee is the designer and Ivy the instructor. Ann and Bo play.
 pub data Class { dee: TestClient, ivy: TestClient, ann: TestClient, bo: TestClient, design: Text }
 
-const class_cards = "Blank Idol Spark Heal Study Rob Smash Doom Spend"
+const class_cards = "Blank Idol Spark Heal Study Rob Smash Doom Spend Ebb Flow Double Armor"
 
-pub fn enroll(prefix: Str = "") -> Class {
+pub fn enroll(prefix: Str = "", hand: Int = 2) -> Class {
   dee = sign_up("{prefix}dee")
-  design = cards.design(class_cards, `"starting_hand":2,` + cards.one_phase)
+  design = cards.design(class_cards, `"starting_hand":` + "{hand}," + cards.one_phase)
     .replace("Test", "{prefix}Test")
   Class {
     dee,

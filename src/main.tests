@@ -132,6 +132,24 @@ test "the trace has every ruling that was needed, even one that was never made" 
   })
 }
 
+test "a loop or a conflict is taken up again after a restart" with scenarios {
+  with_server(() => {
+    class = enroll(hand: 3)
+    looping = class.start("Ebb Flow Heal", "")
+    replacing = class.start("Double Armor Spark", "")
+    for words in ["Ebb", "Flow", "Heal", "bo"] { _ = choose(class.ann, looping, words) }
+    for words in ["Double", "Armor", "Spark"] { _ = choose(class.ann, replacing, words) }
+
+    kill()
+    start([])
+    _ = choose(class.dee, looping, "anyway")
+    expect class.ivy.get("{looping}/trace").text_at("items.1.issue") == "repeat"
+    expect class.ivy.get("{looping}/trace").int_at("items.1.log_entry")
+      == class.ivy.get("{looping}/trace").int_at("items.0.log_entry") + 4
+    expect choose(class.dee, replacing, "Double").int_at("players.1.counters.life") == 7
+  })
+}
+
 test "a designer who plays gets both kinds of prompt, and sees no other hand" with scenarios {
   with_server(() => {
     enrolled = enroll()
