@@ -215,7 +215,7 @@ fn set_up_customer(name: Str) -> Customer {
 
   paused = class.start("Spend Spend", "")
   _ = choose(class.ann, paused, "Spend")
-  _ = choose(class.dee, paused, "Stop at zero")
+  _ = class.dee.post("{paused}/answers", `{"prompt":2,"choice":0,"note":"` + name + `"}`)
   _ = choose(class.ann, paused, "Spend")
   _ = class.dee.post(class.start("", "") + "/stop", "")
   spare = log_in(class.dee.name)

@@ -9,7 +9,7 @@ import ./design { Design }
 import ./game { Entry, EntryKind }
 import ./paging { Listing, Wanted }
 import ./referee { Referee, Refusal }
-import ./state { database, Decision, Note, State }
+import ./state { database, Note, State }
 import ./trace
 import ./view { View }
 
@@ -94,15 +94,10 @@ fn answer(caller: SignedIn<Text>, request: Request, id: Str, given: Answer) -> R
   database.write(request, caller, (state, tx) => {
     viewer = access.viewer_for(state, caller, id)
     var playing = resume(state, viewer)
-    is_ruling = playing.board.stage is :asking(:designer(_))
+    before = copy playing.board
     playing.answer(viewer.role, given.prompt, given.choice) catch e { fail refused(e) }
     check_room(state, id)
-    error.check(is_ruling or given.note.is_empty(), "only a ruling takes a note")
-    if is_ruling {
-      decision = Decision { choice: given.choice, note: given.note, at: tx.now }
-      state.decisions.insert((id, given.prompt), Private(id, decision))
-    }
-
+    trace.add_decision(edit state, id, playing.setup, before, given.choice, given.note, tx.now)
     save(edit state, id, playing, tx.now)
     http.json_of(200, view.of(playing.setup, playing.game(), viewer.role))
   })

@@ -23,8 +23,8 @@ pub data Ruling {
 
 pub type Note = Text where it.char_count() <= 2_000
 
-// `choice` is a position in its Ruling's options.
-pub data Decision { choice: Int, note: Note, at: Moment }
+// `text` is the option that the designer chose.
+pub data Decision { text: Text, note: Note, at: Moment }
 
 pub data RoleIndexes { designer: store.Index<Text> }
 

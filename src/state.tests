@@ -59,7 +59,7 @@ fn add_ruling(edit state: State, prompt: Int) {
 }
 
 fn decide(edit state: State, prompt: Int) {
-  decision = Decision { choice: 0, note: "", at: Moment.epoch() }
+  decision = Decision { text: "End the game", note: "", at: Moment.epoch() }
   state.decisions.put(("0", prompt), Private("0", decision))
 }
 

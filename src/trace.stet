@@ -1,20 +1,19 @@
 // The instructor's trace: every ruling that a playtest needed, and what the designer decided.
+import error
 import json { Json }
 import server/http { Request, SignedIn }
 import server/private_rows { Private }
 import server/verbs { Verbs }
 import ./access
 import ./choices
+import ./game { Board, Setup }
 import ./issues { Issue }
 import ./paging { Listing, Wanted }
 import ./referee { Referee }
-import ./state { database, Decision, Ruling, State }
+import ./state { database, Decision, Note, Ruling, State }
 import ./wording
 
 pub fn add_routes(edit router: http.Router<Text>) { router.read("GET /playtests/:id/trace", show) }
-
-// The log has the rest of a long chain.
-const pending_shown = 20
 
 // Call this once the log is saved. A ruling is on the trace as soon as it's needed, so it stays
 // there even if the designer never makes it.
@@ -27,15 +26,34 @@ pub fn add_if_paused(edit state: State, id: Str, done: Referee, now: Moment) {
     turn: board.turn,
     phase: setup.phase(board).name,
     question: wording.issue(setup, board, issue),
-    options: offered.map(choice => wording.choice(setup, board, choice)),
+    options: offered.first_items(wording.max_listed)
+      .map(choice => wording.choice(setup, board, choice)),
     pending: board.chain.pending()
-      .first_items(pending_shown)
+      .first_items(wording.max_listed)
       .map(at => wording.effect(setup, board, at)),
     log_entry: state.log.count_under(id),
     asked_at: now,
   }
 
   state.rulings.insert((id, board.prompt), Private(id, ruling))
+}
+
+// Records the answer to a prompt, if it was a ruling. `board` is the game before the answer.
+pub fn add_decision(
+  edit state: State,
+  id: Str,
+  setup: Setup,
+  board: Board,
+  choice: Int,
+  note: Note,
+  now: Moment,
+) {
+  :asking(:designer(issue)) =
+    board.stage else return error.check(note.is_empty(), "only a ruling takes a note")
+
+  chosen = choices.list(setup, board, :designer(issue), [])[choice]
+  decision = Decision { text: wording.choice(setup, board, chosen), note, at: now }
+  state.decisions.insert((id, board.prompt), Private(id, decision))
 }
 
 data Traced is Json {
@@ -67,6 +85,6 @@ fn show(caller: SignedIn<Text>, request: Request, id: Str, wanted: Wanted) -> Li
 
 fn traced(prompt: Int, ruling: Ruling, made: Decision?) -> Traced {
   Ruling { issue, turn, phase, question, options, pending, log_entry, asked_at } = ruling
-  decision = made.map(it => Decided { text: options[it.choice], note: it.note, at: it.at })
+  decision = made.map(it => Decided { text: it.text, note: it.note, at: it.at })
   Traced { prompt, issue, turn, phase, question, options, pending, log_entry, asked_at, decision }
 }

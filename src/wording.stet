@@ -5,6 +5,9 @@ import ./game { Board, Question, Setup }
 import ./issues { Issue, Remedy }
 import ./resolution { Replacer }
 
+// The most effects or options that one ruling keeps a list of, so that the trace stays small.
+pub const max_listed = 20
+
 pub fn question(setup: Setup, board: Board, asked: Question) -> Text {
   match asked {
     :player(_, :play) => "Play a card in {setup.phase(board).name}, or pass."
@@ -19,7 +22,9 @@ pub fn question(setup: Setup, board: Board, asked: Question) -> Text {
 pub fn issue(setup: Setup, board: Board, open: Issue) -> Text {
   match open {
     :trigger_order => {
-      titles = board.chain.unordered().map(at => title(board, at)).join(", ")
+      waiting = board.chain.unordered()
+      var titles = waiting.first_items(max_listed).map(at => title(board, at)).join(", ")
+      if waiting.size > max_listed { titles.add(" and {waiting.size - max_listed} more") }
       "Different players' effects triggered together: {titles}. Whose resolve first?"
     }
     :replacement_order =>

@@ -1,5 +1,5 @@
-// A check of the built server, on real sockets and files. It runs in an empty folder, with the
-// program's path in PROGRAM, a free port in PORT, and its address in URL.
+// Plays the largest game that the limits allow on the built server, with real sockets and files.
+// It runs in an empty folder, with the program's path in PROGRAM and its address in URL.
 import exec
 import json { Json }
 import settings
@@ -8,11 +8,21 @@ import web
 data Login is Json { name: Text, password: Text }
 data Joined is Json { token: Text }
 data Made is Json { id: Text }
+data Seat is Json { name: Text, deck: List<Text> }
+data Answer is Json { prompt: Int, choice: Int }
+data View is Json { prompt: Prompt?, pending: List<Text> }
+data Prompt { number: Int, text: Text, options: List<Option> }
+data Option { text: Text }
+data Trace is Json { items: List<Traced> }
+data Traced { issue: Text }
+
+const players = 6
+const engines = 118
 
 // Starts the server, and waits until it says that it's ready.
 fn start() -> exec.Child {
   program = settings.program("PROGRAM") else panic("PROGRAM isn't set")
-  options = exec.Start { output: :pipe, error: :inherit, overrides: exec.any_environment() }
+  options = exec.Start { output: :pipe, error: :discard, overrides: exec.any_environment() }
   :started(server) = exec.start(program, options) else panic("the server didn't start")
   if Exec.stream(server, :output)?.next() is none { panic("the server didn't start") }
   server
@@ -26,8 +36,86 @@ fn join(name: Str) -> web.Client {
   api
 }
 
+fn card_names() -> List<Text> {
+  List.filled_by(engines, at => "Engine {at} ".pad_end(60, '.')) + ["Study", "Coin"]
+}
+
+// Each engine has four triggers on a draw, and four replacements of a gain of gold. Each of the
+// last eleven phases has eight effects, which every engine is checked against.
+fn largest_design() -> Text {
+  trigger = `{"when":{"event":"draw"},"effect":{"do":"gain","counter":"life"}}`
+  replacement =
+    `{"when":{"event":"gain","counter":"gold"},"instead":{"do":"gain","counter":"gold"}}`
+  powers = `"triggers":[`
+    + List.filled(4, trigger).join(",")
+    + `],"replacements":[`
+    + List.filled(4, replacement).join(",")
+    + "]}"
+  cards = card_names()[..engines].map(name => `{"name":"` + name + `",` + powers) + [
+    `{"name":"Study","effects":[{"do":"draw"}]}`,
+    `{"name":"Coin","effects":[{"do":"gain","counter":"gold"}]}`,
+  ]
+
+  effects = List.filled(8, `{"do":"gain","counter":"life"}`).join(",")
+  phases = List.filled_by(11, at => `{"name":"p` + "{at}" + `","effects":[` + effects + "]}")
+  `{"name":"Large","starting_hand":119,"counters":[{"name":"life"},{"name":"gold"}],`
+    + `"phases":[{"name":"main","plays":120},`
+    + phases.join(",")
+    + `],"cards":[`
+    + cards.join(",")
+    + "]}"
+}
+
+// Answers the open prompt with the first option that starts with `words`.
+fn choose(client: web.Client, id: Str, words: Str) {
+  prompt =
+    client.get_json<View>("/playtests/{id}").prompt else panic("there's no prompt for {words}")
+  choice = prompt.options.find_where(option => option.text.starts_with(words))
+    else panic("{prompt.text} doesn't offer {words}")
+  _ = client.post_json<View>("/playtests/{id}/answers", json.encode(Answer {
+    prompt: prompt.number,
+    choice,
+  }))
+}
+
 fn main() {
+  var server = start()
+  (dee, clients) = (join("dee"), List.filled_by(players, seat => join("player{seat}")))
+  design = dee.post_json<Made>("/designs", largest_design()).id
+
+  // The first player holds Study and the second Coin, and the other card is left in the deck.
+  seats = List.filled_by(players, seat => {
+    var deck = card_names()
+    if seat == 1 { deck.swap(engines, engines + 1) }
+    Seat { name: "player{seat}", deck }
+  })
+
+  new = json.object().put("design", design).put("instructor", "dee").put("players", seats).finish()
+  id = dee.post_json<Made>("/playtests", new).id
+  for client in clients {
+    for _ in 0..engines { choose(client, id, "Play Engine") }
+    choose(client, id, "Pass")
+  }
+
+  // One draw triggers every engine four times, and the pause is really on the disk.
+  choose(clients[0], id, "Play Study")
+  _ = exec.stop(server, :kill, 0s)
   server = start()
-  _ = join("dee").post_json<Made>("/designs", `{"name":"Duel","phases":[{"name":"a","plays":1}]}`)
+  if dee.get_json<View>("/playtests/{id}").pending.size != players * engines * 4 {
+    panic("effects are lost")
+  }
+
+  choose(dee, id, "Cancel every")
+  choose(clients[0], id, "Pass")
+
+  // As many replacements conflict over one gain.
+  choose(clients[1], id, "Play Coin")
+  for _ in 0..10 { choose(dee, id, "player5") }
+  issues = dee.get_json<Trace>("/playtests/{id}/trace").items.map(item => item.issue)
+  if issues != ["chain_limit"] + List<Text>.filled(11, "replacement_order") {
+    panic("the trace is {issues}")
+  }
+
+  _ = dee.post_json<View>("/playtests/{id}/stop", "\{}")
   if exec.stop(server, :term, 10s) is not :exited(0) { panic("the server didn't stop cleanly") }
 }
