@@ -44,7 +44,8 @@ test "each player is dealt a hand, and the first is asked to play" with scenario
 
     expect class.ann.get("/playtests").json_at("items.0.waits_for_you") == "true"
     expect class.ivy.get("/playtests").json_at("items.0.waits_for_you") == "false"
-    expect sign_up("eve").get(path).status() == 404
+    eve = sign_up("eve")
+    for page in ["", "/design", "/log", "/trace"] { expect eve.get(path + page).status() == 404 }
   })
 }
 
@@ -210,14 +211,15 @@ test "nobody else can tell what Bo holds" with scenarios {
 // The next two tests find each route by themselves, and copy the requests that are sent here.
 fn set_up_customer(name: Str) -> Customer {
   class = enroll(name)
-  path = class.start("Spark Heal Doom", "")
-  _ = choose(class.ann, path, "Heal")
+  for is_stopped in [false, true] {
+    path = class.start("Spend Heal", "")
+    _ = choose(class.ann, path, "Spend")
+    _ = class.dee.post("{path}/answers", `{"prompt":2,"choice":0,"note":"` + name + `"}`)
+    _ = choose(class.ann, path, "Heal")
+    if is_stopped { _ = class.dee.post("{path}/stop", "") }
+  }
 
-  paused = class.start("Spend Spend", "")
-  _ = choose(class.ann, paused, "Spend")
-  _ = class.dee.post("{paused}/answers", `{"prompt":2,"choice":0,"note":"` + name + `"}`)
-  _ = choose(class.ann, paused, "Spend")
-  _ = class.dee.post(class.start("", "") + "/stop", "")
+  _ = choose(class.ann, class.start("Spend Spend", ""), "Spend")
   spare = log_in(class.dee.name)
   Customer {
     people: [class.dee, class.ivy, class.ann, class.bo],
