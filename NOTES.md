@@ -18,3 +18,31 @@
 5. One person is asked at a time, only they can answer, and an answer counts once.
 6. The referee never guesses. Where the rules conflict or give no answer, play waits for the designer.
 7. Every ruling that was needed is on the instructor's trace, and nobody can change or remove it.
+
+## Other rules
+- A chain begins with a played card or a phase, and ends when no effect is pending. Newer effects
+  resolve before older ones, and a card's own effects resolve in the order that they're written.
+- A card with a trigger or a replacement is in play as soon as it's played, and any other is
+  discarded. A card doesn't trigger on being played or destroyed itself.
+- Targets are chosen before anyone responds. An effect with one possible target takes it, and one with
+  none is canceled. A cancel may aim at any other pending effect, and a destroy at any card in play.
+- Players may respond after a card is played or an effect triggers, but not to a phase's own effects.
+  The round ends with the player whose effect is next. If the design has response cards, everyone who
+  holds any card is asked. A response card can also be played as an ordinary play.
+- A player orders their own triggered effects by picking the next to resolve, unless they're all alike.
+- Each copy of a replacement applies once to an effect, including to what other replacements made of
+  it. An effect that the result triggers is a new one, and may be replaced afresh.
+- Of several replacements, the highest priority applies first. One player's copies of a card don't
+  conflict. A replacement sees the amount as written, even if the deck or the hand has fewer cards.
+- A prevented effect counts as canceled, but only a `cancel` effect makes a `cancel` event. An amount
+  of 0 triggers nothing and isn't replaced, and `of_event` never gives less than 0.
+- States are compared each time an effect is about to resolve. A state is the counters, every card's
+  place and the pending effects in order. After "Resolve this effect anyway", the next repeat pauses too.
+- A ruling holds for that one time. To settle an issue for good, revise the design.
+- A loss that ends the game needs no ruling on going below zero. The referee says why a game ended,
+  and names no winner. Whatever is still pending is canceled.
+- A ruling on the trace lists at most 20 options and 20 pending effects. The prompt has them all.
+- Nothing can be deleted, so that a trace can't be. A designer may have 1,000 designs of 256 KB, and
+  1,000 playtests. A playtest whose log has 50,000 entries can only be stopped.
+- A design has at most 12 phases, 16 counters and 120 cards in a deck. A card has at most 8 effects,
+  4 triggers and 4 replacements.

@@ -1,3 +1,116 @@
 # Prototype Turn Referee
 
-An HTTP service that walks playtesters through a student's card game. SPEC.md is its brief.
+An HTTP service that walks playtesters through a student's card game. It prompts one player at a
+time, resolves the pending effects, and pauses for the designer when rules conflict, give no answer
+or go round in a loop. The instructor gets a trace of every ruling that was needed.
+
+## Running it
+
+    stet build && tmp/main
+
+It listens on 127.0.0.1:8080 and saves its data in data/. `HOST`, `PORT` and `DATA` change those.
+Here Dee designs a game, and plays it with Bo. Her Spark meets two replacements, so she has to rule.
+
+```sh
+api() { curl -s "127.0.0.1:8080$2" -H "Authorization: Bearer $1" ${3:+--json "$3"}; echo; }
+field() { python3 -c "import json, sys; print(json.load(sys.stdin)['$1'])"; }
+join() { curl -s 127.0.0.1:8080/join -d "name=$1&password=a+long+password" | field token; }
+dee=$(join dee) bo=$(join bo) ivy=$(join ivy)
+
+design=$(api $dee /designs '{
+  "name": "Sparks", "starting_hand": 3,
+  "phases": [{"name": "main", "plays": 3}, {"name": "end", "effects": [{"do": "draw"}]}],
+  "counters": [{"name": "life", "start": 10, "ends_at": 0}],
+  "cards": [
+    {"name": "Spark", "copies": 8,
+     "effects": [{"do": "lose", "counter": "life", "amount": 2, "who": "chosen_opponent"}]},
+    {"name": "Fury", "replacements": [{"when": {"event": "lose", "who": "opponent"},
+      "instead": {"do": "lose", "counter": "life", "who": "that_player", "of_event": {"times": 2}}}]},
+    {"name": "Truce", "replacements": [{"when": {"event": "lose"}}]}
+  ]}' | field id)
+
+game=/playtests/$(api $dee /playtests '{"design": "'$design'", "instructor": "ivy", "players": [
+  {"name": "dee", "deck": ["Fury", "Truce", "Spark"]}, {"name": "bo"}]}' | field id)
+
+api $dee $game    # the table, her hand, and prompt 1 with its options
+for n in 1 2 3; do api $dee $game/answers '{"prompt": '$n', "choice": 1}'; done
+api $dee $game/answers '{"prompt": 4, "choice": 1, "note": "Truce should always win."}'
+api $ivy $game/trace
+```
+
+## Routes
+
+| Route | Who | What it does |
+|-|-|-|
+| `POST /join`, `/login`, `/logout` | anyone | The first two take `name` and `password`, and return a bearer `token` |
+| `POST /designs`, `GET /designs` | anyone signed in | Saves a design, or lists your own |
+| `GET`, `PUT /designs/:id` | its designer | Reads or revises it. A playtest keeps the design that it began with |
+| `POST /playtests` | its designer | Starts a game for 2 to 6 `players`, in turn order, and an `instructor` |
+| `GET /playtests` | anyone signed in | Lists those you're in, with `waits_for_you` and `rulings_needed` |
+| `GET /playtests/:id` | anyone in it | The table, your `hand`, whom it's `waiting_for`, and the `prompt` if it's yours |
+| `GET /playtests/:id/design`, `/log` | anyone in it | The game's cards and rules, and all that has happened |
+| `POST /playtests/:id/answers` | whoever is asked | Takes the `prompt`'s number and an option's `choice`. A ruling may have a `note` |
+| `POST /playtests/:id/stop` | the designer | Ends the game where it stands |
+| `GET /playtests/:id/trace` | instructor, designer | Each ruling that was needed, and its `decision` if one was made |
+
+A list has `items`, and `next` if there's more, which you pass back as `?from=`. An error has `error`
+and `message`, and `field` if one is at fault. Each player gets a shuffled copy of the design's deck,
+unless you stack their `deck` from the top down to set up a situation.
+
+## Designs
+
+| Part | Fields (those after the semicolon are optional) |
+|-|-|
+| design | `name`, `phases`; `counters`, `cards`, `starting_hand`, `rules` |
+| phase | `name`; `effects`, and `plays`, which is how many cards the active player may play in it |
+| counter | `name`; `start`, and `ends_at`, the value at which the game ends. Each player has their own |
+| card | `name`; `copies`, `is_response`, `effects`, `triggers`, `replacements` |
+| trigger | `when`, `effect` |
+| replacement | `when`; `priority`, and `instead`, an effect. Without `instead` it prevents the event |
+| `when` | `event`; `who` (`you`, `opponent` or `anyone`), `counter`, `phase` |
+| effect | `do`; `counter`, `amount` (1), `of_event`, `who` (`you`, `chosen_player`, `chosen_opponent` or `that_player`) |
+
+`do` is `gain` or `lose` (a counter), `draw`, `discard`, `destroy` (a card in play) or `cancel` (a
+pending effect). An `event` is any of those, or `play` (a card) or `phase` (one begins). In a trigger
+or a replacement, `that_player` is whom the event is about, and `"of_event": {"times": 2, "plus": -1}`
+works out an amount from the event's.
+
+Play pauses for these issues. A design can answer the first four ahead of time, as in
+`"rules": {"empty_deck": "end_game"}`.
+
+| Issue | When | Answers in `rules` |
+|-|-|-|
+| `trigger_order` | Different players' effects trigger together | `active_player_first`, `active_player_last` |
+| `below_zero` | A counter would go below zero | `stop_at_zero`, `go_below_zero`, `cancel_effect` |
+| `empty_deck` | A deck has too few cards for a draw | `draw_what_is_left`, `cancel_effect`, `end_game` |
+| `lost_target` | An effect's target is gone | `cancel_effect`, `choose_again` |
+| `replacement_order` | Replacements of the same priority apply to one effect | |
+| `repeat` | The game is in a state that it was in earlier in the chain | |
+| `long_chain`, `chain_limit` | A chain has grown by 100 effects, or reached 1,000 and can't go on | |
+| `huge_amount` | An effect's amount has grown past a billion | |
+
+## What's proved, and what isn't
+
+**Proved**
+- An effect that has been resolved or canceled stays so. A chain isn't closed, and a game isn't
+  ended, until all its effects are one or the other.
+- A replacement is never applied to an effect that it has already replaced in that resolution,
+  whether the referee or the designer picks it.
+- Play pauses if an effect is about to resolve in a state whose fingerprint the chain has had before.
+  That a fingerprint covers the whole state is only tested.
+- Someone's view of a given table, including their prompt, is the same whatever is in the decks and
+  in other players' hands. The referee never looks at a hand as it plays on to the next prompt.
+- An answer is only taken from whoever was asked, and for the open prompt, which it closes. One that
+  the referee refuses changes nothing.
+- A design can only be read by its designer, and a playtest, with its copy of the design, by those in it.
+
+**Checked at run time,** so that a request which broke one would save nothing
+- An effect only happens, or is canceled, while it's pending.
+- Every pause and every decision is on the trace, only the designer decides, and neither the trace
+  nor the log is ever changed.
+
+**Only tested,** by examples, generated games, and simulated crashes and races
+- Which effects trigger and which replacements match, their order, what each effect does, and when
+  the other rulings are needed.
+- That the table itself, the log, the trace and who is asked give away no hidden card.
+- That an answer survives a crash, and counts once if it's sent again.
