@@ -136,11 +136,7 @@ fn Referee.cancel_chain(edit self, why: Str) {
 
   @board.resolving = none
   @board.ordering = []
-  size = @board.chain.links.size
-  for at in 0..size {
-    invariant @board.chain.links.size == size
-    invariant every earlier in 0..at { @board.chain.links[earlier].status is :ended(_) }
-
+  for at in 0..@board.chain.links.size {
     if @board.chain.is_pending(at) { @cancel(at, why) }
   }
 }

@@ -92,7 +92,7 @@ fn card_names(setup: Setup, cards: [CardId]) -> List<Text> {
 }
 
 // Nobody's view changes if the decks and the other players' hands are swapped for any others of the
-// same sizes.
+// same sizes. Nothing calls this: it's here to be proved.
 pub fn hides_cards(setup: Setup, one: Game, other: Game, role: Role) -> ProofOnly<Bool> {
   proved require identical(one.board, other.board) and one.piles.sizes() == other.piles.sizes()
   proved require if role.seat is some(seat) { one.piles.hand(seat) == other.piles.hand(seat) }
