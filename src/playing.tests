@@ -7,7 +7,7 @@ import ./game { EntryKind, Question, Role, Setup }
 import ./referee { Referee }
 import ./wording
 
-pub const names: List<Text> = ["ann", "bo", "cy"]
+pub const names: List<Text> = ["ann", "bo", "cy", "di", "ed", "flo"]
 
 // Starts a game in which each player has 10 life, and holds the cards that are named for them,
 // as in "Spark Spark". Any cards after a "/" are their deck. `more` adds members to the design.

@@ -32,9 +32,7 @@ fn play(seed: u32, check: fn(Referee, Choice, Referee)) -> Referee {
     options = offered(duel)
     expect not options.is_empty()
 
-    // Most endings are passed over, or few games would get far.
-    var choice = random_games.pick(edit rng, options)
-    if choice == :remedy(:end_game) and rng.chance(0.9) { choice = options[0] }
+    choice = random_games.any_answer(edit rng, options)
     before = referee.resume(duel.setup, duel.game())
     var after = copy before
     give(edit after, choice)
@@ -62,33 +60,40 @@ test "every effect is resolved or canceled exactly once" (seed: u32) {
   expect effects_in(duel, [:resolved, :canceled]) == begun
 }
 
-test "no card replaces the same effect twice" (seed: u32) {
-  lines = playing.logged(play(seed, (_, _, _) => {}), :replaced)
-  pairs = lines.map(line => Text(line.cut_text(" replaces it").0))
-  expect Set.of(pairs).size == pairs.size
+// The log names the card, as in "#3 (Card1) would resolve, but bo's Card4 (card 2) replaces it".
+test "a card replaces an effect at most once for each replacement that it has" (seed: u32) {
+  duel = play(seed, (_, _, _) => {})
+  var counts = Map<Text, Int>()
+  for line in playing.logged(duel, :replaced) { counts.increment(line.cut_text(" replaces it").0) }
+  for words, count in counts {
+    card = duel.setup.design.cards.first_where(it => words.contains("'s {it.name} (card"))
+    expect card is some(found) and count <= found.replacements.size
+  }
 }
 
 // Replays the counters from the log's words, as in "#3 (Card1) resolves: bo loses 2 life".
 test "the counters change by what was resolved, and by nothing else" (seed: u32) {
   duel = play(seed, (_, _, _) => {})
-  var expected = List.filled(duel.board.players.size, [20, 0])
+  counters = duel.setup.design.counters
+  var expected = List.filled(duel.board.players.size, counters.map(it => Int(it.start)))
   for line in playing.logged(duel, :resolved) {
     [_, _, _, name, verb, amount, counter] = line.words().list() else continue
     if verb is not ("gains" | "loses") { continue }
     seat = playing.names.find_where(it => it == name) else panic("nobody is named {name}")
     by = amount.to_int() else panic("{amount} isn't a number")
-    expected[seat][if counter == "life" { 0 } else { 1 }] += if verb == "gains" { by } else { -by }
+    at = counters.find_where(it => it.name == counter) else panic("there's no {counter}")
+    expected[seat][at] += if verb == "gains" { by } else { -by }
   }
 
-  expect playing.life(duel) == expected.map(it => it[0])
-  expect playing.gold(duel) == expected.map(it => it[1])
+  expect duel.board.players.map(player => player.counters) == expected
 }
 
 test "no card is made or lost" (seed: u32) {
   duel = play(seed, (_, _, _) => {})
   for seat, sizes in duel.piles.sizes() {
     in_play = duel.board.in_play.count(card => card.owner == seat)
-    expect sizes.deck + sizes.hand + in_play + duel.board.players[seat].discards.size == 14
+    discards = duel.board.players[seat].discards.size
+    expect sizes.deck + sizes.hand + in_play + discards == random_games.deck_size
   }
 }
 
@@ -110,7 +115,9 @@ test "one person is prompted at a time, and only they can answer" (seed: u32) {
 // The same game, but with other cards in every deck and hand, apart from one that's being shown.
 fn with_other_cards(duel: Referee, choice: Choice, edit rng: Rng) -> Referee {
   sizes = duel.piles.sizes()
-  var decks = sizes.map(it => List.filled_by(it.hand + it.deck, _ => CardId(rng.below(7))))
+  var decks = sizes.map(
+    it => List.filled_by(it.hand + it.deck, _ => CardId(rng.below(random_games.kinds_of_card)))
+  )
   if choice is :play(seat, card) | :respond(seat, card) | :discard(seat, card) {
     decks[seat][0] = card
   }
@@ -130,15 +137,37 @@ test "hidden cards make no difference to the log, the table or who is asked what
   })
 }
 
-// So the tests above can't pass just because the games are dull.
-test "generated games reach every kind of prompt, and most kinds of ruling" {
-  var reached = Set<Text>()
-  for seed in 0..200 {
-    _ = play(u32(seed), (before, _, _) => reached.add(playing.asked(before).cut(' ').1 else ""))
+// What's notable about the question that's open, or about how the game ended.
+fn milestones(duel: Referee) -> List<Text> {
+  if duel.board.stage is :over(why) { return ["ended by {why.words().list().last() else ""}"] }
+  var found: List<Text> = [
+    playing.asked(duel).cut(' ').1 else "",
+    "{duel.setup.players.size} players",
+  ]
+  replacers = offered(duel).filter_map(it => if it is :replace(one) { one } else { none })
+  for at, one in replacers {
+    for other in replacers[..at] {
+      if one.held == other.held { found.push("conflict on one card") }
+      if one.held.card == other.held.card and one.index == other.index {
+        found.push("conflict between players' copies")
+      }
+    }
   }
 
-  asks = ["play", "respond", "order", "target", "discard"]
-  for kind in asks.map(ask => Text(ask)) + Issue.all.map(issue => Text(issue.name)) {
-    if kind != "chain_limit" { expect reached.has(kind) }
+  found
+}
+
+// So the tests above can't pass just because the games are dull.
+test "generated games reach every kind of prompt, ruling, conflict and ending" {
+  var reached = Set<Text>()
+  for seed in 0..200 {
+    _ = play(u32(seed), (_, _, after) => reached.extend(milestones(after)))
+  }
+
+  prompts: List<Text> = ["play", "respond", "order", "target", "discard"]
+  conflicts: List<Text> = ["conflict on one card", "conflict between players' copies"]
+  games: List<Text> = ["ended by life", "ended by fame", "2 players", "6 players"]
+  for wanted in prompts + Issue.all.map(issue => Text(issue.name)) + conflicts + games {
+    expect reached.has(wanted)
   }
 }

@@ -1,6 +1,7 @@
 // Generates designs for tests. They're small and dense, so that their cards often meet.
 import random { Rng }
-import ./design { Card, Counter, Design, Effect, Happening, Pattern, Phase, Replacement }
+import ./choices { Choice }
+import ./design { Card, CardId, Counter, Design, Effect, Happening, Pattern, Phase, Replacement }
 import ./design { Rules, Scale, Trigger, Verb, Who, Whose }
 import ./game { Setup }
 import ./issues { Issue, Remedy }
@@ -11,22 +12,49 @@ pub fn pick<T: Copy>(edit rng: Rng, items: [T]) -> T {
   rng.choice(items) else panic("there's nothing to pick from")
 }
 
-pub fn start(edit rng: Rng) -> Referee {
+pub const kinds_of_card = 7
+pub const deck_size = 14
+
+const counter_names: List<Text> = ["life", "gold", "fame"]
+const phase_names: List<Text> = ["dawn", "day", "dusk"]
+
+// A checked design and its players, and each player's deck from the top down.
+pub fn deal(edit rng: Rng) -> (Setup, List<List<CardId>>) {
   rules = any_design(edit rng)
   rules.check()
-  decks = List.filled_by(rng.between(2, 3), _ => rng.sample(rules.deck(), rules.deck().size))
-  referee.start(Setup { design: rules, players: copy playing.names[..decks.size] }, decks)
+  count = pick(edit rng, [2, 2, 2, 3, 3, 4, 5, 6])
+  decks = List.filled_by(count, _ => rng.sample(rules.deck(), deck_size))
+  (Setup { design: rules, players: copy playing.names[..count] }, decks)
+}
+
+pub fn start(edit rng: Rng) -> Referee {
+  (setup, decks) = deal(edit rng)
+  referee.start(setup, decks)
+}
+
+// Most ways to end a game or a long chain are passed over, or few of either would get far.
+pub fn any_answer(edit rng: Rng, options: [Choice]) -> Choice {
+  if options.has(:remedy(:go_on)) and rng.chance(0.85) { return :remedy(:go_on) }
+  choice = pick(edit rng, options)
+  if choice == :remedy(:end_game) and rng.chance(0.9) { options[0] } else { choice }
 }
 
 fn any_design(edit rng: Rng) -> Design {
+  // Responses use up most of a game's answers, so only games without them have very long chains.
+  response_rate = pick(edit rng, [0.0, 0.3])
   Design {
     name: "Random",
     phases: [
       Phase { name: "dawn", effects: [Effect { do: :draw }] },
       Phase { name: "day", plays: 3 },
+      Phase { name: "dusk", effects: any_effects(edit rng), plays: pick(edit rng, [0, 1]) },
     ],
-    counters: [Counter { name: "life", start: 20, ends_at: 0 }, Counter { name: "gold" }],
-    cards: List.filled_by(7, at => any_card(edit rng, "Card{at}")),
+    counters: [
+      Counter { name: "life", start: pick(edit rng, [3, 20, 20]), ends_at: pick(edit rng, [0, 1]) },
+      Counter { name: "gold" },
+      Counter { name: "fame", start: 1, ends_at: pick(edit rng, [4, 30]) },
+    ],
+    cards: List.filled_by(kinds_of_card, at => any_card(edit rng, "Card{at}", response_rate)),
     starting_hand: 5,
     rules: Rules {
       trigger_order: any_rule(edit rng, :trigger_order),
@@ -41,28 +69,26 @@ fn any_rule(edit rng: Rng, issue: Issue) -> Remedy? {
   if rng.chance(0.5) { pick(edit rng, issue.remedies()) } else { none }
 }
 
-// A card has at most one replacement, so the log tells replacements apart by their cards.
-fn any_card(edit rng: Rng, name: Str) -> Card {
-  var card = Card { name, copies: 2, is_response: rng.chance(0.2) }
-  for _ in 0..rng.below(3) {
-    card.effects.push(any_effect(edit rng, Verb.all, [:you, :chosen_player, :chosen_opponent]))
-  }
-
-  for _ in 0..pick(edit rng, [0, 0, 1, 2]) {
+fn any_card(edit rng: Rng, name: Str, response_rate: F64) -> Card {
+  is_response = rng.chance(response_rate)
+  var card = Card { name, copies: 2, is_response, effects: any_effects(edit rng) }
+  for _ in 0..pick(edit rng, [0, 0, 0, 0, 1, 1, 2, 4]) {
     when = any_pattern(edit rng, Happening.all)
     card.triggers.push(Trigger { when, effect: any_reaction(edit rng, Verb.all, Who.all) })
   }
 
-  if rng.chance(0.1) {
+  if card.triggers.size <= 2 and rng.chance(0.1) {
     card.triggers.extend([undo(:gain, :lose), undo(:lose, :gain)])
   }
 
-  if rng.chance(0.3) {
+  if card.triggers.size < 4 and rng.chance(0.05) { card.triggers.push(runaway(edit rng)) }
+
+  for _ in 0..pick(edit rng, [0, 0, 0, 0, 0, 0, 1, 1, 2, 4]) {
     instead = any_reaction(edit rng, [:gain, :lose, :draw, :discard], [:you, :that_player])
     card.replacements.push(Replacement {
       when: any_pattern(edit rng, Verb.all.map(verb => verb.happening)),
       instead: if rng.chance(0.8) { instead } else { none },
-      priority: pick(edit rng, [0, 0, 0, 1]),
+      priority: pick(edit rng, [0, 0, 0, 0, 1, 2]),
     })
   }
 
@@ -77,14 +103,37 @@ fn undo(event: Happening, verb: Verb) -> Trigger {
   }
 }
 
+// Nor do loops that never repeat. This one runs to the chain's limit, or to a huge amount.
+fn runaway(edit rng: Rng) -> Trigger {
+  Trigger {
+    when: Pattern { event: :gain },
+    effect: Effect {
+      do: :gain,
+      counter: "gold",
+      of_event: Scale { times: pick(edit rng, [1, 9]) },
+    },
+  }
+}
+
 fn any_pattern(edit rng: Rng, events: [Happening]) -> Pattern {
-  Pattern { event: pick(edit rng, events + [:gain, :lose]), who: pick(edit rng, Whose.all) }
+  event = pick(edit rng, events + [:gain, :lose])
+  var pattern = Pattern { event, who: pick(edit rng, Whose.all) }
+  if event is :gain | :lose and rng.chance(0.3) { pattern.counter = pick(edit rng, counter_names) }
+  if rng.chance(0.2) { pattern.phase = pick(edit rng, phase_names) }
+  pattern
+}
+
+// A card's or a phase's own effects.
+fn any_effects(edit rng: Rng) -> List<Effect> {
+  List.filled_by(rng.below(3), _ => {
+    any_effect(edit rng, Verb.all, [:you, :chosen_player, :chosen_opponent])
+  })
 }
 
 fn any_effect(edit rng: Rng, verbs: [Verb], players: [Who]) -> Effect {
   verb = pick(edit rng, verbs + [:gain, :lose])
   var effect = Effect { do: verb }
-  if verb.has_counter { effect.counter = pick(edit rng, ["life", "gold"]) }
+  if verb.has_counter { effect.counter = pick(edit rng, counter_names) }
   if verb.acts_on_player {
     effect.who = pick(edit rng, players)
     effect.amount = pick(edit rng, [0, 1, 1, 1, 2])
