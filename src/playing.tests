@@ -1,7 +1,7 @@
 // Helpers for tests that play a game by the words of its prompts.
 import json
 import ./cards
-import ./choices
+import ./choices { Choice }
 import ./design { Design }
 import ./game { EntryKind, Question, Role, Setup }
 import ./referee { Referee }
@@ -43,18 +43,27 @@ pub fn asked(duel: Referee) -> Text {
   }
 }
 
+pub fn offered(duel: Referee) -> List<Choice> {
+  :asking(question) = duel.board.stage else return []
+  hand = if question is :player(seat, _) { duel.piles.hand(seat) } else { [] }
+  choices.list(duel.setup, duel.board, question, hand)
+}
+
+pub fn give(edit duel: Referee, choice: Choice) {
+  at = offered(duel).find(choice) else panic("that choice isn't offered")
+  duel.answer(role_asked(duel), duel.board.prompt, at)
+}
+
 pub fn options(duel: Referee) -> List<Text> {
-  hand = if role_asked(duel).seat is some(seat) { duel.piles.hand(seat) } else { [] }
-  choices.list(duel.setup, duel.board, open_question(duel), hand)
-    .map(choice => wording.choice(duel.setup, duel.board, choice))
+  offered(duel).map(choice => wording.choice(duel.setup, duel.board, choice))
 }
 
 // Gives each answer in turn, by choosing the first option that contains it.
 pub fn say(edit duel: Referee, answers: [Str]) {
   for answer in answers {
-    offered = options(duel)
-    choice = offered.find_where(option => option.contains(answer))
-      else panic("{asked(duel)} offers {offered}, and not {answer}")
+    texts = options(duel)
+    choice = texts.find_where(option => option.contains(answer))
+      else panic("{asked(duel)} offers {texts}, and not {answer}")
     duel.answer(role_asked(duel), duel.board.prompt, choice)
   }
 }

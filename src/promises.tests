@@ -6,23 +6,12 @@ import ./design { CardId }
 import ./game { EntryKind, Game, Role }
 import ./issues { Issue }
 import ./piles { Piles }
-import ./playing
+import ./playing { give, offered }
 import ./random_games
 import ./referee { Referee, Refusal }
 import ./view
 
 const max_answers = 150
-
-fn offered(duel: Referee) -> List<Choice> {
-  :asking(question) = duel.board.stage else return []
-  hand = if question is :player(seat, _) { duel.piles.hand(seat) } else { [] }
-  choices.list(duel.setup, duel.board, question, hand)
-}
-
-fn give(edit duel: Referee, choice: Choice) {
-  at = offered(duel).find(choice) else panic("that choice isn't offered")
-  duel.answer(playing.role_asked(duel), duel.board.prompt, at)
-}
 
 // Calls `check` with the game before each answer, the answer, and the game after it.
 fn play(seed: u32, check: fn(Referee, Choice, Referee)) -> Referee {
