@@ -1,4 +1,4 @@
-// The state of a game in play. referee.stet changes it.
+// The state of a game in play. engine.stet changes it.
 import ./action { Action, InPlay, Seat, Target }
 import ./chain { Chain }
 import ./design { CardId, Design, Name, Phase }
@@ -37,7 +37,7 @@ pub data Player { counters: List<Int>, discards: List<CardId> = [] }
 // Cards that a player still has to choose, for an effect that has just resolved.
 pub data Discarding { seat: Seat, count: Size }
 
-// A game is only `running` while the referee works on it.
+// A game is only `running` while the engine works on it.
 pub type Stage = running | asking(Question) | over(Text)
 
 pub type Question = player(Seat, Ask) | designer(Issue)

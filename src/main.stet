@@ -29,7 +29,7 @@ claim never uses private_rows.read_as except [
 ]
 
 // A hand is only looked at to show it to its holder, or to take their answer.
-claim never uses piles.Piles.hand except [view.of, referee.Referee.answer]
+claim never uses piles.Piles.hand except [view.of, referee.Referee.choice_of]
 
 fn add_routes(edit router: http.Router<Text>) {
   accounts.add_routes(edit router)

@@ -12,6 +12,10 @@ pub Piles is store.Row
 // All that's public about a player's hidden cards.
 pub data Sizes { deck: Size, hand: Size }
 
+pub fn Sizes.after_drawing(self, count: Size) -> Sizes {
+  Sizes { deck: @deck - count, hand: @hand + count }
+}
+
 // Takes each player's deck, from the top down.
 pub fn Piles.new(decks: [List<CardId>]) -> Piles {
   Piles { piles: decks.map(deck => Pile { deck }) }
@@ -29,6 +33,11 @@ pub fn Piles.draw(edit self, seat: Seat, wanted: Size) {
   count = min(wanted, pile.deck.size)
   pile.hand.extend(pile.deck[..count])
   pile.deck.remove_range(0, count)
+}
+
+// Makes the draws that leave each deck with the size that it has in `wanted`.
+pub fn Piles.draw_down_to(edit self, wanted: [Sizes]) {
+  for seat, sizes in wanted { @draw(seat, @piles[seat].deck.size - sizes.deck) }
 }
 
 // Takes a card out of a hand, to put it face up on the table.

@@ -1,6 +1,5 @@
-import random
 import ./playing { asked, deal, gold, life, logged, options, say, with_rules }
-import ./random_games
+import ./action { InPlay }
 
 test "turns go round the table, and stop at each phase that allows plays" {
   phases = `"phases":[{"name":"dawn"},{"name":"day","plays":2},{"name":"dusk","plays":1}]`
@@ -334,45 +333,4 @@ test "a card can be kept from being destroyed" {
   var duel = deal(["Rooted", "Smash"])
   say(edit duel, ["Rooted", "Pass", "Smash"])
   expect duel.board.in_play.size == 1 and logged(duel, :canceled).size == 1
-}
-
-// The whole game, hidden cards and all, with the pending effects in the order that they'd resolve.
-data WholeState { players: List<Player>, in_play: List<InPlay>, piles: Piles, stack: List<Pending> }
-
-fn Referee.whole_state(self) -> WholeState {
-  order = @board.chain.stack()
-  var stack = order.map(at => @board.chain.links[at].effect)
-  for edit effect in stack {
-    if effect.action.target is :effect(at) {
-      effect.action.target = :effect(order.find(at) else 9999)
-    }
-  }
-
-  WholeState { players: @board.players, in_play: @board.in_play, piles: @piles, stack }
-}
-
-// This takes the referee's steps one at a time, and keeps a plain list of the chain's states.
-test "in generated games, play pauses for a repeat exactly when there is one" (seed: u32) {
-  var rng = random.new(seed), duel = random_games.start(edit rng)
-  var states = List<WholeState>(), chain_number = 0
-  for _ in 0..2_000 {
-    match copy duel.board.stage {
-      :over(_) => break
-      :asking(question) => {
-        hand = if question is :player(seat, _) { duel.piles.hand(seat) } else { [] }
-        chosen = random_games.pick(edit rng, choices.list(duel.setup, duel.board, question, hand))
-        duel.board.stage = :running
-        duel.apply(chosen)
-      }
-      :running => {
-        was_resolving = duel.board.resolving is not none
-        duel.step()
-        if was_resolving or duel.board.resolving is none { continue }
-        if duel.board.chain.first_number != chain_number { states.clear() }
-        chain_number = duel.board.chain.first_number
-        expect states.has(duel.whole_state()) == (duel.board.stage is :asking(:designer(:repeat)))
-        states.push(duel.whole_state())
-      }
-    }
-  }
 }

@@ -1,8 +1,8 @@
 // Putting effects on the chain, finding their targets, and carrying them out.
-part of referee
+part of engine
 
 // Adds a card's or a phase's own effects, which resolve in the order that they're written.
-fn Referee.add_effects(edit self, source: Name, controller: Seat, effects: [Effect]) {
+fn Engine.add_effects(edit self, source: Name, controller: Seat, effects: [Effect]) {
   added = effects.map(effect => {
     @add(:added, Pending { source, controller, action: action.from_effect(effect, controller) })
   })
@@ -10,14 +10,14 @@ fn Referee.add_effects(edit self, source: Name, controller: Seat, effects: [Effe
   for at in added { @board.chain.put_next(at) }
 }
 
-fn Referee.add(edit self, kind: EntryKind, take effect: Pending) -> Size {
+fn Engine.add(edit self, kind: EntryKind, take effect: Pending) -> Size {
   at = @board.chain.add(effect)
   @record_effect(kind, at, wording.effect(@setup, @board, at))
   at
 }
 
 // The controller is only asked if there's a choice to make.
-fn Referee.find_target(edit self, at: Size) {
+fn Engine.find_target(edit self, at: Size) {
   match choices.targets(@board, at) {
     [] => @cancel(at, "it has no target")
     [only] => @aim(at, only)
@@ -25,7 +25,7 @@ fn Referee.find_target(edit self, at: Size) {
   }
 }
 
-fn Referee.aim(edit self, at: Size, target: Target) {
+fn Engine.aim(edit self, at: Size, target: Target) {
   @board.chain.aim(at, target)
   @record_effect(:aimed, at, wording.effect(@setup, @board, at))
 }
@@ -33,8 +33,8 @@ fn Referee.aim(edit self, at: Size, target: Target) {
 // Amounts that feed on each other can grow without bound. This keeps every sum within an Int.
 const max_amount = 1_000_000_000
 
-fn Referee.begin_resolving(edit self, at: Size) {
-  spec state = watch.fingerprint(old @board, (old @piles).sizes())
+fn Engine.begin_resolving(edit self, at: Size) {
+  spec state = watch.fingerprint(old @board, old @sizes)
   claim @board.watch.seen.has(state)
   claim if (old @board).watch.seen.has(state) {
     @board.stage is :asking(:designer(:repeat))
@@ -42,12 +42,12 @@ fn Referee.begin_resolving(edit self, at: Size) {
     @board.stage == old @board.stage
   }
 
-  is_repeat = @board.watch.sees_again(watch.fingerprint(@board, @piles.sizes()))
+  is_repeat = @board.watch.sees_again(watch.fingerprint(@board, @sizes))
   @board.resolving = Resolution(at, @board.chain.links[at].effect.action)
   if is_repeat { @pause(:repeat) }
 }
 
-fn Referee.continue_resolving(edit self) {
+fn Engine.continue_resolving(edit self) {
   done = copy @board.resolution().action
   if not @board.has_target(done.target) { return @settle(:lost_target) }
   if done.amount > max_amount { return @pause(:huge_amount) }
@@ -58,7 +58,7 @@ fn Referee.continue_resolving(edit self) {
   }
 }
 
-fn Referee.replace(edit self, replacer: Replacer) {
+fn Engine.replace(edit self, replacer: Replacer) {
   proved require @board.may_apply(replacer)
 
   how = wording.replacement(@setup, @board, replacer)
@@ -72,12 +72,12 @@ fn Referee.replace(edit self, replacer: Replacer) {
 
 // The only place where an effect happens. It's marked as resolved first, which the chain refuses
 // for an effect that has already ended.
-fn Referee.perform(edit self, take done: Action) {
+fn Engine.perform(edit self, take done: Action) {
   at = @board.resolution().at
   @board.resolving = none
   @board.chain.end(at, :resolved)
   if done.target is :player(seat) {
-    sizes = @piles.sizes()[seat]
+    sizes = @sizes[seat]
     if done.verb is :draw { done.amount = min(done.amount, sizes.deck) }
     if done.verb is :discard { done.amount = min(done.amount, sizes.hand) }
   }
@@ -87,7 +87,7 @@ fn Referee.perform(edit self, take done: Action) {
   match (done.verb, done.target) {
     (:gain, :player(seat)) => @change_counter(seat, done, done.amount)
     (:lose, :player(seat)) => @change_counter(seat, done, -Int(done.amount))
-    (:draw, :player(seat)) => @piles.draw(seat, done.amount)
+    (:draw, :player(seat)) => @sizes[seat] = @sizes[seat].after_drawing(done.amount)
     (:discard, :player(seat)) => @owe_discards(seat, done.amount)
     (:destroy, :card(destroyed)) => {
       @board.in_play.retain(card => card != destroyed)
@@ -100,7 +100,7 @@ fn Referee.perform(edit self, take done: Action) {
   if @board.stage is :running { @announce(@setup.event_of(@board, done)) }
 }
 
-fn Referee.change_counter(edit self, seat: Seat, done: Action, by: Int) {
+fn Engine.change_counter(edit self, seat: Seat, done: Action, by: Int) {
   at = @setup.counter_of(done)
   counter = copy @setup.design.counters[at]
   @board.players[seat].counters[at] += by
@@ -108,30 +108,29 @@ fn Referee.change_counter(edit self, seat: Seat, done: Action, by: Int) {
   if counter.ends_game(value) { @end_game("{@name(seat)} has {value} {counter.name}") }
 }
 
-fn Referee.owe_discards(edit self, seat: Seat, count: Size) {
+fn Engine.owe_discards(edit self, seat: Seat, count: Size) {
   @board.discarding = if count > 0 { Discarding { seat, count } } else { none }
 }
 
-fn Referee.discard(edit self, seat: Seat, card: CardId) {
+fn Engine.discard(edit self, seat: Seat, card: CardId) {
   owed = @board.discarding else panic("a discard is only asked for when it's owed")
-  @piles.remove(seat, card)
   @board.players[seat].discards.push(card)
   @record(:discarded, "{@name(seat)} discards {@setup.card_name(card)}")
   @owe_discards(seat, owed.count - 1)
 }
 
-fn Referee.cancel(edit self, at: Size, why: Str) {
+fn Engine.cancel(edit self, at: Size, why: Str) {
   @board.chain.end(at, :canceled)
   @record_effect(:canceled, at, "{wording.title(@board, at)} is canceled: {why}")
 }
 
-fn Referee.cancel_resolution(edit self, why: Str) {
+fn Engine.cancel_resolution(edit self, why: Str) {
   at = @board.resolution().at
   @board.resolving = none
   @cancel(at, why)
 }
 
-fn Referee.cancel_chain(edit self, why: Str) {
+fn Engine.cancel_chain(edit self, why: Str) {
   claim @board.chain.is_over()
 
   @board.resolving = none
@@ -141,6 +140,6 @@ fn Referee.cancel_chain(edit self, why: Str) {
   }
 }
 
-fn Referee.record_effect(edit self, kind: EntryKind, at: Size, text: Str) {
+fn Engine.record_effect(edit self, kind: EntryKind, at: Size, text: Str) {
   @record(kind, text, @board.chain.number(at))
 }

@@ -1,20 +1,20 @@
 // Pausing for the designer, and doing what they or the design's rules say.
-part of referee
+part of engine
 
 // Follows the design's rule for this issue, or pauses if it has none.
-fn Referee.settle(edit self, issue: Issue) {
+fn Engine.settle(edit self, issue: Issue) {
   match @setup.design.rules.remedy_for(issue) {
     some(remedy) => @remedy(remedy)
     none => @pause(issue)
   }
 }
 
-fn Referee.pause(edit self, issue: Issue) {
+fn Engine.pause(edit self, issue: Issue) {
   @record(:paused, wording.issue(@setup, @board, issue))
   @ask(:designer(issue))
 }
 
-fn Referee.remedy(edit self, remedy: Remedy) {
+fn Engine.remedy(edit self, remedy: Remedy) {
   match remedy {
     :active_player_first => @board.ordering = @triggered_seats()
     :active_player_last => @board.ordering = @triggered_seats().reversed()
@@ -41,9 +41,9 @@ fn Referee.remedy(edit self, remedy: Remedy) {
 }
 
 // Returns what keeps this action from being carried out as it's written.
-fn Referee.obstacle(self, done: Action) -> Issue? {
+fn Engine.obstacle(self, done: Action) -> Issue? {
   :player(seat) = done.target else return none
-  if done.verb is :draw and done.amount > @piles.sizes()[seat].deck { return :empty_deck }
+  if done.verb is :draw and done.amount > @sizes[seat].deck { return :empty_deck }
   if done.verb is not :lose or done.amount == 0 { return none }
 
   // A loss that ends the game needs no ruling on what would be left.
@@ -56,7 +56,7 @@ fn Referee.obstacle(self, done: Action) -> Issue? {
   }
 }
 
-fn Referee.counter_value(self, change: Action) -> Int {
+fn Engine.counter_value(self, change: Action) -> Int {
   :player(seat) = change.target else panic("a gain or a loss is a player's")
   @board.players[seat].counters[@setup.counter_of(change)]
 }

@@ -1,7 +1,7 @@
 // Finding the effects that an event triggers, and putting them in order.
-part of referee
+part of engine
 
-fn Referee.announce(edit self, event: Event) {
+fn Engine.announce(edit self, event: Event) {
   for effect in events.triggered(@setup.design, @board.in_play, event) {
     _ = @add(:triggered, effect)
     @board.declined = 0
@@ -9,7 +9,7 @@ fn Referee.announce(edit self, event: Event) {
 }
 
 // The players who have effects to order, in turn order from the active player.
-fn Referee.triggered_seats(self) -> List<Seat> {
+fn Engine.triggered_seats(self) -> List<Seat> {
   controllers = Set.of(@board.chain.unordered().map(at => @board.chain.links[at].effect.controller))
   count = @board.players.size
   List
@@ -18,7 +18,7 @@ fn Referee.triggered_seats(self) -> List<Seat> {
 }
 
 // The design or its designer orders the players, and each player orders their own effects.
-fn Referee.order_triggers(edit self) {
+fn Engine.order_triggers(edit self) {
   seats = @triggered_seats()
   if @board.ordering.is_empty() and seats.size > 1 { return @settle(:trigger_order) }
 
@@ -32,7 +32,7 @@ fn Referee.order_triggers(edit self) {
   @board.ordering.retain(other => other != seat)
 }
 
-fn Referee.put_next(edit self, at: Size) {
+fn Engine.put_next(edit self, at: Size) {
   seat = @board.chain.links[at].effect.controller
   @board.chain.put_next(at)
   @record_effect(:ordered, at, "{@name(seat)} puts {wording.title(@board, at)} next")

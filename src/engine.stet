@@ -1,0 +1,169 @@
+// Applies the rules, from one question to the next. It's told how many cards each deck and hand has
+// but never which, so nothing that it does, asks or logs can give a hidden card away.
+part resolving, rulings, triggering
+
+import ./action { Action, InPlay, Pending, Seat, Target }
+import ./choices { Choice }
+import ./design { CardId, Effect, Name }
+import ./events { Event }
+import ./game { Board, Discarding, Entry, EntryKind, Player, Question, Setup }
+import ./issues { Issue, Remedy }
+import ./piles { Sizes }
+import ./resolution { Replacer, Resolution }
+import ./watch { Watch }
+import ./wording
+
+type Engine { setup: read Setup, board: Board, sizes: List<Sizes>, log: List<Entry> = [] }
+
+// Where a game has got to. `sizes` shows how far each deck was drawn, and `log` has the new
+// entries.
+pub data Progress { board: Board, sizes: List<Sizes>, log: List<Entry> }
+
+// Plays up to the first question, once the hands have been dealt.
+pub fn begin(setup: Setup, take sizes: List<Sizes>) -> Progress {
+  player = Player { counters: setup.design.counters.map(counter => Int(counter.start)) }
+  var engine = Engine { setup, board: Board { players: List.filled(sizes.size, player) }, sizes }
+  engine.begin_phase()
+  engine.advance()
+  engine.progress()
+}
+
+// Acts on the answer to the open question, and plays up to the next one. A card that the answer
+// plays or discards has already left its hand.
+pub fn answer(
+  setup: Setup,
+  take board: Board,
+  take sizes: List<Sizes>,
+  chosen: Choice,
+) -> Progress {
+  proved require if chosen is :replace(replacer) { board.may_apply(replacer) }
+  claim result.board.prompt == old board.prompt + 1
+
+  next_prompt = board.prompt + 1
+  var engine = Engine { setup, board, sizes }
+  if engine.board.stage is :asking(:designer(_)) {
+    engine.record(:ruled, "The designer rules: {wording.choice(setup, engine.board, chosen)}")
+  }
+
+  engine.board.stage = :running
+  engine.apply(chosen)
+  engine.advance()
+  engine.board.prompt = next_prompt
+  engine.progress()
+}
+
+pub fn stop(setup: Setup, take board: Board, take sizes: List<Sizes>) -> Progress {
+  var engine = Engine { setup, board, sizes }
+  engine.end_game("The designer stopped the playtest")
+  engine.progress()
+}
+
+fn Engine.progress(take self) -> Progress { Progress { board: @board, sizes: @sizes, log: @log } }
+
+fn Engine.apply(edit self, chosen: Choice) {
+  proved require if chosen is :replace(replacer) { @board.may_apply(replacer) }
+
+  match chosen {
+    :pass => @board.plays_left = 0
+    :play(seat, card) => {
+      @board.plays_left -= 1
+      @play(seat, card)
+    }
+    :decline => @decline()
+    :respond(seat, card) => @play(seat, card)
+    :put_next(at) => @put_next(at)
+    :aim(at, target) => @aim(at, target)
+    :discard(seat, card) => @discard(seat, card)
+    :replace(replacer) => @replace(replacer)
+    :remedy(remedy) => @remedy(remedy)
+  }
+}
+
+// This ends within a turn, since a checked design has a phase that asks for a play.
+fn Engine.advance(edit self) {
+  while @board.stage is :running { @step() }
+}
+
+// Does the one thing that has to come next, or asks about it.
+fn Engine.step(edit self) {
+  if @board.discarding is some(owed) { return @ask(:player(owed.seat, :discard)) }
+  if @board.chain.is_over() { return @continue_turn() }
+  if @board.watch.length_issue(@board.chain) is some(issue) { return @pause(issue) }
+  if @board.resolving is not none { return @continue_resolving() }
+  if not @board.chain.unordered().is_empty() { return @order_triggers() }
+
+  stack = @board.chain.stack()
+  unaimed = stack.first_where(at => @board.chain.links[at].effect.action.target is :unchosen(_))
+  if unaimed is some(at) { return @find_target(at) }
+  if @board.declined is some(count) { return @offer_response(stack[0], count) }
+  @begin_resolving(stack[0])
+}
+
+// Goes round the table, ending with the controller of the effect that would resolve next. Anyone
+// who holds a card is asked, since skipping those who have no response would give that away.
+fn Engine.offer_response(edit self, top: Size, declined: Size) {
+  if declined == @board.players.size or not @setup.design.cards.any(card => card.is_response) {
+    @board.declined = none
+    return
+  }
+
+  seat = (@board.chain.links[top].effect.controller + 1 + declined) % @board.players.size
+  if @sizes[seat].hand == 0 { @decline() } else { @ask(:player(seat, :respond)) }
+}
+
+fn Engine.decline(edit self) {
+  @board.declined =
+    (@board.declined else panic("a response is only declined when it's offered")) + 1
+}
+
+fn Engine.continue_turn(edit self) {
+  proved require @board.chain.is_over()
+
+  @board.chain.close()
+  @board.watch = Watch()
+  @board.declined = none
+  if @board.plays_left > 0 { return @ask(:player(@board.active(), :play)) }
+  @board.phase = (@board.phase + 1) % @setup.design.phases.size
+  if @board.phase == 0 { @board.turn += 1 }
+  @begin_phase()
+}
+
+fn Engine.begin_phase(edit self) {
+  phase = copy @setup.phase(@board)
+  @board.plays_left = phase.plays
+  @record(:phase, "{@name(@board.active())} begins {phase.name}")
+  @add_effects(phase.name, @board.active(), phase.effects)
+  @announce(Event { happening: :phase, player: @board.active(), phase: phase.name })
+}
+
+fn Engine.play(edit self, seat: Seat, id: CardId) {
+  card = copy @setup.design.cards[id]
+  @board.cards_played += 1
+  @record(:played, "{@name(seat)} plays {card.name}")
+  @add_effects(card.name, seat, card.effects)
+  @board.declined = 0
+
+  // The card isn't in play yet, so it doesn't trigger on being played itself.
+  @announce(Event { happening: :play, player: seat, phase: @setup.phase(@board).name })
+  if card.stays_in_play() {
+    @board.in_play.push(InPlay { number: @board.cards_played, card: id, owner: seat })
+  } else {
+    @board.players[seat].discards.push(id)
+  }
+}
+
+fn Engine.end_game(edit self, why: Str) {
+  claim @board.chain.is_over()
+
+  @cancel_chain("the game is over")
+  @record(:over, why)
+  @board.stage = :over(why)
+}
+
+fn Engine.ask(edit self, question: Question) { @board.stage = :asking(question) }
+
+fn Engine.record(edit self, kind: EntryKind, text: Str, effect: Int? = none) {
+  @log.push(Entry { turn: @board.turn, phase: @setup.phase(@board).name, kind, effect, text })
+}
+
+fn Engine.name(self, seat: Seat) -> Str { @setup.players[seat] }
