@@ -16,9 +16,14 @@ pub fn Sizes.after_drawing(self, count: Size) -> Sizes {
   Sizes { deck: @deck - count, hand: @hand + count }
 }
 
-// Takes each player's deck, from the top down.
-pub fn Piles.new(decks: [List<CardId>]) -> Piles {
-  Piles { piles: decks.map(deck => Pile { deck }) }
+// Takes each player's deck, from the top down, and deals them `hand` cards from it.
+pub fn Piles.new(decks: [List<CardId>], hand: Size = 0) -> Piles {
+  piles = decks.map(deck => {
+    dealt = min(hand, deck.size)
+    Pile { deck: copy deck[dealt..], hand: copy deck[..dealt] }
+  })
+
+  Piles { piles }
 }
 
 pub fn Piles.sizes(self) -> List<Sizes> {
@@ -37,11 +42,41 @@ pub fn Piles.draw(edit self, seat: Seat, wanted: Size) {
 
 // Makes the draws that leave each deck with the size that it has in `wanted`.
 pub fn Piles.draw_down_to(edit self, wanted: [Sizes]) {
-  for seat, sizes in wanted { @draw(seat, @piles[seat].deck.size - sizes.deck) }
+  require wanted.size == @piles.size
+  claim are_drawn_down((old self).sizes(), wanted, @sizes())
+
+  for seat, sizes in wanted {
+    invariant @piles.size == wanted.size
+    invariant every at, pile in @piles {
+      if at < seat {
+        pile.deck.size == wanted[at].deck
+          and pile.deck.size + pile.hand.size
+            == (old @piles)[at].deck.size + (old @piles)[at].hand.size
+      } else {
+        pile == (old @piles)[at]
+      }
+    }
+
+    @draw(seat, @piles[seat].deck.size - sizes.deck)
+  }
+}
+
+pub spec fn are_drawn_down(before: [Sizes], wanted: [Sizes], after: [Sizes]) -> Bool {
+  after.size == before.size and wanted.size == before.size and every seat, now in after {
+    now.deck == wanted[seat].deck and now.deck + now.hand == before[seat].deck + before[seat].hand
+  }
 }
 
 // Takes a card out of a hand, to put it face up on the table.
 pub fn Piles.remove(edit self, seat: Seat, card: CardId) {
+  claim are_one_less((old self).sizes(), seat, @sizes())
+
   edit hand = @piles[seat].hand
   _ = hand.remove(hand.find(card) else panic("a player is only offered cards that they hold"))
+}
+
+pub spec fn are_one_less(before: [Sizes], seat: Seat, after: [Sizes]) -> Bool {
+  after.size == before.size and every at, now in after {
+    now.deck == before[at].deck and now.hand == before[at].hand - if at == seat { 1 } else { 0 }
+  }
 }

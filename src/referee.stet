@@ -5,6 +5,9 @@ import ./design { CardId }
 import ./engine { Progress }
 import ./game { Board, Entry, Game, Role, Setup }
 import ./piles { Piles }
+
+part proofs/referee
+
 import ./chain
 import ./watch
 import ./resolution
@@ -23,9 +26,7 @@ pub type Refusal = game_over | stale_prompt | not_asked | no_such_choice
 pub fn start(take setup: Setup, decks: [List<CardId>]) -> Referee {
   require decks.size == setup.players.size
 
-  var piles = Piles(decks)
-  for seat in 0..decks.size { piles.draw(seat, setup.design.starting_hand) }
-
+  var piles = Piles(decks, setup.design.starting_hand)
   Progress { board, sizes, log } = take engine.begin(setup, piles.sizes())
   piles.draw_down_to(sizes)
   Referee { setup, board, piles, log }
