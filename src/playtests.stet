@@ -1,12 +1,16 @@
 // The routes by which people follow a playtest and answer its prompts.
+part proofs/playtests
+
 import error
 import json { Json }
 import server/http { Request, Response, SignedIn }
 import server/private_rows { Private }
+import server/store
 import server/verbs { Verbs }
 import ./access { Viewer }
 import ./design { Design }
-import ./game { Entry, EntryKind }
+import ./game { Entry, EntryKind, Game }
+import ./piles { Piles }
 import ./paging { Listing, Wanted }
 import ./referee { Referee, Refusal }
 import ./state { database, Note, State }
@@ -25,9 +29,13 @@ pub fn add_routes(edit router: http.Router<Text>) {
 // Saves what the referee has done.
 pub fn save(edit state: State, id: Str, done: Referee, now: Moment) {
   state.games.put(id, Private(id, done.game()))
-  written = state.log.count_under(id)
-  for at, entry in done.log { state.log.insert((id, written + at + 1), Private(id, entry)) }
-  trace.add_if_paused(edit state, id, done, now)
+  add_to_log(edit state.log, id, done.log)
+  trace.add_if_paused(edit state, id, done.setup, done.board, now)
+}
+
+fn add_to_log(edit log: store.Table<(Text, Int), Private<Entry>>, id: Str, entries: [Entry]) {
+  written = log.count_under(id)
+  for at, entry in entries { log.insert((id, written + at + 1), Private(id, entry)) }
 }
 
 data Summary is Json {
@@ -63,10 +71,12 @@ fn list(caller: SignedIn<Text>, request: Request, wanted: Wanted) -> Listing<Sum
 }
 
 fn show(caller: SignedIn<Text>, request: Request, id: Str) -> View {
-  database.read(request, state => {
-    viewer = access.viewer_for(state, caller, id)
-    view.of(viewer.playtest(state).setup, viewer.game(state), viewer.role)
-  })
+  database.read(request, state => view_for(state, caller, id))
+}
+
+fn view_for(state: State, caller: SignedIn<Text>, id: Str) -> View {
+  viewer = access.viewer_for(state, caller, id)
+  view.of(viewer.playtest(state).setup, viewer.game(state), viewer.role)
 }
 
 // The design as it was when the playtest began.
@@ -77,14 +87,16 @@ fn show_design(caller: SignedIn<Text>, request: Request, id: Str) -> Design {
 data Line is Json { number: Int, turn: Int, phase: Text, kind: EntryKind, effect: Int?, text: Text }
 
 fn show_log(caller: SignedIn<Text>, request: Request, id: Str, wanted: Wanted) -> Listing<Line> {
-  database.read(request, state => {
-    viewer = access.viewer_for(state, caller, id)
-    rows = state.log.all().under(id)
-    paging.listing(rows.page(wanted.from, wanted.limit, ((_, number), stored) => {
-      Entry { turn, phase, kind, effect, text } = viewer.open(stored)
-      Line { number, turn, phase, kind, effect, text }
-    }))
-  })
+  database.read(request, state => log_for(state, caller, id, wanted))
+}
+
+fn log_for(state: State, caller: SignedIn<Text>, id: Str, wanted: Wanted) -> Listing<Line> {
+  viewer = access.viewer_for(state, caller, id)
+  rows = state.log.all().under(id)
+  paging.listing(rows.page(wanted.from, wanted.limit, ((_, number), stored) => {
+    Entry { turn, phase, kind, effect, text } = viewer.open(stored)
+    Line { number, turn, phase, kind, effect, text }
+  }))
 }
 
 // With a ruling, `note` tells the instructor why.

@@ -17,9 +17,8 @@ pub fn add_routes(edit router: http.Router<Text>) { router.read("GET /playtests/
 
 // Call this once the log is saved. A ruling is on the trace as soon as it's needed, so it stays
 // there even if the designer never makes it.
-pub fn add_if_paused(edit state: State, id: Str, done: Referee, now: Moment) {
-  :asking(:designer(issue)) = done.board.stage else return
-  (setup, board) = (done.setup, done.board)
+pub fn add_if_paused(edit state: State, id: Str, setup: Setup, board: Board, now: Moment) {
+  :asking(:designer(issue)) = board.stage else return
   offered = choices.list(setup, board, :designer(issue), [])
   ruling = Ruling {
     issue,
@@ -56,7 +55,7 @@ pub fn add_decision(
   state.decisions.insert((id, board.prompt), Private(id, decision))
 }
 
-data Traced is Json {
+pub data Traced is Json {
   prompt: Int,
   issue: Issue,
   turn: Int,
@@ -69,18 +68,20 @@ data Traced is Json {
   decision: Decided?,
 }
 
-data Decided { text: Text, note: Text, at: Moment }
+pub data Decided { text: Text, note: Text, at: Moment }
 
 fn show(caller: SignedIn<Text>, request: Request, id: Str, wanted: Wanted) -> Listing<Traced> {
-  database.read(request, state => {
-    viewer = access.viewer_for(state, caller, id)
-    viewer.must_see_trace()
-    rows = state.rulings.all().under(id)
-    paging.listing(rows.page(wanted.from, wanted.limit, (key, stored) => {
-      decision = state.decisions.get(key).map(row => viewer.open(row))
-      traced(key.1, viewer.open(stored), decision)
-    }))
-  })
+  database.read(request, state => page_for(state, caller, id, wanted))
+}
+
+pub fn page_for(state: State, caller: SignedIn<Text>, id: Str, wanted: Wanted) -> Listing<Traced> {
+  viewer = access.viewer_for(state, caller, id)
+  viewer.must_see_trace()
+  rows = state.rulings.all().under(id)
+  paging.listing(rows.page(wanted.from, wanted.limit, (key, stored) => {
+    decision = state.decisions.get(key).map(row => viewer.open(row))
+    traced(key.1, viewer.open(stored), decision)
+  }))
 }
 
 fn traced(prompt: Int, ruling: Ruling, made: Decision?) -> Traced {
