@@ -39,5 +39,6 @@ const all: List<Str> = [
   `{"name":"Ward","replacements":[{"when":{"event":"lose"},"priority":1}]}`,
   `{"name":"Bless","replacements":[{"when":{"event":"lose"},"instead":{"do":"gain","counter":"life","who":"that_player"}}]}`,
   `{"name":"Curse","replacements":[{"when":{"event":"gain"},"instead":{"do":"lose","counter":"life","who":"that_player"}}]}`,
+  `{"name":"Gamble","replacements":[{"when":{"event":"lose"}},{"when":{"event":"lose"},"instead":{"do":"gain","counter":"gold"}}]}`,
   `{"name":"Rooted","replacements":[{"when":{"event":"destroy","who":"you"}}]}`,
 ]

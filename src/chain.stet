@@ -37,6 +37,8 @@ pub fn Chain.is_over(self) -> Bool { @links.all(link => link.status is :ended(_)
 
 // The positions of the effects that haven't been ordered yet.
 pub fn Chain.unordered(self) -> List<Size> {
+  claim result == range_list(0, @links.size).filter(at => @links[at].status is :unordered)
+
   var found = List<Size>()
   for at, link in @links {
     if link.status is :unordered { found.push(at) }

@@ -11,9 +11,18 @@ pub data Event {
   amount: Size = 1,
 }
 
-// Returns whether a pattern on one of `owner`'s cards is about this event. An event with an amount
-// of 0 is nothing happening, so none is about that.
+// An event with an amount of 0 is nothing happening, so no pattern is about that.
+pub spec fn is_about(pattern: Pattern, owner: Seat, event: Event) -> Bool {
+  if event.amount == 0 or event.happening != pattern.event { return false }
+  if pattern.counter is some(name) and event.counter != name { return false }
+  if pattern.phase is some(name) and event.phase != name { return false }
+  if event.player == owner { pattern.who is not :opponent } else { pattern.who is not :you }
+}
+
+// Returns whether a pattern on one of `owner`'s cards is about this event.
 pub fn matches(pattern: Pattern, owner: Seat, event: Event) -> Bool {
+  claim result == is_about(pattern, owner, event)
+
   is_whose = match pattern.who {
     :you => event.player == owner
     :opponent => event.player != owner

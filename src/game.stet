@@ -73,6 +73,19 @@ pub fn Question.is_for(self, role: Role) -> Bool {
 
 pub fn Board.active(self) -> Seat { (@turn - 1) % @players.size }
 
+// Every seat, beginning with the active player's.
+pub fn Board.turn_order(self) -> List<Seat> {
+  claim every seat: Seat { result.has(seat) == (seat < @players.size) }
+
+  (first, count) = (@active(), @players.size)
+  seats = List.filled_by(count, step => Size((first + step) % count))
+  prove every seat in 0..count {
+    seats[if seat >= first { seat - first } else { seat + count - first }] == seat
+  }
+
+  seats
+}
+
 pub fn Board.resolution(self) -> read Resolution {
   @resolving else panic("this is only called while an effect resolves")
 }

@@ -53,6 +53,14 @@ pub fn Referee.answer(edit self, role: Role, prompt: Int, choice: Int) {
   claim never uses watch.Watch.new except [engine.Engine.continue_turn]
   claim never uses resolution.Resolution.new except [engine.Engine.begin_resolving]
 
+  // Short of someone's answer, only these decide anything, and each claims when it does.
+  claim never uses engine.Engine.replace except [
+    engine.Engine.apply,
+    engine.Engine.continue_resolving,
+  ]
+  claim never uses engine.Engine.remedy except [engine.Engine.apply, engine.Engine.settle]
+  claim never uses engine.Engine.aim except [engine.Engine.apply, engine.Engine.find_target]
+
   chosen = @choice_of(role, prompt, choice)
   if chosen is :play(seat, card) | :respond(seat, card) | :discard(seat, card) {
     @piles.remove(seat, card)

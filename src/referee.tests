@@ -316,6 +316,24 @@ test "the designer says which of two replacements applies first" {
   expect life(duel) == [10, left] and asked(duel) == "ann: play"
 }
 
+test "two players' copies of a card conflict, and so do two replacements on one card" {
+  var duel = deal(["Double Blank", "Double Spark"])
+  say(edit duel, ["Double", "Pass", "Double", "Spark"])
+  expect asked(duel) == "designer: replacement_order" and life(duel) == [10, 10]
+  expect options(duel) == [
+    "ann's Double (card 1) replaces it: ann loses 4 life",
+    "bo's Double (card 2) replaces it: ann loses 4 life",
+  ]
+
+  var torn = deal(["Gamble Spark", "Blank"])
+  say(edit torn, ["Gamble", "Spark"])
+  expect asked(torn) == "designer: replacement_order"
+    and options(torn) == [
+      "ann's Gamble (card 1) prevents it",
+      "ann's Gamble (card 1) replaces it: ann gains 1 gold",
+    ]
+}
+
 test "a priority settles it, and a prevented effect is canceled and triggers nothing" {
   var duel = deal(["Double Ward Armor Toll Spark", "Blank"])
   say(edit duel, ["Double", "Ward", "Armor", "Toll", "Spark"])

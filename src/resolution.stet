@@ -28,6 +28,30 @@ pub fn Replacer.rule(self, rules: Design) -> read Replacement {
   rules.cards[@held.card].replacements[@index]
 }
 
+pub spec fn Replacer.priority(self, rules: Design) -> Int {
+  rules.cards.get(@held.card)?.replacements.get(@index)?.priority else 0
+}
+
+// The same replacement on two of one player's copies of a card, so that either may go first.
+pub spec fn Replacer.is_like(self, other: Replacer) -> Bool {
+  @held.owner == other.held.owner and @held.card == other.held.card and @index == other.index
+}
+
+// It's on a card in play, is about this event, and hasn't been applied to this effect yet.
+pub spec fn Resolution.is_open_to(
+  self,
+  replacer: Replacer,
+  rules: Design,
+  in_play: [InPlay],
+  event: Event,
+) -> Bool {
+  in_play.has(replacer.held)
+    and not @applied.has(replacer)
+    and rules.cards.get(replacer.held.card) is some(card)
+    and card.replacements.get(replacer.index) is some(rule)
+    and events.is_about(rule.when, replacer.held.owner, event)
+}
+
 // Returns the replacements that could apply next, which are those with the highest priority. More
 // than one is a conflict. One player's copies of a card count as one, since any may go first.
 pub fn Resolution.candidates(
@@ -36,11 +60,44 @@ pub fn Resolution.candidates(
   in_play: [InPlay],
   event: Event,
 ) -> List<Replacer> {
-  claim every replacer in result { not @applied.has(replacer) }
+  claim every replacer in result { @is_open_to(replacer, rules, in_play, event) }
+
+  // None is left out, unless it's outranked or one like it is there.
+  claim every other: Replacer {
+    if @is_open_to(other, rules, in_play, event) {
+      not result.is_empty()
+        and (every listed in result { listed.priority(rules) >= other.priority(rules) })
+        and any listed in result {
+          listed.is_like(other) or listed.priority(rules) > other.priority(rules)
+        }
+    }
+  }
+
+  // So the designer isn't asked about a conflict that makes no difference.
+  claim every at, listed in result {
+    every earlier in result[..at] { not earlier.is_like(listed) }
+  }
 
   var found = List<Replacer>(), kinds = Set<(CardId, Size, Size)>(), priority = 0
-  for held in in_play {
+  for at, held in in_play {
+    invariant are_highest(found, kinds, priority, rules)
+    invariant every listed in found { @is_open_to(listed, rules, in_play, event) }
+    invariant every other: Replacer {
+      if in_play[..at].has(other.held) and @is_open_to(other, rules, in_play, event) {
+        other.priority(rules) < priority or kinds.has(other.kind())
+      }
+    }
+
     for index, rule in rules.cards[held.card].replacements {
+      invariant are_highest(found, kinds, priority, rules)
+      invariant every listed in found { @is_open_to(listed, rules, in_play, event) }
+      invariant every other: Replacer {
+        if (in_play[..at].has(other.held) or (other.held == held and other.index < index))
+            and @is_open_to(other, rules, in_play, event) {
+          other.priority(rules) < priority or kinds.has(other.kind())
+        }
+      }
+
       if rule.priority < priority or not events.matches(rule.when, held.owner, event) { continue }
       replacer = Replacer { held, index }
       kind = (held.card, held.owner, Size(index))
@@ -53,6 +110,29 @@ pub fn Resolution.candidates(
   }
 
   found
+}
+
+spec fn Replacer.kind(self) -> (CardId, Size, Size) { (@held.card, @held.owner, @index) }
+
+// `found` has one replacement of each of the `kinds` that have the highest priority so far.
+spec fn are_highest(
+  found: [Replacer],
+  kinds: Set<(CardId, Size, Size)>,
+  priority: Int,
+  rules: Design,
+) -> Bool {
+  (priority == 0 or not found.is_empty())
+    and (every listed in found {
+      listed.priority(rules) == priority and kinds.has(listed.kind())
+    })
+    and (every i in 0..found.size {
+      every j in 0..i { not found[j].is_like(found[i]) }
+    })
+    and every other: Replacer {
+      if kinds.has(other.kind()) {
+        other.priority(rules) < priority or any listed in found { listed.is_like(other) }
+      }
+    }
 }
 
 // The only way to change what a resolving effect does.

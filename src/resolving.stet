@@ -18,6 +18,8 @@ fn Engine.add(edit self, kind: EntryKind, take effect: Pending) -> Size {
 
 // The controller is only asked if there's a choice to make.
 fn Engine.find_target(edit self, at: Size) {
+  claim before Engine.aim(engine, _, target) { choices.targets(engine.board, at) == [target] }
+
   match choices.targets(@board, at) {
     [] => @cancel(at, "it has no target")
     [only] => @aim(at, only)
@@ -48,6 +50,27 @@ fn Engine.begin_resolving(edit self, at: Size) {
 }
 
 fn Engine.continue_resolving(edit self) {
+  spec open = (old @board).resolution()
+  spec event = (old @setup).event_of(old @board, open.action)
+  spec rules = (old @setup).design
+  spec in_play = (old @board).in_play
+
+  // The referee only picks a replacement that applies, and has no rival.
+  claim before Engine.replace(_, chosen) {
+    open.is_open_to(chosen, rules, in_play, event) and every other: Replacer {
+      if open.is_open_to(other, rules, in_play, event) {
+        other.is_like(chosen) or other.priority(rules) < chosen.priority(rules)
+      }
+    }
+  }
+
+  // An effect doesn't happen while a replacement could still apply to it.
+  claim before Engine.perform(_, _) {
+    if (old @board).has_target(open.action.target) {
+      every other: Replacer { not open.is_open_to(other, rules, in_play, event) }
+    }
+  }
+
   done = copy @board.resolution().action
   if not @board.has_target(done.target) { return @settle(:lost_target) }
   if done.amount > max_amount { return @pause(:huge_amount) }

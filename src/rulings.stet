@@ -3,6 +3,11 @@ part of engine
 
 // Follows the design's rule for this issue, or pauses if it has none.
 fn Engine.settle(edit self, issue: Issue) {
+  claim before Engine.remedy(_, remedy) { (old @setup).design.rules.remedy_for(issue) == remedy }
+  claim if @setup.design.rules.remedy_for(issue) is none {
+    identical(@board, Board { ..old @board, stage: :asking(:designer(issue)) })
+  }
+
   match @setup.design.rules.remedy_for(issue) {
     some(remedy) => @remedy(remedy)
     none => @pause(issue)

@@ -1,6 +1,8 @@
 // Finding the effects that an event triggers, and putting them in order.
 part of engine
 
+import ./chain
+
 fn Engine.announce(edit self, event: Event) {
   for effect in events.triggered(@setup.design, @board.in_play, event) {
     _ = @add(:triggered, effect)
@@ -10,15 +12,40 @@ fn Engine.announce(edit self, event: Event) {
 
 // The players who have effects to order, in turn order from the active player.
 fn Engine.triggered_seats(self) -> List<Seat> {
+  claim every link in @board.chain.links {
+    if link.status is :unordered and link.effect.controller < @board.players.size {
+      result.has(link.effect.controller)
+    }
+  }
+
   controllers = Set.of(@board.chain.unordered().map(at => @board.chain.links[at].effect.controller))
-  count = @board.players.size
-  List
-    .filled_by(count, step => Size((@board.active() + step) % count))
-    .filter(seat => controllers.has(seat))
+  prove every at, link in @board.chain.links {
+    if link.status is :unordered {
+      @board.chain.unordered().has(at) and controllers.has(link.effect.controller)
+    }
+  }
+
+  @board.turn_order().filter(seat => controllers.has(seat))
 }
 
 // The design or its designer orders the players, and each player orders their own effects.
 fn Engine.order_triggers(edit self) {
+  spec links = (old @board).chain.links
+
+  // The referee only puts an effect ahead of one that's just like it, or of another player's once
+  // the players' order has been settled.
+  claim before chain.Chain.put_next(_, at) {
+    every other in links {
+      if other.status is :unordered and other.effect.controller < (old @board).players.size {
+        if other.effect.controller == links[at].effect.controller {
+          other.effect == links[at].effect
+        } else {
+          (old @board).ordering.first() == links[at].effect.controller
+        }
+      }
+    }
+  }
+
   seats = @triggered_seats()
   if @board.ordering.is_empty() and seats.size > 1 { return @settle(:trigger_order) }
 
