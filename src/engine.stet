@@ -129,6 +129,15 @@ fn Engine.continue_turn(edit self) {
 }
 
 fn Engine.begin_phase(edit self) {
+  claim Engine.announce.calls.size == 1
+  claim before Engine.announce(engine, event) {
+    event == Event {
+      happening: :phase,
+      player: engine.board.active(),
+      phase: engine.setup.phase(engine.board).name,
+    }
+  }
+
   phase = copy @setup.phase(@board)
   @board.plays_left = phase.plays
   @record(:phase, "{@name(@board.active())} begins {phase.name}")
@@ -137,6 +146,13 @@ fn Engine.begin_phase(edit self) {
 }
 
 fn Engine.play(edit self, seat: Seat, id: CardId) {
+  claim Engine.announce.calls.size == 1
+  claim before Engine.announce(engine, event) {
+    event.happening is :play
+      and event.player == seat
+      and engine.board.in_play == (old @board).in_play
+  }
+
   card = copy @setup.design.cards[id]
   @board.cards_played += 1
   @record(:played, "{@name(seat)} plays {card.name}")

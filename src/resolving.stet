@@ -96,6 +96,11 @@ fn Engine.replace(edit self, replacer: Replacer) {
 // The only place where an effect happens. It's marked as resolved first, which the chain refuses
 // for an effect that has already ended.
 fn Engine.perform(edit self, take done: Action) {
+  claim Engine.announce.calls.size == if @board.stage is :running { 1 } else { 0 }
+  claim before Engine.announce(_, event) {
+    event.happening == (old done).verb.happening and event.counter == (old done).counter
+  }
+
   at = @board.resolution().at
   @board.resolving = none
   @board.chain.end(at, :resolved)

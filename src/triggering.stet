@@ -4,7 +4,16 @@ part of engine
 import ./chain
 
 fn Engine.announce(edit self, event: Event) {
-  for effect in events.triggered(@setup.design, @board.in_play, event) {
+  spec earlier = (old @board).chain.links
+  spec made = events.triggered((old @setup).design, (old @board).in_play, event)
+  claim @board.chain.links
+    == earlier + made.map(effect => chain.Link { effect, status: :unordered })
+
+  effects = events.triggered(@setup.design, @board.in_play, event)
+  for done, effect in effects {
+    invariant @board.chain.links
+      == earlier + effects[..done].map(it => chain.Link { effect: it, status: :unordered })
+
     _ = @add(:triggered, effect)
     @board.declined = 0
   }
