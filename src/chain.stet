@@ -23,6 +23,17 @@ pub type Chain { pub readonly first_number: Int = 1, pub readonly links: List<Li
         if link.status is :ended(_) { @links[at] == link }
       }
   }
+  claim are_ranked(@links)
+
+// Each stacked effect is of an earlier batch, or else outranks all that are still unordered.
+spec fn are_ranked(links: [Link]) -> Bool {
+  unordered = links.count(link => link.status is :unordered)
+  every link in links {
+    if link.status is :stacked(rank) {
+      rank.batch < links.size or (rank.batch == links.size and rank.place > unordered)
+    }
+  }
+}
 
 pub Chain is store.Row
 
@@ -47,14 +58,39 @@ pub fn Chain.unordered(self) -> List<Size> {
   found
 }
 
+pub spec fn Chain.rank(self, at: Int) -> Rank? {
+  if @links.get(at)?.status is some(:stacked(rank)) { rank } else { none }
+}
+
+// Both are stacked, and the effect at `first` resolves before the one at `second`.
+pub spec fn Chain.is_above(self, first: Int, second: Int) -> Bool {
+  @rank(first) is some(upper)
+    and @rank(second) is some(lower)
+    and (upper.batch > lower.batch or (upper.batch == lower.batch and upper.place > lower.place))
+}
+
 // The positions of the stacked effects, beginning with the one that resolves next.
 pub fn Chain.stack(self) -> List<Size> {
+  claim every at: Size { result.has(at) == (@rank(at) is not none) }
+  claim every later in 0..result.size {
+    every sooner in 0..later { not @is_above(result[later], result[sooner]) }
+  }
+
   var ranked = List<(Rank, Size)>()
   for at, link in @links {
+    invariant every pair in ranked { @rank(pair.1) == pair.0 }
+    invariant every done in 0..at {
+      if @rank(done) is some(rank) { ranked.has((rank, done)) }
+    }
+
     if link.status is :stacked(rank) { ranked.push((rank, at)) }
   }
 
-  ranked.sorted().reversed().map(((_, at)) => at)
+  spec found = ranked
+  ordered = ranked.sorted().reversed()
+  prove every pair in found { ordered.has(pair) }
+  prove every pair in ordered { @rank(pair.1) == pair.0 }
+  ordered.map(((_, at)) => at)
 }
 
 pub fn Chain.pending(self) -> List<Size> { @unordered() + @stack() }
@@ -72,6 +108,16 @@ pub fn Chain.add(edit self, take effect: Pending) -> Size {
 // batch has to be ordered in full before another effect is added.
 pub fn Chain.put_next(edit self, at: Size) {
   require @links[at].status is :unordered
+  claim @links.size == old @links.size and @links[at].effect == (old @links)[at].effect
+  claim every other, link in @links { other == at or link == (old @links)[other] }
+  claim @rank(at)?.batch == @links.size
+
+  // It goes below those that were ordered since the last effect was added, and above all others.
+  claim every other in 0..@links.size {
+    if (old self).rank(other) is some(rank) {
+      if rank.batch == @links.size { @is_above(other, at) } else { @is_above(at, other) }
+    }
+  }
 
   @links[at].status = :stacked(Rank { batch: @links.size, place: @unordered().size })
 }

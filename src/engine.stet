@@ -38,6 +38,7 @@ pub fn answer(
 ) -> Progress {
   proved require if chosen is :replace(replacer) { board.may_apply(replacer) }
   claim result.board.prompt == old board.prompt + 1
+  claim result.board.is_tidy() and result.board.stage is not :running
 
   next_prompt = board.prompt + 1
   var engine = Engine { setup, board, sizes }
@@ -81,11 +82,27 @@ fn Engine.apply(edit self, chosen: Choice) {
 
 // This ends within a turn, since a checked design has a phase that asks for a play.
 fn Engine.advance(edit self) {
+  proved require @board.is_tidy()
+  claim @board.is_tidy() and @board.stage is not :running
+
   while @board.stage is :running { @step() }
 }
 
 // Does the one thing that has to come next, or asks about it.
 fn Engine.step(edit self) {
+  proved require @board.stage is :running
+  claim @board.is_tidy()
+
+  // Only the top effect begins to resolve, once all are ordered and aimed and nobody may respond.
+  claim before Engine.begin_resolving(engine, at) {
+    engine.board.is_settled()
+      and engine.board.chain.rank(at) is not none
+      and every other, link in engine.board.chain.links {
+        not engine.board.chain.is_above(other, at)
+          and (link.status is :ended(_) or link.effect.action.target is not :unchosen(_))
+      }
+  }
+
   if @board.discarding is some(owed) { return @ask(:player(owed.seat, :discard)) }
   if @board.chain.is_over() { return @continue_turn() }
   if @board.watch.length_issue(@board.chain) is some(issue) { return @pause(issue) }

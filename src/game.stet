@@ -157,3 +157,16 @@ pub fn Setup.instead(self, board: Board, replacer: Replacer) -> Action? {
 pub spec fn Board.may_apply(self, replacer: Replacer) -> Bool {
   @resolving is some(open) and not open.applied.has(replacer)
 }
+
+// No effect is left pending when the game is over, or when a player is asked for their next play.
+pub spec fn Board.is_tidy(self) -> Bool {
+  if @stage is :over(_) | :asking(:player(_, :play)) { @chain.is_over() } else { true }
+}
+
+// Play is between one effect and the next, with no discard, order or response still to come.
+pub spec fn Board.is_settled(self) -> Bool {
+  @resolving is none
+    and @discarding is none
+    and @declined is none
+    and every link in @chain.links { link.status is not :unordered }
+}

@@ -25,6 +25,7 @@ pub type Refusal = game_over | stale_prompt | not_asked | no_such_choice
 // Deals, and plays up to the first question. `decks` has each player's deck, from the top down.
 pub fn start(take setup: Setup, decks: [List<CardId>]) -> Referee {
   require decks.size == setup.players.size
+  claim result.board.is_tidy() and result.board.stage is not :running
 
   var piles = Piles(decks, setup.design.starting_hand)
   Progress { board, sizes, log } = take engine.begin(setup, piles.sizes())
@@ -47,6 +48,7 @@ pub fn Referee.answer(edit self, role: Role, prompt: Int, choice: Int) {
   }
 
   claim if succeeds { prompt == old @board.prompt and @board.prompt == prompt + 1 }
+  claim if succeeds { @board.is_tidy() and @board.stage is not :running }
 
   // Nothing forgets a chain's effects, its states or an effect's replacements before its time.
   claim never uses chain.Chain.new
@@ -90,6 +92,8 @@ fn Referee.choice_of(self, role: Role, prompt: Int, choice: Int) -> Choice {
 
 // Ends the game where it stands, for the designer.
 pub fn Referee.stop(edit self) {
+  claim if succeeds { @board.stage is :over(_) and @board.is_tidy() }
+
   if @board.stage is :over(_) { fail Refusal.game_over }
   @keep(engine.stop(@setup, @board, @piles.sizes()))
 }

@@ -3,11 +3,39 @@ part of engine
 
 // Adds a card's or a phase's own effects, which resolve in the order that they're written.
 fn Engine.add_effects(edit self, source: Name, controller: Seat, effects: [Effect]) {
+  spec first = (old @board).chain.links.size
+  claim @board.chain.links.size == first + effects.size
+  claim every at in first..@board.chain.links.size {
+    every other in 0..at {
+      if other >= first {
+        @board.chain.is_above(other, at)
+      } else if @board.chain.rank(other) is not none {
+        @board.chain.is_above(at, other)
+      }
+    }
+  }
+
   added = effects.map(effect => {
     @add(:added, Pending { source, controller, action: action.from_effect(effect, controller) })
   })
 
-  for at in added { @board.chain.put_next(at) }
+  for done, at in added {
+    invariant added.size == effects.size and @board.chain.links.size == first + added.size
+    invariant every i in 0..added.size { added[i] == first + i }
+    invariant every i in first..first + done {
+      @board.chain.rank(i)?.batch == @board.chain.links.size
+    }
+
+    invariant every i in 0..first {
+      if @board.chain.rank(i) is some(rank) { rank.batch <= first }
+    }
+
+    invariant every i in first..first + done {
+      every j in first..i { @board.chain.is_above(j, i) }
+    }
+
+    @board.chain.put_next(at)
+  }
 }
 
 fn Engine.add(edit self, kind: EntryKind, take effect: Pending) -> Size {
@@ -96,6 +124,7 @@ fn Engine.replace(edit self, replacer: Replacer) {
 // The only place where an effect happens. It's marked as resolved first, which the chain refuses
 // for an effect that has already ended.
 fn Engine.perform(edit self, take done: Action) {
+  claim if (old @board).stage is :running { @board.is_tidy() }
   claim Engine.announce.calls.size == if @board.stage is :running { 1 } else { 0 }
   claim before Engine.announce(_, event) {
     event.happening == (old done).verb.happening and event.counter == (old done).counter

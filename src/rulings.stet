@@ -20,6 +20,8 @@ fn Engine.pause(edit self, issue: Issue) {
 }
 
 fn Engine.remedy(edit self, remedy: Remedy) {
+  claim if (old @board).stage is :running { @board.is_tidy() }
+
   match remedy {
     :active_player_first => @board.ordering = @triggered_seats()
     :active_player_last => @board.ordering = @triggered_seats().reversed()

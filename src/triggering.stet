@@ -40,6 +40,7 @@ fn Engine.triggered_seats(self) -> List<Seat> {
 // The design or its designer orders the players, and each player orders their own effects.
 fn Engine.order_triggers(edit self) {
   spec links = (old @board).chain.links
+  claim if (old @board).stage is :running { @board.is_tidy() }
 
   // The referee only puts an effect ahead of one that's just like it, or of another player's once
   // the players' order has been settled.
