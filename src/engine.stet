@@ -14,6 +14,8 @@ import ./watch { Watch }
 import ./wording
 
 type Engine { setup: read Setup, board: Board, sizes: List<Sizes>, log: List<Entry> = [] }
+  // The sizes only change by draws, which the Referee can then make.
+  claim every method { piles.are_drawn_down(old @sizes, @sizes, @sizes) }
 
 // Where a game has got to. `sizes` shows how far each deck was drawn, and `log` has the new
 // entries.
@@ -92,6 +94,8 @@ fn Engine.advance(edit self) {
 fn Engine.step(edit self) {
   proved require @board.stage is :running
   claim @board.is_tidy()
+  claim (old @board).chain.is_over()
+    or (@board.turn, @board.phase) == old (@board.turn, @board.phase)
 
   // Only the top effect begins to resolve, once all are ordered and aimed and nobody may respond.
   claim before Engine.begin_resolving(engine, at) {

@@ -47,6 +47,7 @@ test "in generated games, play pauses for a repeat exactly when there is one" (s
         chain_number = duel.board.chain.first_number
         expect states.has(duel.whole_state(piles))
           == (duel.board.stage is :asking(:designer(:repeat)))
+        expect duel.board.ordering.is_empty()
         states.push(duel.whole_state(piles))
       }
     }

@@ -7,7 +7,27 @@ import ./design { CardId }
 data Pile { deck: List<CardId>, hand: List<CardId> = [] }
 
 pub type Piles { piles: List<Pile> }
+  claim every method { @follows(old self) }
+
 pub Piles is store.Row
+
+// Cards have only gone from decks to hands, and out of hands, so a player's cards can't have
+// changed unless their numbers have. The check for repeats relies on that (watch.stet).
+pub spec fn Piles.follows(self, earlier: Piles) -> Bool {
+  @piles.size == earlier.piles.size and every seat, now in @piles {
+    was = earlier.piles[seat]
+    now.deck.size <= was.deck.size
+      and now.deck.size + now.hand.size <= was.deck.size + was.hand.size
+      and (now == was or now.deck.size != was.deck.size or now.hand.size != was.hand.size)
+  }
+}
+
+// So it holds across any number of answers, and equal sizes then mean the very same cards.
+pub proof fn sizes_stand_for_cards(first: Piles, second: Piles, third: Piles) {
+  require second.follows(first), third.follows(second)
+  claim third.follows(first)
+  claim if third.sizes() == first.sizes() { third == first }
+}
 
 // All that's public about a player's hidden cards.
 pub data Sizes { deck: Size, hand: Size }

@@ -48,6 +48,7 @@ pub fn Referee.answer(edit self, role: Role, prompt: Int, choice: Int) {
   }
 
   claim if succeeds { prompt == old @board.prompt and @board.prompt == prompt + 1 }
+  claim @piles.follows(old @piles)
   claim if succeeds { @board.is_tidy() and @board.stage is not :running }
 
   // Nothing forgets a chain's effects, its states or an effect's replacements before its time.
@@ -99,6 +100,9 @@ pub fn Referee.stop(edit self) {
 }
 
 fn Referee.keep(edit self, take progress: Progress) {
+  proved require piles.are_drawn_down(@piles.sizes(), progress.sizes, progress.sizes)
+  claim @piles.sizes() == old progress.sizes
+
   Progress { board, sizes, log } = take progress
   @board = board
   @piles.draw_down_to(sizes)

@@ -1,8 +1,10 @@
 // Noticing that a chain is going round in a loop.
+part proofs/watch
+
 import bytes { Bytes }
 import sha256
 import server/store
-import ./action { InPlay, Pending }
+import ./action { Action, InPlay, Pending }
 import ./chain { Chain }
 import ./game { Board, Player }
 import ./issues { Issue }
@@ -53,7 +55,7 @@ pub fn Watch.allow_more(edit self, watched: Chain) { @pause_at = @length(watched
 // All that can change within a chain, between one effect and the next.
 //
 // The piles' sizes stand for the hidden cards. That's exact because no effect returns a card to a
-// deck or a hand, and it means that a pause can't give a card away.
+// deck or a hand (`Piles.follows`), and it means that a pause can't give a card away.
 data Situation is Bytes {
   players: List<Player>,
   in_play: List<InPlay>,
@@ -62,15 +64,17 @@ data Situation is Bytes {
 }
 
 pub fn fingerprint(board: Board, sizes: [Sizes]) -> Fingerprint {
+  sha256.sha256(bytes.encode(situation(board, sizes)))
+}
+
+fn situation(board: Board, sizes: [Sizes]) -> Situation {
   stack = board.chain.stack()
-  situation = Situation {
+  Situation {
     players: board.players,
     in_play: board.in_play,
     sizes,
     stack: stack.map(at => without_numbers(board.chain.links[at].effect, stack)),
   }
-
-  sha256.sha256(bytes.encode(situation))
 }
 
 // Each time round a loop makes new effects, so one that's a target is named by its depth in the
