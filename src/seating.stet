@@ -45,6 +45,7 @@ fn start(caller: SignedIn<Text>, request: Request, new: NewPlaytest) -> Response
     }
 
     id = tx.new_id()
+    if state.games.has(id) { panic("a new id has no game") }
     for member in [designer, instructor] + players {
       seat = players.find(member).map(at => Size(at))
       role = Role { seat, is_designer: member == designer, is_instructor: member == instructor }

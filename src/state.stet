@@ -64,7 +64,8 @@ pub State is saved_state.Stored {
 
     only_own = designs.all_changes(before.designs, ((owner, _), _, _) => owner == tx.user_id)
       and designs.all_new_values(before.designs, row => row.owner, id => id == tx.user_id)
-    tx.guard_rule("a designer can change only their own designs", only_own)
+    kept_only_own = tx.keeps_rule("a designer can change only their own designs", only_own)
+    proved require kept_only_own
 
     tx.guard_rule(
       "a designer has at most 1,000 designs",
@@ -74,15 +75,19 @@ pub State is saved_state.Stored {
 
     is_fixed = playtests.all_old_rows(before.playtests, _ => false)
       and roles.all_changes(before.roles, ((_, id), _, _) => not before.playtests.has(id))
-    tx.guard_rule("a playtest's design and people never change", is_fixed)
+    kept_is_fixed = tx.keeps_rule("a playtest's design and people never change", is_fixed)
+    proved require kept_is_fixed
 
     by_participant = games.all_changes(before.games, (id, _, _) => roles.has((tx.user_id, id)))
     tx.guard_rule("only someone in a playtest can change its game", by_participant)
-    tx.guard_rule("the log is only added to", log.all_old_rows(before.log, _ => false))
+
+    kept_log = tx.keeps_rule("the log is only added to", log.all_old_rows(before.log, _ => false))
+    proved require kept_log
 
     trace_is_kept = rulings.all_old_rows(before.rulings, _ => false)
       and decisions.all_old_rows(before.decisions, _ => false)
-    tx.guard_rule("the trace is only added to", trace_is_kept)
+    kept_trace = tx.keeps_rule("the trace is only added to", trace_is_kept)
+    proved require kept_trace
 
     by_designer = decisions.all_changes(before.decisions, (key, _, _) => {
       before.rulings.has(key) and roles.get((tx.user_id, key.0)) is some(role) and role.is_designer
@@ -102,7 +107,8 @@ pub State is saved_state.Stored {
         and (not was_decided or decisions.has((id, board.prompt - 1)))
     })
 
-    tx.guard_rule("every pause and every decision is on the trace", is_traced)
+    kept_is_traced = tx.keeps_rule("every pause and every decision is on the trace", is_traced)
+    proved require kept_is_traced
 
     tx.guard_rule(
       "a designer has at most 1,000 playtests",

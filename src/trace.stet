@@ -19,8 +19,13 @@ pub fn add_routes(edit router: http.Router<Text>) { router.read("GET /playtests/
 // there even if the designer never makes it.
 pub fn add_if_paused(edit state: State, id: Str, setup: Setup, board: Board, now: Moment) {
   :asking(:designer(issue)) = board.stage else return
+  ruling = ruling_on(issue, setup, board, state.log.count_under(id), now)
+  state.rulings.insert((id, board.prompt), Private(id, ruling))
+}
+
+fn ruling_on(issue: Issue, setup: Setup, board: Board, log_entry: Int, now: Moment) -> Ruling {
   offered = choices.list(setup, board, :designer(issue), [])
-  ruling = Ruling {
+  Ruling {
     issue,
     turn: board.turn,
     phase: setup.phase(board).name,
@@ -30,11 +35,9 @@ pub fn add_if_paused(edit state: State, id: Str, setup: Setup, board: Board, now
     pending: board.chain.pending()
       .first_items(wording.max_listed)
       .map(at => wording.effect(setup, board, at)),
-    log_entry: state.log.count_under(id),
+    log_entry,
     asked_at: now,
   }
-
-  state.rulings.insert((id, board.prompt), Private(id, ruling))
 }
 
 // Records the answer to a prompt, if it was a ruling. `board` is the game before the answer.
