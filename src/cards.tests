@@ -10,6 +10,52 @@ pub fn design(names: Str, more: Str) -> Text {
   head + `"cards":[` + cards.join(",") + "]," + more + "}"
 }
 
+// A design that uses every field, every kind of effect and every event.
+pub fn full_design(name: Str) -> Text {
+  effects = `[{"do":"gain","counter":"life","amount":2,"who":"you"},`
+    + `{"do":"lose","counter":"life","who":"chosen_opponent"},{"do":"draw","who":"chosen_player"},`
+    + `{"do":"discard"},{"do":"destroy"},{"do":"cancel"}]`
+  reaction = `{"do":"gain","counter":"life","of_event":{"times":2,"plus":1},"who":"that_player"}`
+  patterns = [
+    `{"event":"gain","who":"you","counter":"life","phase":"main"}`,
+    `{"event":"lose","who":"opponent"}`,
+    `{"event":"draw","who":"anyone"}`,
+    `{"event":"discard"}`,
+    `{"event":"destroy"}`,
+    `{"event":"cancel"}`,
+    `{"event":"play"}`,
+    `{"event":"phase"}`,
+  ]
+
+  triggers = patterns.map(when => `{"when":` + when + `,"effect":` + reaction + "}")
+  replacements =
+    patterns.map(when => `{"when":` + when + `,"priority":1,"instead":` + reaction + "}")
+  cards = List.filled_by(2, at => {
+    `{"name":"`
+      + "{name} {at}"
+      + `","copies":2,"is_response":true,"effects":`
+      + effects
+      + `,"triggers":[`
+      + triggers[4 * at..4 * at + 4].join(",")
+      + `],"replacements":[`
+      + replacements[3 * at..3 * at + 3].join(",")
+      + "]}"
+  })
+
+  `{"name":"`
+    + name
+    + `","starting_hand":1,`
+    + `"phases":[{"name":"main","plays":1,"effects":`
+    + effects
+    + `},{"name":"end"}],`
+    + `"counters":[{"name":"life","start":10,"ends_at":0},{"name":"gold"}],`
+    + `"rules":{"trigger_order":"active_player_first","below_zero":"stop_at_zero",`
+    + `"empty_deck":"end_game","lost_target":"choose_again"},`
+    + `"cards":[`
+    + cards.join(",")
+    + "]}"
+}
+
 const all: List<Str> = [
   `{"name":"Blank"}`,
   `{"name":"Idol","triggers":[{"when":{"event":"cancel","who":"you"},"effect":{"do":"draw"}}]}`,

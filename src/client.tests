@@ -34,7 +34,12 @@ data Player is json.Json { name: Text, deck: List<Text>? }
 
 // Each deck is its cards' names from the top down, or "" for a shuffled one.
 pub fn Class.post_playtest(self, ann_deck: Str, bo_deck: Str) -> Reply {
-  players = [(@ann, ann_deck), (@bo, bo_deck)].map(((client, deck)) => Player {
+  @post_table([(@ann, ann_deck), (@bo, bo_deck)])
+}
+
+// The same for any players, each with their deck.
+pub fn Class.post_table(self, seats: [(TestClient, Str)]) -> Reply {
+  players = seats.map(((client, deck)) => Player {
     name: client.name,
     deck: if deck == "" { none } else { deck.words().map(name => Text(name)) },
   })

@@ -2,8 +2,9 @@
 import tasks
 import server/access_test { Customer }
 import server/request_search
-import server/scenarios { anonymous, kill, start }
+import server/scenarios { TestClient, anonymous, kill, start }
 import server/two_worlds
+import ./cards
 import ./client { Class, answer, choose, enroll, log_in, sign_up }
 
 fn with_server(scene: fn()) { scenarios.run(main, scene) }
@@ -192,6 +193,11 @@ test "whatever fails, an answer that's sent again takes effect once" with scenar
   })
 }
 
+fn save_and_revise(designer: TestClient, design: Str) {
+  path = "/designs/" + designer.post("/designs", design).text_at("id")
+  expect designer.put(path, design.replace("main", "day")).status() == 200
+}
+
 // The two worlds differ in Bo's hidden cards. Everyone else then tries every route.
 test "nobody else can tell what Bo holds" with scenarios {
   set_time_limit(3m)
@@ -200,17 +206,22 @@ test "nobody else can tell what Bo holds" with scenarios {
     started = worlds.secretly_either(
       owner: class.bo,
       outsiders: [class.ann, class.dee, class.ivy, anonymous()],
-      () => class.post_playtest("Rob Heal Spark", "Blank Blank Blank"),
-      () => class.post_playtest("Rob Heal Spark", "Smash Doom Study"),
+      () => class.post_playtest("Spend Rob Spark", "Blank Blank Blank"),
+      () => class.post_playtest("Spend Rob Spark", "Smash Doom Study"),
     )
 
-    _ = choose(class.ann, "/playtests/" + started.text_at("id"), "Rob")
+    path = "/playtests/" + started.text_at("id")
+    _ = choose(class.ann, path, "Spend")
+    _ = choose(class.dee, path, "Stop at zero")
+    _ = choose(class.ann, path, "Rob")
+    for outsider in [class.ann, class.dee, class.ivy] { save_and_revise(outsider, duel) }
   })
 }
 
 // The next two tests find each route by themselves, and copy the requests that are sent here.
 fn set_up_customer(name: Str) -> Customer {
   class = enroll(name)
+  save_and_revise(class.dee, cards.full_design(name))
   for is_stopped in [false, true] {
     path = class.start("Spend Heal", "")
     _ = choose(class.ann, path, "Spend")
@@ -220,9 +231,15 @@ fn set_up_customer(name: Str) -> Customer {
   }
 
   _ = choose(class.ann, class.start("Spend Spend", ""), "Spend")
+  expect class.post_table([(class.bo, ""), (class.ann, ""), (class.dee, "")]).status() == 201
   spare = log_in(class.dee.name)
   Customer {
     people: [class.dee, class.ivy, class.ann, class.bo],
+    refused: [
+      (class.ann, "GET /playtests/:id/trace"),
+      (class.ann, "POST /playtests/:id/stop"),
+      (class.ivy, "POST /playtests/:id/stop"),
+    ],
     leavers: [(spare, spare.new_request("POST", "/logout", ""))],
   }
 }
