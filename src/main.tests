@@ -152,6 +152,28 @@ test "a loop or a conflict is taken up again after a restart" with scenarios {
   })
 }
 
+test "a playtest whose log has 50,000 entries can only be stopped" with scenarios {
+  set_time_limit(2m)
+  with_server(() => {
+    // The log begins with one entry, and each pass adds 188: 12 phases, and 2 for each of 88
+    // effects.
+    effects = List.filled(8, `{"do":"gain","counter":"gold"}`).join(",")
+    busy = List.filled_by(11, at => `{"name":"` + "p{at}" + `","effects":[` + effects + "]}")
+    design = cards.design("", `"phases":[{"name":"main","plays":1},` + busy.join(",") + "]")
+    class = enroll()
+    expect class.dee.put("/designs/{class.design}", design).status() == 200
+
+    path = class.start("", "")
+    for prompt in 1..=266 {
+      player = if prompt % 2 == 1 { class.ann } else { class.bo }
+      expect player.post("{path}/answers", answer(prompt, 0)).status() == 200
+    }
+
+    expect class.ann.post("{path}/answers", answer(267, 0)).text_at("error") == "log_full"
+    expect class.dee.post("{path}/stop", "").status() == 200
+  })
+}
+
 test "a designer who plays gets both kinds of prompt, and sees no other hand" with scenarios {
   with_server(() => {
     enrolled = enroll()

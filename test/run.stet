@@ -14,7 +14,7 @@ data View is Json { prompt: Prompt?, pending: List<Text> }
 data Prompt { number: Int, text: Text, options: List<Option> }
 data Option { text: Text }
 data Trace is Json { items: List<Traced> }
-data Traced { issue: Text }
+data Traced { issue: Text, options: List<Text>, pending: List<Text> }
 
 const players = 6
 const engines = 118
@@ -111,9 +111,14 @@ fn main() {
   // As many replacements conflict over one gain.
   choose(clients[1], id, "Play Coin")
   for _ in 0..10 { choose(dee, id, "player5") }
-  issues = dee.get_json<Trace>("/playtests/{id}/trace").items.map(item => item.issue)
+  traced = dee.get_json<Trace>("/playtests/{id}/trace").items
+  issues = traced.map(item => item.issue)
   if issues != ["chain_limit"] + List<Text>.filled(11, "replacement_order") {
     panic("the trace is {issues}")
+  }
+
+  if traced[0].pending.size != 20 or traced[1].options.size != 20 {
+    panic("a ruling should list its first 20 pending effects and options")
   }
 
   _ = dee.post_json<View>("/playtests/{id}/stop", "\{}")
