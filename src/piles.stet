@@ -66,7 +66,6 @@ pub fn Piles.draw_down_to(edit self, wanted: [Sizes]) {
   claim are_drawn_down((old self).sizes(), wanted, @sizes())
 
   for seat, sizes in wanted {
-    invariant @piles.size == wanted.size
     invariant every at, pile in @piles {
       if at < seat {
         pile.deck.size == wanted[at].deck

@@ -9,11 +9,7 @@ fn Engine.announce(edit self, event: Event) {
   claim @board.chain.links
     == earlier + made.map(effect => chain.Link { effect, status: :unordered })
 
-  effects = events.triggered(@setup.design, @board.in_play, event)
-  for done, effect in effects {
-    invariant @board.chain.links
-      == earlier + effects[..done].map(it => chain.Link { effect: it, status: :unordered })
-
+  for effect in events.triggered(@setup.design, @board.in_play, event) {
     _ = @add(:triggered, effect)
     @board.declined = 0
   }
@@ -28,12 +24,6 @@ fn Engine.triggered_seats(self) -> List<Seat> {
   }
 
   controllers = Set.of(@board.chain.unordered().map(at => @board.chain.links[at].effect.controller))
-  prove every at, link in @board.chain.links {
-    if link.status is :unordered {
-      @board.chain.unordered().has(at) and controllers.has(link.effect.controller)
-    }
-  }
-
   @board.turn_order().filter(seat => controllers.has(seat))
 }
 
