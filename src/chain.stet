@@ -23,6 +23,15 @@ pub type Chain { pub readonly first_number: Int = 1, pub readonly links: List<Li
         if link.status is :ended(_) { @links[at] == link }
       }
   }
+  // Once an effect has its place in the order, it keeps it until it ends.
+  claim every method except [close] {
+    every at, link in old @links {
+      if link.status is :stacked(_) and @links.get(at) is some(now) {
+        now.status == link.status or now.status is :ended(_)
+      }
+    }
+  }
+
   claim are_ranked(@links)
 
 // Each stacked effect is of an earlier batch, or else outranks all that are still unordered.

@@ -5,6 +5,11 @@ part of engine
 fn Engine.add_effects(edit self, source: Name, controller: Seat, effects: [Effect]) {
   spec first = (old @board).chain.links.size
   claim @board.chain.links.size == first + effects.size
+  claim every at, effect in effects {
+    @board.chain.links[first + at].effect
+      == Pending { source, controller, action: action.from_effect(effect, controller) }
+  }
+
   claim every at in first..@board.chain.links.size {
     every other in 0..at {
       if other >= first {
@@ -89,6 +94,14 @@ fn Engine.continue_resolving(edit self) {
       if open.is_open_to(other, rules, in_play, event) {
         other.is_like(chosen) or other.priority(rules) < chosen.priority(rules)
       }
+    }
+  }
+
+  // If it doesn't pick one, the designer is asked.
+  claim every other: Replacer {
+    if (old @board).has_target(open.action.target)
+        and open.is_open_to(other, rules, in_play, event) {
+      Engine.replace called or @board.stage is :asking(:designer(_))
     }
   }
 
