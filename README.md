@@ -91,26 +91,65 @@ Play pauses for these issues. A design can answer the first four ahead of time, 
 
 ## What's proved, and what isn't
 
-**Proved**
-- An effect that has been resolved or canceled stays so. A chain isn't closed, and a game isn't
-  ended, until all its effects are one or the other.
+### Proved
+The proofs say nothing of a request that panics, which saves nothing. They take the store's and the
+libraries' code on trust.
+
+**Effects**
+- Each card that's played, phase that begins and effect that resolves makes one event, unless that
+  effect ends the game. Each trigger in play that matches the event makes exactly one effect, which is
+  the one it describes. Whom a resolved effect's event is about, and its amount, are only tested.
+- An effect that has been resolved or canceled stays so. None is pending when a player is asked for
+  their next play, or when the game is over.
+- Only the top effect begins to resolve, once all have been ordered and aimed. A card's or a phase's
+  own effects go on top in the order that they're written. Triggered ones go above all older effects,
+  in the order that they're picked. No effect changes its place. Which player picks first is only tested.
+
+**Replacements, and never guessing**
 - A replacement is never applied to an effect that it has already replaced in that resolution,
   whether the referee or the designer picks it.
-- Play pauses if an effect is about to resolve in a state whose fingerprint the chain has had before.
-  That a fingerprint covers the whole state is only tested.
-- Someone's view of a given table, including their prompt, is the same whatever is in the decks and
-  in other players' hands. The referee never looks at a hand as it plays on to the next prompt.
+- While any replacement matches an effect whose target is still there, the referee applies one or
+  pauses. It only applies one by itself if every other has a lower priority, or is the same one on that
+  player's copy of the card.
+- It only picks a target if there's just one, and only orders a player's triggered effects if they're
+  alike. For the four issues that `rules` can answer, it follows the design's answer, or else pauses.
+  Finding the possible targets, and noticing those issues, are only tested.
+
+**Repeats**
+- Play pauses if an effect is about to resolve in a state whose fingerprint the chain has had before,
+  and a fingerprint is kept until its chain is over.
+- Two states have the same fingerprint if they have the same counters, cards in play, discards, sizes
+  of decks and hands, and pending effects in order. Otherwise their fingerprints differ, short of a
+  collision in SHA-256. Within one game, the same sizes mean the very same hidden cards.
+
+**Hidden cards**
+- Take two games that differ only in their hidden cards. After the deal, the same move or a stop, they
+  have the same table and log, and ask the same person the same question. Saving them adds the same
+  lines to the log, and the same ruling to the trace.
+- Whether the referee refuses an answer, and why, depends on no cards but the sender's own.
+- Someone's view of a playtest, including their prompt, is the same whatever is in the decks and in
+  other players' hands. A page of the log or the trace doesn't depend on the saved game at all.
+- Each of these is proved by itself. That the routes join them up without a leak is only tested, as
+  are the list of playtests, a decision's text and the shuffle. Nothing checks how long a reply takes.
+
+**People and records**
 - An answer is only taken from whoever was asked, and for the open prompt, which it closes. One that
   the referee refuses changes nothing.
 - A design can only be read by its designer, and a playtest, with its copy of the design, by those in it.
+- No route saves a pause without a ruling on the trace, or plays on from one without a decision there.
+  What those say is only tested.
+- No route changes or removes anything in the trace or the log, changes a playtest's design or people,
+  or changes someone else's design.
 
-**Checked at run time,** so that a request which broke one would save nothing
+### Checked at run time
+A request that broke one of these would save nothing.
 - An effect only happens, or is canceled, while it's pending.
-- Every pause and every decision is on the trace, only the designer decides, and neither the trace
-  nor the log is ever changed.
+- Only someone in a playtest changes its game, and only its designer decides a ruling.
+- A designer has at most 1,000 designs and 1,000 playtests.
 
-**Only tested,** by examples, generated games, and simulated crashes and races
-- Which effects trigger and which replacements match, their order, what each effect does, and when
-  the other rulings are needed.
-- That the table itself, the log, the trace and who is asked give away no hidden card.
-- That an answer survives a crash, and counts once if it's sent again.
+### Only tested
+- What each effect does, the order of turns and responses, and when the other rulings are needed.
+  src/rulebook.tests is a second, plain referee, which has to agree with the real one at every prompt
+  of generated games. Those have 2 to 6 players, and reach every kind of prompt and ruling.
+- Which designs are refused, who may read the trace or stop a game, and the limit on a log's length.
+- That an answer survives a crash, and counts once if it's sent again or by several people at once.
