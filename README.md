@@ -108,9 +108,9 @@ libraries' code on trust.
 **Replacements, and never guessing**
 - A replacement is never applied to an effect that it has already replaced in that resolution,
   whether the referee or the designer picks it.
-- While any replacement matches an effect whose target is still there, the referee applies one or
-  pauses. It only applies one by itself if every other has a lower priority, or is the same one on that
-  player's copy of the card.
+- While any unused replacement matches an effect whose target is still there, the referee applies one
+  or pauses. It only applies one by itself if every other has a lower priority, or is the same one on
+  that player's copy of the card.
 - It only picks a target if there's just one, and only orders a player's triggered effects if they're
   alike. For the four issues that `rules` can answer, it follows the design's answer, or else pauses.
   Finding the possible targets, and noticing those issues, are only tested.
@@ -127,8 +127,8 @@ libraries' code on trust.
   have the same table and log, and ask the same person the same question. Saving them adds the same
   lines to the log, and the same ruling to the trace.
 - Whether the referee refuses an answer, and why, depends on no cards but the sender's own.
-- Someone's view of a playtest, including their prompt, is the same whatever is in the decks and in
-  other players' hands. A page of the log or the trace doesn't depend on the saved game at all.
+- Someone's view of a playtest, including their prompt, is the same whichever cards make up the decks
+  and other players' hands. A page of the log or the trace doesn't depend on the saved game at all.
 - Each of these is proved by itself. That the routes join them up without a leak is only tested, as
   are the list of playtests, a decision's text and the shuffle. Nothing checks how long a reply takes.
 
