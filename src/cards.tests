@@ -86,5 +86,6 @@ const all: List<Str> = [
   `{"name":"Bless","replacements":[{"when":{"event":"lose"},"instead":{"do":"gain","counter":"life","who":"that_player"}}]}`,
   `{"name":"Curse","replacements":[{"when":{"event":"gain"},"instead":{"do":"lose","counter":"life","who":"that_player"}}]}`,
   `{"name":"Gamble","replacements":[{"when":{"event":"lose"}},{"when":{"event":"lose"},"instead":{"do":"gain","counter":"gold"}}]}`,
+  `{"name":"Rage","replacements":[{"when":{"event":"lose"},"instead":{"do":"lose","counter":"life","who":"that_player","of_event":{"times":2}}},{"when":{"event":"lose"},"instead":{"do":"lose","counter":"life","who":"that_player","of_event":{"plus":2}}}]}`,
   `{"name":"Rooted","replacements":[{"when":{"event":"destroy","who":"you"}}]}`,
 ]

@@ -334,6 +334,19 @@ test "two players' copies of a card conflict, and so do two replacements on one 
     ]
 }
 
+test "the designer can tell one card's replacements apart, even if either would do the same next" {
+  var duel = deal(["Rage Spark", "Blank"])
+  say(edit duel, ["Rage", "Spark"])
+  expect options(duel) == [
+    "ann's Rage (card 1, replacement 1) replaces it: bo loses 4 life",
+    "ann's Rage (card 1, replacement 2) replaces it: bo loses 4 life",
+  ]
+
+  (first, left) = each(("replacement 1", 4), ("replacement 2", 2))
+  say(edit duel, [first])
+  expect life(duel) == [10, left]
+}
+
 test "a priority settles it, and a prevented effect is canceled and triggers nothing" {
   var duel = deal(["Double Ward Armor Toll Spark", "Blank"])
   say(edit duel, ["Double", "Ward", "Armor", "Toll", "Spark"])
