@@ -101,6 +101,17 @@ test "one person is prompted at a time, and only they can answer" (seed: u32) {
   })
 }
 
+// Otherwise whoever is asked has to guess, and the trace can't say what the designer chose.
+test "no two options of a prompt read the same, in 200 fixed games" {
+  set_time_limit(120s)
+  for seed in 0..200 {
+    _ = play(u32(seed), (before, _, _) => {
+      texts = playing.options(before)
+      expect Set.of(texts).keys() == texts
+    })
+  }
+}
+
 // The same game, but with other cards in every deck and hand, apart from one that's being shown.
 fn with_other_cards(duel: Referee, choice: Choice, edit rng: Rng) -> Referee {
   sizes = duel.piles.sizes()
