@@ -49,15 +49,11 @@ test "every effect is resolved or canceled exactly once" (seed: u32) {
   expect effects_in(duel, [:resolved, :canceled]) == begun
 }
 
-// The log names the card, as in "#3 (Card1) would resolve, but bo's Card4 (card 2) replaces it".
-test "a card replaces an effect at most once for each replacement that it has" (seed: u32) {
+// The log names it, as in "#3 (Card1) would resolve, but bo's Card4 (card 2) replaces it".
+test "each replacement in play applies to an effect at most once" (seed: u32) {
   duel = play(seed, (_, _, _) => {})
-  var counts = Map<Text, Int>()
-  for line in playing.logged(duel, :replaced) { counts.increment(line.cut_text(" replaces it").0) }
-  for words, count in counts {
-    card = duel.setup.design.cards.first_where(it => words.contains("'s {it.name} (card"))
-    expect card is some(found) and count <= found.replacements.size
-  }
+  applied = playing.logged(duel, :replaced).map(line => Text(line.cut_text(" replaces it").0))
+  expect Set.of(applied).keys() == applied
 }
 
 // Replays the counters from the log's words, as in "#3 (Card1) resolves: bo loses 2 life".

@@ -329,8 +329,8 @@ test "two players' copies of a card conflict, and so do two replacements on one 
   say(edit torn, ["Gamble", "Spark"])
   expect asked(torn) == "designer: replacement_order"
     and options(torn) == [
-      "ann's Gamble (card 1) prevents it",
-      "ann's Gamble (card 1) replaces it: ann gains 1 gold",
+      "ann's Gamble (card 1, replacement 1) prevents it",
+      "ann's Gamble (card 1, replacement 2) replaces it: ann gains 1 gold",
     ]
 }
 

@@ -1,5 +1,5 @@
 // The game in English. Nothing here can see a hand or a deck.
-import ./action { Action, Target }
+import ./action { Action, InPlay, Target }
 import ./choices { Choice }
 import ./game { Board, Question, Setup }
 import ./issues { Issue, Remedy }
@@ -28,7 +28,7 @@ pub fn issue(setup: Setup, board: Board, open: Issue) -> Text {
       "Different players' effects triggered together: {titles}. Whose resolve first?"
     }
     :replacement_order =>
-      "{resolving(setup, board)}, and several cards would replace that. Which applies first?"
+      "{resolving(setup, board)}, and several replacements match that. Which applies first?"
     :below_zero => "{resolving(setup, board)}, which would leave less than zero. What happens?"
     :empty_deck => "{resolving(setup, board)}, but the deck has too few. What happens?"
     :lost_target => "{resolving(setup, board)}, but that target is gone. What happens?"
@@ -72,7 +72,9 @@ pub fn choice(setup: Setup, board: Board, chosen: Choice) -> Text {
 
 // Says what a replacement would do about the effect that's resolving.
 pub fn replacement(setup: Setup, board: Board, replacer: Replacer) -> Text {
-  card = target(setup, board, :card(replacer.held))
+  has_several = setup.design.cards[replacer.held.card].replacements.size > 1
+  which = if has_several { ", replacement {replacer.index + 1}" } else { "" }
+  card = in_play(setup, replacer.held, which)
   instead = setup.instead(board, replacer) else return "{card} prevents it"
   "{card} replaces it: {action(setup, board, instead)}"
 }
@@ -109,7 +111,12 @@ fn target(setup: Setup, board: Board, aimed: Target) -> Text {
     :unchosen(:cards) => "a card in play"
     :unchosen(:effects) => "an effect"
     :player(seat) => setup.players[seat]
-    :card(it) => "{setup.players[it.owner]}'s {setup.card_name(it.card)} (card {it.number})"
+    :card(it) => in_play(setup, it)
     :effect(at) => title(board, at)
   }
+}
+
+// As in "bo's Ward (card 2)". `detail` follows the number.
+fn in_play(setup: Setup, held: InPlay, detail: Str = "") -> Text {
+  "{setup.players[held.owner]}'s {setup.card_name(held.card)} (card {held.number}{detail})"
 }
