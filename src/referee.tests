@@ -168,6 +168,17 @@ test "drawing more than the deck has waits for the designer" {
   expect asked(duel) == next and logged(duel, :ruled).size == 1
 }
 
+test "when the design's rule cancels a draw or ends the game, the log says so" {
+  (rule, line) = each(
+    ("cancel_effect", "#1 (Study) is canceled: that was the design's rule for empty_deck"),
+    ("end_game", "The game was ended at #1 (Study) by the design's rule for empty_deck"),
+  )
+
+  var duel = deal(["Study / Blank", "Blank"], with_rules(`"empty_deck":"` + rule + `"`))
+  say(edit duel, ["Study"])
+  expect duel.log.map(entry => entry.text).has(line)
+}
+
 test "an effect whose target has gone waits for the designer" {
   var duel = deal(["Spark Deny", "Deny Salve"])
   say(edit duel, ["Spark", "Salve", "Deny", "bo's #2", "Deny", "bo's #2"])
