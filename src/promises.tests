@@ -108,6 +108,29 @@ test "no two options of a prompt read the same, in 200 fixed games" {
   }
 }
 
+// Whether the words of a cancel or an ending give a cause that there really was.
+fn has_true_cause(text: Str, choice: Choice, after: Referee) -> Bool {
+  if text.contains("ruling") { return choice is :remedy(:cancel_effect | :end_game) }
+  if text.contains("designer") { return choice == :remedy(:cancel_chain) }
+  if text.cut_text("the design's rule for ").1 is some(name) {
+    issue = Issue.from_name(name) else return false
+    return after.setup.design.rules.remedy_for(issue) is some(:cancel_effect | :end_game)
+  }
+
+  of_play = ["no target", "canceled it", "prevents it", "the game is over", " life", " fame"]
+  of_play.any(words => text.ends_with(words))
+}
+
+test "the log says truly why an effect was canceled or a game ended, in 200 fixed games" {
+  set_time_limit(120s)
+  for seed in 0..200 {
+    _ = play(u32(seed), (_, choice, after) => {
+      endings = playing.logged(after, :canceled) + playing.logged(after, :over)
+      expect endings.filter(text => not has_true_cause(text, choice, after)) == []
+    })
+  }
+}
+
 // The same game, but with other cards in every deck and hand, apart from one that's being shown.
 fn with_other_cards(duel: Referee, choice: Choice, edit rng: Rng) -> Referee {
   sizes = duel.piles.sizes()
