@@ -78,7 +78,7 @@ fn Engine.apply(edit self, chosen: Choice) {
     :aim(at, target) => @aim(at, target)
     :discard(seat, card) => @discard(seat, card)
     :replace(replacer) => @replace(replacer)
-    :remedy(remedy) => @remedy(remedy)
+    :remedy(remedy) => @remedy(remedy, "the designer's ruling")
   }
 }
 

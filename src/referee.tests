@@ -161,7 +161,7 @@ test "drawing more than the deck has waits for the designer" {
   (ruling, next) = each(
     ("Draw what", "ann: discard"),
     ("Cancel", "ann: play"),
-    ("End", "over: The game was ended at #1 (Study)"),
+    ("End", "over: The game was ended at #1 (Study) by the designer's ruling"),
   )
 
   say(edit duel, [ruling])
@@ -249,7 +249,7 @@ test "an exact repeat pauses play, at the first state that comes round again" {
     ("Cancel this", "ann: play", 3),
     ("Cancel every", "ann: play", 3),
     ("anyway", "designer: repeat", 4),
-    ("End", "over: The game was ended at #4 (Ebb)", 3),
+    ("End", "over: The game was ended at #4 (Ebb) by the designer's ruling", 3),
   )
 
   say(edit duel, [ruling])
@@ -284,8 +284,10 @@ test "a loop that never repeats pauses every 100 effects, and can't pass 1,000" 
   }
 
   expect asked(duel) == "designer: chain_limit"
-  (ruling, next) =
-    each(("Cancel", "ann: play"), ("End", "over: The game was ended in a long chain"))
+  (ruling, next) = each(
+    ("Cancel", "ann: play"),
+    ("End", "over: The game was ended in a long chain by the designer's ruling"),
+  )
   say(edit duel, [ruling])
   expect asked(duel) == next and logged(duel, :canceled).size == 1
 }

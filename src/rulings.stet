@@ -3,13 +3,14 @@ part of engine
 
 // Follows the design's rule for this issue, or pauses if it has none.
 fn Engine.settle(edit self, issue: Issue) {
-  claim before Engine.remedy(_, remedy) { (old @setup).design.rules.remedy_for(issue) == remedy }
+  claim before Engine.remedy(_, remedy, _) { (old @setup).design.rules.remedy_for(issue) == remedy }
+
   claim if @setup.design.rules.remedy_for(issue) is none {
     identical(@board, Board { ..old @board, stage: :asking(:designer(issue)) })
   }
 
   match @setup.design.rules.remedy_for(issue) {
-    some(remedy) => @remedy(remedy)
+    some(remedy) => @remedy(remedy, "the design's rule for {issue.name}")
     none => @pause(issue)
   }
 }
@@ -19,7 +20,8 @@ fn Engine.pause(edit self, issue: Issue) {
   @ask(:designer(issue))
 }
 
-fn Engine.remedy(edit self, remedy: Remedy) {
+// `cause` tells the log who or what chose the remedy.
+fn Engine.remedy(edit self, remedy: Remedy, cause: Str) {
   claim if (old @board).stage is :running { @board.is_tidy() }
 
   match remedy {
@@ -36,13 +38,13 @@ fn Engine.remedy(edit self, remedy: Remedy) {
       @board.resolving = none
       @board.chain.aim(at, :unchosen(if verb is :destroy { :cards } else { :effects }))
     }
-    :cancel_effect => @cancel_resolution("that was the ruling")
+    :cancel_effect => @cancel_resolution("that was {cause}")
     :cancel_chain => @cancel_chain("the designer ended the chain")
     :resolve_anyway => {}
     :go_on => @board.watch.allow_more(@board.chain)
     :end_game => match @board.resolving {
-      some(open) => @end_game("The game was ended at {wording.title(@board, open.at)}")
-      none => @end_game("The game was ended in a long chain")
+      some(open) => @end_game("The game was ended at {wording.title(@board, open.at)} by {cause}")
+      none => @end_game("The game was ended in a long chain by {cause}")
     }
   }
 }
