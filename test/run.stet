@@ -1,13 +1,9 @@
 // Plays the largest game that the limits allow on the built server, with real sockets and files.
-// It runs in an empty folder, with the program's path in PROGRAM and its address in URL.
 import exec
 import json { Json }
-import settings
 import web
+import ./built { Made, join, start }
 
-data Login is Json { name: Text, password: Text }
-data Joined is Json { token: Text }
-data Made is Json { id: Text }
 data Seat is Json { name: Text, deck: List<Text> }
 data Answer is Json { prompt: Int, choice: Int }
 data View is Json { prompt: Prompt?, pending: List<Text> }
@@ -18,23 +14,6 @@ data Traced { issue: Text, options: List<Text>, pending: List<Text> }
 
 const players = 6
 const engines = 118
-
-// Starts the server, and waits until it says that it's ready.
-fn start() -> exec.Child {
-  program = settings.program("PROGRAM") else panic("PROGRAM isn't set")
-  options = exec.Start { output: :pipe, error: :discard, overrides: exec.any_environment() }
-  :started(server) = exec.start(program, options) else panic("the server didn't start")
-  if Exec.stream(server, :output)?.next() is none { panic("the server didn't start") }
-  server
-}
-
-fn join(name: Str) -> web.Client {
-  url = settings.url("URL") else panic("URL isn't set")
-  var api = web.Client { site: web.site(url) }
-  login = Login { name, password: "a long password" }
-  api.auth = web.bearer_from_secret(api.post_json<Joined>("/join", json.encode(login)).token, url)
-  api
-}
 
 fn card_names() -> List<Text> {
   List.filled_by(engines, at => "Engine {at} ".pad_end(60, '.')) + ["Study", "Coin"]
