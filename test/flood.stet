@@ -1,9 +1,12 @@
-// One designer saves as much as she can on a small server. Everyone else still has to be able to
-// save, and she has to be able to stop her game.
+// One designer saves as much as she can on a small server, in each table that she can make grow.
+// Everyone else still has to be able to save, and she has to be able to stop her game.
 import exec
+import io
 import json { Json }
 import web
 import ./built { Made, join, start }
+
+type Flood = designs | playtests | logs | rulings
 
 data Refused { status: u16, reply: Text }
 data Seat is Json { name: Text }
@@ -37,6 +40,26 @@ fn long_log() -> Text {
     + "}]}"
 }
 
+// The decks are empty, so each draw needs a ruling.
+fn many_rulings() -> Text {
+  `{"name":"Rulings","phases":[{"name":"main","plays":1},` + busy_phases(`{"do":"draw"}`) + "]}"
+}
+
+// Every card has all that a card may have.
+fn many_cards() -> Text {
+  (gain, when) = (`{"do":"gain","counter":"a"}`, `{"event":"gain","counter":"a","phase":"a"}`)
+  powers = `","effects":`
+    + repeated(gain, 8)
+    + `,"triggers":`
+    + repeated(`{"when":` + when + `,"effect":` + gain + "}", 4)
+    + `,"replacements":`
+    + repeated(`{"when":` + when + `,"instead":` + gain + "}", 4)
+  cards = List.filled_by(120, at => `{"name":"` + "{at}" + powers + "}").join(",")
+  `{"name":"Cards","counters":[{"name":"a"}],"phases":[{"name":"a","plays":1}],"cards":[`
+    + cards
+    + "]}"
+}
+
 fn post<T: Json + Owned>(client: web.Client, path: Url, body: Text) -> T {
   :response(reply) = client.send(path, web.Request { method: "POST", body: :json(body) })
     else panic("the server didn't reply")
@@ -47,44 +70,78 @@ fn post<T: Json + Owned>(client: web.Client, path: Url, body: Text) -> T {
   reply.parse_json<T>() catch e { panic("{e}") }
 }
 
-// Saves a design, and returns the id of a playtest of it between Dee and Eve.
-fn begin(designer: web.Client, design: Text) -> Text {
-  id = post<Made>(designer, "/designs", design).id
+fn save(designer: web.Client, design: Text) -> Text { post<Made>(designer, "/designs", design).id }
+
+// Returns the id of a new playtest between Dee and Eve.
+fn begin(designer: web.Client, design_id: Str) -> Text {
   players = [Seat { name: "dee" }, Seat { name: "eve" }]
-  new = json.object().put("design", id).put("instructor", "dee").put("players", players)
+  new = json.object().put("design", design_id).put("instructor", "dee").put("players", players)
   post<Made>(designer, "/playtests", new.finish()).id
 }
 
-// Plays the first `cards` cards, and then takes each prompt's first option, until one is refused.
+// Plays the first `cards` cards, and then takes each prompt's first option, until the log is full.
 fn play(dee: web.Client, eve: web.Client, id: Str, cards: Int) {
   var waiting = Waiting { player: "dee", kind: "play" }, prompt = 1
   loop {
     client = if waiting.player == "eve" { eve } else { dee }
-    answer = Answer { prompt, choice: if prompt <= cards { 1 } else { 0 }, note: "" }
-    waiting = post<View>(client, "/playtests/{id}/answers", json.encode(answer)).waiting_for
+    note = if waiting.kind == "ruling" { "😀".repeat(2_000) } else { "" }
+    answer = Answer { prompt, choice: if prompt <= cards { 1 } else { 0 }, note }
+    seen = post<View>(client, "/playtests/{id}/answers", json.encode(answer)) catch refused {
+      if refused.reply.contains("log_full") { return }
+      fail refused
+    }
+
+    waiting = seen.waiting_for
     prompt += 1
   }
 }
 
-// Fills one playtest's log after another, and returns the first refusal that isn't for that.
-fn fill_logs(dee: web.Client, eve: web.Client) -> Refused {
+fn Flood.design(self) -> Text {
+  match self {
+    :designs | :playtests => many_cards()
+    :logs => long_log()
+    :rulings => many_rulings()
+  }
+}
+
+// Returns the refusal that ends it.
+fn Flood.pour(self, dee: web.Client, eve: web.Client, design_id: Str) -> Refused {
   loop {
-    play(dee, eve, begin(dee, long_log()), 22) catch refused {
-      if not refused.reply.contains("log_full") { return refused }
+    match self {
+      :designs => _ = save(dee, @design())
+      :playtests => _ = begin(dee, design_id)
+      :logs => play(dee, eve, begin(dee, design_id), 22)
+      :rulings => play(dee, eve, begin(dee, design_id), 0)
+    } catch refused {
+      return refused
     }
   }
 }
 
-fn main() {
+fn Flood.is_contained(self) -> Bool {
   server = start([exec.EnvVar { name: "STET_MEMORY", value: "320M" }])
   (dee, eve, ann) = (join("dee"), join("eve"), join("ann"))
-  first = begin(dee, long_log())
-  refused = fill_logs(dee, eve)
-  if refused.status != 409 or not refused.reply.contains("allowance") {
-    panic("she was only stopped by {refused.status} {refused.reply}")
+  design_id = save(dee, @design())
+  first = begin(dee, design_id)
+  refused = @pour(dee, eve, design_id)
+  is_contained = refused.status == 409 and refused.reply.contains("allowance")
+  if is_contained {
+    _ = begin(ann, save(ann, @design()))
+    _ = post<json.RawJson>(dee, "/playtests/{first}/stop", "\{}")
+  } else {
+    Console.print("her {@name} were only stopped by {refused.status} {refused.reply}")
   }
 
-  _ = begin(ann, long_log())
-  _ = post<json.RawJson>(dee, "/playtests/{first}/stop", "\{}")
   _ = exec.stop(server, :kill, 0s)
+  io.remove_tree("data")
+  is_contained
+}
+
+fn main() -> u8 {
+  var failures = 0
+  for flood in Flood.all {
+    if not flood.is_contained() { failures += 1 }
+  }
+
+  u8(failures)
 }
