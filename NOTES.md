@@ -18,6 +18,7 @@
 5. One person is asked at a time, only they can answer, and an answer counts once.
 6. The referee never guesses. Where the rules conflict or give no answer, play waits for the designer.
 7. Every ruling that was needed is on the instructor's trace, and nobody can change or remove it.
+8. One designer can't use up the room that everyone else needs.
 
 ## Other rules
 - A chain begins with a played card or a phase, and ends when no effect is pending. Newer effects
@@ -44,5 +45,7 @@
 - A ruling on the trace lists at most 20 options and 20 pending effects. The prompt has them all.
 - Nothing can be deleted, so that a trace can't be. A designer may have 1,000 designs of 256 KB, and
   1,000 playtests. A playtest whose log has 50,000 entries can only be stopped.
+- A designer's designs and playtests may take about 100 MB in all, which is some 400,000 entries of
+  log. A request that would take more gets 409, but a playtest can always be stopped.
 - A design has at most 12 phases, 16 counters and 120 cards in a deck. A card has at most 8 effects,
   4 triggers and 4 replacements.

@@ -145,7 +145,8 @@ libraries' code on trust.
 A request that broke one of these would save nothing.
 - An effect only happens, or is canceled, while it's pending.
 - Only someone in a playtest changes its game, and only its designer decides a ruling.
-- A designer has at most 1,000 designs and 1,000 playtests.
+- A designer has at most 1,000 designs and 1,000 playtests, and stays within 100 MB. That the count
+  of bytes is near the memory that they take is only tested, by test/flood.stet.
 
 ### Only tested
 - What each effect does, the order of turns and responses, and when the other rulings are needed.

@@ -11,6 +11,7 @@ import server/private_rows
 import server/saved_state
 import ./access
 import ./accounts
+import ./allowance
 import ./designs
 import ./piles
 import ./playtests
@@ -21,11 +22,12 @@ import ./view
 import ./state { database }
 
 // A stored row can only be read through the first two, which claim whom they let in, and by the
-// store's rules.
+// store's rules and its count of bytes.
 claim never uses private_rows.read_as except [
   access.read_design,
   access.viewer_for,
   state.State.rules,
+  allowance.count_change,
 ]
 
 // A hand is only looked at to show it to its holder, or to take their answer.

@@ -2,6 +2,7 @@
 import server/private_rows { Private }
 import server/saved_state { Tx }
 import server/store
+import ./allowance
 import ./design { Design }
 import ./game { Entry, Game, Role, Setup }
 import ./issues { Issue }
@@ -26,11 +27,14 @@ pub type Note = Text where it.char_count() <= 2_000
 // `text` is the option that the designer chose.
 pub data Decision { text: Text, note: Note, at: Moment }
 
-pub data RoleIndexes { designer: store.Index<Text> }
+// Both find a designer's roles: the first by the designer, and the second by the playtest.
+pub data RoleIndexes { designer: store.Index<Text>, designed: store.Index<Text> }
 
 pub RoleIndexes is store.Indexes<(Text, Text), Role> {
   fn add_keys(edit self, key: (Text, Text), role: Role) {
-    if role.is_designer { @designer.add(key.0) }
+    if not role.is_designer { return }
+    @designer.add(key.0)
+    @designed.add_unique(key.1)
   }
 }
 
@@ -49,6 +53,8 @@ pub type State {
   // By playtest and prompt.
   pub rulings: store.Table<(Text, Int), Private<Ruling>> = store.Table(),
   pub decisions: store.Table<(Text, Int), Private<Decision>> = store.Table(),
+
+  pub stored_bytes: store.Table<Text, Int> = store.Table(),  // by designer
 }
 
 pub State is store.Tables
@@ -58,9 +64,13 @@ pub const database = saved_state.Database<State>.new()
 pub State is saved_state.Stored {
   keeps_members = true
 
+  fn add_to_change(before: State, edit after: State, edit _tx: Tx) {
+    allowance.count_change(before, edit after)
+  }
+
   fn rules(before: State, after: State, edit tx: Tx) {
     // A new table won't compile until it's listed here.
-    State { designs, roles, playtests, games, log, rulings, decisions } = after
+    State { designs, roles, playtests, games, log, rulings, decisions, stored_bytes } = after
 
     only_own = designs.all_changes(before.designs, ((owner, _), _, _) => owner == tx.user_id)
       and designs.all_new_values(before.designs, row => row.owner, id => id == tx.user_id)
@@ -114,6 +124,23 @@ pub State is saved_state.Stored {
       "a designer has at most 1,000 playtests",
       roles.count_by(it => it.designer, tx.user_id) <= 1_000,
       message: "You have too many playtests.",
+    )
+
+    // A game that ends without an answer was stopped, and that's always allowed.
+    is_stop = not games.all_changes(before.games, (id, was, now) => {
+      reader = private_rows.read_as(id)
+      board = now?.read(reader)?.board else return true
+      board.stage is not :over(_) or was?.read(reader)?.board.prompt != board.prompt
+    })
+
+    fits = stored_bytes.all_changes(before.stored_bytes, (_, was, now) => {
+      (now else 0) <= max(was else 0, allowance.max_bytes)
+    })
+
+    tx.guard_rule(
+      "a designer stores no more than their allowance",
+      fits or is_stop,
+      message: "The designer has used up their allowance of 100 MB.",
     )
   }
 }

@@ -109,3 +109,39 @@ test "a game can't pause, or go on from a pause, without a trace of it" {
 
   expect allowed == (is_decided and is_traced)
 }
+
+test "a designer can't go over their allowance, except by stopping a game" {
+  expect is_allowed("ann", state => state.stored_bytes.put("dee", 100_000_000))
+  expect not is_allowed("ann", state => state.stored_bytes.put("dee", 100_000_001))
+
+  is_answered = each(true, false)
+  allowed = is_allowed("dee", state => {
+    state.stored_bytes.put("dee", 100_000_001)
+    set_stage(edit state, "0", if is_answered { 2 } else { 1 }, :over("ended"))
+    if is_answered { decide(edit state, 1) }
+  })
+
+  expect allowed == not is_answered
+}
+
+// Returns how much an edit adds to Dee's total. Nobody else's may change.
+fn bytes_added(edit state: State, make_edit: fn(edit State)) -> Int {
+  before = copy state
+  make_edit(edit state)
+  allowance.count_change(before, edit state)
+  expect state.stored_bytes.all().keys() == ["dee"]
+  (state.stored_bytes.get("dee") else 0) - (before.stored_bytes.get("dee") else 0)
+}
+
+test "all that's stored for a playtest counts for its designer, and a revision counts once" {
+  var state = State {}
+  expect bytes_added(edit state, it => add_design(edit it, "dee", 0)) > 0
+  expect bytes_added(edit state, it => {
+    it.designs.put(("dee", "0"), Private("dee", Design { ..duel, name: "Duel 2" }))
+  }) == 4
+
+  state.roles.put(("ann", "0"), Role { seat: 0 })
+  expect bytes_added(edit state, it => add_playtest(edit it, "0")) > 0
+  expect bytes_added(edit state, it => add_ruling(edit it, 1)) > 0
+  expect bytes_added(edit state, it => decide(edit it, 1)) > 0
+}

@@ -1,0 +1,70 @@
+// How much each designer has stored. Nothing can be deleted, and it's all kept in memory, so
+// without a limit one account could leave no room for anyone else.
+import json
+import server/private_rows { Private }
+import server/store
+import ./design { Design }
+import ./game { Entry }
+import ./state { Ruling, State }
+
+pub const max_bytes = 100_000_000
+
+// Roughly the memory that a row or a listed text takes, apart from its words.
+const row_bytes = 200
+const item_bytes = 40
+
+// Adds what a change has stored to its designer's total, whoever made the change.
+pub fn count_change(before: State, edit after: State) {
+  // A new table won't compile until it's listed here. Games aren't counted, since all that grows in
+  // one has its line in the log, and so no refusal depends on a hidden card.
+  State { designs, playtests, log, rulings, decisions, roles, games: _, stored_bytes: _ } = after
+
+  var by_designer = Map<Text, Int>(), by_playtest = Map<Text, Int>()
+  add_growth(edit by_designer, before.designs, designs, design_size)
+  add_growth(edit by_playtest, before.playtests, playtests, it => design_size(it.setup.design))
+  add_growth(edit by_playtest, before.log, log, entry_size)
+  add_growth(edit by_playtest, before.rulings, rulings, ruling_size)
+  add_growth(edit by_playtest, before.decisions, decisions, it => it.text.size + it.note.size)
+  for id, growth in by_playtest {
+    ((designer, _), _) = roles.find(it => it.designed, id) else panic("a playtest has a designer")
+    by_designer.get_or_insert(designer, 0) += growth
+  }
+
+  for designer, growth in by_designer {
+    after.stored_bytes.put(designer, (after.stored_bytes.get(designer) else 0) + growth)
+  }
+}
+
+// Adds the bytes that a table has gained to `growth`, under each row's owner.
+fn add_growth<K: store.SavedKey, T: Copy + Owned + Equal>(
+  edit growth: Map<Text, Int>,
+  before: store.Table<K, Private<T>>,
+  after: store.Table<K, Private<T>>,
+  size: fn(T) -> Int,
+) {
+  _ = after.all_changes(before, (_, was, now) => {
+    if was is some(row) {
+      growth.get_or_insert(row.owner, 0) -= row_bytes + size(open(row))
+    }
+
+    if now is some(row) {
+      growth.get_or_insert(row.owner, 0) += row_bytes + size(open(row))
+    }
+
+    true
+  })
+}
+
+fn open<T>(row: Private<T>) -> read T {
+  row.read(private_rows.read_as(row.owner)) else panic("a row's owner can read it")
+}
+
+// A design takes about twice as much memory as its JSON.
+fn design_size(rules: Design) -> Int { 2 * json.encode(rules).size }
+
+fn entry_size(entry: Entry) -> Int { entry.phase.size + entry.text.size }
+
+fn ruling_size(ruling: Ruling) -> Int {
+  listed = (ruling.options + ruling.pending).sum(text => item_bytes + text.size)
+  ruling.phase.size + ruling.question.size + listed
+}
