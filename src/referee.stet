@@ -44,7 +44,11 @@ pub fn Referee.game(self) -> Game { Game { board: @board, piles: @piles } }
 pub fn Referee.answer(edit self, role: Role, prompt: Int, choice: Int) {
   claim if fails { identical(self, old self) }
   claim if succeeds {
-    old @board.stage is :asking(question) and question.is_for(role)
+    match old @board.stage {
+      :asking(:player(seat, _)) => role.seat == seat
+      :asking(:designer(_)) => role.is_designer
+      _ => false
+    }
   }
 
   claim if succeeds { prompt == old @board.prompt and @board.prompt == prompt + 1 }
