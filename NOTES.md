@@ -9,6 +9,17 @@
   teach a class, and nobody is asked before they're named as an instructor or a player.
 - **What about a loop that never repeats exactly,** such as one that gains a point each time round?
   The brief only covers exact repeats. We also pause a chain that has gone on for a long time.
+- **Should a `below_zero` rule apply to a loss that would end the game?** It does, so with
+  `cancel_effect`, a player with 3 life survives losing 5. That suits a game that's won on an exact
+  count, but may surprise a designer who only meant it for gold. Such a loss could always end the game.
+- **Should players be told that a deck was stacked?** They aren't, and a designer who plays knows every
+  card that they stacked.
+- **May players respond to a card that puts no effect on the chain?** They can't, so a card with only
+  triggers or replacements takes hold before anyone can act. Nor can a cancel stop a card being played.
+- **Who may sign up?** Anyone who can reach the service. So a stranger can fill someone's list with
+  playtests, or fill the server by using many accounts' allowances. Invitations would stop both.
+- **What should happen when a designer's allowance is used up?** Nothing can be deleted, so they need a
+  new account. Logs and traces could be kept on disk instead, with a larger allowance.
 
 ## What must always hold
 1. Every triggered effect is resolved or canceled exactly once.
@@ -27,7 +38,8 @@
   discarded. A card doesn't trigger on being played or destroyed itself.
 - Targets are chosen before anyone responds. An effect with one possible target takes it, and one with
   none is canceled. A cancel may aim at any other pending effect, and a destroy at any card in play.
-- Players may respond after a card is played or an effect triggers, but not to a phase's own effects.
+- Players may respond after a card is played or an effect triggers, if any effect is then pending. A
+  phase's own effects start no round of responses, but a response to a trigger may cancel one.
   The round ends with the player whose effect is next. If the design has response cards, everyone who
   holds any card is asked. A response card can also be played as an ordinary play.
 - A player orders their own triggered effects by picking the next to resolve, unless they're all alike.
@@ -40,8 +52,9 @@
 - States are compared each time an effect is about to resolve. A state is the counters, every card's
   place and the pending effects in order. After "Resolve this effect anyway", the next repeat pauses too.
 - A ruling holds for that one time. To settle an issue for good, revise the design.
-- A loss that ends the game needs no ruling on going below zero. The referee says why a game ended,
-  and names no winner. Whatever is still pending is canceled.
+- A loss that ends the game needs no ruling on going below zero, but a `below_zero` rule applies to it.
+- The referee says why a game ended, and names no winner. Whatever is still pending is canceled.
+- Names in a design are compared exactly, so "Spark" and "Spark " are different cards.
 - A ruling on the trace lists at most 20 options and 20 pending effects. The prompt has them all.
 - Nothing can be deleted, so that a trace can't be. A designer may have 1,000 designs of 256 KB, and
   1,000 playtests. A playtest whose log has 50,000 entries can only be stopped.

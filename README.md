@@ -113,7 +113,8 @@ libraries' code on trust.
   that player's copy of the card.
 - It only picks a target if there's just one, and only orders a player's triggered effects if they're
   alike. For the four issues that `rules` can answer, it follows the design's answer, or else pauses.
-  Finding the possible targets, and noticing those issues, are only tested.
+  Finding the possible targets, noticing those issues, and looking up and carrying out their answers
+  are only tested.
 
 **Repeats**
 - Play pauses if an effect is about to resolve in a state whose fingerprint the chain has had before,
@@ -131,6 +132,8 @@ libraries' code on trust.
   and other players' hands. A page of the log or the trace doesn't depend on the saved game at all.
 - Each of these is proved by itself. That the routes join them up without a leak is only tested, as
   are the list of playtests, a decision's text and the shuffle. Nothing checks how long a reply takes.
+- The proofs take it as given that a player's own hand is the one that's fetched for them, and that
+  each person got the seat and role that the designer named. Both are only tested.
 
 **People and records**
 - An answer is only taken from whoever was asked, and for the open prompt, which it closes. One that
@@ -152,5 +155,7 @@ A request that broke one of these would save nothing.
 - What each effect does, the order of turns and responses, and when the other rulings are needed.
   src/rulebook.tests is a second, plain referee, which has to agree with the real one at every prompt
   of generated games. Those have 2 to 6 players, and reach every kind of prompt and ruling.
+- That no two options of a prompt read the same, and that the log gives the true cause of each cancel
+  and ending.
 - Which designs are refused, who may read the trace or stop a game, and the limit on a log's length.
 - That an answer survives a crash, and counts once if it's sent again or by several people at once.
