@@ -1,4 +1,5 @@
 // The cards that tests play with.
+import json
 
 pub const one_phase = `"phases":[{"name":"main","plays":9}]`
 
@@ -9,6 +10,23 @@ pub fn design(names: Str, more: Str) -> Text {
   head = `{"name":"Test","counters":[{"name":"life","start":10,"ends_at":0},{"name":"gold"}],`
   head + `"cards":[` + cards.join(",") + "]," + more + "}"
 }
+
+// A short game, in which each player has 3 life and 1 gold. `below_zero` is the design's rule.
+pub fn skirmish(below_zero: Str? = none) -> Text {
+  `{"name":"Skirmish","starting_hand":2,"phases":[{"name":"main","plays":2}],`
+    + `"counters":[{"name":"life","start":3,"ends_at":0},{"name":"gold","start":1}],"rules":`
+    + json.object().put("below_zero", below_zero).finish()
+    + `,"cards":[`
+    + skirmish_cards.join(",")
+    + "]}"
+}
+
+const skirmish_cards: List<Str> = [
+  `{"name":"Blast","effects":[{"do":"lose","counter":"life","amount":5,"who":"chosen_opponent"}]}`,
+  `{"name":"Spark","effects":[{"do":"lose","counter":"life","amount":2,"who":"chosen_opponent"}]}`,
+  `{"name":"Rob","effects":[{"do":"lose","counter":"gold","amount":2,"who":"chosen_opponent"}]}`,
+  `{"name":"Fury","replacements":[{"when":{"event":"lose","who":"opponent","counter":"life"},"instead":{"do":"lose","counter":"life","who":"that_player","of_event":{"times":2}}}]}`,
+]
 
 // A design that uses every field, every kind of effect and every event.
 pub fn full_design(name: Str) -> Text {

@@ -30,6 +30,12 @@ pub fn enroll(prefix: Str = "", hand: Int = 2) -> Class {
   }
 }
 
+// The same people, with this design.
+pub fn enroll_for(design: Str) -> Class {
+  class = enroll()
+  Class { ..class, design: class.dee.post("/designs", design).text_at("id") }
+}
+
 data Player is json.Json { name: Text, deck: List<Text>? }
 
 // Each deck is its cards' names from the top down, or "" for a shuffled one.

@@ -5,7 +5,7 @@ import server/request_search
 import server/scenarios { TestClient, anonymous, kill, start }
 import server/two_worlds
 import ./cards
-import ./client { Class, answer, choose, enroll, log_in, sign_up }
+import ./client { Class, answer, choose, enroll, enroll_for, log_in, sign_up }
 
 fn with_server(scene: fn()) { scenarios.run(main, scene) }
 
@@ -131,6 +131,33 @@ test "the trace has every ruling that was needed, even one that was never made" 
       == seen.text_at("items.1.question")
     expect class.ivy.get("/playtests").int_at("items.0.rulings_needed") == 2
     expect class.ann.get("{path}/trace").status() == 403
+  })
+}
+
+test "the design's cancel_effect stops an overspend, but not a killing blow" with scenarios {
+  with_server(() => {
+    class = enroll_for(cards.skirmish("cancel_effect"))
+    path = class.start("Rob Blast", "")
+    expect choose(class.ann, path, "Rob").int_at("players.1.counters.gold") == 1
+    expect class.bo.get("{path}/log")
+      .contains("#1 (Rob) is canceled: that was the design's rule for below_zero")
+
+    seen = choose(class.ann, path, "Blast")
+    expect seen.int_at("players.1.counters.life") == -2
+    expect seen.text_at("outcome") == "bo has -2 life"
+    expect class.bo.get("{path}/log").contains("#2 (Blast) resolves: bo loses 5 life")
+    expect class.ivy.get("{path}/trace").int_at("items.size") == 0
+  })
+}
+
+test "whether a loss would end the game is judged after its replacements" with scenarios {
+  with_server(() => {
+    class = enroll_for(cards.skirmish("cancel_effect"))
+    path = class.start("Fury Spark", "")
+    _ = choose(class.ann, path, "Fury")
+    seen = choose(class.ann, path, "Spark")
+    expect class.bo.get("{path}/log").contains("#1 (Spark) resolves: bo loses 4 life")
+    expect seen.text_at("outcome") == "bo has -1 life"
   })
 }
 
