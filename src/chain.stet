@@ -71,6 +71,10 @@ pub spec fn Chain.rank(self, at: Int) -> Rank? {
   if @links.get(at)?.status is some(:stacked(rank)) { rank } else { none }
 }
 
+pub spec fn Chain.fate(self, at: Int) -> Fate? {
+  if @links.get(at)?.status is some(:ended(fate)) { fate } else { none }
+}
+
 // Both are stacked, and the effect at `first` resolves before the one at `second`.
 pub spec fn Chain.is_above(self, first: Int, second: Int) -> Bool {
   @rank(first) is some(upper)

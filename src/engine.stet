@@ -1,10 +1,11 @@
 // Applies the rules, from one question to the next. It's told how many cards each deck and hand has
 // but never which, so nothing that it does, asks or logs can give a hidden card away.
-part resolving, rulings, triggering
+part resolving, rulings, triggering, proofs/losses
 
 import ./action { Action, InPlay, Pending, Seat, Target }
+import ./chain { Fate }
 import ./choices { Choice }
-import ./design { CardId, Effect, Name }
+import ./design { CardId, Counter, Effect, Name }
 import ./events { Event }
 import ./game { Board, Discarding, Entry, EntryKind, Player, Question, Setup }
 import ./issues { Issue, Remedy }

@@ -112,6 +112,13 @@ fn Engine.continue_resolving(edit self) {
     }
   }
 
+  // A killing blow lands and ends the game, with no ruling. Only `stop_at_zero` makes it smaller.
+  claim if shortfall(old @setup, old @board, event) is some(loss) and loss.is_killing_blow() {
+    @board.stage is :over(_)
+      and @board.chain.fate(open.at) == Fate.resolved
+      and (loss.value_on(@board) == loss.left or rules.rules.below_zero is some(:stop_at_zero))
+  }
+
   done = copy @board.resolution().action
   if not @board.has_target(done.target) { return @settle(:lost_target) }
   if done.amount > max_amount { return @pause(:huge_amount) }
@@ -137,6 +144,7 @@ fn Engine.replace(edit self, replacer: Replacer) {
 // The only place where an effect happens. It's marked as resolved first, which the chain refuses
 // for an effect that has already ended.
 fn Engine.perform(edit self, take done: Action) {
+  claim @board.chain.fate((old @board).resolution().at) == Fate.resolved
   claim if (old @board).stage is :running { @board.is_tidy() }
   claim Engine.announce.calls.size == if @board.stage is :running { 1 } else { 0 }
   claim before Engine.announce(_, event) {
@@ -202,6 +210,9 @@ fn Engine.cancel_resolution(edit self, why: Str) {
 
 fn Engine.cancel_chain(edit self, why: Str) {
   claim @board.chain.is_over()
+  claim every at: Size {
+    if (old @board).chain.fate(at) is some(fate) { @board.chain.fate(at) == fate }
+  }
 
   @board.resolving = none
   @board.ordering = []

@@ -420,7 +420,7 @@ fn Rulebook.fit(edit self, take action: Action) -> Action? {
     at = @counter_at(action.counter)
     (had, rule) = (max(@players[seat].counters[at], 0), @rules.rules.below_zero)
     is_final = has_reached_end(@rules.counters[at], @players[seat].counters[at] - action.amount)
-    if action.amount <= had or (is_final and rule is none) { return action }
+    if action.amount <= had or (is_final and rule != Remedy.stop_at_zero) { return action }
     remedy = @rule_on(:below_zero, [:stop_at_zero, :go_below_zero, :cancel_effect], rule)
     if remedy is :cancel_effect { return none }
     if remedy is :stop_at_zero { action.amount = had }
