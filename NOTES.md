@@ -9,9 +9,6 @@
   teach a class, and nobody is asked before they're named as an instructor or a player.
 - **What about a loop that never repeats exactly,** such as one that gains a point each time round?
   The brief only covers exact repeats. We also pause a chain that has gone on for a long time.
-- **Should a `below_zero` rule apply to a loss that would end the game?** It does, so with
-  `cancel_effect`, a player with 3 life survives losing 5. That suits a game that's won on an exact
-  count, but may surprise a designer who only meant it for gold. Such a loss could always end the game.
 - **Should players be told that a deck was stacked?** They aren't, and a designer who plays knows every
   card that they stacked.
 - **May players respond to a card that puts no effect on the chain?** They can't, so a card with only
@@ -30,6 +27,7 @@
 6. The referee never guesses. Where the rules conflict or give no answer, play waits for the designer.
 7. Every ruling that was needed is on the instructor's trace, and nobody can change or remove it.
 8. One designer can't use up the room that everyone else needs.
+9. A loss that would end the game is never canceled for going below zero.
 
 ## Other rules
 - A chain begins with a played card or a phase, and ends when no effect is pending. Newer effects
@@ -52,7 +50,8 @@
 - States are compared each time an effect is about to resolve. A state is the counters, every card's
   place and the pending effects in order. After "Resolve this effect anyway", the next repeat pauses too.
 - A ruling holds for that one time. To settle an issue for good, revise the design.
-- A loss that ends the game needs no ruling on going below zero, but a `below_zero` rule applies to it.
+- A loss that would end the game, judged after its replacements, needs no ruling on going below zero.
+  It happens in full, unless the design's rule is `stop_at_zero`.
 - The referee says why a game ended, and names no winner. Whatever is still pending is canceled.
 - Names in a design are compared exactly, so "Spark" and "Spark " are different cards.
 - A ruling on the trace lists at most 20 options and 20 pending effects. The prompt has them all.

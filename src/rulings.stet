@@ -55,10 +55,10 @@ fn Engine.obstacle(self, done: Action) -> Issue? {
   if done.verb is :draw and done.amount > @sizes[seat].deck { return :empty_deck }
   if done.verb is not :lose or done.amount == 0 { return none }
 
-  // A loss that ends the game needs no ruling on what would be left.
+  // A loss that ends the game needs no ruling, and the design's rule can only stop it at zero.
   left = @counter_value(done) - done.amount
   is_final = @setup.design.counters[@setup.counter_of(done)].ends_game(left)
-  if left < 0 and (not is_final or @setup.design.rules.below_zero is not none) {
+  if left < 0 and (not is_final or @setup.design.rules.below_zero is some(:stop_at_zero)) {
     :below_zero
   } else {
     none
