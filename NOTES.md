@@ -1,22 +1,7 @@
 # Notes
 
 ## Open questions
-- **What may a card do?** The brief doesn't say. Cards use a fixed set of effects: gain, lose, draw,
-  discard, destroy and cancel. A game that needs others can't be entered.
-- **May the designer or the instructor see hands?** We assume not, since a student often plays in
-  their own playtest. A ruling is made from what's on the table.
-- **Who is an instructor?** Whoever the designer names for a playtest. Nothing checks that they
-  teach a class, and nobody is asked before they're named as an instructor or a player.
-- **What about a loop that never repeats exactly,** such as one that gains a point each time round?
-  The brief only covers exact repeats. We also pause a chain that has gone on for a long time.
-- **Should players be told that a deck was stacked?** They aren't, and a designer who plays knows every
-  card that they stacked.
-- **May players respond to a card that puts no effect on the chain?** They can't, so a card with only
-  triggers or replacements takes hold before anyone can act. Nor can a cancel stop a card being played.
-- **Who may sign up?** Anyone who can reach the service. So a stranger can fill someone's list with
-  playtests, or fill the server by using many accounts' allowances. Invitations would stop both.
-- **What should happen when a designer's allowance is used up?** Nothing can be deleted, so they need a
-  new account. Logs and traces could be kept on disk instead, with a larger allowance.
+None.
 
 ## What must always hold
 1. Every triggered effect is resolved or canceled exactly once.
@@ -25,9 +10,13 @@
 4. Nobody is shown another player's hidden cards, or can work them out from who is asked what.
 5. One person is asked at a time, only they can answer, and an answer counts once.
 6. The referee never guesses. Where the rules conflict or give no answer, play waits for the designer.
+   That includes a loss below zero that wouldn't end the game, if neither its counter nor the design
+   has an answer.
 7. Every ruling that was needed is on the instructor's trace, and nobody can change or remove it.
 8. One designer can't use up the room that everyone else needs.
-9. A loss that would end the game is never canceled for going below zero.
+9. A loss that would end the game is never canceled for going below zero, unless that counter's own
+   rule says so.
+10. Everyone has just the seat and the role that the designer named.
 
 ## Other rules
 - A chain begins with a played card or a phase, and ends when no effect is pending. Newer effects
@@ -38,8 +27,9 @@
   none is canceled. A cancel may aim at any other pending effect, and a destroy at any card in play.
 - Players may respond after a card is played or an effect triggers, if any effect is then pending. A
   phase's own effects start no round of responses, but a response to a trigger may cancel one.
-  The round ends with the player whose effect is next. If the design has response cards, everyone who
-  holds any card is asked. A response card can also be played as an ordinary play.
+  Nobody responds when no effect is pending, so a card with only triggers or replacements takes hold
+  at once. The round ends with the player whose effect is next. If the design has response cards,
+  everyone who holds any card is asked. A response card can also be played as an ordinary play.
 - A player orders their own triggered effects by picking the next to resolve, unless they're all alike.
 - Each copy of a replacement applies once to an effect, including to what other replacements made of
   it. An effect that the result triggers is a new one, and may be replaced afresh.
@@ -51,8 +41,16 @@
   place and the pending effects in order. After "Resolve this effect anyway", the next repeat pauses too.
 - A ruling holds for that one time. To settle an issue for good, revise the design.
 - A loss that would end the game, judged after its replacements, needs no ruling on going below zero.
-  It happens in full, unless the design's rule is `stop_at_zero`.
+  It happens in full, unless its counter has its own `below_zero` or the design's is `stop_at_zero`.
+- A counter's own `below_zero` outranks the design's, and applies to every loss that would leave that
+  counter below zero. When it cancels an effect, the log names the counter.
+- A loss of more than a billion pauses for `huge_amount` before any `below_zero` rule is looked at,
+  even if it would end the game.
 - The referee says why a game ended, and names no winner. Whatever is still pending is canceled.
+- The designer and the instructor see no hands but their own, so a ruling is made from the table.
+- A designer may name any account as a player or as the instructor, and nobody is asked first.
+- Everyone in a playtest sees whether each player was given a `deck`, even an empty one. A playtest
+  that began before that was recorded doesn't say.
 - Names in a design are compared exactly, so "Spark" and "Spark " are different cards.
 - A ruling on the trace lists at most 20 options and 20 pending effects. The prompt has them all.
 - Nothing can be deleted, so that a trace can't be. A designer may have 1,000 designs of 256 KB, and

@@ -9,6 +9,10 @@ or go round in a loop. The instructor gets a trace of every ruling that was need
     stet build && tmp/main
 
 It listens on 127.0.0.1:8080 and saves its data in data/. `HOST`, `PORT` and `DATA` change those.
+
+**Run it only on a class's own network.** Anyone who can reach it can sign up, and can then fill other
+people's lists with playtests, or fill the server by using many accounts. Nothing can be deleted.
+
 Here Dee designs a game, and plays it with Bo. Her Spark meets two replacements, so she has to rule.
 
 ```sh
