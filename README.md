@@ -67,7 +67,7 @@ unless you stack their `deck` from the top down to set up a situation.
 |-|-|
 | design | `name`, `phases`; `counters`, `cards`, `starting_hand`, `rules` |
 | phase | `name`; `effects`, and `plays`, which is how many cards the active player may play in it |
-| counter | `name`; `start`, and `ends_at`, the value at which the game ends. Each player has their own |
+| counter | `name`; `start`, `below_zero`, and `ends_at`, the value at which the game ends. Each player has their own |
 | card | `name`; `copies`, `is_response`, `effects`, `triggers`, `replacements` |
 | trigger | `when`, `effect` |
 | replacement | `when`; `priority`, and `instead`, an effect. Without `instead` it prevents the event |
@@ -92,6 +92,10 @@ Play pauses for these issues. A design can answer the first four ahead of time, 
 | `repeat` | The game is in a state that it was in earlier in the chain | |
 | `long_chain`, `chain_limit` | A chain has grown by 100 effects, or reached 1,000 and can't go on | |
 | `huge_amount` | An effect's amount has grown past a billion | |
+
+A loss that would end the game needs no `below_zero` ruling, and the design's `cancel_effect` doesn't
+apply to it. A counter's own `below_zero` takes the same three answers and outranks the design's. It
+applies even to such a loss, so with `cancel_effect` there, a game has to be won on an exact count.
 
 ## What's proved, and what isn't
 

@@ -11,15 +11,22 @@ pub fn design(names: Str, more: Str) -> Text {
   head + `"cards":[` + cards.join(",") + "]," + more + "}"
 }
 
-// A short game, in which each player has 3 life and 1 gold. `below_zero` is the design's rule.
-pub fn skirmish(below_zero: Str? = none) -> Text {
+// A short game, in which each player has 3 life and 1 gold. The parameters are the `below_zero` of
+// the design and of each counter.
+pub fn skirmish(rule: Str? = none, life: Str? = none, gold: Str? = none) -> Text {
   `{"name":"Skirmish","starting_hand":2,"phases":[{"name":"main","plays":2}],`
-    + `"counters":[{"name":"life","start":3,"ends_at":0},{"name":"gold","start":1}],"rules":`
-    + json.object().put("below_zero", below_zero).finish()
+    + `"counters":[{"name":"life","start":3,"ends_at":0`
+    + own_rule(life)
+    + `},{"name":"gold","start":1`
+    + own_rule(gold)
+    + `}],"rules":`
+    + json.object().put("below_zero", rule).finish()
     + `,"cards":[`
     + skirmish_cards.join(",")
     + "]}"
 }
+
+fn own_rule(answer: Str?) -> Text { `,"below_zero":` + json.quote(answer else return "") }
 
 const skirmish_cards: List<Str> = [
   `{"name":"Blast","effects":[{"do":"lose","counter":"life","amount":5,"who":"chosen_opponent"}]}`,
@@ -66,7 +73,8 @@ pub fn full_design(name: Str) -> Text {
     + `"phases":[{"name":"main","plays":1,"effects":`
     + effects
     + `},{"name":"end"}],`
-    + `"counters":[{"name":"life","start":10,"ends_at":0},{"name":"gold"}],`
+    + `"counters":[{"name":"life","start":10,"ends_at":0},`
+    + `{"name":"gold","below_zero":"go_below_zero"}],`
     + `"rules":{"trigger_order":"active_player_first","below_zero":"stop_at_zero",`
     + `"empty_deck":"end_game","lost_target":"choose_again"},`
     + `"cards":[`

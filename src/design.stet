@@ -38,7 +38,13 @@ pub data Rules {
 pub data Phase { name: Name, effects: Effects = [], plays: CardCount = 0 }
 
 // A number that each player has, such as life. The game ends when anyone's reaches `ends_at`.
-pub data Counter { name: Name, start: Amount = 0, ends_at: Amount? = none }
+// Its own `below_zero` outranks the design's, and applies even to a loss that would end the game.
+pub data Counter {
+  name: Name,
+  start: Amount = 0,
+  ends_at: Amount? = none,
+  below_zero: Remedy? = none,
+}
 
 pub data Card {
   name: Name,

@@ -87,3 +87,10 @@ test "a rule has to suit its issue" {
   expect fault(main_phase + `,"rules":{"empty_deck":"end_game"}`) is none
   expect fault(main_phase + `,"rules":{"empty_deck":"stop_at_zero"}`) == "rules.empty_deck"
 }
+
+test "a counter's own rule is one of the three answers to below_zero" {
+  answer = each(Remedy.all).name
+  is_answer = answer is "stop_at_zero" | "go_below_zero" | "cancel_effect"
+  expect fault(main_phase + `,"counters":[{"name":"gold","below_zero":"` + answer + `"}]`)
+    == if is_answer { none } else { some("counters[0].below_zero") }
+}

@@ -18,11 +18,11 @@ pub fn Design.check(self) {
   demand(@starting_hand <= deck_size, "starting_hand", "the deck has too few cards")
   for at, counter in @counters {
     demand(counter.ends_at != counter.start, "counters[{at}].ends_at", "must differ from start")
+    check_answer(:below_zero, counter.below_zero, "counters[{at}].below_zero")
   }
 
   for issue in Issue.all {
-    remedy = @rules.remedy_for(issue) else continue
-    demand(issue.remedies().has(remedy), "rules.{issue.name}", "this doesn't answer that issue")
+    check_answer(issue, @rules.remedy_for(issue), "rules.{issue.name}")
   }
 
   for at, phase in @phases { @check_effects(phase.effects, "phases[{at}]") }
@@ -86,6 +86,11 @@ fn Design.check_pattern(self, pattern: Pattern, path: Str) {
 fn Design.check_counter(self, counter: Name?, path: Str) {
   name = counter else return
   demand(@counters.any(each => each.name == name), "{path}.counter", "there's no such counter")
+}
+
+fn check_answer(issue: Issue, answer: Remedy?, path: Str) {
+  remedy = answer else return
+  demand(issue.remedies().has(remedy), path, "this doesn't answer that issue")
 }
 
 fn check_unique(path: Str, names: [Name]) {

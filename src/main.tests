@@ -161,6 +161,51 @@ test "whether a loss would end the game is judged after its replacements" with s
   })
 }
 
+test "a counter's own rule can cancel a killing blow, and covers no other counter" with scenarios {
+  with_server(() => {
+    class = enroll_for(cards.skirmish(life: "cancel_effect"))
+    path = class.start("Blast Rob", "")
+    expect choose(class.ann, path, "Blast").int_at("players.1.counters.life") == 3
+    expect class.bo.get("{path}/log")
+      .contains("#1 (Blast) is canceled: that was the life counter's rule for below_zero")
+
+    expect choose(class.ann, path, "Rob").text_at("waiting_for.kind") == "ruling"
+    traced = class.ivy.get("{path}/trace")
+    expect traced.int_at("items.size") == 1 and traced.text_at("items.0.issue") == "below_zero"
+  })
+}
+
+test "a game can be won on an exact count" with scenarios {
+  with_server(() => {
+    class = enroll_for(cards.skirmish(life: "cancel_effect").replace(`"start":3`, `"start":2`))
+    path = class.start("Blast Spark", "")
+    expect choose(class.ann, path, "Blast").int_at("players.1.counters.life") == 2
+    expect choose(class.ann, path, "Spark").text_at("outcome") == "bo has 0 life"
+  })
+}
+
+test "a counter's own rule outranks the design's" with scenarios {
+  with_server(() => {
+    class = enroll_for(cards.skirmish("stop_at_zero", gold: "go_below_zero"))
+    path = class.start("Rob Blast", "")
+    expect choose(class.ann, path, "Rob").int_at("players.1.counters.gold") == -1
+    expect choose(class.ann, path, "Blast").text_at("outcome") == "bo has 0 life"
+    expect class.ivy.get("{path}/trace").int_at("items.size") == 0
+  })
+}
+
+test "any other rule for a counter is refused, with the field at fault" with scenarios {
+  with_server(() => {
+    dee = sign_up("dee")
+    path = "/designs/" + dee.post("/designs", cards.skirmish()).text_at("id")
+    for design in ["end_game", "nonesuch", ""].map(gold => cards.skirmish(gold: gold)) {
+      for reply in [dee.post("/designs", design), dee.put(path, design)] {
+        expect reply.status() == 400 and reply.text_at("field") == "counters[1].below_zero"
+      }
+    }
+  })
+}
+
 test "a loop or a conflict is taken up again after a restart" with scenarios {
   with_server(() => {
     class = enroll(hand: 3)

@@ -112,6 +112,12 @@ test "no two options of a prompt read the same, in 200 fixed games" {
 fn has_true_cause(text: Str, choice: Choice, after: Referee) -> Bool {
   if text.contains("ruling") { return choice is :remedy(:cancel_effect | :end_game) }
   if text.contains("designer") { return choice == :remedy(:cancel_chain) }
+  if text.strip_suffix(" counter's rule for below_zero") is some(start) {
+    return after.setup.design.counters.any(counter => {
+      start.ends_with("the {counter.name}") and counter.below_zero is some(:cancel_effect)
+    })
+  }
+
   if text.cut_text("the design's rule for ").1 is some(name) {
     issue = Issue.from_name(name) else return false
     return after.setup.design.rules.remedy_for(issue) is some(:cancel_effect | :end_game)

@@ -42,7 +42,7 @@ pub fn any_answer(edit rng: Rng, options: [Choice]) -> Choice {
 fn any_design(edit rng: Rng) -> Design {
   // Responses use up most of a game's answers, so only games without them have very long chains.
   response_rate = pick(edit rng, [0.0, 0.3])
-  Design {
+  var design = Design {
     name: "Random",
     phases: [
       Phase { name: "dawn", effects: [Effect { do: :draw }] },
@@ -63,6 +63,9 @@ fn any_design(edit rng: Rng) -> Design {
       lost_target: any_rule(edit rng, :lost_target),
     },
   }
+
+  for edit counter in design.counters { counter.below_zero = any_rule(edit rng, :below_zero) }
+  design
 }
 
 fn any_rule(edit rng: Rng, issue: Issue) -> Remedy? {

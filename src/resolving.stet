@@ -112,11 +112,24 @@ fn Engine.continue_resolving(edit self) {
     }
   }
 
-  // A killing blow lands and ends the game, with no ruling. Only `stop_at_zero` makes it smaller.
-  claim if shortfall(old @setup, old @board, event) is some(loss) and loss.is_killing_blow() {
-    @board.stage is :over(_)
-      and @board.chain.fate(open.at) == Fate.resolved
-      and (loss.value_on(@board) == loss.left or rules.rules.below_zero is some(:stop_at_zero))
+  // Unless its counter's own rule cancels it, a killing blow lands and ends the game at once.
+  spec short = shortfall(old @setup, old @board, event)
+  claim if short is some(loss)
+      and loss.is_killing_blow()
+      and loss.counter.below_zero is not some(:cancel_effect) {
+    @board.stage is :over(_) and @board.chain.fate(open.at) == Fate.resolved
+  }
+
+  // Any loss below zero gets its counter's answer, or else the design's, or else waits.
+  claim if short is some(loss) {
+    (fate, value) = (@board.chain.fate(open.at), loss.value_on(@board))
+    match loss.counter.below_zero else rules.rules.below_zero {
+      some(:stop_at_zero) => fate == Fate.resolved and value == min(loss.had, 0)
+      some(:go_below_zero) => fate == Fate.resolved and value == loss.left
+      _ if loss.is_killing_blow() and loss.counter.below_zero is none => value == loss.left
+      some(_) => fate == Fate.canceled and value == loss.had
+      none => @board.stage is :asking(:designer(:below_zero)) and value == loss.had
+    }
   }
 
   done = copy @board.resolution().action

@@ -418,9 +418,12 @@ fn Rulebook.fit(edit self, take action: Action) -> Action? {
 
   if action.verb is :lose {
     at = @counter_at(action.counter)
-    (had, rule) = (max(@players[seat].counters[at], 0), @rules.rules.below_zero)
+    had = max(@players[seat].counters[at], 0)
     is_final = has_reached_end(@rules.counters[at], @players[seat].counters[at] - action.amount)
-    if action.amount <= had or (is_final and rule != Remedy.stop_at_zero) { return action }
+    var general = @rules.rules.below_zero
+    if is_final and general == Remedy.cancel_effect { general = none }
+    rule = @rules.counters[at].below_zero else general
+    if action.amount <= had or (is_final and rule is none) { return action }
     remedy = @rule_on(:below_zero, [:stop_at_zero, :go_below_zero, :cancel_effect], rule)
     if remedy is :cancel_effect { return none }
     if remedy is :stop_at_zero { action.amount = had }

@@ -1,12 +1,18 @@
 // Pausing for the designer, and doing what they or the design's rules say.
 part of engine
 
-// Follows the design's rule for this issue, or pauses if it has none.
+// Follows the counter's own rule for this issue, or else the design's, or else pauses.
 fn Engine.settle(edit self, issue: Issue) {
-  claim before Engine.remedy(_, remedy, _) { (old @setup).design.rules.remedy_for(issue) == remedy }
+  spec own = if issue is :below_zero { (old self).counter_at_stake().below_zero } else { none }
+  spec answer = own else (old @setup).design.rules.remedy_for(issue)
+  claim before Engine.remedy(_, remedy, _) { answer == remedy }
 
-  claim if @setup.design.rules.remedy_for(issue) is none {
+  claim if answer is none {
     identical(@board, Board { ..old @board, stage: :asking(:designer(issue)) })
+  }
+
+  if issue is :below_zero and @counter_at_stake().below_zero is some(remedy) {
+    return @remedy(remedy, "the {@counter_at_stake().name} counter's rule for below_zero")
   }
 
   match @setup.design.rules.remedy_for(issue) {
@@ -55,14 +61,18 @@ fn Engine.obstacle(self, done: Action) -> Issue? {
   if done.verb is :draw and done.amount > @sizes[seat].deck { return :empty_deck }
   if done.verb is not :lose or done.amount == 0 { return none }
 
-  // A loss that ends the game needs no ruling, and the design's rule can only stop it at zero.
   left = @counter_value(done) - done.amount
-  is_final = @setup.design.counters[@setup.counter_of(done)].ends_game(left)
-  if left < 0 and (not is_final or @setup.design.rules.below_zero is some(:stop_at_zero)) {
-    :below_zero
-  } else {
-    none
-  }
+  if left >= 0 { return none }
+
+  // A loss that ends the game needs no ruling, and the design's rule can only stop it at zero.
+  counter = @counter_at_stake()
+  has_rule = counter.below_zero is not none or @setup.design.rules.below_zero is some(:stop_at_zero)
+  if has_rule or not counter.ends_game(left) { :below_zero } else { none }
+}
+
+// The counter that the resolving gain or loss would change, after the replacements so far.
+fn Engine.counter_at_stake(self) -> read Counter {
+  @setup.design.counters[@setup.counter_of(@board.resolution().action)]
 }
 
 fn Engine.counter_value(self, change: Action) -> Int {

@@ -9,15 +9,19 @@ spec fn shortfall(setup: Setup, board: Board, event: Event) -> Shortfall? {
   open = try board.resolving
   Action { verb, counter: name, amount, target } = open.action
   :player(seat) = target else return none
-  at = try setup.design.counters.find_where(counter => name == counter.name)
+  at = try setup.design.counters.find_where(it => name == it.name)
   had = try board.players.get(seat)?.counters.get(at)
   is_due = every replacer: Replacer {
     not open.is_open_to(replacer, setup.design, board.in_play, event)
   }
 
   if not (is_due and verb is :lose and 0 < amount <= max_amount and amount > had) { return none }
-  if not is_checked(setup.design.rules.below_zero) { return none }
-  Shortfall { seat, at, counter: setup.design.counters[at], had, left: had - amount }
+  counter = setup.design.counters[at]
+  if not (is_checked(counter.below_zero) and is_checked(setup.design.rules.below_zero)) {
+    return none
+  }
+
+  Shortfall { seat, at, counter, had, left: had - amount }
 }
 
 // `Design.check` refuses a design that has any other answer.
