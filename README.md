@@ -59,7 +59,8 @@ api $ivy $game/trace
 
 A list has `items`, and `next` if there's more, which you pass back as `?from=`. An error has `error`
 and `message`, and `field` if one is at fault. Each player gets a shuffled copy of the design's deck,
-unless you stack their `deck` from the top down to set up a situation.
+unless you stack their `deck` from the top down to set up a situation. Each of the table's `players`
+has `is_stacked`, which says if you did. A playtest that began before that was recorded leaves it out.
 
 ## Designs
 

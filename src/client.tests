@@ -38,7 +38,7 @@ pub fn enroll_for(design: Str) -> Class {
 
 data Player is json.Json { name: Text, deck: List<Text>? }
 
-// Each deck is its cards' names from the top down, or "" for a shuffled one.
+// Each deck is its cards' names from the top down, or "" for a shuffled one. " " is an empty one.
 pub fn Class.post_playtest(self, ann_deck: Str, bo_deck: Str) -> Reply {
   @post_table([(@ann, ann_deck), (@bo, bo_deck)])
 }

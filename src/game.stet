@@ -9,7 +9,11 @@ import ./resolution { Replacer, Resolution }
 import ./watch { Watch }
 
 // What never changes during a game. `players` has their names, in turn order.
-pub data Setup { design: Design, players: List<Text> }
+pub data Setup {
+  design: Design,
+  players: List<Text>,
+  is_stacked: List<Bool>? = none,  // By seat. It's none if the game began before this was recorded.
+}
 
 pub data Game { board: Board, piles: Piles }
 

@@ -58,6 +58,32 @@ test "decks are shuffled" with scenarios {
   })
 }
 
+fn stacked_as_seen_by(person: TestClient, path: Str) -> List<Text> {
+  seen = person.get(path)
+  List.filled_by(seen.int_at("players.size"), seat => seen.json_at("players.{seat}.is_stacked"))
+}
+
+test "everyone sees which decks were stacked, even after a restart" with scenarios {
+  with_server(() => {
+    class = enroll_for(cards.skirmish())
+    everyone = [class.ann, class.bo, class.dee, class.ivy]
+    path = class.start("Rob Blast", "")
+    for person in everyone { expect stacked_as_seen_by(person, path) == ["true", "false"] }
+
+    kill()
+    start([])
+    for person in everyone { expect stacked_as_seen_by(person, path) == ["true", "false"] }
+  })
+}
+
+test "a deck counts as stacked even if it's empty, or just what a shuffle gives" with scenarios {
+  with_server(() => {
+    one_card = enroll_for(cards.design("Blank", cards.one_phase))
+    expect stacked_as_seen_by(one_card.ivy, one_card.start("", "Blank")) == ["false", "true"]
+    expect stacked_as_seen_by(one_card.ivy, one_card.start(" ", "")) == ["true", "false"]
+  })
+}
+
 test "revising a design doesn't change a playtest that has begun" with scenarios {
   with_server(() => {
     class = enroll()

@@ -52,7 +52,8 @@ fn start(caller: SignedIn<Text>, request: Request, new: NewPlaytest) -> Response
       state.roles.put((member.id, id), role)
     }
 
-    setup = Setup { design, players: players.map(player => player.name) }
+    is_stacked = new.players.map(wanted => wanted.deck is not none)
+    setup = Setup { design, players: players.map(player => player.name), is_stacked }
     playtest = Playtest { setup, designer: designer.name, instructor: instructor.name }
     state.playtests.insert(id, Private(id, playtest))
     playtests.save(edit state, id, referee.start(setup, decks), tx.now)

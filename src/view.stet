@@ -24,6 +24,7 @@ pub data PlayerView {
   counters: Map<Text, Int>,
   deck_size: Int,
   hand_size: Int,
+  is_stacked: Bool?,
   in_play: List<Text>,
   discards: List<Text>,
 }
@@ -66,6 +67,7 @@ fn player(setup: Setup, board: Board, seat: Seat, sizes: Sizes) -> PlayerView {
     counters,
     deck_size: sizes.deck,
     hand_size: sizes.hand,
+    is_stacked: setup.is_stacked.map(by_seat => by_seat[seat]),
     in_play: card_names(setup, in_play),
     discards: card_names(setup, board.players[seat].discards),
   }

@@ -15,3 +15,9 @@ test "only the player who is asked gets the prompt, and each sees just their own
   expect other.players[1].hand_size == 2 and other.players[1].deck_size == 1
   expect not ["Spark", "Heal", "Doom"].any(name => json.encode(other).contains(name))
 }
+
+test "a game that began before stacking was recorded doesn't say whether a deck was stacked" {
+  duel = deal(["Blank", "Blank"])
+  older = Setup { design: duel.setup.design, players: duel.setup.players }
+  expect not json.encode(of(older, duel.game(), Role { seat: 0 })).contains("is_stacked")
+}
