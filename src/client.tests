@@ -56,7 +56,12 @@ pub fn Class.post_table(self, seats: [(TestClient, Str)]) -> Reply {
 
 // Returns the new playtest's path.
 pub fn Class.start(self, ann_deck: Str, bo_deck: Str) -> Text {
-  "/playtests/" + @post_playtest(ann_deck, bo_deck).text_at("id")
+  @start_table([(@ann, ann_deck), (@bo, bo_deck)])
+}
+
+// The same for any players, each with their deck.
+pub fn Class.start_table(self, seats: [(TestClient, Str)]) -> Text {
+  "/playtests/" + @post_table(seats).text_at("id")
 }
 
 pub fn answer(prompt: Int, choice: Int) -> Text {

@@ -1,4 +1,5 @@
 // These tests run the real server on a simulated network, disk and clock.
+import json
 import tasks
 import server/access_test { Customer }
 import server/request_search
@@ -58,6 +59,82 @@ test "decks are shuffled" with scenarios {
   })
 }
 
+// Starts a playtest, and expects each of `people` to have just the part that they were named for.
+// Each deck is one hand, and no two are alike.
+fn expect_parts_as_named(class: Class, seats: [(TestClient, Str)], people: [TestClient]) {
+  path = class.start_table(seats)
+  players = seats.map(((player, _)) => player.name)
+  staff = [class.dee.name, class.ivy.name]
+  for person in people.filter(it => not (players + staff).has(it.name)) {
+    expect person.get(path).status() == 404
+  }
+
+  named = people.filter(it => (players + staff).has(it.name))
+  for person in named {
+    seen = person.get(path)
+    hand = if players.find(person.name) is some(seat) { seats[seat].1 } else { "" }
+    expect seen.json_at("hand") == json.encode(hand.words().map(card => Text(card)))
+    expect List.filled_by(seen.int_at("players.size"), at => seen.text_at("players.{at}.name"))
+      == players
+    expect person.get("{path}/trace").status() == if staff.has(person.name) { 200 } else { 403 }
+    if person.name != class.dee.name { expect person.post("{path}/stop", "").status() == 403 }
+  }
+
+  for seat, (player, _) in seats {
+    pass = answer(seat + 1, 0)
+    for other in named.filter(it => it.name != player.name) {
+      expect other.post("{path}/answers", pass).text_at("error") == "not_asked"
+    }
+
+    expect player.post("{path}/answers", pass).text_at("waiting_for.player")
+      == players[(seat + 1) % players.size]
+  }
+
+  listed = class.ivy.get("/playtests?limit=1")
+  expect [listed.text_at("items.0.designer"), listed.text_at("items.0.instructor")] == staff
+  expect class.dee.post("{path}/stop", "").status() == 200
+}
+
+test "four players each get their own cards and turn, and no other role" with scenarios {
+  with_server(() => {
+    class = enroll_for(cards.skirmish())
+    (cy, dan) = (sign_up("cy"), sign_up("dan"))
+    expect_parts_as_named(
+      class,
+      [(class.ann, "Blast Blast"), (class.bo, "Spark Spark"), (cy, "Rob Rob"), (dan, "Fury Fury")],
+      [class.ann, class.bo, cy, dan, class.dee, class.ivy],
+    )
+  })
+}
+
+// These are in neither the order of their names nor that of their accounts.
+fn sign_up_eight() -> List<TestClient> {
+  people = ["ann", "bo", "cy", "dan", "dee", "ed", "flo", "ivy"].map(name => sign_up(name))
+  [3, 0, 6, 2, 5, 1, 4, 7].map(at => people[at])
+}
+
+const six_hands: List<Str> = [
+  "Blast Blast", "Spark Spark", "Rob Rob", "Fury Fury", "Blast Spark", "Rob Fury",
+]
+
+// The designer and the instructor each take every seat, or none, and may be the same person.
+test "at every table of 2 to 6, everyone has just the seat and role they were named for"
+    with scenarios {
+  set_time_limit(3m)
+  count = each(2..=6)
+  with_server(() => {
+    people = sign_up_eight()
+    seats = List.filled_by(count, seat => (people[seat], six_hands[seat]))
+    for dee in people[..count + 1] {
+      design = dee.post("/designs", cards.skirmish()).text_at("id")
+      for ivy in people[..count + 2] {
+        class = Class { dee, ivy, ann: people[0], bo: people[1], design }
+        expect_parts_as_named(class, seats, people)
+      }
+    }
+  })
+}
+
 fn stacked_as_seen_by(person: TestClient, path: Str) -> List<Text> {
   seen = person.get(path)
   List.filled_by(seen.int_at("players.size"), seat => seen.json_at("players.{seat}.is_stacked"))
@@ -73,6 +150,23 @@ test "everyone sees which decks were stacked, even after a restart" with scenari
     kill()
     start([])
     for person in everyone { expect stacked_as_seen_by(person, path) == ["true", "false"] }
+  })
+}
+
+test "at every table of 2 to 6, just the players who were given a deck are marked" with scenarios {
+  with_server(() => {
+    people = sign_up_eight()
+    (dee, ivy) = (people[6], people[7])
+    design = dee.post("/designs", cards.skirmish()).text_at("id")
+    class = Class { dee, ivy, ann: people[0], bo: people[1], design }
+    for count in 2..=6 {
+      for bits in 0..(1 << count) {
+        given = List.filled_by(count, seat => (bits >> seat) % 2 == 1)
+        seats =
+          List.filled_by(count, at => (people[at], if given[at] { six_hands[at] } else { "" }))
+        expect stacked_as_seen_by(ivy, class.start_table(seats)) == given.map(it => "{it}")
+      }
+    }
   })
 }
 
