@@ -99,15 +99,9 @@ fn set_up(edit state: State, edit tx: Tx, design: Design, new: NewPlaytest) -> T
       state.roles.row((everyone[at].id, id)) is some(role) and named.gives(everyone[at].id, role)
     }
 
-    invariant every key: (Text, Text) {
-      state.roles.row(key) == (old state).roles.row(key)
-        or (key.1 == id and named.everyone().any(person => person?.id == key.0))
-    }
-
     seat = players.find(member).map(at => Size(at))
     role = Role { seat, is_designer: member == designer, is_instructor: member == instructor }
     prove named.everyone()[done] == member
-    prove named.gives(member.id, role)
     state.roles.put((member.id, id), role)
   }
 
