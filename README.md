@@ -121,9 +121,16 @@ libraries' code on trust.
   or pauses. It only applies one by itself if every other has a lower priority, or is the same one on
   that player's copy of the card.
 - It only picks a target if there's just one, and only orders a player's triggered effects if they're
-  alike. For the four issues that `rules` can answer, it follows the design's answer, or else pauses.
-  Finding the possible targets, noticing those issues, and looking up and carrying out their answers
-  are only tested.
+  alike. For `trigger_order`, `empty_deck` and `lost_target`, it follows the design's answer, or else
+  pauses. Finding the possible targets, noticing those three issues, and looking up and carrying out
+  their answers are only tested.
+
+**Losses below zero,** of up to a billion, once every replacement has been applied
+- One that would end the game resolves and ends it, with no ruling, unless its counter's own rule is
+  `cancel_effect`. It happens in full, unless the answer that applies is `stop_at_zero`.
+- A counter's own answer is always followed. If it has none, a loss that wouldn't end the game gets the
+  design's answer. If there's neither, it waits for the designer, with the counter unchanged.
+- These take it as given that each answer is one of the three. Refusing any other is only tested.
 
 **Repeats**
 - Play pauses if an effect is about to resolve in a state whose fingerprint the chain has had before,
@@ -141,10 +148,13 @@ libraries' code on trust.
   and other players' hands. A page of the log or the trace doesn't depend on the saved game at all.
 - Each of these is proved by itself. That the routes join them up without a leak is only tested, as
   are the list of playtests, a decision's text and the shuffle. Nothing checks how long a reply takes.
-- The proofs take it as given that a player's own hand is the one that's fetched for them, and that
-  each person got the seat and role that the designer named. Both are only tested.
+- The proofs take it as given that a seat's hand is dealt from that seat's deck, and is the one that's
+  fetched for it. That's only tested, for every seat of 2 to 6 players.
 
 **People and records**
+- Starting a playtest gives everyone just the seat and the roles that the designer named, and gives
+  nobody else a part. The referee is handed each seat's own name, stacked deck and `is_stacked`. That
+  the table shows those is only tested.
 - An answer is only taken from whoever was asked, and for the open prompt, which it closes. One that
   the referee refuses changes nothing.
 - A design can only be read by its designer, and a playtest, with its copy of the design, by those in it.
@@ -166,5 +176,7 @@ A request that broke one of these would save nothing.
   of generated games. Those have 2 to 6 players, and reach every kind of prompt and ruling.
 - That no two options of a prompt read the same, and that the log gives the true cause of each cancel
   and ending.
-- Which designs are refused, who may read the trace or stop a game, and the limit on a log's length.
+- Who may read the trace or stop a game. That's tried at every table of 2 to 6 players, with the
+  designer and the instructor in each seat or in none.
+- Which designs are refused, and the limit on a log's length.
 - That an answer survives a crash, and counts once if it's sent again or by several people at once.
