@@ -17,19 +17,40 @@ None.
 9. A loss that would end the game is never canceled for going below zero, unless that counter's own
    rule says so.
 10. Everyone has just the seat and the role that the designer named.
+11. Every card that's played is paid for once, at the price that its option showed, before anyone
+    responds to it or any of its effects resolves.
+12. Paying never takes a counter below zero, and never ends the game.
+13. Costs tell nobody anything about another player's hidden cards.
 
 ## Other rules
 - A chain begins with a played card or a phase, and ends when no effect is pending. Newer effects
   resolve before older ones, and a card's own effects resolve in the order that they're written.
-- A card with a trigger or a replacement is in play as soon as it's played, and any other is
-  discarded. A card doesn't trigger on being played or destroyed itself.
+- A card with a trigger, a replacement or a cost change is in play as soon as it's played, and any
+  other is discarded. A card doesn't trigger on being played, paid for or destroyed itself.
+- In each counter, a card's price is its cost plus every cost change already in play that fits its
+  player. Each copy counts, and a total below zero is zero. A cost change with no `who` fits anyone.
+- A player can pay if they hold enough other cards, and each counter with a price above zero would be
+  left at zero or more without ending the game. No `below_zero` rule changes that.
+- Play and response prompts offer only the cards that the player can pay for. `cannot_pay` has those
+  left out just for their price, each once, in hand order, so at a response it has only responses.
+- A price lists its counters in the design's order and then its discards, and leaves out zeros.
+- A card is played, and then paid for before anything is ordered, aimed, responded to or resolved:
+  first its counters, in the design's order, and then its discards, which its player picks. The
+  designer can still stop a playtest while discards are owed.
+- A payment isn't an effect. Nothing can replace, prevent or cancel it, it never pauses for
+  `huge_amount`, and there's no refund.
+- Each counter paid could count as a `lose` event, and all the discards as one `discard` event, about
+  the payer and with the amount paid. If any would set off a trigger, that's the issue `cost_triggers`,
+  which comes up once for the card, after its discards. Those effects are made in the order paid, after
+  the ones that the play triggered, and then they're all ordered together.
 - Targets are chosen before anyone responds. An effect with one possible target takes it, and one with
   none is canceled. A cancel may aim at any other pending effect, and a destroy at any card in play.
 - Players may respond after a card is played or an effect triggers, if any effect is then pending. A
   phase's own effects start no round of responses, but a response to a trigger may cancel one.
-  Nobody responds when no effect is pending, so a card with only triggers or replacements takes hold
+  Nobody responds when no effect is pending, so a card with no effects of its own takes hold
   at once. The round ends with the player whose effect is next. If the design has response cards,
-  everyone who holds any card is asked. A response card can also be played as an ordinary play.
+  everyone who holds any card is asked, even if they can pay for none. A response card can also be
+  played as an ordinary play.
 - A player orders their own triggered effects by picking the next to resolve, unless they're all alike.
 - Each copy of a replacement applies once to an effect, including to what other replacements made of
   it. An effect that the result triggers is a new one, and may be replaced afresh.
@@ -51,11 +72,12 @@ None.
 - A designer may name any account as a player or as the instructor, and nobody is asked first.
 - Everyone in a playtest sees whether each player was given a `deck`, even an empty one. A playtest
   that began before that was recorded doesn't say.
-- Names in a design are compared exactly, so "Spark" and "Spark " are different cards.
+- Names in a design are compared exactly, so "Spark" and "Spark " are different cards. They're
+  shown as written, so a free card named "Bolt (1 mana)" reads like a Bolt that costs 1 mana.
 - A ruling on the trace lists at most 20 options and 20 pending effects. The prompt has them all.
 - Nothing can be deleted, so that a trace can't be. A designer may have 1,000 designs of 256 KB, and
   1,000 playtests. A playtest whose log has 50,000 entries can only be stopped.
 - A designer's designs and playtests may take about 100 MB in all, which is some 400,000 entries of
   log. A request that would take more gets 409, but a playtest can always be stopped.
 - A design has at most 12 phases, 16 counters and 120 cards in a deck. A card has at most 8 effects,
-  4 triggers and 4 replacements.
+  4 triggers, 4 replacements and 4 cost changes.
