@@ -35,6 +35,24 @@ const skirmish_cards: List<Str> = [
   `{"name":"Fury","replacements":[{"when":{"event":"lose","who":"opponent","counter":"life"},"instead":{"do":"lose","counter":"life","who":"that_player","of_event":{"times":2}}}]}`,
 ]
 
+// A duel whose cards have costs. Each player has 5 life and 4 mana, and 3 plays from a hand of 4.
+pub fn mana_duel() -> Text {
+  `{"name":"Mana","starting_hand":4,"phases":[{"name":"main","plays":3}],`
+    + `"counters":[{"name":"life","start":5,"ends_at":0},{"name":"mana","start":4}],"cards":[`
+    + mana_cards.join(",")
+    + "]}"
+}
+
+const mana_cards: List<Str> = [
+  `{"name":"Bolt","cost":[{"counter":"mana"}],"effects":[{"do":"lose","counter":"life","who":"chosen_opponent"}]}`,
+  `{"name":"Fireball","cost":[{"counter":"mana","amount":4}],"effects":[{"do":"lose","counter":"life","amount":3,"who":"chosen_opponent"}]}`,
+  `{"name":"Deny","cost":[{"counter":"mana","amount":2}],"is_response":true,"effects":[{"do":"cancel"}]}`,
+  `{"name":"Ward","replacements":[{"when":{"event":"lose","who":"you","counter":"life"}}]}`,
+  `{"name":"Leech","triggers":[{"when":{"event":"lose","who":"opponent","counter":"life"},"effect":{"do":"gain","counter":"life","of_event":{}}}]}`,
+  `{"name":"Spy","triggers":[{"when":{"event":"play","who":"opponent"},"effect":{"do":"gain","counter":"mana"}}]}`,
+  `{"name":"Scar","cost":[{"counter":"life"}],"triggers":[{"when":{"event":"lose","who":"you","counter":"life"},"effect":{"do":"gain","counter":"mana"}}]}`,
+]
+
 // A design that uses every field, every kind of effect and every event.
 pub fn full_design(name: Str) -> Text {
   effects = `[{"do":"gain","counter":"life","amount":2,"who":"you"},`
@@ -58,7 +76,7 @@ pub fn full_design(name: Str) -> Text {
   cards = List.filled_by(2, at => {
     `{"name":"`
       + "{name} {at}"
-      + `","copies":2,"is_response":true,"effects":`
+      + `","copies":2,"is_response":true,"cost":[{"counter":"life","amount":2}],"effects":`
       + effects
       + `,"triggers":[`
       + triggers[4 * at..4 * at + 4].join(",")
@@ -113,5 +131,7 @@ const all: List<Str> = [
   `{"name":"Curse","replacements":[{"when":{"event":"gain"},"instead":{"do":"lose","counter":"life","who":"that_player"}}]}`,
   `{"name":"Gamble","replacements":[{"when":{"event":"lose"}},{"when":{"event":"lose"},"instead":{"do":"gain","counter":"gold"}}]}`,
   `{"name":"Rage","replacements":[{"when":{"event":"lose"},"instead":{"do":"lose","counter":"life","who":"that_player","of_event":{"times":2}}},{"when":{"event":"lose"},"instead":{"do":"lose","counter":"life","who":"that_player","of_event":{"plus":2}}}]}`,
+  `{"name":"Tithe","cost":[{"counter":"gold"},{"counter":"life","amount":3}]}`,
+  `{"name":"Bleed","cost":[{"counter":"life","amount":5},{"counter":"gold","amount":0}]}`,
   `{"name":"Rooted","replacements":[{"when":{"event":"destroy","who":"you"}}]}`,
 ]

@@ -3,13 +3,15 @@ import ./action { Seat, Target }
 import ./design { CardId }
 import ./game { Board, Question, Setup }
 import ./issues { Remedy }
+import ./prices { Price }
 import ./resolution { Replacer }
 
+// A card comes with its price, which is what its option shows and what its player pays.
 pub type Choice =
   | pass
-  | play(Seat, CardId)
+  | play(Seat, CardId, Price)
   | decline
-  | respond(Seat, CardId)
+  | respond(Seat, CardId, Price)
   | put_next(Size)
   | aim(Size, Target)
   | discard(Seat, CardId)
@@ -23,10 +25,13 @@ pub fn list(setup: Setup, board: Board, question: Question, hand: [CardId]) -> L
   }
 
   match question {
-    :player(seat, :play) => [Choice.pass] + Set.of(hand).map(card => Choice.play(seat, card))
+    :player(seat, :play) => {
+      payable = quotes(setup, board, question, hand).filter(it => it.is_payable)
+      [Choice.pass] + payable.map(it => Choice.play(seat, it.card, it.price))
+    }
     :player(seat, :respond) => {
-      responses = Set.of(hand.filter(card => setup.design.cards[card].is_response))
-      [Choice.decline] + responses.map(card => Choice.respond(seat, card))
+      payable = quotes(setup, board, question, hand).filter(it => it.is_payable)
+      [Choice.decline] + payable.map(it => Choice.respond(seat, it.card, it.price))
     }
     :player(seat, :order) => board.unordered_of(seat).map(at => Choice.put_next(at))
     :player(_, :target(at)) => targets(board, at).map(target => Choice.aim(at, target))
@@ -34,6 +39,20 @@ pub fn list(setup: Setup, board: Board, question: Question, hand: [CardId]) -> L
     :designer(:replacement_order) => setup.replacers(board).map(it => Choice.replace(it))
     :designer(issue) => issue.remedies().map(remedy => Choice.remedy(remedy))
   }
+}
+
+pub data Quote { card: CardId, price: Price, is_payable: Bool }
+
+// The cards that could answer this question if they were free, each once, in hand order.
+pub fn quotes(setup: Setup, board: Board, question: Question, hand: [CardId]) -> List<Quote> {
+  :player(seat, ask) = question else return []
+  if ask is not (:play | :respond) { return [] }
+
+  rules = setup.design
+  Set.of(hand.filter(card => ask is :play or rules.cards[card].is_response)).map(card => {
+    price = prices.of(rules, card)
+    Quote { card, price, is_payable: price.is_payable(rules, board.players[seat].counters) }
+  })
 }
 
 // What the effect at this position of the chain may be aimed at.

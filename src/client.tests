@@ -68,13 +68,36 @@ pub fn answer(prompt: Int, choice: Int) -> Text {
   json.object().put("prompt", prompt).put("choice", choice).finish()
 }
 
+// The words of each option of the prompt in this view.
+pub fn options(seen: Reply) -> List<Text> {
+  List.filled_by(seen.int_at("prompt.options.size"), at => seen.text_at("prompt.options.{at}.text"))
+}
+
+// The words of the log's entries of this kind.
+pub fn logged(client: TestClient, path: Str, kind: Str) -> List<Text> {
+  log = client.get("{path}/log")
+  List
+    .filled_by(log.int_at("items.size"), at => "items.{at}")
+    .filter(item => log.text_at("{item}.kind") == kind)
+    .map(item => log.text_at("{item}.text"))
+}
+
 // Answers the client's open prompt with the first option that contains `words`.
 pub fn choose(client: TestClient, path: Str, words: Str) -> Reply {
   seen = client.get(path)
-  texts = List.filled_by(seen.int_at("prompt.options.size"), at => {
-    seen.text_at("prompt.options.{at}.text")
-  })
-
+  texts = options(seen)
   choice = texts.find_where(text => text.contains(words)) else panic("{texts} lacks {words}")
   client.post("{path}/answers", answer(seen.int_at("prompt.number"), choice))
+}
+
+// The same, after which Ann and Bo pass for as long as either is asked to respond. Returns what
+// the client then sees.
+pub fn Class.choose_unopposed(self, client: TestClient, path: Str, words: Str) -> Reply {
+  var seen = choose(client, path, words)
+  while seen.text_at("waiting_for.kind") == "respond" {
+    asked = if seen.text_at("waiting_for.player") == @ann.name { @ann } else { @bo }
+    seen = choose(asked, path, "Pass")
+  }
+
+  client.get(path)
 }

@@ -53,7 +53,10 @@ pub data Card {
   effects: Effects = [],
   triggers: List<Trigger> where it.size <= 4 = [],
   replacements: List<Replacement> where it.size <= 4 = [],
+  cost: List<Cost> = [],
 }
+
+pub data Cost { counter: Name, amount: Amount = 1 }
 
 pub data Trigger { when: Pattern, effect: Effect }
 

@@ -94,3 +94,9 @@ test "a counter's own rule is one of the three answers to below_zero" {
   expect fault(main_phase + `,"counters":[{"name":"gold","below_zero":"` + answer + `"}]`)
     == if is_answer { none } else { some("counters[0].below_zero") }
 }
+
+test "a cost is 0 to 1,000,000 of a counter" {
+  cost = `"cost":[{"counter":"life","amount":`
+  expect card_fault(cost + each("0", "1000000") + "}]") is none
+  expect card_fault(cost + each("-1", "1000001") + "}]") == "cards[0].cost[0].amount"
+}

@@ -30,6 +30,13 @@ pub fn Design.check(self) {
 }
 
 fn Design.check_card(self, card: Card, path: Str) {
+  for at, cost in card.cost {
+    here = "{path}.cost[{at}]"
+    @check_counter(cost.counter, here)
+    is_first = card.cost[..at].all(earlier => earlier.counter != cost.counter)
+    demand(is_first, "{here}.counter", "this counter is named twice")
+  }
+
   @check_effects(card.effects, path)
   for at, trigger in card.triggers {
     @check_pattern(trigger.when, "{path}.triggers[{at}].when")

@@ -1,6 +1,6 @@
 // Applies the rules, from one question to the next. It's told how many cards each deck and hand has
 // but never which, so nothing that it does, asks or logs can give a hidden card away.
-part resolving, rulings, triggering, proofs/losses
+part paying, resolving, rulings, triggering, proofs/losses
 
 import ./action { Action, InPlay, Pending, Seat, Target }
 import ./chain { Fate }
@@ -10,6 +10,7 @@ import ./events { Event }
 import ./game { Board, Discarding, Entry, EntryKind, Player, Question, Setup }
 import ./issues { Issue, Remedy }
 import ./piles { Sizes }
+import ./prices { Price }
 import ./resolution { Replacer, Resolution }
 import ./watch { Watch }
 import ./wording
@@ -69,12 +70,12 @@ fn Engine.apply(edit self, chosen: Choice) {
 
   match chosen {
     :pass => @board.plays_left = 0
-    :play(seat, card) => {
+    :play(seat, card, price) => {
       @board.plays_left -= 1
-      @play(seat, card)
+      @play(seat, card, price)
     }
     :decline => @decline()
-    :respond(seat, card) => @play(seat, card)
+    :respond(seat, card, price) => @play(seat, card, price)
     :put_next(at) => @put_next(at)
     :aim(at, target) => @aim(at, target)
     :discard(seat, card) => @discard(seat, card)
@@ -167,7 +168,7 @@ fn Engine.begin_phase(edit self) {
   @announce(Event { happening: :phase, player: @board.active(), phase: phase.name })
 }
 
-fn Engine.play(edit self, seat: Seat, id: CardId) {
+fn Engine.play(edit self, seat: Seat, id: CardId, price: Price) {
   claim Engine.announce.calls.size == 1
   claim before Engine.announce(engine, event) {
     event.happening is :play
@@ -188,6 +189,8 @@ fn Engine.play(edit self, seat: Seat, id: CardId) {
   } else {
     @board.players[seat].discards.push(id)
   }
+
+  @pay(seat, price)
 }
 
 fn Engine.end_game(edit self, why: Str) {

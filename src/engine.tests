@@ -31,7 +31,7 @@ test "in generated games, play pauses for a repeat exactly when there is one" (s
       :asking(question) => {
         hand = if question is :player(seat, _) { piles.hand(seat) } else { [] }
         chosen = random_games.pick(edit rng, choices.list(duel.setup, duel.board, question, hand))
-        if chosen is :play(seat, card) | :respond(seat, card) | :discard(seat, card) {
+        if chosen is :play(seat, card, _) | :respond(seat, card, _) | :discard(seat, card) {
           piles.remove(seat, card)
         }
 

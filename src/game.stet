@@ -67,6 +67,7 @@ pub type EntryKind =
   | paused
   | ruled
   | over
+  | paid
 
 pub fn Question.is_for(self, role: Role) -> Bool {
   match self {

@@ -6,7 +6,7 @@ import server/request_search
 import server/scenarios { TestClient, anonymous, kill, start }
 import server/two_worlds
 import ./cards
-import ./client { Class, answer, choose, enroll, enroll_for, log_in, sign_up }
+import ./client { Class, answer, choose, enroll, enroll_for, log_in, logged, options, sign_up }
 
 fn with_server(scene: fn()) { scenarios.run(main, scene) }
 
@@ -322,6 +322,61 @@ test "any other rule for a counter is refused, with the field at fault" with sce
       for reply in [dee.post("/designs", design), dee.put(path, design)] {
         expect reply.status() == 400 and reply.text_at("field") == "counters[1].below_zero"
       }
+    }
+  })
+}
+
+const denys = "Deny Deny Deny Deny"
+
+test "a card is paid for before anyone responds, and isn't offered without its price"
+    with scenarios {
+  rule = each("", `,"below_zero":"go_below_zero"`)
+  with_server(() => {
+    class = enroll_for(cards.mana_duel().replace(`"start":4`, `"start":4` + rule))
+    path = class.start("Bolt Fireball Bolt Bolt", denys)
+    first = class.ann.get(path)
+    expect options(first) == ["Pass", "Play Bolt (1 mana)", "Play Fireball (4 mana)"]
+
+    paid = choose(class.ann, path, "Bolt")
+    expect paid.json_at("waiting_for") == `{"player":"bo","kind":"respond"}`
+    expect paid.int_at("players.0.counters.mana") == 3
+    expect logged(class.bo, path, "paid") == ["ann pays 1 mana"]
+
+    _ = class.choose_unopposed(class.bo, path, "Pass")
+    next = class.ann.get(path)
+    expect options(next) == ["Pass", "Play Bolt (1 mana)"]
+    expect class.ann.post("{path}/answers", answer(next.int_at("prompt.number"), 2)).status() == 400
+  })
+}
+
+test "a response has its price too, and a canceled card isn't refunded" with scenarios {
+  with_server(() => {
+    class = enroll_for(cards.mana_duel())
+    path = class.start("Fireball Deny Deny Deny", denys)
+    _ = choose(class.ann, path, "Fireball")
+    _ = choose(class.bo, path, "Play Deny (2 mana)")
+    asked = class.ann.get(path)
+    expect asked.text_at("waiting_for.kind") == "respond" and options(asked) == ["Pass"]
+
+    seen = class.choose_unopposed(class.ann, path, "Pass")
+    expect logged(class.bo, path, "canceled")
+      == ["#1 (Fireball) is canceled: #2 (Deny) canceled it"]
+    expect seen.json_at("players.0.counters") == `{"life":5,"mana":0}`
+    expect seen.json_at("players.1.counters") == `{"life":5,"mana":2}`
+    expect class.ivy.get("{path}/trace").int_at("items.size") == 0
+  })
+}
+
+test "a bad cost is refused, with the field at fault" with scenarios {
+  with_server(() => {
+    dee = sign_up("dee")
+    bolt = `"Bolt","cost":[{"counter":"mana"}]`
+    for (good, bad, field) in [
+      (bolt, `"Bolt","cost":[{"counter":"gold"}]`, "cards[0].cost[0].counter"),
+      (bolt, `"Bolt","cost":[{"counter":"mana"},{"counter":"mana"}]`, "cards[0].cost[1].counter"),
+    ] {
+      reply = dee.post("/designs", cards.mana_duel().replace(good, bad))
+      expect reply.status() == 400 and reply.text_at("field") == field
     }
   })
 }

@@ -10,6 +10,7 @@ import ./playing { give, offered }
 import ./random_games
 import ./referee { Referee, Refusal }
 import ./view
+import ./wording
 
 const max_answers = 150
 
@@ -56,14 +57,16 @@ test "each replacement in play applies to an effect at most once" (seed: u32) {
   expect Set.of(applied).keys() == applied
 }
 
-// Replays the counters from the log's words, as in "#3 (Card1) resolves: bo loses 2 life".
-test "the counters change by what was resolved, and by nothing else" (seed: u32) {
+// Replays the counters from the log's words, as in "#3 (Card1) resolves: bo loses 2 life" or
+// "bo pays 2 life".
+test "the counters change by what was resolved or paid, and by nothing else" (seed: u32) {
   duel = play(seed, (_, _, _) => {})
   counters = duel.setup.design.counters
   var expected = List.filled(duel.board.players.size, counters.map(it => Int(it.start)))
-  for line in playing.logged(duel, :resolved) {
-    [_, _, _, name, verb, amount, counter] = line.words().list() else continue
-    if verb is not ("gains" | "loses") { continue }
+  for line in playing.logged(duel, :resolved) + playing.logged(duel, :paid) {
+    words = line.words().list()
+    [name, verb, amount, counter] = words.last_items(4) else continue
+    if verb is not ("gains" | "loses" | "pays") { continue }
     seat = playing.names.find_where(it => it == name) else panic("nobody is named {name}")
     by = amount.to_int() else panic("{amount} isn't a number")
     at = counters.find_where(it => it.name == counter) else panic("there's no {counter}")
@@ -71,6 +74,24 @@ test "the counters change by what was resolved, and by nothing else" (seed: u32)
   }
 
   expect duel.board.players.map(player => player.counters) == expected
+}
+
+// The price is read from the option's words, as in "Play Card1 (1 life, 2 gold)".
+test "a card is paid for once, as its option showed, before anything else happens" (seed: u32) {
+  _ = play(seed, (before, choice, after) => {
+    paid = playing.logged(after, :paid)
+    :play(seat, _, _) | :respond(seat, _, _) = choice else {
+      expect paid == []
+      return
+    }
+
+    option = wording.choice(before.setup, before.board, choice)
+    shown = (option.cut('(').1 else "").trim_suffix(")").split(',').filter(it => it != "")
+    expect paid == shown.map(part => "{playing.names[seat]} pays {part.trim()}")
+
+    last_paid = after.log.find_last_where(entry => entry.kind is :paid) else 0
+    expect after.log[..last_paid].all(it => it.kind is :played | :added | :triggered | :paid)
+  })
 }
 
 test "no card is made or lost" (seed: u32) {
@@ -143,7 +164,7 @@ fn with_other_cards(duel: Referee, choice: Choice, edit rng: Rng) -> Referee {
   var decks = sizes.map(
     it => List.filled_by(it.hand + it.deck, _ => CardId(rng.below(random_games.kinds_of_card)))
   )
-  if choice is :play(seat, card) | :respond(seat, card) | :discard(seat, card) {
+  if choice is :play(seat, card, _) | :respond(seat, card, _) | :discard(seat, card) {
     decks[seat][0] = card
   }
 

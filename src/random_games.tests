@@ -1,8 +1,8 @@
 // Generates designs for tests. They're small and dense, so that their cards often meet.
 import random { Rng }
 import ./choices { Choice }
-import ./design { Card, CardId, Counter, Design, Effect, Happening, Pattern, Phase, Replacement }
-import ./design { Rules, Scale, Trigger, Verb, Who, Whose }
+import ./design { Card, CardId, Cost, Counter, Design, Effect, Happening, Pattern, Phase }
+import ./design { Replacement, Rules, Scale, Trigger, Verb, Who, Whose }
 import ./game { Setup }
 import ./issues { Issue, Remedy }
 import ./playing
@@ -65,7 +65,20 @@ fn any_design(edit rng: Rng) -> Design {
   }
 
   for edit counter in design.counters { counter.below_zero = any_rule(edit rng, :below_zero) }
+
+  // Costs keep cards in the hand, so half of the games have none.
+  if rng.chance(0.5) {
+    design.counters[1].start = pick(edit rng, [0, 3, 8])
+    for edit card in design.cards { add_costs(edit rng, edit card) }
+  }
+
   design
+}
+
+fn add_costs(edit rng: Rng, edit card: Card) {
+  for counter in rng.sample(counter_names, pick(edit rng, [0, 0, 1, 1, 2, 3])) {
+    card.cost.push(Cost { counter, amount: pick(edit rng, [0, 1, 1, 2, 3]) })
+  }
 }
 
 fn any_rule(edit rng: Rng, issue: Issue) -> Remedy? {

@@ -77,7 +77,7 @@ pub fn Referee.answer(edit self, role: Role, prompt: Int, choice: Int) {
   ]
 
   chosen = @choice_of(role, prompt, choice)
-  if chosen is :play(seat, card) | :respond(seat, card) | :discard(seat, card) {
+  if chosen is :play(seat, card, _) | :respond(seat, card, _) | :discard(seat, card) {
     @piles.remove(seat, card)
   }
 

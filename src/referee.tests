@@ -378,3 +378,18 @@ test "a card can be kept from being destroyed" {
   say(edit duel, ["Rooted", "Pass", "Smash"])
   expect duel.board.in_play.size == 1 and logged(duel, :canceled).size == 1
 }
+
+test "a price is shown and paid in the design's order, and nothing replaces a payment" {
+  var duel = deal(["Coin Ward Tithe", "Blank"])
+  say(edit duel, ["Coin", "Ward", "Play Tithe (3 life, 1 gold)"])
+  expect logged(duel, :paid) == ["ann pays 3 life", "ann pays 1 gold"]
+  expect life(duel) == [7, 10] and gold(duel) == [0, 0]
+}
+
+test "a debt only stops a card that needs that counter, and no payment may end the game" {
+  var duel = deal(["Spend Tithe Bleed Bleed", "Blank"], with_rules(`"below_zero":"go_below_zero"`))
+  say(edit duel, ["Spend"])
+  expect gold(duel) == [-2, 0] and options(duel) == ["Pass", "Play Bleed (5 life)"]
+  say(edit duel, ["Bleed"])
+  expect life(duel) == [5, 10] and options(duel) == ["Pass"]
+}

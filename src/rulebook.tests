@@ -9,9 +9,10 @@ import ./choices { Choice }
 import ./design {
   CardId, Counter, Design, Effect, Happening, Name, Pattern, Replacement, Who, Whose,
 }
-import ./game { EntryKind, Player, Question }
+import ./game { Ask, EntryKind, Player, Question }
 import ./issues { Issue, Remedy }
 import ./playing
+import ./prices { Price }
 import ./random_games
 import ./referee { Referee }
 import ./resolution { Replacer }
@@ -134,6 +135,41 @@ fn Rulebook.seats_from(self, first: Int) -> List<Seat> {
 
 fn Rulebook.cards_held(self, seat: Seat) -> List<CardId> { Set.of(@hands[seat]).keys() }
 
+fn Rulebook.price(self, id: CardId) -> Price {
+  var totals = List.filled(@rules.counters.size, 0)
+  for cost in @rules.cards[id].cost { totals[@counter_at(cost.counter)] += cost.amount }
+  Price { counters: totals.map(total => Size(total)) }
+}
+
+fn Rulebook.can_pay(self, seat: Seat, id: CardId) -> Bool {
+  for at, amount in @price(id).counters {
+    left = @players[seat].counters[at] - amount
+    if amount > 0 and (left < 0 or has_reached_end(@rules.counters[at], left)) { return false }
+  }
+
+  true
+}
+
+// Asks for a play or a response, and returns whether a card was played.
+fn Rulebook.offer(edit self, seat: Seat, ask: Ask) -> Bool {
+  var options: List<Choice> = [if ask is :play { :pass } else { :decline }]
+  for id in @cards_held(seat) {
+    if not @can_pay(seat, id) { continue }
+    if ask is :play {
+      options.push(:play(seat, id, @price(id)))
+    } else if @rules.cards[id].is_response {
+      options.push(:respond(seat, id, @price(id)))
+    }
+  }
+
+  match @ask(:player(seat, ask), options) {
+    :play(_, id, _) | :respond(_, id, _) => @play(seat, id)
+    _ => return false
+  }
+
+  true
+}
+
 fn Rulebook.take_turns(edit self) {
   loop {
     for phase in copy @rules.phases {
@@ -142,9 +178,7 @@ fn Rulebook.take_turns(edit self) {
       @trigger(Happened { what: :phase, to: @active })
       @run_chain()
       for _ in 0..phase.plays {
-        plays = @cards_held(@active).map(card => Choice.play(@active, card))
-        :play(seat, card) = @ask(:player(@active, :play), [Choice.pass] + plays) else break
-        @play(seat, card)
+        if not @offer(@active, :play) { break }
         @run_chain()
       }
     }
@@ -159,6 +193,7 @@ fn Rulebook.leave_hand(edit self, seat: Seat, card: CardId) {
 
 fn Rulebook.play(edit self, seat: Seat, id: CardId) {
   card = copy @rules.cards[id]
+  price = @price(id)
   @leave_hand(seat, id)
   @cards_played += 1
   @add_own_effects(card.name, seat, card.effects)
@@ -169,6 +204,8 @@ fn Rulebook.play(edit self, seat: Seat, id: CardId) {
   } else {
     @players[seat].discards.push(id)
   }
+
+  for at, amount in price.counters { @players[seat].counters[at] -= amount }
 }
 
 fn action_of(effect: Effect, you: Seat, event: Happened?) -> Action {
@@ -242,10 +279,7 @@ fn Rulebook.respond_or_resolve(edit self) {
   next = @stack.first() else return
   if @may_respond and @rules.cards.any(card => card.is_response) {
     for seat in @seats_from(@effects[next].controller + 1) {
-      if @hands[seat].is_empty() { continue }
-      cards = @cards_held(seat).filter(card => @rules.cards[card].is_response)
-      options = [Choice.decline] + cards.map(card => Choice.respond(seat, card))
-      if @ask(:player(seat, :respond), options) is :respond(_, card) { return @play(seat, card) }
+      if not @hands[seat].is_empty() and @offer(seat, :respond) { return }
     }
   }
 

@@ -1,8 +1,10 @@
 // The game in English. Nothing here can see a hand or a deck.
 import ./action { Action, InPlay, Target }
 import ./choices { Choice }
+import ./design { CardId }
 import ./game { Board, Question, Setup }
 import ./issues { Issue, Remedy }
+import ./prices { Price }
 import ./resolution { Replacer }
 
 // The most effects or options that one ruling keeps a list of, so that the trace stays small.
@@ -61,13 +63,24 @@ table remedy(chosen: Remedy) -> Str {
 pub fn choice(setup: Setup, board: Board, chosen: Choice) -> Text {
   match chosen {
     :pass | :decline => "Pass"
-    :play(_, card) | :respond(_, card) => "Play {setup.card_name(card)}"
+    :play(_, card, price) | :respond(_, card, price) => "Play {priced(setup, card, price)}"
     :put_next(at) | :aim(_, :effect(at)) => effect(setup, board, at)
     :aim(_, aimed) => target(setup, board, aimed)
     :discard(_, card) => "Discard {setup.card_name(card)}"
     :replace(replacer) => replacement(setup, board, replacer)
     :remedy(way_out) => remedy(way_out)
   }
+}
+
+// As in "Ritual (1 life, 2 mana)". A free card is just its name.
+pub fn priced(setup: Setup, card: CardId, price: Price) -> Text {
+  var parts = List<Text>()
+  for at, amount in price.counters {
+    if amount > 0 { parts.push("{amount} {setup.design.counters[at].name}") }
+  }
+
+  name = setup.card_name(card)
+  if parts.is_empty() { name } else { "{name} ({parts.join(", ")})" }
 }
 
 // Says what a replacement would do about the effect that's resolving.
