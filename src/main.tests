@@ -336,6 +336,7 @@ test "a card is paid for before anyone responds, and isn't offered without its p
     path = class.start("Bolt Fireball Bolt Bolt", denys)
     first = class.ann.get(path)
     expect options(first) == ["Pass", "Play Bolt (1 mana)", "Play Fireball (4 mana)"]
+    expect not first.contains("cannot_pay")
 
     paid = choose(class.ann, path, "Bolt")
     expect paid.json_at("waiting_for") == `{"player":"bo","kind":"respond"}`
@@ -345,6 +346,7 @@ test "a card is paid for before anyone responds, and isn't offered without its p
     _ = class.choose_unopposed(class.bo, path, "Pass")
     next = class.ann.get(path)
     expect options(next) == ["Pass", "Play Bolt (1 mana)"]
+    expect next.json_at("prompt.cannot_pay") == `["Fireball (4 mana)"]`
     expect class.ann.post("{path}/answers", answer(next.int_at("prompt.number"), 2)).status() == 400
   })
 }
@@ -357,6 +359,7 @@ test "a response has its price too, and a canceled card isn't refunded" with sce
     _ = choose(class.bo, path, "Play Deny (2 mana)")
     asked = class.ann.get(path)
     expect asked.text_at("waiting_for.kind") == "respond" and options(asked) == ["Pass"]
+    expect asked.json_at("prompt.cannot_pay") == `["Deny (2 mana)"]`
 
     seen = class.choose_unopposed(class.ann, path, "Pass")
     expect logged(class.bo, path, "canceled")
@@ -483,6 +486,24 @@ test "nobody else can tell what Bo holds" with scenarios {
     _ = choose(class.ann, path, "Spend")
     _ = choose(class.dee, path, "Stop at zero")
     _ = choose(class.ann, path, "Rob")
+    for outsider in [class.ann, class.dee, class.ivy] { save_and_revise(outsider, duel) }
+  })
+}
+
+// In one world Bo could pay for a response, and in the other he can't pay for anything.
+test "nobody else can tell what Bo can pay for" with scenarios {
+  set_time_limit(3m)
+  two_worlds.run(with_server, worlds => {
+    class = enroll_for(cards.mana_duel().replace(`"start":4`, `"start":3`))
+    started = worlds.secretly_either(
+      owner: class.bo,
+      outsiders: [class.ann, class.dee, class.ivy, anonymous()],
+      () => class.post_playtest("Bolt Bolt Bolt Bolt", denys),
+      () => class.post_playtest("Bolt Bolt Bolt Bolt", "Fireball Fireball Fireball Fireball"),
+    )
+
+    path = "/playtests/" + started.text_at("id")
+    expect choose(class.ann, path, "Bolt").text_at("waiting_for.player") == class.bo.name
     for outsider in [class.ann, class.dee, class.ivy] { save_and_revise(outsider, duel) }
   })
 }

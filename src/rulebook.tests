@@ -9,13 +9,14 @@ import ./choices { Choice }
 import ./design {
   CardId, Counter, Design, Effect, Happening, Name, Pattern, Replacement, Who, Whose,
 }
-import ./game { Ask, EntryKind, Player, Question }
+import ./game { Ask, EntryKind, Player, Question, Role }
 import ./issues { Issue, Remedy }
 import ./playing
 import ./prices { Price }
 import ./random_games
 import ./referee { Referee }
 import ./resolution { Replacer }
+import ./view
 
 const max_answers = 200
 
@@ -150,17 +151,30 @@ fn Rulebook.can_pay(self, seat: Seat, id: CardId) -> Bool {
   true
 }
 
+fn Rulebook.with_price(self, id: CardId) -> Text {
+  price = @price(id)
+  parts =
+    List.filled_by(price.counters.size, at => "{price.counters[at]} {@rules.counters[at].name}")
+  "{@rules.cards[id].name} ({parts.filter(part => not part.starts_with("0")).join(", ")})"
+}
+
 // Asks for a play or a response, and returns whether a card was played.
 fn Rulebook.offer(edit self, seat: Seat, ask: Ask) -> Bool {
   var options: List<Choice> = [if ask is :play { :pass } else { :decline }]
+  var too_dear = List<Text>()
   for id in @cards_held(seat) {
-    if not @can_pay(seat, id) { continue }
-    if ask is :play {
+    if ask is :respond and not @rules.cards[id].is_response { continue }
+    if not @can_pay(seat, id) {
+      too_dear.push(@with_price(id))
+    } else if ask is :play {
       options.push(:play(seat, id, @price(id)))
-    } else if @rules.cards[id].is_response {
+    } else {
       options.push(:respond(seat, id, @price(id)))
     }
   }
+
+  shown = view.of(@real.setup, @real.game(), Role { seat }).prompt
+  expect shown is some(prompt) and (prompt.cannot_pay else []) == too_dear
 
   match @ask(:player(seat, ask), options) {
     :play(_, id, _) | :respond(_, id, _) => @play(seat, id)

@@ -30,7 +30,7 @@ pub data PlayerView {
 }
 
 pub data Waiting { player: Text?, kind: Text }
-pub data Prompt { number: Int, text: Text, options: List<Option> }
+pub data Prompt { number: Int, text: Text, options: List<Option>, cannot_pay: List<Text>? }
 pub data Option { choice: Int, text: Text }
 
 pub fn of(setup: Setup, state: Game, role: Role) -> View {
@@ -86,7 +86,15 @@ fn prompt(setup: Setup, board: Board, question: Question, hand: [CardId]) -> Pro
     options.push(Option { choice, text: wording.choice(setup, board, each) })
   }
 
-  Prompt { number: board.prompt, text: wording.question(setup, board, question), options }
+  too_dear = choices.quotes(setup, board, question, hand)
+    .filter(it => not it.is_payable)
+    .map(it => wording.priced(setup, it.card, it.price))
+  Prompt {
+    number: board.prompt,
+    text: wording.question(setup, board, question),
+    options,
+    cannot_pay: if too_dear.is_empty() { none } else { too_dear },
+  }
 }
 
 fn card_names(setup: Setup, cards: [CardId]) -> List<Text> {

@@ -21,3 +21,15 @@ test "a game that began before stacking was recorded doesn't say whether a deck 
   older = Setup { design: duel.setup.design, players: duel.setup.players }
   expect not json.encode(of(older, duel.game(), Role { seat: 0 })).contains("is_stacked")
 }
+
+test "cannot_pay has each card once, in hand order, and only responses when one is asked for" {
+  var duel = deal(["Bleed Tithe Bleed Spark Bleed", "Deny Tithe Blank Blank Blank"])
+  say(edit duel, ["Bleed"])
+  expect of(duel.setup, duel.game(), Role { seat: 0 }).prompt is some(play)
+    and play.cannot_pay is some(cards)
+    and cards == ["Tithe (3 life, 1 gold)", "Bleed (5 life)"]
+
+  say(edit duel, ["Spark"])
+  expect of(duel.setup, duel.game(), Role { seat: 1 }).prompt is some(response)
+    and response.cannot_pay is none
+}
