@@ -47,6 +47,7 @@ const mana_cards: List<Str> = [
   `{"name":"Bolt","cost":[{"counter":"mana"}],"effects":[{"do":"lose","counter":"life","who":"chosen_opponent"}]}`,
   `{"name":"Fireball","cost":[{"counter":"mana","amount":4}],"effects":[{"do":"lose","counter":"life","amount":3,"who":"chosen_opponent"}]}`,
   `{"name":"Deny","cost":[{"counter":"mana","amount":2}],"is_response":true,"effects":[{"do":"cancel"}]}`,
+  `{"name":"Pact","cost":[{"counter":"life","amount":2}],"discard_cost":1,"effects":[{"do":"gain","counter":"mana","amount":3}]}`,
   `{"name":"Ward","replacements":[{"when":{"event":"lose","who":"you","counter":"life"}}]}`,
   `{"name":"Leech","triggers":[{"when":{"event":"lose","who":"opponent","counter":"life"},"effect":{"do":"gain","counter":"life","of_event":{}}}]}`,
   `{"name":"Spy","triggers":[{"when":{"event":"play","who":"opponent"},"effect":{"do":"gain","counter":"mana"}}]}`,
@@ -76,7 +77,8 @@ pub fn full_design(name: Str) -> Text {
   cards = List.filled_by(2, at => {
     `{"name":"`
       + "{name} {at}"
-      + `","copies":2,"is_response":true,"cost":[{"counter":"life","amount":2}],"effects":`
+      + `","copies":2,"is_response":true,"cost":[{"counter":"life","amount":2}],`
+      + `"discard_cost":1,"effects":`
       + effects
       + `,"triggers":[`
       + triggers[4 * at..4 * at + 4].join(",")
@@ -133,5 +135,6 @@ const all: List<Str> = [
   `{"name":"Rage","replacements":[{"when":{"event":"lose"},"instead":{"do":"lose","counter":"life","who":"that_player","of_event":{"times":2}}},{"when":{"event":"lose"},"instead":{"do":"lose","counter":"life","who":"that_player","of_event":{"plus":2}}}]}`,
   `{"name":"Tithe","cost":[{"counter":"gold"},{"counter":"life","amount":3}]}`,
   `{"name":"Bleed","cost":[{"counter":"life","amount":5},{"counter":"gold","amount":0}]}`,
+  `{"name":"Ritual","cost":[{"counter":"gold"},{"counter":"life"}],"discard_cost":2}`,
   `{"name":"Rooted","replacements":[{"when":{"event":"destroy","who":"you"}}]}`,
 ]

@@ -48,10 +48,10 @@ pub fn quotes(setup: Setup, board: Board, question: Question, hand: [CardId]) ->
   :player(seat, ask) = question else return []
   if ask is not (:play | :respond) { return [] }
 
-  rules = setup.design
+  (rules, held) = (setup.design, board.players[seat].counters)
   Set.of(hand.filter(card => ask is :play or rules.cards[card].is_response)).map(card => {
     price = prices.of(rules, card)
-    Quote { card, price, is_payable: price.is_payable(rules, board.players[seat].counters) }
+    Quote { card, price, is_payable: price.is_payable(rules, held, hand.size - 1) }
   })
 }
 

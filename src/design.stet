@@ -54,6 +54,7 @@ pub data Card {
   triggers: List<Trigger> where it.size <= 4 = [],
   replacements: List<Replacement> where it.size <= 4 = [],
   cost: List<Cost> = [],
+  discard_cost: CardCount = 0,
 }
 
 pub data Cost { counter: Name, amount: Amount = 1 }

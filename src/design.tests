@@ -100,3 +100,8 @@ test "a cost is 0 to 1,000,000 of a counter" {
   expect card_fault(cost + each("0", "1000000") + "}]") is none
   expect card_fault(cost + each("-1", "1000001") + "}]") == "cards[0].cost[0].amount"
 }
+
+test "a card may cost up to 120 discards" {
+  expect card_fault(`"discard_cost":120`) is none
+  expect card_fault(`"discard_cost":121`) == "cards[0].discard_cost"
+}

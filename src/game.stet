@@ -38,7 +38,7 @@ pub data Board {
 // `counters` is in the order of `Design.counters`.
 pub data Player { counters: List<Int>, discards: List<CardId> = [] }
 
-// Cards that a player still has to choose, for an effect that has just resolved.
+// Cards that a player still has to choose, for an effect that has just resolved or as a cost.
 pub data Discarding { seat: Seat, count: Size }
 
 // A game is only `running` while the engine works on it.

@@ -370,6 +370,37 @@ test "a response has its price too, and a canceled card isn't refunded" with sce
   })
 }
 
+test "a card's discards are picked before anyone responds, even across a restart" with scenarios {
+  with_server(() => {
+    class = enroll_for(cards.mana_duel())
+    path = class.start("Ward Pact Pact Bolt", denys)
+    _ = choose(class.ann, path, "Ward")
+    asked = choose(class.ann, path, "Play Pact (2 life, 1 card)")
+    expect asked.int_at("players.0.counters.life") == 3
+    expect options(asked) == ["Discard Pact", "Discard Bolt"]
+
+    kill()
+    start([])
+    expect class.ann.get(path).body == asked.body
+    expect choose(class.ann, path, "Bolt").json_at("waiting_for")
+      == `{"player":"bo","kind":"respond"}`
+
+    _ = class.choose_unopposed(class.bo, path, "Pass")
+    seen = class.ann.get(path)
+    expect seen.json_at("players.0.counters") == `{"life":3,"mana":7}`
+    expect options(seen) == ["Pass"]
+    expect seen.json_at("prompt.cannot_pay") == `["Pact (2 life, 1 card)"]`
+  })
+}
+
+test "a card isn't offered if paying for it would end the game" with scenarios {
+  with_server(() => {
+    class = enroll_for(cards.mana_duel().replace(`"start":5`, `"start":2`))
+    seen = class.ann.get(class.start("Ward Pact Pact Bolt", denys))
+    expect seen.json_at("prompt.cannot_pay") == `["Pact (2 life, 1 card)"]`
+  })
+}
+
 test "a bad cost is refused, with the field at fault" with scenarios {
   with_server(() => {
     dee = sign_up("dee")
@@ -377,6 +408,7 @@ test "a bad cost is refused, with the field at fault" with scenarios {
     for (good, bad, field) in [
       (bolt, `"Bolt","cost":[{"counter":"gold"}]`, "cards[0].cost[0].counter"),
       (bolt, `"Bolt","cost":[{"counter":"mana"},{"counter":"mana"}]`, "cards[0].cost[1].counter"),
+      (bolt, `"Bolt","discard_cost":-1`, "cards[0].discard_cost"),
     ] {
       reply = dee.post("/designs", cards.mana_duel().replace(good, bad))
       expect reply.status() == 400 and reply.text_at("field") == field

@@ -8,4 +8,6 @@ fn Engine.pay(edit self, seat: Seat, price: Price) {
     @board.players[seat].counters[at] -= amount
     @record(:paid, "{@name(seat)} pays {amount} {@setup.design.counters[at].name}")
   }
+
+  @owe_discards(seat, price.discards)
 }

@@ -2,7 +2,7 @@
 import ./design { CardId, Design }
 
 // `counters` is in the order of `Design.counters`.
-pub data Price { counters: List<Size> }
+pub data Price { counters: List<Size>, discards: Size }
 
 pub fn of(rules: Design, id: CardId) -> Price {
   card = rules.cards[id]
@@ -10,15 +10,15 @@ pub fn of(rules: Design, id: CardId) -> Price {
     Size(card.cost.first_where(it => it.counter == counter.name)?.amount else 0)
   })
 
-  Price { counters }
+  Price { counters, discards: card.discard_cost }
 }
 
-// `held` is the player's counters.
-pub fn Price.is_payable(self, rules: Design, held: [Int]) -> Bool {
+// `held` is the player's counters, and `other_cards` is the rest of their hand.
+pub fn Price.is_payable(self, rules: Design, held: [Int], other_cards: Int) -> Bool {
   for at, amount in @counters {
     if amount == 0 { continue }
     if held[at] < amount or rules.counters[at].ends_game(held[at] - amount) { return false }
   }
 
-  true
+  @discards <= other_cards
 }

@@ -76,7 +76,7 @@ test "the counters change by what was resolved or paid, and by nothing else" (se
   expect duel.board.players.map(player => player.counters) == expected
 }
 
-// The price is read from the option's words, as in "Play Card1 (1 life, 2 gold)".
+// The price is read from the option's words, as in "Play Card1 (1 life, 2 gold, 1 card)".
 test "a card is paid for once, as its option showed, before anything else happens" (seed: u32) {
   _ = play(seed, (before, choice, after) => {
     paid = playing.logged(after, :paid)
@@ -86,11 +86,21 @@ test "a card is paid for once, as its option showed, before anything else happen
     }
 
     option = wording.choice(before.setup, before.board, choice)
-    shown = (option.cut('(').1 else "").trim_suffix(")").split(',').filter(it => it != "")
-    expect paid == shown.map(part => "{playing.names[seat]} pays {part.trim()}")
+    shown = (option.cut('(').1 else "").trim_suffix(")").split(',').map(part => part.trim())
+    counters = shown.filter(part => part != "" and not part.contains("card"))
+    expect paid == counters.map(part => "{playing.names[seat]} pays {part}")
 
     last_paid = after.log.find_last_where(entry => entry.kind is :paid) else 0
     expect after.log[..last_paid].all(it => it.kind is :played | :added | :triggered | :paid)
+
+    // Each discard is asked for at once, and all that's logged before the last is the others.
+    cards = shown.first_where(part => part.contains("card")) else return
+    var paying = copy after
+    for _ in 0..(cards.cut(' ').0.to_int() else panic("{cards} has no number")) {
+      expect playing.asked(paying) == "{playing.names[seat]}: discard"
+      expect paying.log.all(it => it.kind is :played | :added | :triggered | :paid | :discarded)
+      give(edit paying, offered(paying)[0])
+    }
   })
 }
 

@@ -79,6 +79,8 @@ fn add_costs(edit rng: Rng, edit card: Card) {
   for counter in rng.sample(counter_names, pick(edit rng, [0, 0, 1, 1, 2, 3])) {
     card.cost.push(Cost { counter, amount: pick(edit rng, [0, 1, 1, 2, 3]) })
   }
+
+  card.discard_cost = pick(edit rng, [0, 0, 0, 0, 1, 2])
 }
 
 fn any_rule(edit rng: Rng, issue: Issue) -> Remedy? {

@@ -393,3 +393,11 @@ test "a debt only stops a card that needs that counter, and no payment may end t
   say(edit duel, ["Bleed"])
   expect life(duel) == [5, 10] and options(duel) == ["Pass"]
 }
+
+test "a card's other copies count as cards to discard, and it's discarded before them" {
+  var duel = deal(["Coin Coin Ritual Ritual Ritual Blank", "Blank"])
+  say(edit duel, ["Coin", "Coin", "Play Ritual (1 life, 1 gold, 2 cards)", "Blank", "Ritual"])
+  expect duel.board.players[0].discards.map(card => duel.setup.card_name(card))
+    == ["Coin", "Coin", "Ritual", "Blank", "Ritual"]
+  expect asked(duel) == "ann: play" and options(duel) == ["Pass"]
+}

@@ -139,7 +139,7 @@ fn Rulebook.cards_held(self, seat: Seat) -> List<CardId> { Set.of(@hands[seat]).
 fn Rulebook.price(self, id: CardId) -> Price {
   var totals = List.filled(@rules.counters.size, 0)
   for cost in @rules.cards[id].cost { totals[@counter_at(cost.counter)] += cost.amount }
-  Price { counters: totals.map(total => Size(total)) }
+  Price { counters: totals.map(total => Size(total)), discards: @rules.cards[id].discard_cost }
 }
 
 fn Rulebook.can_pay(self, seat: Seat, id: CardId) -> Bool {
@@ -148,13 +148,15 @@ fn Rulebook.can_pay(self, seat: Seat, id: CardId) -> Bool {
     if amount > 0 and (left < 0 or has_reached_end(@rules.counters[at], left)) { return false }
   }
 
-  true
+  @hands[seat].size > @price(id).discards
 }
 
 fn Rulebook.with_price(self, id: CardId) -> Text {
   price = @price(id)
-  parts =
-    List.filled_by(price.counters.size, at => "{price.counters[at]} {@rules.counters[at].name}")
+  parts = List.filled_by(
+    price.counters.size,
+    at => "{price.counters[at]} {@rules.counters[at].name}",
+  ) + [if price.discards == 1 { "1 card" } else { "{price.discards} cards" }]
   "{@rules.cards[id].name} ({parts.filter(part => not part.starts_with("0")).join(", ")})"
 }
 
@@ -220,6 +222,7 @@ fn Rulebook.play(edit self, seat: Seat, id: CardId) {
   }
 
   for at, amount in price.counters { @players[seat].counters[at] -= amount }
+  @choose_discards(seat, price.discards)
 }
 
 fn action_of(effect: Effect, you: Seat, event: Happened?) -> Action {
@@ -502,8 +505,11 @@ fn Rulebook.carry_out(edit self, action: Action) {
   }
 
   @trigger(event)
-  if action.verb is not :discard { return }
-  for _ in 0..action.amount {
+  if action.verb is :discard { @choose_discards(seat, action.amount) }
+}
+
+fn Rulebook.choose_discards(edit self, seat: Seat, count: Size) {
+  for _ in 0..count {
     options = @cards_held(seat).map(card => Choice.discard(seat, card))
     :discard(_, card) = @ask(:player(seat, :discard), options) else panic("it wasn't a discard")
     @leave_hand(seat, card)

@@ -72,13 +72,14 @@ pub fn choice(setup: Setup, board: Board, chosen: Choice) -> Text {
   }
 }
 
-// As in "Ritual (1 life, 2 mana)". A free card is just its name.
+// As in "Ritual (1 life, 2 mana, 2 cards)". A free card is just its name.
 pub fn priced(setup: Setup, card: CardId, price: Price) -> Text {
   var parts = List<Text>()
   for at, amount in price.counters {
     if amount > 0 { parts.push("{amount} {setup.design.counters[at].name}") }
   }
 
+  if price.discards > 0 { parts.push(price.discards.with_noun("card", "cards")) }
   name = setup.card_name(card)
   if parts.is_empty() { name } else { "{name} ({parts.join(", ")})" }
 }
