@@ -48,6 +48,8 @@ const mana_cards: List<Str> = [
   `{"name":"Fireball","cost":[{"counter":"mana","amount":4}],"effects":[{"do":"lose","counter":"life","amount":3,"who":"chosen_opponent"}]}`,
   `{"name":"Deny","cost":[{"counter":"mana","amount":2}],"is_response":true,"effects":[{"do":"cancel"}]}`,
   `{"name":"Pact","cost":[{"counter":"life","amount":2}],"discard_cost":1,"effects":[{"do":"gain","counter":"mana","amount":3}]}`,
+  `{"name":"Lens","cost":[{"counter":"mana"}],"cost_changes":[{"who":"you","counter":"mana","plus":-1}]}`,
+  `{"name":"Tax","cost_changes":[{"who":"opponent","counter":"mana","plus":1}]}`,
   `{"name":"Ward","replacements":[{"when":{"event":"lose","who":"you","counter":"life"}}]}`,
   `{"name":"Leech","triggers":[{"when":{"event":"lose","who":"opponent","counter":"life"},"effect":{"do":"gain","counter":"life","of_event":{}}}]}`,
   `{"name":"Spy","triggers":[{"when":{"event":"play","who":"opponent"},"effect":{"do":"gain","counter":"mana"}}]}`,
@@ -78,7 +80,7 @@ pub fn full_design(name: Str) -> Text {
     `{"name":"`
       + "{name} {at}"
       + `","copies":2,"is_response":true,"cost":[{"counter":"life","amount":2}],`
-      + `"discard_cost":1,"effects":`
+      + `"discard_cost":1,"cost_changes":[{"who":"you","counter":"life","plus":1}],"effects":`
       + effects
       + `,"triggers":[`
       + triggers[4 * at..4 * at + 4].join(",")
@@ -136,5 +138,7 @@ const all: List<Str> = [
   `{"name":"Tithe","cost":[{"counter":"gold"},{"counter":"life","amount":3}]}`,
   `{"name":"Bleed","cost":[{"counter":"life","amount":5},{"counter":"gold","amount":0}]}`,
   `{"name":"Ritual","cost":[{"counter":"gold"},{"counter":"life"}],"discard_cost":2}`,
+  `{"name":"Plague","cost_changes":[{"counter":"life","plus":2}]}`,
+  `{"name":"Balm","cost_changes":[{"who":"you","counter":"life","plus":-3}]}`,
   `{"name":"Rooted","replacements":[{"when":{"event":"destroy","who":"you"}}]}`,
 ]

@@ -49,8 +49,9 @@ pub fn quotes(setup: Setup, board: Board, question: Question, hand: [CardId]) ->
   if ask is not (:play | :respond) { return [] }
 
   (rules, held) = (setup.design, board.players[seat].counters)
+  changes = prices.changes_for(rules, board.in_play, seat)
   Set.of(hand.filter(card => ask is :play or rules.cards[card].is_response)).map(card => {
-    price = prices.of(rules, card)
+    price = prices.of(rules, card, changes)
     Quote { card, price, is_payable: price.is_payable(rules, held, hand.size - 1) }
   })
 }

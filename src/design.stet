@@ -55,9 +55,17 @@ pub data Card {
   replacements: List<Replacement> where it.size <= 4 = [],
   cost: List<Cost> = [],
   discard_cost: CardCount = 0,
+  cost_changes: List<CostChange> where it.size <= 4 = [],
 }
 
 pub data Cost { counter: Name, amount: Amount = 1 }
+
+// While its card is in play, it's added to the price of each card that those players play.
+pub data CostChange {
+  who: Whose = :anyone,
+  counter: Name,
+  plus: Int where -1_000_000 <= it <= 1_000_000,
+}
 
 pub data Trigger { when: Pattern, effect: Effect }
 
@@ -120,7 +128,9 @@ pub fn Counter.ends_game(self, value: Int) -> Bool {
   if mark < @start { value <= mark } else { value >= mark }
 }
 
-pub fn Card.stays_in_play(self) -> Bool { not (@triggers.is_empty() and @replacements.is_empty()) }
+pub fn Card.stays_in_play(self) -> Bool {
+  not (@triggers.is_empty() and @replacements.is_empty() and @cost_changes.is_empty())
+}
 
 // Each player's deck before it's shuffled, from the top down.
 pub fn Design.deck(self) -> List<CardId> {

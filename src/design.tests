@@ -105,3 +105,16 @@ test "a card may cost up to 120 discards" {
   expect card_fault(`"discard_cost":120`) is none
   expect card_fault(`"discard_cost":121`) == "cards[0].discard_cost"
 }
+
+test "a card has up to four cost changes, each of up to 1,000,000 either way" {
+  (plus, count, field) = each(
+    ("-1000000", 4, none),
+    ("1000000", 4, none),
+    ("-1000001", 1, some("cards[0].cost_changes[0].plus")),
+    ("1000001", 1, some("cards[0].cost_changes[0].plus")),
+    ("1", 5, some("cards[0].cost_changes")),
+  )
+
+  changes = List.filled(count, `{"counter":"life","plus":` + plus + "}").join(",")
+  expect card_fault(`"cost_changes":[` + changes + "]") == field
+}

@@ -37,6 +37,10 @@ fn Design.check_card(self, card: Card, path: Str) {
     demand(is_first, "{here}.counter", "this counter is named twice")
   }
 
+  for at, change in card.cost_changes {
+    @check_counter(change.counter, "{path}.cost_changes[{at}]")
+  }
+
   @check_effects(card.effects, path)
   for at, trigger in card.triggers {
     @check_pattern(trigger.when, "{path}.triggers[{at}].when")

@@ -1,6 +1,6 @@
 // Things that happen in a game, and which cards they concern.
 import ./action { Action, InPlay, Pending, Seat }
-import ./design { Design, Effect, Happening, Name, Pattern, Trigger }
+import ./design { Design, Effect, Happening, Name, Pattern, Trigger, Whose }
 
 // `player` is whom it happens to, which for a destroyed card or a canceled effect is its owner.
 pub data Event {
@@ -19,18 +19,21 @@ pub spec fn is_about(pattern: Pattern, owner: Seat, event: Event) -> Bool {
   if event.player == owner { pattern.who is not :opponent } else { pattern.who is not :you }
 }
 
+// Returns whether `who`, on one of `owner`'s cards, means this player.
+pub fn fits(who: Whose, owner: Seat, player: Seat) -> Bool {
+  match who {
+    :you => player == owner
+    :opponent => player != owner
+    :anyone => true
+  }
+}
+
 // Returns whether a pattern on one of `owner`'s cards is about this event.
 pub fn matches(pattern: Pattern, owner: Seat, event: Event) -> Bool {
   claim result == is_about(pattern, owner, event)
 
-  is_whose = match pattern.who {
-    :you => event.player == owner
-    :opponent => event.player != owner
-    :anyone => true
-  }
-
   pattern.event == event.happening
-    and is_whose
+    and fits(pattern.who, owner, event.player)
     and event.amount > 0
     and (pattern.counter is none or pattern.counter == event.counter)
     and (pattern.phase is none or pattern.phase == event.phase)

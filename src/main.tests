@@ -401,6 +401,32 @@ test "a card isn't offered if paying for it would end the game" with scenarios {
   })
 }
 
+test "each copy of a card in play lowers its owner's prices, but not its own" with scenarios {
+  with_server(() => {
+    class = enroll_for(cards.mana_duel())
+    path = class.start("Lens Lens Fireball Bolt", denys)
+    expect options(choose(class.ann, path, "Play Lens (1 mana)")).has("Play Lens")
+    seen = choose(class.ann, path, "Play Lens")
+    expect logged(class.bo, path, "paid") == ["ann pays 1 mana"]
+    expect seen.int_at("players.0.counters.mana") == 3
+    expect options(seen) == ["Pass", "Play Fireball (2 mana)", "Play Bolt"]
+  })
+}
+
+test "a card in play can raise opponents' prices, even for a free card" with scenarios {
+  with_server(() => {
+    class = enroll_for(cards.mana_duel())
+    path = class.start("Tax Tax Tax Tax", "Lens Ward Fireball Fireball")
+    for words in ["Tax", "Tax", "Pass"] { _ = choose(class.ann, path, words) }
+    expect logged(class.bo, path, "paid") == []
+
+    seen = class.bo.get(path)
+    expect options(seen) == ["Pass", "Play Lens (3 mana)", "Play Ward (2 mana)"]
+    expect seen.json_at("prompt.cannot_pay") == `["Fireball (6 mana)"]`
+    expect options(choose(class.bo, path, "Lens")) == ["Pass", "Play Ward (1 mana)"]
+  })
+}
+
 test "a bad cost is refused, with the field at fault" with scenarios {
   with_server(() => {
     dee = sign_up("dee")
@@ -409,6 +435,7 @@ test "a bad cost is refused, with the field at fault" with scenarios {
       (bolt, `"Bolt","cost":[{"counter":"gold"}]`, "cards[0].cost[0].counter"),
       (bolt, `"Bolt","cost":[{"counter":"mana"},{"counter":"mana"}]`, "cards[0].cost[1].counter"),
       (bolt, `"Bolt","discard_cost":-1`, "cards[0].discard_cost"),
+      (`"mana","plus":-1`, `"gold","plus":-1`, "cards[4].cost_changes[0].counter"),
     ] {
       reply = dee.post("/designs", cards.mana_duel().replace(good, bad))
       expect reply.status() == 400 and reply.text_at("field") == field

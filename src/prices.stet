@@ -1,13 +1,33 @@
 // What a card costs a player, and whether they can pay it.
+import ./action { InPlay, Seat }
 import ./design { CardId, Design }
+import ./events
 
 // `counters` is in the order of `Design.counters`.
 pub data Price { counters: List<Size>, discards: Size }
 
-pub fn of(rules: Design, id: CardId) -> Price {
+// What the cards in play add to this player's prices, in each counter. It's the same for all of
+// their cards, so a prompt works it out once.
+pub fn changes_for(rules: Design, in_play: [InPlay], seat: Seat) -> List<Int> {
+  rules.counters.map(counter => {
+    var total = 0
+    for held in in_play {
+      for change in rules.cards[held.card].cost_changes {
+        if change.counter == counter.name and events.fits(change.who, held.owner, seat) {
+          total += change.plus
+        }
+      }
+    }
+
+    total
+  })
+}
+
+pub fn of(rules: Design, id: CardId, changes: [Int]) -> Price {
   card = rules.cards[id]
-  counters = rules.counters.map(counter => {
-    Size(card.cost.first_where(it => it.counter == counter.name)?.amount else 0)
+  counters = List.filled_by(rules.counters.size, at => {
+    cost = card.cost.first_where(it => it.counter == rules.counters[at].name)?.amount else 0
+    Size(max(cost + changes[at], 0))
   })
 
   Price { counters, discards: card.discard_cost }

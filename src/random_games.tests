@@ -1,7 +1,9 @@
 // Generates designs for tests. They're small and dense, so that their cards often meet.
 import random { Rng }
 import ./choices { Choice }
-import ./design { Card, CardId, Cost, Counter, Design, Effect, Happening, Pattern, Phase }
+import ./design {
+  Card, CardId, Cost, CostChange, Counter, Design, Effect, Happening, Pattern, Phase,
+}
 import ./design { Replacement, Rules, Scale, Trigger, Verb, Who, Whose }
 import ./game { Setup }
 import ./issues { Issue, Remedy }
@@ -81,6 +83,11 @@ fn add_costs(edit rng: Rng, edit card: Card) {
   }
 
   card.discard_cost = pick(edit rng, [0, 0, 0, 0, 1, 2])
+  card.cost_changes = List.filled_by(pick(edit rng, [0, 0, 0, 0, 0, 1, 2, 4]), _ => CostChange {
+    who: pick(edit rng, Whose.all),
+    counter: pick(edit rng, counter_names),
+    plus: pick(edit rng, [-2, -1, -1, 0, 1]),
+  })
 }
 
 fn any_rule(edit rng: Rng, issue: Issue) -> Remedy? {

@@ -401,3 +401,13 @@ test "a card's other copies count as cards to discard, and it's discarded before
     == ["Coin", "Coin", "Ritual", "Blank", "Ritual"]
   expect asked(duel) == "ann: play" and options(duel) == ["Pass"]
 }
+
+test "a price is only raised to zero after all its changes, which last while they're in play" {
+  var duel = deal(["Balm Plague Smash Blank", "Blank"])
+  say(edit duel, ["Balm", "Plague"])
+  expect options(duel) == ["Pass", "Play Smash", "Play Blank"]
+  say(edit duel, ["Smash", "Balm"])
+  expect options(duel) == ["Pass", "Play Blank (2 life)"]
+  say(edit duel, ["Pass"])
+  expect asked(duel) == "bo: play" and options(duel) == ["Pass", "Play Blank (2 life)"]
+}

@@ -136,23 +136,33 @@ fn Rulebook.seats_from(self, first: Int) -> List<Seat> {
 
 fn Rulebook.cards_held(self, seat: Seat) -> List<CardId> { Set.of(@hands[seat]).keys() }
 
-fn Rulebook.price(self, id: CardId) -> Price {
+fn Rulebook.price(self, seat: Seat, id: CardId) -> Price {
   var totals = List.filled(@rules.counters.size, 0)
   for cost in @rules.cards[id].cost { totals[@counter_at(cost.counter)] += cost.amount }
-  Price { counters: totals.map(total => Size(total)), discards: @rules.cards[id].discard_cost }
+  for held in @in_play {
+    for change in @rules.cards[held.card].cost_changes {
+      if change.who == if held.owner == seat { Whose.opponent } else { Whose.you } { continue }
+      totals[@counter_at(change.counter)] += change.plus
+    }
+  }
+
+  Price {
+    counters: totals.map(total => Size(max(total, 0))),
+    discards: @rules.cards[id].discard_cost,
+  }
 }
 
 fn Rulebook.can_pay(self, seat: Seat, id: CardId) -> Bool {
-  for at, amount in @price(id).counters {
+  for at, amount in @price(seat, id).counters {
     left = @players[seat].counters[at] - amount
     if amount > 0 and (left < 0 or has_reached_end(@rules.counters[at], left)) { return false }
   }
 
-  @hands[seat].size > @price(id).discards
+  @hands[seat].size > @price(seat, id).discards
 }
 
-fn Rulebook.with_price(self, id: CardId) -> Text {
-  price = @price(id)
+fn Rulebook.with_price(self, seat: Seat, id: CardId) -> Text {
+  price = @price(seat, id)
   parts = List.filled_by(
     price.counters.size,
     at => "{price.counters[at]} {@rules.counters[at].name}",
@@ -167,11 +177,11 @@ fn Rulebook.offer(edit self, seat: Seat, ask: Ask) -> Bool {
   for id in @cards_held(seat) {
     if ask is :respond and not @rules.cards[id].is_response { continue }
     if not @can_pay(seat, id) {
-      too_dear.push(@with_price(id))
+      too_dear.push(@with_price(seat, id))
     } else if ask is :play {
-      options.push(:play(seat, id, @price(id)))
+      options.push(:play(seat, id, @price(seat, id)))
     } else {
-      options.push(:respond(seat, id, @price(id)))
+      options.push(:respond(seat, id, @price(seat, id)))
     }
   }
 
@@ -209,13 +219,13 @@ fn Rulebook.leave_hand(edit self, seat: Seat, card: CardId) {
 
 fn Rulebook.play(edit self, seat: Seat, id: CardId) {
   card = copy @rules.cards[id]
-  price = @price(id)
+  price = @price(seat, id)
   @leave_hand(seat, id)
   @cards_played += 1
   @add_own_effects(card.name, seat, card.effects)
   @trigger(Happened { what: :play, to: seat })
   @may_respond = true
-  if card.triggers.size + card.replacements.size > 0 {
+  if card.triggers.size + card.replacements.size + card.cost_changes.size > 0 {
     @in_play.push(InPlay { number: @cards_played, card: id, owner: seat })
   } else {
     @players[seat].discards.push(id)
