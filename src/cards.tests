@@ -98,7 +98,7 @@ pub fn full_design(name: Str) -> Text {
     + `"counters":[{"name":"life","start":10,"ends_at":0},`
     + `{"name":"gold","below_zero":"go_below_zero"}],`
     + `"rules":{"trigger_order":"active_player_first","below_zero":"stop_at_zero",`
-    + `"empty_deck":"end_game","lost_target":"choose_again"},`
+    + `"empty_deck":"end_game","lost_target":"choose_again","cost_triggers":"trigger_effects"},`
     + `"cards":[`
     + cards.join(",")
     + "]}"
@@ -140,5 +140,6 @@ const all: List<Str> = [
   `{"name":"Ritual","cost":[{"counter":"gold"},{"counter":"life"}],"discard_cost":2}`,
   `{"name":"Plague","cost_changes":[{"counter":"life","plus":2}]}`,
   `{"name":"Balm","cost_changes":[{"who":"you","counter":"life","plus":-3}]}`,
+  `{"name":"Rags","triggers":[{"when":{"event":"discard"},"effect":{"do":"gain","counter":"gold","of_event":{}}}]}`,
   `{"name":"Rooted","replacements":[{"when":{"event":"destroy","who":"you"}}]}`,
 ]

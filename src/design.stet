@@ -32,6 +32,7 @@ pub data Rules {
   below_zero: Remedy? = none,
   empty_deck: Remedy? = none,
   lost_target: Remedy? = none,
+  cost_triggers: Remedy? = none,
 }
 
 // A part of each turn. Its effects happen, and then the active player plays up to `plays` cards.
@@ -119,6 +120,7 @@ pub fn Rules.remedy_for(self, issue: Issue) -> Remedy? {
     :below_zero => @below_zero
     :empty_deck => @empty_deck
     :lost_target => @lost_target
+    :cost_triggers => @cost_triggers
     :replacement_order | :repeat | :long_chain | :chain_limit | :huge_amount => none
   }
 }

@@ -7,7 +7,7 @@ import ./chain { Fate }
 import ./choices { Choice }
 import ./design { CardId, Counter, Effect, Name }
 import ./events { Event }
-import ./game { Board, Discarding, Entry, EntryKind, Player, Question, Setup }
+import ./game { Board, Discarding, Entry, EntryKind, Payment, Player, Question, Setup }
 import ./issues { Issue, Remedy }
 import ./piles { Sizes }
 import ./prices { Price }
@@ -110,6 +110,7 @@ fn Engine.step(edit self) {
   }
 
   if @board.discarding is some(owed) { return @ask(:player(owed.seat, :discard)) }
+  if @board.paying is not none { return @finish_paying() }
   if @board.chain.is_over() { return @continue_turn() }
   if @board.watch.length_issue(@board.chain) is some(issue) { return @pause(issue) }
   if @board.resolving is not none { return @continue_resolving() }
@@ -190,7 +191,7 @@ fn Engine.play(edit self, seat: Seat, id: CardId, price: Price) {
     @board.players[seat].discards.push(id)
   }
 
-  @pay(seat, price)
+  @pay(seat, id, price)
 }
 
 fn Engine.end_game(edit self, why: Str) {

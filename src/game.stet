@@ -5,6 +5,7 @@ import ./design { CardId, Design, Name, Phase }
 import ./events { Event }
 import ./issues { Issue }
 import ./piles { Piles }
+import ./prices { Price }
 import ./resolution { Replacer, Resolution }
 import ./watch { Watch }
 
@@ -33,6 +34,7 @@ pub data Board {
   declined: Size? = none,     // While players may respond, how many in a row haven't.
   stage: Stage = :running,
   prompt: Int = 1,  // The open question's number, which its answer has to give.
+  paying: Payment? = none,
 }
 
 // `counters` is in the order of `Design.counters`.
@@ -40,6 +42,9 @@ pub data Player { counters: List<Int>, discards: List<CardId> = [] }
 
 // Cards that a player still has to choose, for an effect that has just resolved or as a cost.
 pub data Discarding { seat: Seat, count: Size }
+
+// The card that was played last, until its discards are made and it's settled what paying triggers.
+pub data Payment { seat: Seat, card: CardId, price: Price }
 
 // A game is only `running` while the engine works on it.
 pub type Stage = running | asking(Question) | over(Text)
@@ -93,6 +98,10 @@ pub fn Board.turn_order(self) -> List<Seat> {
 
 pub fn Board.resolution(self) -> read Resolution {
   @resolving else panic("this is only called while an effect resolves")
+}
+
+pub fn Board.payment(self) -> read Payment {
+  @paying else panic("this is only called while a card is paid for")
 }
 
 pub fn Board.unordered_of(self, seat: Seat) -> List<Size> {
@@ -168,9 +177,10 @@ pub spec fn Board.is_tidy(self) -> Bool {
   if @stage is :over(_) | :asking(:player(_, :play)) { @chain.is_over() } else { true }
 }
 
-// Play is between one effect and the next, with no discard, order or response still to come.
+// Play is between one effect and the next, with no payment, discard, order or response to come.
 pub spec fn Board.is_settled(self) -> Bool {
   @resolving is none
+    and @paying is none
     and @discarding is none
     and @declined is none
     and every link in @chain.links { link.status is not :unordered }

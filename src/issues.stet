@@ -10,6 +10,7 @@ pub type Issue =
   | long_chain
   | chain_limit
   | huge_amount
+  | cost_triggers
 
 pub type Remedy =
   | active_player_first
@@ -23,6 +24,8 @@ pub type Remedy =
   | resolve_anyway
   | go_on
   | end_game
+  | trigger_effects
+  | trigger_nothing
 
 pub fn Issue.remedies(self) -> List<Remedy> {
   match self {
@@ -35,5 +38,6 @@ pub fn Issue.remedies(self) -> List<Remedy> {
     :long_chain => [:go_on, :cancel_chain, :end_game]
     :chain_limit => [:cancel_chain, :end_game]
     :huge_amount => [:cancel_effect, :cancel_chain, :end_game]
+    :cost_triggers => [:trigger_effects, :trigger_nothing]
   }
 }

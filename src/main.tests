@@ -427,6 +427,69 @@ test "a card in play can raise opponents' prices, even for a free card" with sce
   })
 }
 
+test "the designer says whether paying triggers effects, if it could" with scenarios {
+  (ruling, life) = each(("Paying triggers effects", 7), ("Paying triggers nothing", 5))
+  with_server(() => {
+    class = enroll_for(cards.mana_duel())
+    path = class.start("Leech Leech Leech Leech", "Pact Bolt Bolt Bolt")
+    for words in ["Leech", "Pass"] { _ = choose(class.ann, path, words) }
+    for words in ["Pact", "Bolt"] { _ = choose(class.bo, path, words) }
+
+    kill()
+    start([])
+    expect options(class.dee.get(path)) == ["Paying triggers effects", "Paying triggers nothing"]
+    seen = class.choose_unopposed(class.dee, path, ruling)
+    expect seen.int_at("players.0.counters.life") == life
+    expect seen.json_at("players.1.counters") == `{"life":3,"mana":7}`
+
+    traced = class.ivy.get("{path}/trace")
+    expect traced.int_at("items.size") == 1 and traced.text_at("items.0.issue") == "cost_triggers"
+    expect traced.text_at("items.0.question")
+      == "bo paid for Pact (2 life, 1 card). Does paying trigger effects?"
+    expect traced.text_at("items.0.decision.text") == ruling
+  })
+}
+
+test "a payment that no trigger is about needs no ruling" with scenarios {
+  with_server(() => {
+    class = enroll_for(cards.mana_duel())
+    path = class.start("Leech Leech Leech Leech", "Pact Bolt Bolt Bolt")
+    for words in ["Leech", "Pass"] { _ = choose(class.ann, path, words) }
+    expect class.choose_unopposed(class.bo, path, "Bolt").int_at("players.0.counters.life") == 4
+    expect class.ivy.get("{path}/trace").int_at("items.size") == 0
+  })
+}
+
+fn mana_duel_with_rule(cost_triggers: Str) -> Text {
+  rules = json.object().put("cost_triggers", cost_triggers).finish()
+  cards.mana_duel().replace(`"cards":`, `"rules":` + rules + `,"cards":`)
+}
+
+test "what a payment triggers is ordered together with what the play triggered" with scenarios {
+  with_server(() => {
+    class = enroll_for(mana_duel_with_rule("trigger_effects"))
+    path = class.start("Leech Spy Spy Spy", "Pact Bolt Bolt Bolt")
+    for words in ["Leech", "Spy", "Pass"] { _ = choose(class.ann, path, words) }
+    for words in ["Pact", "Bolt"] { _ = choose(class.bo, path, words) }
+    seen = class.ann.get(path)
+    expect seen.text_at("waiting_for.kind") == "order"
+    expect options(seen)
+      == ["ann's #2 (Spy): ann gains 1 mana", "ann's #3 (Leech): ann gains 2 life"]
+    expect class.ivy.get("{path}/trace").int_at("items.size") == 0
+  })
+}
+
+test "a card doesn't trigger on its own cost, but another copy of it does" with scenarios {
+  with_server(() => {
+    class = enroll_for(mana_duel_with_rule("trigger_effects"))
+    path = class.start("Scar Scar Scar Scar", denys)
+    _ = class.choose_unopposed(class.ann, path, "Scar")
+    seen = class.choose_unopposed(class.ann, path, "Scar")
+    expect seen.json_at("players.0.counters") == `{"life":3,"mana":5}`
+    expect class.ivy.get("{path}/trace").int_at("items.size") == 0
+  })
+}
+
 test "a bad cost is refused, with the field at fault" with scenarios {
   with_server(() => {
     dee = sign_up("dee")
@@ -436,6 +499,7 @@ test "a bad cost is refused, with the field at fault" with scenarios {
       (bolt, `"Bolt","cost":[{"counter":"mana"},{"counter":"mana"}]`, "cards[0].cost[1].counter"),
       (bolt, `"Bolt","discard_cost":-1`, "cards[0].discard_cost"),
       (`"mana","plus":-1`, `"gold","plus":-1`, "cards[4].cost_changes[0].counter"),
+      (`"cards":`, `"rules":{"cost_triggers":"cancel_effect"},"cards":`, "rules.cost_triggers"),
     ] {
       reply = dee.post("/designs", cards.mana_duel().replace(good, bad))
       expect reply.status() == 400 and reply.text_at("field") == field

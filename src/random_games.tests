@@ -71,6 +71,7 @@ fn any_design(edit rng: Rng) -> Design {
   // Costs keep cards in the hand, so half of the games have none.
   if rng.chance(0.5) {
     design.counters[1].start = pick(edit rng, [0, 3, 8])
+    design.rules.cost_triggers = any_rule(edit rng, :cost_triggers)
     for edit card in design.cards { add_costs(edit rng, edit card) }
   }
 

@@ -68,8 +68,12 @@ pub fn Referee.answer(edit self, role: Role, prompt: Int, choice: Int) {
   claim never uses engine.Engine.remedy except [engine.Engine.apply, engine.Engine.settle]
   claim never uses engine.Engine.aim except [engine.Engine.apply, engine.Engine.find_target]
 
-  // Effects only come from a card, a phase or a trigger, and only these make events.
-  claim never uses chain.Chain.add except [engine.Engine.add_effects, engine.Engine.announce]
+  // Effects only come from a card, a phase or a trigger, and only these and payments make events.
+  claim never uses chain.Chain.add except [
+    engine.Engine.add_effects,
+    engine.Engine.announce,
+    engine.Engine.announce_payment,
+  ]
   claim never uses engine.Engine.announce except [
     engine.Engine.begin_phase,
     engine.Engine.play,

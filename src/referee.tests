@@ -411,3 +411,22 @@ test "a price is only raised to zero after all its changes, which last while the
   say(edit duel, ["Pass"])
   expect asked(duel) == "bo: play" and options(duel) == ["Pass", "Play Blank (2 life)"]
 }
+
+test "one ruling covers a whole payment, whose effects are made in the order paid" {
+  var duel = deal(["Coin Rags Leech Ritual Blank Blank", "Blank"])
+  say(edit duel, ["Coin", "Rags", "Leech", "Ritual", "Blank", "Blank"])
+  expect asked(duel) == "designer: cost_triggers" and logged(duel, :triggered).is_empty()
+  say(edit duel, ["triggers effects"])
+  expect asked(duel) == "ann: order"
+    and logged(duel, :triggered) == [
+      "ann's #2 (Leech): ann gains 1 life",
+      "ann's #3 (Leech): ann gains 1 life",
+      "ann's #4 (Rags): ann gains 2 gold",
+    ]
+}
+
+test "the design can say that paying triggers nothing" {
+  var duel = deal(["Leech Bleed", "Blank"], with_rules(`"cost_triggers":"trigger_nothing"`))
+  say(edit duel, ["Leech", "Bleed"])
+  expect life(duel) == [5, 10] and asked(duel) == "ann: play" and logged(duel, :paused).is_empty()
+}

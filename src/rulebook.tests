@@ -220,6 +220,7 @@ fn Rulebook.leave_hand(edit self, seat: Seat, card: CardId) {
 fn Rulebook.play(edit self, seat: Seat, id: CardId) {
   card = copy @rules.cards[id]
   price = @price(seat, id)
+  others = copy @in_play
   @leave_hand(seat, id)
   @cards_played += 1
   @add_own_effects(card.name, seat, card.effects)
@@ -231,8 +232,27 @@ fn Rulebook.play(edit self, seat: Seat, id: CardId) {
     @players[seat].discards.push(id)
   }
 
-  for at, amount in price.counters { @players[seat].counters[at] -= amount }
+  @pay(seat, price, others)
+}
+
+// `others` is what was in play before the card that's being paid for.
+fn Rulebook.pay(edit self, seat: Seat, price: Price, others: [InPlay]) {
+  var paid = List<Happened>()
+  for at, amount in price.counters {
+    @players[seat].counters[at] -= amount
+    paid.push(Happened { what: :lose, to: seat, counter: @rules.counters[at].name, amount })
+  }
+
   @choose_discards(seat, price.discards)
+  paid.push(Happened { what: :discard, to: seat, amount: price.discards })
+  matters = others.any(held => @rules.cards[held.card].triggers.any(trigger => {
+    paid.any(event => @is_about(trigger.when, held.owner, event))
+  }))
+
+  if not matters { return }
+  ways: List<Remedy> = [:trigger_effects, :trigger_nothing]
+  if @rule_on(:cost_triggers, ways, @rules.rules.cost_triggers) is :trigger_nothing { return }
+  for event in paid { @trigger_among(others, event) }
 }
 
 fn action_of(effect: Effect, you: Seat, event: Happened?) -> Action {
@@ -274,8 +294,10 @@ fn Rulebook.is_about(self, when: Pattern, you: Seat, event: Happened) -> Bool {
   when.who != if event.to == you { Whose.opponent } else { Whose.you }
 }
 
-fn Rulebook.trigger(edit self, event: Happened) {
-  for held in copy @in_play {
+fn Rulebook.trigger(edit self, event: Happened) { @trigger_among(@in_play, event) }
+
+fn Rulebook.trigger_among(edit self, cards: [InPlay], event: Happened) {
+  for held in cards {
     card = copy @rules.cards[held.card]
     for trigger in card.triggers {
       if not @is_about(trigger.when, held.owner, event) { continue }

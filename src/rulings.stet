@@ -48,6 +48,8 @@ fn Engine.remedy(edit self, remedy: Remedy, cause: Str) {
     :cancel_chain => @cancel_chain("the designer ended the chain")
     :resolve_anyway => {}
     :go_on => @board.watch.allow_more(@board.chain)
+    :trigger_effects => @announce_payment()
+    :trigger_nothing => @board.paying = none
     :end_game => match @board.resolving {
       some(open) => @end_game("The game was ended at {wording.title(@board, open.at)} by {cause}")
       none => @end_game("The game was ended in a long chain by {cause}")

@@ -38,6 +38,10 @@ pub fn issue(setup: Setup, board: Board, open: Issue) -> Text {
     :long_chain => "This chain has had {board.watch.length(board.chain)} effects, and may never end. What happens?"
     :chain_limit => "This chain has had {board.watch.length(board.chain)} effects, and is too long to go on. What happens?"
     :huge_amount => "{resolving(setup, board)}, which is too much to keep count of. What happens?"
+    :cost_triggers => {
+      paid = board.payment()
+      "{setup.players[paid.seat]} paid for {priced(setup, paid.card, paid.price)}. Does paying trigger effects?"
+    }
   }
 }
 
@@ -58,6 +62,8 @@ table remedy(chosen: Remedy) -> Str {
   :resolve_anyway      => "Resolve this effect anyway"
   :go_on               => "Go on"
   :end_game            => "End the game"
+  :trigger_effects     => "Paying triggers effects"
+  :trigger_nothing     => "Paying triggers nothing"
 }
 
 pub fn choice(setup: Setup, board: Board, chosen: Choice) -> Text {

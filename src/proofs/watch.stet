@@ -23,6 +23,7 @@ pub spec fn is_same_state(
     // These are the referee's notes. Apart from `watch`, they're blank when states are compared.
     watch: _,
     resolving: _,
+    paying: _,
     discarding: _,
     ordering: _,
     declined: _,
