@@ -54,6 +54,8 @@ fn many_cards() -> Text {
     + repeated(`{"when":` + when + `,"effect":` + gain + "}", 4)
     + `,"replacements":`
     + repeated(`{"when":` + when + `,"instead":` + gain + "}", 4)
+    + `,"cost":[{"counter":"a"}],"discard_cost":1,"cost_changes":`
+    + repeated(`{"counter":"a","plus":1}`, 4)
   cards = List.filled_by(120, at => `{"name":"` + "{at}" + powers + "}").join(",")
   `{"name":"Cards","counters":[{"name":"a"}],"phases":[{"name":"a","plays":1}],"cards":[`
     + cards

@@ -1,14 +1,8 @@
 // Plays the largest game that the limits allow on the built server, with real sockets and files.
 import exec
 import json { Json }
-import web
-import ./built { Made, join, start }
+import ./built { Made, Seat, View, choose, join, start }
 
-data Seat is Json { name: Text, deck: List<Text> }
-data Answer is Json { prompt: Int, choice: Int }
-data View is Json { prompt: Prompt?, pending: List<Text> }
-data Prompt { number: Int, text: Text, options: List<Option> }
-data Option { text: Text }
 data Trace is Json { items: List<Traced> }
 data Traced { issue: Text, options: List<Text>, pending: List<Text> }
 
@@ -43,18 +37,6 @@ fn largest_design() -> Text {
     + `],"cards":[`
     + cards.join(",")
     + "]}"
-}
-
-// Answers the open prompt with the first option that starts with `words`.
-fn choose(client: web.Client, id: Str, words: Str) {
-  prompt =
-    client.get_json<View>("/playtests/{id}").prompt else panic("there's no prompt for {words}")
-  choice = prompt.options.find_where(option => option.text.starts_with(words))
-    else panic("{prompt.text} doesn't offer {words}")
-  _ = client.post_json<View>("/playtests/{id}/answers", json.encode(Answer {
-    prompt: prompt.number,
-    choice,
-  }))
 }
 
 fn main() {
