@@ -24,6 +24,28 @@ pub fn list(setup: Setup, board: Board, question: Question, hand: [CardId]) -> L
     if choice is :replace(replacer) { board.may_apply(replacer) }
   }
 
+  // A card is offered if and only if its player can pay for it, and at its right price.
+  claim every choice in result {
+    if choice is :play(seat, card, price) | :respond(seat, card, price) {
+      question is :player(asked, _)
+        and asked == seat
+        and board.may_charge(setup.design, seat, card, price, hand.size - 1)
+    }
+  }
+
+  claim if question is :player(seat, ask) {
+    every card in hand {
+      every price: Price {
+        if board.may_charge(setup.design, seat, card, price, hand.size - 1) {
+          (ask is not :play or result.has(:play(seat, card, price)))
+            and if ask is :respond and setup.design.cards[card].is_response {
+              result.has(:respond(seat, card, price))
+            }
+        }
+      }
+    }
+  }
+
   match question {
     :player(seat, :play) => {
       payable = quotes(setup, board, question, hand).filter(it => it.is_payable)
@@ -45,6 +67,20 @@ pub data Quote { card: CardId, price: Price, is_payable: Bool }
 
 // The cards that could answer this question if they were free, each once, in hand order.
 pub fn quotes(setup: Setup, board: Board, question: Question, hand: [CardId]) -> List<Quote> {
+  claim every quote in result {
+    question is :player(seat, _)
+      and quote.price.is_right(setup.design, board.in_play, seat, quote.card)
+      and quote.is_payable
+        == board.may_charge(setup.design, seat, quote.card, quote.price, hand.size - 1)
+  }
+
+  claim every card in hand {
+    if question is :player(_, :play)
+        or (question is :player(_, :respond) and setup.design.cards[card].is_response) {
+      any quote in result { quote.card == card }
+    }
+  }
+
   :player(seat, ask) = question else return []
   if ask is not (:play | :respond) { return [] }
 

@@ -1,11 +1,11 @@
 // Applies the rules, from one question to the next. It's told how many cards each deck and hand has
 // but never which, so nothing that it does, asks or logs can give a hidden card away.
-part paying, resolving, rulings, triggering, proofs/losses
+part paying, resolving, rulings, triggering, proofs/losses, proofs/payments
 
 import ./action { Action, InPlay, Pending, Seat, Target }
 import ./chain { Fate }
 import ./choices { Choice }
-import ./design { CardId, Counter, Effect, Name }
+import ./design { CardId, Counter, Design, Effect, Name }
 import ./events { Event }
 import ./game { Board, Discarding, Entry, EntryKind, Payment, Player, Question, Setup }
 import ./issues { Issue, Remedy }
@@ -41,6 +41,10 @@ pub fn answer(
   chosen: Choice,
 ) -> Progress {
   proved require if chosen is :replace(replacer) { board.may_apply(replacer) }
+  proved require if chosen is :play(seat, card, price) | :respond(seat, card, price) {
+    board.may_charge(setup.design, seat, card, price, sizes.get(seat)?.hand else 0)
+  }
+
   claim result.board.prompt == old board.prompt + 1
   claim result.board.is_tidy() and result.board.stage is not :running
 
@@ -67,6 +71,26 @@ fn Engine.progress(take self) -> Progress { Progress { board: @board, sizes: @si
 
 fn Engine.apply(edit self, chosen: Choice) {
   proved require if chosen is :replace(replacer) { @board.may_apply(replacer) }
+  proved require if chosen is :play(seat, card, price) | :respond(seat, card, price) {
+    @board.may_charge(@setup.design, seat, card, price, @sizes.get(seat)?.hand else 0)
+  }
+
+  // A card is paid for as it's played, at the price that was chosen with it.
+  claim if chosen is :play(seat, card, price) | :respond(seat, card, price) {
+    is_charged(old @board, @board, seat, price.counters)
+      and @board.paying == Payment { seat, card, price }
+      and owed_by(@board, seat) == price.discards
+  }
+
+  // Whatever the price, playing a card never puts a counter below zero or ends the game.
+  claim if chosen is :play(_, _, _) | :respond(_, _, _) {
+    @board.stage == old @board.stage and are_left_safe((old @setup).design, old @board, @board)
+  }
+
+  // Each discard that's made settles just one that was owed.
+  claim if chosen is :discard(seat, _) {
+    owed_by(@board, seat) == ((old @board).discarding?.count else 0) - 1
+  }
 
   match chosen {
     :pass => @board.plays_left = 0
@@ -98,6 +122,11 @@ fn Engine.step(edit self) {
   claim @board.is_tidy()
   claim (old @board).chain.is_over()
     or (@board.turn, @board.phase) == old (@board.turn, @board.phase)
+
+  // While a discard is owed, all that happens is that it's asked for.
+  claim if (old @board).discarding is some(owed) {
+    identical(@board, Board { ..old @board, stage: :asking(:player(owed.seat, :discard)) })
+  }
 
   // Only the top effect begins to resolve, once all are ordered and aimed and nobody may respond.
   claim before Engine.begin_resolving(engine, at) {

@@ -172,6 +172,20 @@ pub spec fn Board.may_apply(self, replacer: Replacer) -> Bool {
   @resolving is some(open) and not open.applied.has(replacer)
 }
 
+// This is the card's price for that player, who can pay it if they hold `other_cards` besides.
+pub spec fn Board.may_charge(
+  self,
+  rules: Design,
+  seat: Seat,
+  card: CardId,
+  price: Price,
+  other_cards: Int,
+) -> Bool {
+  price.is_right(rules, @in_play, seat, card)
+    and @players.get(seat) is some(player)
+    and price.is_within(rules, player.counters, other_cards)
+}
+
 // No effect is left pending when the game is over, or when a player is asked for their next play.
 pub spec fn Board.is_tidy(self) -> Bool {
   if @stage is :over(_) | :asking(:player(_, :play)) { @chain.is_over() } else { true }

@@ -1,6 +1,8 @@
 // What a card costs a player, and whether they can pay it.
+part proofs/prices
+
 import ./action { InPlay, Seat }
-import ./design { CardId, Design }
+import ./design { Card, CardId, CostChange, Design, Name }
 import ./events
 
 // `counters` is in the order of `Design.counters`.
@@ -9,24 +11,41 @@ pub data Price { counters: List<Size>, discards: Size }
 // What the cards in play add to this player's prices, in each counter. It's the same for all of
 // their cards, so a prompt works it out once.
 pub fn changes_for(rules: Design, in_play: [InPlay], seat: Seat) -> List<Int> {
-  rules.counters.map(counter => {
-    var total = 0
-    for held in in_play {
-      for change in rules.cards[held.card].cost_changes {
-        if change.counter == counter.name and events.fits(change.who, held.owner, seat) {
-          total += change.plus
-        }
+  claim result.size == rules.counters.size
+  claim every at, counter in rules.counters {
+    result[at] == surcharge(rules, in_play, seat, counter.name)
+  }
+
+  rules.counters.map(counter => change_in(rules, in_play, seat, counter.name))
+}
+
+fn change_in(rules: Design, in_play: [InPlay], seat: Seat, counter: Name) -> Int {
+  claim result == surcharge(rules, in_play, seat, counter)
+
+  var total = 0
+  for at, held in in_play {
+    invariant total == surcharge(rules, in_play[..at], seat, counter)
+
+    changes = rules.cards[held.card].cost_changes
+    for index, change in changes {
+      invariant total
+        == surcharge(rules, in_play[..at], seat, counter)
+          + surcharge_of(changes[..index], held.owner == seat, counter)
+
+      if change.counter == counter and events.fits(change.who, held.owner, seat) {
+        total += change.plus
       }
     }
+  }
 
-    total
-  })
+  total
 }
 
 pub fn of(rules: Design, id: CardId, changes: [Int]) -> Price {
   card = rules.cards[id]
   counters = List.filled_by(rules.counters.size, at => {
-    cost = card.cost.first_where(it => it.counter == rules.counters[at].name)?.amount else 0
+    cost =
+      card.cost.sum(it => if it.counter == rules.counters[at].name { Int(it.amount) } else { 0 })
     Size(max(cost + changes[at], 0))
   })
 
@@ -35,6 +54,8 @@ pub fn of(rules: Design, id: CardId, changes: [Int]) -> Price {
 
 // `held` is the player's counters, and `other_cards` is the rest of their hand.
 pub fn Price.is_payable(self, rules: Design, held: [Int], other_cards: Int) -> Bool {
+  claim result == @is_within(rules, held, other_cards)
+
   for at, amount in @counters {
     if amount == 0 { continue }
     if held[at] < amount or rules.counters[at].ends_game(held[at] - amount) { return false }

@@ -68,6 +68,10 @@ pub fn Referee.answer(edit self, role: Role, prompt: Int, choice: Int) {
   claim never uses engine.Engine.remedy except [engine.Engine.apply, engine.Engine.settle]
   claim never uses engine.Engine.aim except [engine.Engine.apply, engine.Engine.find_target]
 
+  // Nothing is paid but for a card that's played, and no card is played without an answer.
+  claim never uses engine.Engine.pay except [engine.Engine.play]
+  claim never uses engine.Engine.play except [engine.Engine.apply]
+
   // Effects only come from a card, a phase or a trigger, and only these and payments make events.
   claim never uses chain.Chain.add except [
     engine.Engine.add_effects,

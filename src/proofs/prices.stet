@@ -1,0 +1,44 @@
+// The rules for prices in NOTES.md, as the terms in which prompts and payments are claimed.
+part of prices
+
+// In each counter it's the card's cost, plus each change in play that fits the player, or zero.
+pub spec fn Price.is_right(self, rules: Design, in_play: [InPlay], seat: Seat, id: CardId) -> Bool {
+  card = rules.cards.get(id) else return false
+  @discards == card.discard_cost
+    and @counters.size == rules.counters.size
+    and every at, counter in rules.counters {
+      @counters[at]
+        == max(0, cost_in(card, counter.name) + surcharge(rules, in_play, seat, counter.name))
+    }
+}
+
+spec fn cost_in(card: Card, counter: Name) -> Int {
+  card.cost.sum(cost => if cost.counter == counter { Int(cost.amount) } else { 0 })
+}
+
+spec fn surcharge(rules: Design, in_play: [InPlay], seat: Seat, counter: Name) -> Int {
+  in_play.sum(held => {
+    surcharge_of(rules.cards.get(held.card)?.cost_changes else [], held.owner == seat, counter)
+  })
+}
+
+spec fn surcharge_of(changes: [CostChange], is_own: Bool, counter: Name) -> Int {
+  changes.sum(change => {
+    is_for_them = if is_own { change.who is not :opponent } else { change.who is not :you }
+    if is_for_them and change.counter == counter { Int(change.plus) } else { 0 }
+  })
+}
+
+// The player has enough other cards, and each counter that they'd pay would be left safe.
+pub spec fn Price.is_within(self, rules: Design, held: [Int], other_cards: Int) -> Bool {
+  @discards <= other_cards and every at, amount in @counters {
+    amount == 0 or (held.get(at) is some(had) and is_safe(rules, at, had - amount))
+  }
+}
+
+// This value of the counter at position `at` isn't below zero, and doesn't end the game.
+pub spec fn is_safe(rules: Design, at: Int, value: Int) -> Bool {
+  counter = rules.counters.get(at) else return false
+  mark = counter.ends_at else return value >= 0
+  value >= 0 and if mark < counter.start { value > mark } else { value < mark }
+}
