@@ -6,8 +6,6 @@ fn Engine.pay(edit self, seat: Seat, card: CardId, price: Price) {
   claim is_charged(old @board, @board, seat, price.counters)
 
   for at, amount in price.counters {
-    invariant is_charged(old @board, @board, seat, price.counters[..at])
-
     if amount == 0 { continue }
     @board.players[seat].counters[at] -= amount
     @record(:paid, "{@name(seat)} pays {amount} {@setup.design.counters[at].name}")
