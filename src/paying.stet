@@ -21,6 +21,11 @@ fn Engine.finish_paying(edit self) {
 }
 
 fn Engine.announce_payment(edit self) {
+  spec made = (old self).payment_triggers()
+  claim @board.chain.links
+    == (old @board).chain.links + made.map(effect => chain.Link { effect, status: :unordered })
+  claim @board.paying is none
+
   for effect in @payment_triggers() { _ = @add(:triggered, effect) }
   @board.paying = none
 }

@@ -29,6 +29,7 @@ fn Engine.pause(edit self, issue: Issue) {
 // `cause` tells the log who or what chose the remedy.
 fn Engine.remedy(edit self, remedy: Remedy, cause: Str) {
   claim if (old @board).stage is :running { @board.is_tidy() }
+  claim before Engine.announce_payment(_) { remedy is :trigger_effects }
 
   match remedy {
     :active_player_first => @board.ordering = @triggered_seats()
