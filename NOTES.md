@@ -1,7 +1,10 @@
 # Notes
 
 ## Open questions
-None.
+- Should one payment's triggered effects be limited? A payment in 16 counters, with six full decks of
+  triggers in play, makes some 45,000 before `chain_limit` pauses play. The ticket gives no limit, so
+  there's none. With the longest names, that answer or a stop after it can need more memory than a
+  320 MB server has.
 
 ## What must always hold
 1. Every triggered effect is resolved or canceled exactly once.

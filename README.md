@@ -69,7 +69,9 @@ has `is_stacked`, which says if you did. A playtest that began before that was r
 | design | `name`, `phases`; `counters`, `cards`, `starting_hand`, `rules` |
 | phase | `name`; `effects`, and `plays`, which is how many cards the active player may play in it |
 | counter | `name`; `start`, `below_zero`, and `ends_at`, the value at which the game ends. Each player has their own |
-| card | `name`; `copies`, `is_response`, `effects`, `triggers`, `replacements` |
+| card | `name`; `copies`, `is_response`, `effects`, `triggers`, `replacements`, `cost`, `discard_cost`, `cost_changes` |
+| an entry of `cost` | `counter`; `amount` (1) |
+| cost change | `counter`, `plus`; `who`, as in `when` |
 | trigger | `when`, `effect` |
 | replacement | `when`; `priority`, and `instead`, an effect. Without `instead` it prevents the event |
 | `when` | `event`; `who` (`you`, `opponent` or `anyone`), `counter`, `phase` |
@@ -80,7 +82,14 @@ pending effect). An `event` is any of those, or `play` (a card) or `phase` (one 
 or a replacement, `that_player` is whom the event is about, and `"of_event": {"times": 2, "plus": -1}`
 works out an amount from the event's.
 
-Play pauses for these issues. A design can answer the first four ahead of time, as in
+A card's price in each counter is its `cost`, plus the `cost_changes` of the cards already in play,
+and never less than zero. Its `discard_cost` is how many other cards its player must discard. An option
+gives the price, as in "Play Ritual (1 life, 2 mana, 2 cards)". A card is only offered if its player
+can pay without going below zero or ending the game. Otherwise it's in the prompt's `cannot_pay`, which
+is left out if there are none. Each counter that's paid gets a `paid` entry in the log. A payment isn't
+an effect, so it can't be replaced, prevented or canceled.
+
+Play pauses for these issues. A design can answer the first five ahead of time, as in
 `"rules": {"empty_deck": "end_game"}`.
 
 | Issue | When | Answers in `rules` |
@@ -89,6 +98,7 @@ Play pauses for these issues. A design can answer the first four ahead of time, 
 | `below_zero` | A counter would go below zero | `stop_at_zero`, `go_below_zero`, `cancel_effect` |
 | `empty_deck` | A deck has too few cards for a draw | `draw_what_is_left`, `cancel_effect`, `end_game` |
 | `lost_target` | An effect's target is gone | `cancel_effect`, `choose_again` |
+| `cost_triggers` | A payment would set off a trigger, if it counted as a loss or a discard | `trigger_effects`, `trigger_nothing` |
 | `replacement_order` | Replacements of the same priority apply to one effect | |
 | `repeat` | The game is in a state that it was in earlier in the chain | |
 | `long_chain`, `chain_limit` | A chain has grown by 100 effects, or reached 1,000 and can't go on | |
@@ -121,9 +131,21 @@ libraries' code on trust.
   or pauses. It only applies one by itself if every other has a lower priority, or is the same one on
   that player's copy of the card.
 - It only picks a target if there's just one, and only orders a player's triggered effects if they're
-  alike. For `trigger_order`, `empty_deck` and `lost_target`, it follows the design's answer, or else
-  pauses. Finding the possible targets, noticing those three issues, and looking up and carrying out
-  their answers are only tested.
+  alike. For `trigger_order`, `empty_deck`, `lost_target` and `cost_triggers`, it follows the design's
+  answer, or else pauses. Finding the possible targets, noticing those four issues, and looking up and
+  carrying out their answers are only tested.
+
+**Costs**
+- A play or a response prompt offers a card only at its right price, and only if its player can pay.
+  It offers every card in the hand that they can pay for, or at a response, every such response card.
+- Playing a card takes just that price from its player's counters, once, and changes nobody else's.
+  That leaves no counter that was paid below zero, or at a value that ends the game.
+- The player then owes the price's discards, and each that they make settles one. While any is owed,
+  the referee does nothing but ask for it.
+- A payment only triggers effects on the answer `trigger_effects`, and no effect begins to resolve
+  until that's settled. Which effects it triggers is only tested.
+- The words of an option, of `cannot_pay` and of a `paid` entry are only tested. The proofs on hidden
+  cards cover prices and `cannot_pay` too.
 
 **Losses below zero,** of up to a billion, once every replacement has been applied
 - One that would end the game resolves and ends it, with no ruling, unless its counter's own rule is
