@@ -1,10 +1,12 @@
 # Notes
 
 ## Open questions
-- Should one payment's triggered effects be limited? A payment in 16 counters, with six full decks of
-  triggers in play, makes some 45,000 before `chain_limit` pauses play. The ticket gives no limit, so
-  there's none. With the longest names, that answer or a stop after it can need more memory than a
-  320 MB server has.
+- Should a player be skipped just because of what's in their hand? "Skip a player who can't respond"
+  asks for that, but who is asked would then tell the table who holds a response, against rules 4
+  and 13. Those rules are kept, so a player is only skipped if everyone can tell that they can't
+  respond. One who could pay for a response that they might hold is still asked, even if Pass is all
+  that they're offered. So where responses are cheap or free, many such prompts remain. To be rid of
+  them, the owner would have to relax those two rules, perhaps as a design's own choice.
 
 ## What must always hold
 1. Every triggered effect is resolved or canceled exactly once.
@@ -24,6 +26,9 @@
     responds to it or any of its effects resolves.
 12. Paying never takes a counter below zero, and never ends the game.
 13. Costs tell nobody anything about another player's hidden cards.
+14. A player who could play a response is never skipped.
+15. With skips, a game reaches the same table, log and rulings as it would if those players had been
+    asked and had passed.
 
 ## Other rules
 - A chain begins with a played card or a phase, and ends when no effect is pending. Newer effects
@@ -45,15 +50,21 @@
 - Each counter paid could count as a `lose` event, and all the discards as one `discard` event, about
   the payer and with the amount paid. If any would set off a trigger, that's the issue `cost_triggers`,
   which comes up once for the card, after its discards. Those effects are made in the order paid, after
-  the ones that the play triggered, and then they're all ordered together.
+  the ones that the play triggered, and then they're all ordered together. They have no limit of
+  their own, so the largest payment makes some 45,000 before `chain_limit` pauses play.
 - Targets are chosen before anyone responds. An effect with one possible target takes it, and one with
   none is canceled. A cancel may aim at any other pending effect, and a destroy at any card in play.
 - Players may respond after a card is played or an effect triggers, if any effect is then pending. A
   phase's own effects start no round of responses, but a response to a trigger may cancel one.
   Nobody responds when no effect is pending, so a card with no effects of its own takes hold
-  at once. The round ends with the player whose effect is next. If the design has response cards,
-  everyone who holds any card is asked, even if they can pay for none. A response card can also be
-  played as an ordinary play.
+  at once. The round ends with the player whose effect is next. A response card can also be played as
+  an ordinary play.
+- In a round of responses, a player is skipped unless they can pay, when their turn in it comes, for
+  a response that they might hold. A skip counts as a pass, and uses no prompt number. Each round
+  considers everyone afresh, and a response prompt that was saved stays open until it's answered.
+- A player with a shuffled deck might hold any card of which the design has more `copies` than they
+  have in play and in their discards. One whose deck was stacked, or whose playtest doesn't say, might
+  hold any of the design's cards. One with an empty hand holds none.
 - A player orders their own triggered effects by picking the next to resolve, unless they're all alike.
 - Each copy of a replacement applies once to an effect, including to what other replacements made of
   it. An effect that the result triggers is a new one, and may be replaced afresh.
