@@ -56,6 +56,31 @@ const mana_cards: List<Str> = [
   `{"name":"Scar","cost":[{"counter":"life"}],"triggers":[{"when":{"event":"lose","who":"you","counter":"life"},"effect":{"do":"gain","counter":"mana"}}]}`,
 ]
 
+// A duel in which each player has 5 life and this much mana, and 3 plays from a hand of 3. If
+// `bribe_cost` is given, there's a second response, Bribe, with those members.
+pub fn response_duel(mana: Int = 1, bribe_cost: Str? = none) -> Text {
+  var cards = response_cards.join(",")
+  if bribe_cost is some(cost) {
+    cards += `,{"name":"Bribe","is_response":true,"effects":[{"do":"cancel"}],` + cost + "}"
+  }
+
+  `{"name":"Responses","starting_hand":3,"phases":[{"name":"main","plays":3}],`
+    + `"counters":[{"name":"life","start":5,"ends_at":0},{"name":"mana","start":`
+    + "{mana}"
+    + `}],"cards":[`
+    + cards
+    + "]}"
+}
+
+const response_cards: List<Str> = [
+  `{"name":"Bolt","cost":[{"counter":"mana"}],"effects":[{"do":"lose","counter":"life","who":"chosen_opponent"}]}`,
+  `{"name":"Spark","effects":[{"do":"lose","counter":"life","who":"chosen_opponent"}]}`,
+  `{"name":"Deny","cost":[{"counter":"mana","amount":2}],"is_response":true,"effects":[{"do":"cancel"}]}`,
+  `{"name":"Lens","cost_changes":[{"who":"you","counter":"mana","plus":-1}]}`,
+  `{"name":"Tax","cost_changes":[{"who":"opponent","counter":"mana","plus":1}]}`,
+  `{"name":"Spy","triggers":[{"when":{"event":"play","who":"opponent"},"effect":{"do":"gain","counter":"mana"}}]}`,
+]
+
 // A design that uses every field, every kind of effect and every event.
 pub fn full_design(name: Str) -> Text {
   effects = `[{"do":"gain","counter":"life","amount":2,"who":"you"},`
@@ -115,6 +140,7 @@ const all: List<Str> = [
   `{"name":"Doom","effects":[{"do":"lose","counter":"life","amount":10},{"do":"draw"}]}`,
   `{"name":"Deny","is_response":true,"effects":[{"do":"cancel"}]}`,
   `{"name":"Salve","is_response":true,"effects":[{"do":"gain","counter":"life","amount":3}]}`,
+  `{"name":"Parry","is_response":true,"cost":[{"counter":"gold"}],"effects":[{"do":"cancel"}]}`,
   `{"name":"Spend","effects":[{"do":"gain","counter":"gold"},{"do":"lose","counter":"gold","amount":3}]}`,
   `{"name":"Leech","triggers":[{"when":{"event":"lose"},"effect":{"do":"gain","counter":"life","of_event":{}}}]}`,
   `{"name":"Toll","triggers":[{"when":{"event":"lose"},"effect":{"do":"gain","counter":"gold"}}]}`,

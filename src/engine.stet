@@ -12,6 +12,7 @@ import ./issues { Issue, Remedy }
 import ./piles { Sizes }
 import ./prices { Price }
 import ./resolution { Replacer, Resolution }
+import ./responses
 import ./watch { Watch }
 import ./wording
 
@@ -152,8 +153,8 @@ fn Engine.step(edit self) {
   @begin_resolving(stack[0])
 }
 
-// Goes round the table, ending with the controller of the effect that would resolve next. Anyone
-// who holds a card is asked, since skipping those who have no response would give that away.
+// Goes round the table, ending with the controller of the effect that would resolve next. A player
+// who plainly can't respond is skipped, as if they had passed.
 fn Engine.offer_response(edit self, top: Size, declined: Size) {
   if declined == @board.players.size or not @setup.design.cards.any(card => card.is_response) {
     @board.declined = none
@@ -161,7 +162,11 @@ fn Engine.offer_response(edit self, top: Size, declined: Size) {
   }
 
   seat = (@board.chain.links[top].effect.controller + 1 + declined) % @board.players.size
-  if @sizes[seat].hand == 0 { @decline() } else { @ask(:player(seat, :respond)) }
+  if responses.are_possible(@setup, @board, seat, @sizes[seat].hand) {
+    @ask(:player(seat, :respond))
+  } else {
+    @decline()
+  }
 }
 
 fn Engine.decline(edit self) {

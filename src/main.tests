@@ -3,7 +3,7 @@ import json
 import tasks
 import server/access_test { Customer }
 import server/request_search
-import server/scenarios { TestClient, anonymous, kill, start }
+import server/scenarios { Reply, TestClient, anonymous, kill, start }
 import server/two_worlds
 import ./cards
 import ./client { Class, answer, choose, enroll, enroll_for, log_in, logged, options, sign_up }
@@ -356,12 +356,12 @@ test "a response has its price too, and a canceled card isn't refunded" with sce
     class = enroll_for(cards.mana_duel())
     path = class.start("Fireball Deny Deny Deny", denys)
     _ = choose(class.ann, path, "Fireball")
-    _ = choose(class.bo, path, "Play Deny (2 mana)")
-    asked = class.ann.get(path)
-    expect asked.text_at("waiting_for.kind") == "respond" and options(asked) == ["Pass"]
-    expect asked.json_at("prompt.cannot_pay") == `["Deny (2 mana)"]`
 
-    seen = class.choose_unopposed(class.ann, path, "Pass")
+    // Ann holds Deny, but has no mana left for it.
+    asked = choose(class.bo, path, "Play Deny (2 mana)")
+    expect asked.json_at("waiting_for") == `{"player":"bo","kind":"respond"}`
+
+    seen = choose(class.bo, path, "Pass")
     expect logged(class.bo, path, "canceled")
       == ["#1 (Fireball) is canceled: #2 (Deny) canceled it"]
     expect seen.json_at("players.0.counters") == `{"life":5,"mana":0}`
@@ -504,6 +504,135 @@ test "a bad cost is refused, with the field at fault" with scenarios {
       reply = dee.post("/designs", cards.mana_duel().replace(good, bad))
       expect reply.status() == 400 and reply.text_at("field") == field
     }
+  })
+}
+
+const three_bolts = "Bolt Bolt Bolt"
+const three_denys = "Deny Deny Deny"
+
+// The prompt in this view, as in "3, respond: Pass, Play Deny (1 mana)".
+fn prompt_in(seen: Reply) -> Text {
+  "{seen.int_at("prompt.number")}, {seen.text_at("waiting_for.kind")}: {options(seen).join(", ")}"
+}
+
+test "nobody is asked to respond if nobody could pay for a response" with scenarios {
+  with_server(() => {
+    class = enroll_for(cards.response_duel())
+    path = class.start(three_bolts, three_denys)
+    seen = choose(class.ann, path, "Bolt")
+    expect seen.int_at("players.1.counters.life") == 4 and seen.json_at("pending") == "[]"
+    expect prompt_in(seen) == "2, play: Pass"
+    expect seen.json_at("prompt.cannot_pay") == `["Bolt (1 mana)"]`
+
+    // These are the phase, the play, its effect, the payment, the target and the loss.
+    expect class.ivy.get("{path}/log").int_at("items.size") == 6
+    expect class.ivy.get("{path}/trace").int_at("items.size") == 0
+  })
+}
+
+test "only the player who can pay is asked, whether they pass or respond" with scenarios {
+  (words, counters, canceled) = each(
+    ("Pass", `{"life":4,"mana":2}`, ""),
+    ("Deny", `{"life":5,"mana":0}`, "#1 (Bolt) is canceled: #2 (Deny) canceled it"),
+  )
+
+  with_server(() => {
+    class = enroll_for(cards.response_duel(mana: 2))
+    path = class.start(three_bolts, three_denys)
+    _ = choose(class.ann, path, "Bolt")
+    expect prompt_in(class.bo.get(path)) == "2, respond: Pass, Play Deny (2 mana)"
+    expect choose(class.bo, path, words).json_at("players.1.counters") == counters
+    expect logged(class.bo, path, "canceled").join("") == canceled
+    expect prompt_in(class.ann.get(path)) == "3, play: Pass, Play Bolt (1 mana)"
+  })
+}
+
+test "a player is skipped if a cost change puts every response out of reach" with scenarios {
+  with_server(() => {
+    class = enroll_for(cards.response_duel(mana: 2))
+    path = class.start("Tax Bolt Bolt", three_denys)
+    _ = choose(class.ann, path, "Tax")
+    seen = choose(class.ann, path, "Bolt")
+    expect seen.int_at("players.1.counters.life") == 4
+    expect prompt_in(seen) == "3, play: Pass, Play Bolt (1 mana)"
+  })
+}
+
+test "a round goes on past a player who was skipped, even across a restart" with scenarios {
+  with_server(() => {
+    class = enroll_for(cards.response_duel())
+    path = class.start("Lens Bolt Deny", three_denys)
+    _ = choose(class.ann, path, "Lens")
+    asked = choose(class.ann, path, "Bolt")
+    expect prompt_in(asked) == "3, respond: Pass, Play Deny (1 mana)"
+
+    kill()
+    start([])
+    expect class.ann.get(path).body == asked.body
+    expect choose(class.ann, path, "Pass").int_at("players.1.counters.life") == 4
+  })
+}
+
+test "of three players, only the one who can pay is asked" with scenarios {
+  with_server(() => {
+    (class, cy) = (enroll_for(cards.response_duel()), sign_up("cy"))
+    path =
+      class.start_table([(class.ann, three_bolts), (class.bo, three_denys), (cy, "Lens Deny Deny")])
+    for player in [class.ann, class.bo] { _ = choose(player, path, "Pass") }
+    for words in ["Lens", "Pass"] { _ = choose(cy, path, words) }
+    for words in ["Bolt", "bo"] { _ = choose(class.ann, path, words) }
+    expect prompt_in(cy.get(path)) == "7, respond: Pass, Play Deny (1 mana)"
+    expect choose(cy, path, "Pass").int_at("players.1.counters.life") == 4
+    expect prompt_in(class.ann.get(path)) == "8, play: Pass"
+  })
+}
+
+test "gaining mana begins no round, but a skipped player is asked in the next" with scenarios {
+  with_server(() => {
+    class = enroll_for(cards.response_duel())
+    path = class.start("Spark Spark Spark", "Spy Deny Deny")
+    _ = choose(class.ann, path, "Pass")
+    for words in ["Spy", "Pass"] { _ = choose(class.bo, path, words) }
+    seen = choose(class.ann, path, "Spark")
+    expect seen.json_at("players.1.counters") == `{"life":4,"mana":2}`
+    expect prompt_in(seen) == "5, play: Pass, Play Spark"
+
+    _ = choose(class.ann, path, "Spark")
+    expect prompt_in(class.bo.get(path)) == "6, respond: Pass, Play Deny (2 mana)"
+  })
+}
+
+test "a player is asked if they hold enough cards to pay for a response" with scenarios {
+  with_server(() => {
+    class = enroll_for(cards.response_duel(bribe_cost: `"discard_cost":2`))
+    path = class.start(three_bolts, "Bribe Deny Deny")
+    _ = choose(class.ann, path, "Bolt")
+    asked = class.bo.get(path)
+    expect prompt_in(asked) == "2, respond: Pass, Play Bribe (2 cards)"
+    expect asked.json_at("prompt.cannot_pay") == `["Deny (2 mana)"]`
+
+    _ = choose(class.bo, path, "Pass")
+    expect prompt_in(class.ann.get(path)) == "3, play: Pass"
+  })
+}
+
+test "a player is skipped if paying would take too many cards, or end the game" with scenarios {
+  bribe_cost = each(`"discard_cost":3`, `"cost":[{"counter":"life","amount":5}]`)
+  with_server(() => {
+    class = enroll_for(cards.response_duel(1, bribe_cost))
+    path = class.start(three_bolts, "Bribe Deny Deny")
+    seen = choose(class.ann, path, "Bolt")
+    expect prompt_in(seen) == "2, play: Pass" and seen.int_at("players.1.counters.life") == 4
+  })
+}
+
+// Skipping Bo here would tell everyone that he holds no Deny.
+test "a player who could pay for a response is asked, even if they hold none" with scenarios {
+  with_server(() => {
+    class = enroll_for(cards.response_duel(mana: 2))
+    path = class.start(three_bolts, three_bolts)
+    _ = choose(class.ann, path, "Bolt")
+    expect prompt_in(class.bo.get(path)) == "2, respond: Pass"
   })
 }
 

@@ -105,6 +105,19 @@ test "players may respond in turn, and the last response resolves first" {
   expect asked(three) == "ann: play"
 }
 
+test "a game that was saved at a response prompt keeps it, and only later players are skipped" {
+  var three = deal(["Coin Spark Blank", "Parry Blank Blank", "Parry Blank Blank"])
+  say(edit three, ["Coin", "Spark", "bo"])
+  expect asked(three) == "ann: respond"
+
+  // Only Ann has gold, but earlier builds asked Bo first.
+  board = Board { ..three.board, declined: 0, stage: :asking(:player(1, :respond)) }
+  var saved = resume(three.setup, Game { board, piles: three.piles })
+  expect asked(saved) == "bo: respond" and options(saved) == ["Pass"]
+  say(edit saved, ["Pass"])
+  expect saved.board == Board { ..three.board, prompt: three.board.prompt + 1 }
+}
+
 test "a canceled effect doesn't happen" {
   var duel = deal(["Spark", "Deny"])
   say(edit duel, ["Spark", "Deny"])  // Nobody has a card left, so nobody is asked again.

@@ -326,14 +326,31 @@ fn Rulebook.respond_or_resolve(edit self) {
   @order_triggered()
   for id in copy @stack { @choose_target(id) }
   next = @stack.first() else return
-  if @may_respond and @rules.cards.any(card => card.is_response) {
+  if @may_respond {
     for seat in @seats_from(@effects[next].controller + 1) {
-      if not @hands[seat].is_empty() and @offer(seat, :respond) { return }
+      if @is_skipped(seat) {
+        // Had they been asked, they could only have passed.
+        expect not @hands[seat].any(id => @can_respond_with(seat, id))
+      } else if @offer(seat, :respond) {
+        return
+      }
     }
   }
 
   @may_respond = false
   @resolve(next)
+}
+
+fn Rulebook.can_respond_with(self, seat: Seat, id: CardId) -> Bool {
+  @rules.cards[id].is_response and @can_pay(seat, id)
+}
+
+fn Rulebook.is_skipped(self, seat: Seat) -> Bool {
+  for id in 0..@rules.cards.size {
+    if @can_respond_with(seat, id) { return false }
+  }
+
+  true
 }
 
 fn Rulebook.check_length(edit self) {
