@@ -131,6 +131,11 @@ pub fn Setup.phase(self, board: Board) -> read Phase { @design.phases[board.phas
 
 pub fn Setup.card_name(self, card: CardId) -> Str { @design.cards[card].name }
 
+// Whether this player is known to have the design's own deck. A stacked one may have any cards.
+pub fn Setup.is_shuffled(self, seat: Seat) -> Bool {
+  @is_stacked is some(by_seat) and not by_seat[seat]
+}
+
 // The position of the counter that a gain or a loss changes.
 pub fn Setup.counter_of(self, change: Action) -> Size {
   @design.counters.find_where(counter => change.counter == counter.name)

@@ -636,6 +636,23 @@ test "a player who could pay for a response is asked, even if they hold none" wi
   })
 }
 
+// The deck is just one hand, so a shuffle deals each player the Deny and both Sparks.
+test "a player is skipped once every response of a shuffled deck has been seen" with scenarios {
+  bo_deck = each("", "Deny Spark Spark")
+  with_server(() => {
+    design = cards.design("Deny Spark", `"starting_hand":3,` + cards.one_phase)
+    class = enroll_for(design.replace(`"Spark",`, `"Spark","copies":2,`))
+    path = class.start("", bo_deck)
+    _ = choose(class.ann, path, "Spark")
+    _ = class.choose_unopposed(class.bo, path, "Deny")
+
+    // Bo's Deny is in his discards, but a stacked deck could have another. Ann still has hers.
+    seen = choose(class.ann, path, "Spark")
+    expect seen.text_at("waiting_for.player") == if bo_deck == "" { "ann" } else { "bo" }
+    expect seen.text_at("waiting_for.kind") == "respond"
+  })
+}
+
 test "a loop or a conflict is taken up again after a restart" with scenarios {
   with_server(() => {
     class = enroll(hand: 3)
@@ -756,6 +773,24 @@ test "nobody else can tell what Bo can pay for" with scenarios {
 
     path = "/playtests/" + started.text_at("id")
     expect choose(class.ann, path, "Bolt").text_at("waiting_for.player") == class.bo.name
+    for outsider in [class.ann, class.dee, class.ivy] { save_and_revise(outsider, duel) }
+  })
+}
+
+// In both worlds Bo could pay for Deny, but in one he holds nothing that he could respond with.
+test "nobody else can tell from the skips whether Bo holds a response" with scenarios {
+  set_time_limit(3m)
+  two_worlds.run(with_server, worlds => {
+    class = enroll_for(cards.response_duel(mana: 2))
+    started = worlds.secretly_either(
+      owner: class.bo,
+      outsiders: [class.ann, class.dee, class.ivy, anonymous()],
+      () => class.post_playtest(three_bolts, three_denys),
+      () => class.post_playtest(three_bolts, three_bolts),
+    )
+
+    path = "/playtests/" + started.text_at("id")
+    _ = choose(class.ann, path, "Bolt")
     for outsider in [class.ann, class.dee, class.ivy] { save_and_revise(outsider, duel) }
   })
 }

@@ -25,8 +25,19 @@ pub fn deal(edit rng: Rng) -> (Setup, List<List<CardId>>) {
   rules = any_design(edit rng)
   rules.check()
   count = pick(edit rng, [2, 2, 2, 3, 3, 4, 5, 6])
-  decks = List.filled_by(count, _ => rng.sample(rules.deck(), deck_size))
-  (Setup { design: rules, players: copy playing.names[..count] }, decks)
+  var decks = List.filled_by(count, _ => rng.sample(rules.deck(), deck_size))
+
+  // A stacked deck may have any number of each card. Some games don't say which decks are stacked.
+  is_stacked = List.filled_by(count, _ => rng.chance(0.25))
+  for seat in 0..count {
+    if is_stacked[seat] {
+      decks[seat] = List.filled_by(deck_size, _ => CardId(rng.below(kinds_of_card)))
+    }
+  }
+
+  var setup = Setup { design: rules, players: copy playing.names[..count] }
+  if rng.chance(0.8) { setup.is_stacked = is_stacked }
+  (setup, decks)
 }
 
 pub fn start(edit rng: Rng) -> Referee {

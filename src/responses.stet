@@ -1,6 +1,7 @@
 // Whether a player has to be asked for a response. That's judged from what everyone can see, and
 // never from the hand, or who is asked would show who holds one.
 import ./action { Seat }
+import ./design { Design }
 import ./game { Board, Setup }
 import ./prices
 
@@ -10,11 +11,22 @@ pub fn are_possible(setup: Setup, board: Board, seat: Seat, hand_size: Size) -> 
 
   (rules, held) = (setup.design, board.players[seat].counters)
   changes = prices.changes_for(rules, board.in_play, seat)
+  shown = copies_shown(rules, board, seat)
   for id, card in rules.cards {
-    if card.is_response and prices.of(rules, id, changes).is_payable(rules, held, hand_size - 1) {
-      return true
-    }
+    if not card.is_response or (setup.is_shuffled(seat) and shown[id] >= card.copies) { continue }
+    if prices.of(rules, id, changes).is_payable(rules, held, hand_size - 1) { return true }
   }
 
   false
+}
+
+// How many copies of each card this player has in play or in their discards.
+fn copies_shown(rules: Design, board: Board, seat: Seat) -> List<Int> {
+  var shown = List.filled(rules.cards.size, 0)
+  for held in board.in_play {
+    if held.owner == seat { shown[held.card] += 1 }
+  }
+
+  for id in board.players[seat].discards { shown[id] += 1 }
+  shown
 }

@@ -42,7 +42,10 @@ type Rulebook {
   states: List<State> = [],
   history: List<(EntryKind, Int)> = [],
   entries_checked: Size = 0,
+  skips: Set<Skip> = Set(),
 }
+
+type Skip = empty_hand | cannot_pay | all_seen
 
 data State {
   players: List<Player>,
@@ -56,7 +59,8 @@ data Happened { what: Happening, to: Seat, counter: Name? = none, amount: Int = 
 
 type Interruption = chain_canceled | game_over | enough_answers
 
-fn play_beside_referee(seed: u32) {
+// Returns the reasons for which players were skipped.
+fn play_beside_referee(seed: u32) -> Set<Skip> {
   var rng = random.new(seed)
   (setup, decks) = random_games.deal(edit rng)
   dealt = setup.design.starting_hand
@@ -70,19 +74,23 @@ fn play_beside_referee(seed: u32) {
   }
 
   book.take_turns() catch why {
-    if why is :enough_answers { return }
+    if why is :enough_answers { return book.skips }
     book.cancel_all()
     expect book.real.board.stage is :over(_)
     book.compare()
   }
+
+  book.skips
 }
 
-test "the referee agrees with a plain rulebook" (seed: u32) { play_beside_referee(seed) }
+test "the referee agrees with a plain rulebook" (seed: u32) { _ = play_beside_referee(seed) }
 
 // promises.tests shows how much these seeds' designs cover.
 test "the referee agrees with a plain rulebook in 200 fixed games" {
   set_time_limit(120s)
-  for seed in 0..200 { play_beside_referee(u32(seed)) }
+  var skips = Set<Skip>()
+  for seed in 0..200 { skips.add_all(play_beside_referee(u32(seed))) }
+  expect skips == Set.of(Skip.all)
 }
 
 fn Rulebook.compare(edit self) {
@@ -328,7 +336,9 @@ fn Rulebook.respond_or_resolve(edit self) {
   next = @stack.first() else return
   if @may_respond {
     for seat in @seats_from(@effects[next].controller + 1) {
-      if @is_skipped(seat) {
+      if @reason_to_skip(seat) is some(reason) {
+        if @rules.cards.any(card => card.is_response) { @skips.add(reason) }
+
         // Had they been asked, they could only have passed.
         expect not @hands[seat].any(id => @can_respond_with(seat, id))
       } else if @offer(seat, :respond) {
@@ -345,12 +355,17 @@ fn Rulebook.can_respond_with(self, seat: Seat, id: CardId) -> Bool {
   @rules.cards[id].is_response and @can_pay(seat, id)
 }
 
-fn Rulebook.is_skipped(self, seat: Seat) -> Bool {
-  for id in 0..@rules.cards.size {
-    if @can_respond_with(seat, id) { return false }
-  }
+fn Rulebook.reason_to_skip(self, seat: Seat) -> Skip? {
+  if @hands[seat].is_empty() { return :empty_hand }
+  every_card = List.filled_by(@rules.cards.size, id => CardId(id))
+  payable = every_card.filter(id => @can_respond_with(seat, id))
+  if payable.is_empty() { return :cannot_pay }
+  if payable.any(id => @might_hold(seat, id)) { none } else { :all_seen }
+}
 
-  true
+// Anyone can work out which cards of a shuffled deck are still hidden, but not where they are.
+fn Rulebook.might_hold(self, seat: Seat, id: CardId) -> Bool {
+  @real.setup.is_stacked?.get(seat) is not some(false) or (@hands[seat] + @decks[seat]).has(id)
 }
 
 fn Rulebook.check_length(edit self) {
