@@ -166,6 +166,8 @@ const all: List<Str> = [
   `{"name":"Ritual","cost":[{"counter":"gold"},{"counter":"life"}],"discard_cost":2}`,
   `{"name":"Plague","cost_changes":[{"counter":"life","plus":2}]}`,
   `{"name":"Balm","cost_changes":[{"who":"you","counter":"life","plus":-3}]}`,
+  `{"name":"Levy","cost_changes":[{"who":"opponent","counter":"gold","plus":1}]}`,
+  `{"name":"Wake","triggers":[{"when":{"event":"destroy"},"effect":{"do":"gain","counter":"life"}}]}`,
   `{"name":"Rags","triggers":[{"when":{"event":"discard"},"effect":{"do":"gain","counter":"gold","of_event":{}}}]}`,
   `{"name":"Rooted","replacements":[{"when":{"event":"destroy","who":"you"}}]}`,
 ]

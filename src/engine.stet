@@ -10,13 +10,19 @@ import ./events { Event }
 import ./game { Board, Discarding, Entry, EntryKind, Payment, Player, Question, Setup }
 import ./issues { Issue, Remedy }
 import ./piles { Sizes }
-import ./prices { Price }
+import ./prices { Price, PriceList }
 import ./resolution { Replacer, Resolution }
 import ./responses
 import ./watch { Watch }
 import ./wording
 
-type Engine { setup: read Setup, board: Board, sizes: List<Sizes>, log: List<Entry> = [] }
+type Engine {
+  setup: read Setup,
+  board: Board,
+  sizes: List<Sizes>,
+  log: List<Entry> = [],
+  price_list: PriceList = PriceList(),
+}
   // The sizes only change by draws, which the Referee can then make.
   claim every method { piles.are_drawn_down(old @sizes, @sizes, @sizes) }
 
@@ -162,7 +168,9 @@ fn Engine.offer_response(edit self, top: Size, declined: Size) {
   }
 
   seat = (@board.chain.links[top].effect.controller + 1 + declined) % @board.players.size
-  if responses.are_possible(@setup, @board, seat, @sizes[seat].hand) {
+  @price_list.update(@setup.design, @board.in_play, seat)
+  priced = @price_list.for_seat(seat)
+  if responses.are_possible(@setup, @board, seat, @sizes[seat].hand, priced) {
     @ask(:player(seat, :respond))
   } else {
     @decline()

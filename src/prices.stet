@@ -52,6 +52,26 @@ pub fn of(rules: Design, id: CardId, changes: [Int]) -> Price {
   Price { counters, discards: card.discard_cost }
 }
 
+// Remembers each player's prices in one design, for as long as the same cards are in play. One
+// answer can skip thousands of prompts, and working them out for each would take seconds.
+pub type PriceList { in_play: List<InPlay> = [], by_seat: Map<Seat, List<Price>> = Map() }
+
+pub fn PriceList.new() -> PriceList { PriceList {} }
+
+// Works out this player's prices, unless they're already known.
+pub fn PriceList.update(edit self, rules: Design, in_play: [InPlay], seat: Seat) {
+  if @in_play != in_play { self = PriceList { in_play: copy in_play } }
+  if @by_seat.has(seat) { return }
+
+  changes = changes_for(rules, in_play, seat)
+  @by_seat[seat] = List.filled_by(rules.cards.size, id => of(rules, id, changes))
+}
+
+// This player's price for each of the design's cards.
+pub fn PriceList.for_seat(self, seat: Seat) -> [Price] {
+  @by_seat.get(seat) else panic("a player's prices are updated before they're read")
+}
+
 // `held` is the player's counters, and `other_cards` is the rest of their hand.
 pub fn Price.is_payable(self, rules: Design, held: [Int], other_cards: Int) -> Bool {
   claim result == @is_within(rules, held, other_cards)

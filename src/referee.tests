@@ -118,6 +118,13 @@ test "a game that was saved at a response prompt keeps it, and only later player
   expect saved.board == Board { ..three.board, prompt: three.board.prompt + 1 }
 }
 
+test "a player who was skipped is asked once a card that raised their prices is destroyed" {
+  var duel = deal(["Levy Wake Smash", "Deny Deny Deny"])
+  say(edit duel, ["Levy", "Wake", "Smash", "Levy"])
+  expect logged(duel, :resolved) == ["#1 (Smash) resolves: destroy ann's Levy (card 1)"]
+  expect asked(duel) == "bo: respond" and options(duel) == ["Pass", "Play Deny"]
+}
+
 test "a canceled effect doesn't happen" {
   var duel = deal(["Spark", "Deny"])
   say(edit duel, ["Spark", "Deny"])  // Nobody has a card left, so nobody is asked again.

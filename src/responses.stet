@@ -3,18 +3,24 @@
 import ./action { Seat }
 import ./design { Design }
 import ./game { Board, Setup }
-import ./prices
+import ./prices { Price }
 
-// Returns whether this player could pay for a response that they might hold.
-pub fn are_possible(setup: Setup, board: Board, seat: Seat, hand_size: Size) -> Bool {
+// Returns whether this player could pay for a response that they might hold. `priced` has
+// their price for each of the design's cards.
+pub fn are_possible(
+  setup: Setup,
+  board: Board,
+  seat: Seat,
+  hand_size: Size,
+  priced: [Price],
+) -> Bool {
   if hand_size == 0 { return false }
 
   (rules, held) = (setup.design, board.players[seat].counters)
-  changes = prices.changes_for(rules, board.in_play, seat)
   shown = copies_shown(rules, board, seat)
   for id, card in rules.cards {
     if not card.is_response or (setup.is_shuffled(seat) and shown[id] >= card.copies) { continue }
-    if prices.of(rules, id, changes).is_payable(rules, held, hand_size - 1) { return true }
+    if priced[id].is_payable(rules, held, hand_size - 1) { return true }
   }
 
   false

@@ -1,12 +1,20 @@
 import ./action { InPlay }
 import ./playing { deal }
 
+// The player holds one card, and every card is free.
+fn may_respond(setup: Setup, board: Board, seat: Seat) -> Bool {
+  are_possible(setup, board, seat, 1, setup.design.cards.map(_ => Price {
+    counters: [0, 0],
+    discards: 0,
+  }))
+}
+
 // Ann has the only Deny that the design gives her. `is_stacked` is by seat.
 fn may_ann_respond(is_stacked: List<Bool>?, change: fn(edit Board)) -> Bool {
   duel = deal(["Deny Blank", "Deny Blank"])
   var board = copy duel.board
   change(edit board)
-  are_possible(Setup { ..duel.setup, is_stacked }, board, 0, 1)
+  may_respond(Setup { ..duel.setup, is_stacked }, board, 0)
 }
 
 const deny = 1
@@ -30,5 +38,5 @@ test "a response with no copies can only be in a stacked deck" {
   duel = deal(["Deny", "Deny"])
   var setup = Setup { ..duel.setup, is_stacked: [true, false] }
   setup.design.cards[0].copies = 0
-  expect are_possible(setup, duel.board, 0, 1) and not are_possible(setup, duel.board, 1, 1)
+  expect may_respond(setup, duel.board, 0) and not may_respond(setup, duel.board, 1)
 }
