@@ -33,6 +33,13 @@ pub fn list(setup: Setup, board: Board, question: Question, hand: [CardId]) -> L
     }
   }
 
+  // A response prompt offers Pass, and then only response cards from the hand.
+  claim if question is :player(_, :respond) {
+    result.first() == Choice.decline and every at in 1..result.size {
+      result[at] is :respond(_, card, _) and hand.has(card) and setup.design.cards[card].is_response
+    }
+  }
+
   claim if question is :player(seat, ask) {
     every card in hand {
       every price: Price {
@@ -72,6 +79,11 @@ pub fn quotes(setup: Setup, board: Board, question: Question, hand: [CardId]) ->
       and quote.price.is_right(setup.design, board.in_play, seat, quote.card)
       and quote.is_payable
         == board.may_charge(setup.design, seat, quote.card, quote.price, hand.size - 1)
+  }
+
+  claim every quote in result {
+    hand.has(quote.card)
+      and (question is :player(_, :play) or setup.design.cards[quote.card].is_response)
   }
 
   claim every card in hand {

@@ -25,6 +25,7 @@ type Engine {
 }
   // The sizes only change by draws, which the Referee can then make.
   claim every method { piles.are_drawn_down(old @sizes, @sizes, @sizes) }
+  claim @price_list.is_for(@setup.design)
 
 // Where a game has got to. `sizes` shows how far each deck was drawn, and `log` has the new
 // entries.
@@ -92,6 +93,11 @@ fn Engine.apply(edit self, chosen: Choice) {
   // Whatever the price, playing a card never puts a counter below zero or ends the game.
   claim if chosen is :play(_, _, _) | :respond(_, _, _) {
     @board.stage == old @board.stage and are_left_safe((old @setup).design, old @board, @board)
+  }
+
+  // Passing on a response does just what a skip does.
+  claim if chosen is :decline {
+    is_passed(old @board, @board) and @log == old @log and @sizes == old @sizes
   }
 
   // Each discard that's made settles just one that was owed.
@@ -162,6 +168,19 @@ fn Engine.step(edit self) {
 // Goes round the table, ending with the controller of the effect that would resolve next. A player
 // who plainly can't respond is skipped, as if they had passed.
 fn Engine.offer_response(edit self, top: Size, declined: Size) {
+  spec was = old @board
+  spec next = (was.chain.links[top].effect.controller + 1 + declined) % was.players.size
+  claim @log == old @log and @sizes == old @sizes
+
+  // The next player is asked if and only if they might respond. Otherwise it's as if they'd passed.
+  claim if declined != was.players.size and @setup.design.cards.any(card => card.is_response) {
+    if responses.might_respond(@setup, was, next, @sizes[next].hand) {
+      identical(@board, Board { ..was, stage: :asking(:player(next, :respond)) })
+    } else {
+      is_passed(was, @board)
+    }
+  }
+
   if declined == @board.players.size or not @setup.design.cards.any(card => card.is_response) {
     @board.declined = none
     return
@@ -175,6 +194,14 @@ fn Engine.offer_response(edit self, top: Size, declined: Size) {
   } else {
     @decline()
   }
+}
+
+// One more player hasn't responded, and nothing else has changed.
+spec fn is_passed(before: Board, after: Board) -> Bool {
+  before.declined is some(count)
+    and after.declined is some(now)
+    and now == count + 1
+    and identical(after, Board { ..before, declined: after.declined })
 }
 
 fn Engine.decline(edit self) {

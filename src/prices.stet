@@ -60,6 +60,9 @@ pub fn PriceList.new() -> PriceList { PriceList {} }
 
 // Works out this player's prices, unless they're already known.
 pub fn PriceList.update(edit self, rules: Design, in_play: [InPlay], seat: Seat) {
+  proved require @is_for(rules)
+  claim @is_for(rules) and are_right(@for_seat(seat), rules, in_play, seat)
+
   if @in_play != in_play { self = PriceList { in_play: copy in_play } }
   if @by_seat.has(seat) { return }
 

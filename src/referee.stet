@@ -68,6 +68,7 @@ pub fn Referee.answer(edit self, role: Role, prompt: Int, choice: Int) {
   claim never uses engine.Engine.remedy except [engine.Engine.apply, engine.Engine.settle]
   claim never uses engine.Engine.announce_payment except [engine.Engine.remedy]
   claim never uses engine.Engine.aim except [engine.Engine.apply, engine.Engine.find_target]
+  claim never uses engine.Engine.decline except [engine.Engine.apply, engine.Engine.offer_response]
 
   // Nothing is paid but for a card that's played, and no card is played without an answer.
   claim never uses engine.Engine.pay except [engine.Engine.play]

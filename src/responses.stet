@@ -1,7 +1,10 @@
 // Whether a player has to be asked for a response. That's judged from what everyone can see, and
 // never from the hand, or who is asked would show who holds one.
+part proofs/responses
+
 import ./action { Seat }
-import ./design { Design }
+import ./choices
+import ./design { CardId, Design }
 import ./game { Board, Setup }
 import ./prices { Price }
 
@@ -14,6 +17,9 @@ pub fn are_possible(
   hand_size: Size,
   priced: [Price],
 ) -> Bool {
+  proved require prices.are_right(priced, setup.design, board.in_play, seat)
+  claim result == might_respond(setup, board, seat, hand_size)
+
   if hand_size == 0 { return false }
 
   (rules, held) = (setup.design, board.players[seat].counters)
@@ -28,6 +34,9 @@ pub fn are_possible(
 
 // How many copies of each card this player has in play or in their discards.
 fn copies_shown(rules: Design, board: Board, seat: Seat) -> List<Int> {
+  claim result.size == rules.cards.size
+  claim every id, count in result { count == times_shown(board, seat, id) }
+
   var shown = List.filled(rules.cards.size, 0)
   for held in board.in_play {
     if held.owner == seat { shown[held.card] += 1 }

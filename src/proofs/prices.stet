@@ -12,6 +12,16 @@ pub spec fn Price.is_right(self, rules: Design, in_play: [InPlay], seat: Seat, i
     }
 }
 
+// These are the player's prices for each of the design's cards.
+pub spec fn are_right(priced: [Price], rules: Design, in_play: [InPlay], seat: Seat) -> Bool {
+  priced.size == rules.cards.size
+    and every id, price in priced { price.is_right(rules, in_play, seat, id) }
+}
+
+pub spec fn PriceList.is_for(self, rules: Design) -> Bool {
+  every seat, priced in @by_seat { are_right(priced, rules, @in_play, seat) }
+}
+
 spec fn cost_in(card: Card, counter: Name) -> Int {
   card.cost.sum(cost => if cost.counter == counter { Int(cost.amount) } else { 0 })
 }
