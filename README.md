@@ -89,6 +89,11 @@ can pay without going below zero or ending the game. Otherwise it's in the promp
 is left out if there are none. Each counter that's paid gets a `paid` entry in the log. A payment isn't
 an effect, so it can't be replaced, prevented or canceled.
 
+In a round of responses, a player is skipped if everyone can tell that they can't respond. That's when
+they can't pay for any of the design's response cards, leaving out those of a shuffled deck whose
+copies are all in play or discarded. A skip counts as a pass, and uses no prompt number. Anyone else is
+asked, even if Pass is their only option, since skipping them would show what they hold.
+
 Play pauses for these issues. A design can answer the first five ahead of time, as in
 `"rules": {"empty_deck": "end_game"}`.
 
@@ -146,6 +151,14 @@ libraries' code on trust.
   until that's settled. Which effects it triggers is only tested.
 - The words of an option, of `cannot_pay` and of a `paid` entry are only tested. The proofs on hidden
   cards cover prices and `cannot_pay` too.
+
+**Skips**
+- When a player's turn comes in a round of responses, they're asked if and only if they can pay, at
+  that moment's right price, for a response that they might hold.
+- A skipped player would have been offered only Pass, whatever they hold. That takes it as given that
+  a player with a shuffled deck never has more copies of a card than the design does, which is only tested.
+- A skip changes the game just as a pass does, and neither adds to the log. That whole games then come
+  out the same is only tested, as are when a round begins and ends, and whose turn comes in it.
 
 **Losses below zero,** of up to a billion, once every replacement has been applied
 - One that would end the game resolves and ends it, with no ruling, unless its counter's own rule is

@@ -113,6 +113,18 @@ test "no card is made or lost" (seed: u32) {
   }
 }
 
+// Skips rest on this, since they count the copies that have been seen.
+test "a shuffled deck's cards are always the design's, wherever they are" (seed: u32) {
+  duel = play(seed, (_, _, _) => {})
+  var piles = copy duel.piles
+  for seat, player in duel.board.players {
+    if duel.setup.is_stacked?.get(seat) is not some(false) { continue }
+    piles.draw(seat, random_games.deck_size)
+    in_play = duel.board.in_play.filter(held => held.owner == seat).map(held => held.card)
+    expect (in_play + player.discards + piles.hand(seat)).sorted() == duel.setup.design.deck()
+  }
+}
+
 test "one person is prompted at a time, and only they can answer" (seed: u32) {
   _ = play(seed, (before, _, _) => {
     roles = [Role { is_designer: true }, Role { is_instructor: true }]
