@@ -116,13 +116,19 @@ applies even to such a loss, so with `cancel_effect` there, a game has to be won
 ## What's proved, and what isn't
 
 ### Proved
-The proofs say nothing of a request that panics, which saves nothing. They take the store's and the
-libraries' code on trust.
+The rules below share these gaps.
+- The proofs take the store's and the libraries' code on trust, and say nothing of a request that
+  panics or runs out of time or memory. That a good request is accepted is only tested.
+- Most rules are proved of the referee, which the routes call. That a route hands it the caller's own
+  seat and the right game, and saves and shows what it did, is only tested.
+- That an answer does what the words of its option say is only tested.
 
 **Effects**
 - Each card that's played, phase that begins and effect that resolves makes one event, unless that
   effect ends the game. Each trigger in play that matches the event makes exactly one effect, which is
-  the one it describes. Whom a resolved effect's event is about, and its amount, are only tested.
+  the one it describes.
+- Triggers and replacements are matched against an effect's event. That the event names the right
+  player and amount is only tested.
 - An effect that has been resolved or canceled stays so. None is pending when a player is asked for
   their next play, or when the game is over.
 - Only the top effect begins to resolve, once all have been ordered and aimed. A card's or a phase's
@@ -130,15 +136,16 @@ libraries' code on trust.
   in the order that they're picked. No effect changes its place. Which player picks first is only tested.
 
 **Replacements, and never guessing**
-- A replacement is never applied to an effect that it has already replaced in that resolution,
-  whether the referee or the designer picks it.
+- A replacement applies to an effect at most once, so never to its own result, whether the referee or
+  the designer picks it. Another copy of the card may still apply. What the effect becomes is only tested.
 - While any unused replacement matches an effect whose target is still there, the referee applies one
-  or pauses. It only applies one by itself if every other has a lower priority, or is the same one on
-  that player's copy of the card.
-- It only picks a target if there's just one, and only orders a player's triggered effects if they're
-  alike. For `trigger_order`, `empty_deck`, `lost_target` and `cost_triggers`, it follows the design's
-  answer, or else pauses. Finding the possible targets, noticing those four issues, and looking up and
-  carrying out their answers are only tested.
+  or pauses. It only picks one by itself if every other has a lower priority, or is the same
+  replacement on another of that player's copies of the card.
+- The referee only picks a target if there's just one. Finding the possible targets is only tested.
+- It only orders a player's triggered effects for them if they're all alike.
+- It never makes up an answer to `trigger_order`, `empty_deck`, `lost_target` or `cost_triggers`: if it
+  finds none in the design, it pauses. Noticing those issues, and looking up and carrying out their
+  answers, are only tested.
 
 **Costs**
 - A play or a response prompt offers a card only at its right price, and only if its player can pay.
@@ -149,8 +156,8 @@ libraries' code on trust.
   the referee does nothing but ask for it.
 - A payment only triggers effects on the answer `trigger_effects`, and no effect begins to resolve
   until that's settled. Which effects it triggers is only tested.
-- The words of an option, of `cannot_pay` and of a `paid` entry are only tested. The proofs on hidden
-  cards cover prices and `cannot_pay` too.
+- What `cannot_pay` and a `paid` entry say is only tested. The proofs on hidden cards cover prices and
+  `cannot_pay` too.
 
 **Skips**
 - When a player's turn comes in a round of responses, they're asked if and only if they can pay, at
@@ -166,13 +173,14 @@ libraries' code on trust.
 - A counter's own answer is always followed. If it has none, a loss that wouldn't end the game gets the
   design's answer. If there's neither, it waits for the designer, with the counter unchanged.
 - These take it as given that each answer is one of the three. Refusing any other is only tested.
+- That a game ends on a gain, or on a loss that leaves zero or more, is only tested.
 
 **Repeats**
-- Play pauses if an effect is about to resolve in a state whose fingerprint the chain has had before,
-  and a fingerprint is kept until its chain is over.
-- Two states have the same fingerprint if they have the same counters, cards in play, discards, sizes
-  of decks and hands, and pending effects in order. Otherwise their fingerprints differ, short of a
-  collision in SHA-256. Within one game, the same sizes mean the very same hidden cards.
+- Each time an effect is about to resolve, the game's state is remembered until the chain is over. If
+  it was already remembered, play pauses.
+- Two states count as the same just when they have the same counters, cards in play, discards, sizes
+  of decks and hands, and pending effects in order, short of a collision in SHA-256. Within one game,
+  the same sizes mean the very same hidden cards.
 
 **Hidden cards**
 - Take two games that differ only in their hidden cards. After the deal, the same move or a stop, they
@@ -202,16 +210,19 @@ libraries' code on trust.
 A request that broke one of these would save nothing.
 - An effect only happens, or is canceled, while it's pending.
 - Only someone in a playtest changes its game, and only its designer decides a ruling.
-- A designer has at most 1,000 designs and 1,000 playtests, and stays within 100 MB. That the count
-  of bytes is near the memory that they take is only tested, by test/flood.stet.
+- A designer has at most 1,000 designs and 1,000 playtests.
+- Only a stop can take a designer's designs, logs and traces past 100 MB, by the server's own estimate.
+  That doesn't bound their memory, since it leaves out pending effects, and the replies that are kept
+  for requests with an `Idempotency-Key`. So one designer can fill a small server (REVIEWS.md).
 
 ### Only tested
 - What each effect does, the order of turns and responses, and when the other rulings are needed.
   src/rulebook.tests is a second, plain referee, which has to agree with the real one at every prompt
   of generated games. Those have 2 to 6 players, and reach every kind of prompt and ruling.
-- That no two options of a prompt read the same, and that the log gives the true cause of each cancel
-  and ending.
+- That no two options of a prompt read the same, unless a card is named like "Bolt (1 mana)", and that
+  the log gives the true cause of each cancel and ending.
 - Who may read the trace or stop a game. That's tried at every table of 2 to 6 players, with the
   designer and the instructor in each seat or in none.
-- Which designs are refused, and the limit on a log's length.
+- Which designs are refused, the limit on a log's length, and four ways of flooding a small server
+  (test/flood.stet).
 - That an answer survives a crash, and counts once if it's sent again or by several people at once.
