@@ -57,3 +57,65 @@ I tried each of these. All but the last two are gaps that README.md or NOTES.md 
   choices out of range, bad cursors, and README.md's example.
 - A loop that repeats, resolved anyway twice. A chain of 985 effects with 714 cards in play and the
   longest names took 0.23 s. Stopping the largest payment with the longest names took 0.5 s.
+
+## 2027-01-09, of 8875c1d
+I looked where the review above didn't, and didn't retry its two bugs, which are still open. I found two
+small bugs in what people are told about a chain. I found none in how effects resolve, in who may see or
+do what, or in saving.
+
+### Bugs
+
+**1. A chain with replacements pauses too soon, and the trace gives a false count of its effects.**
+- Input: there's a counter, mana. Echo has a trigger that gains 1 mana on any `gain`. Boost replaces any
+  `gain` with a gain of 2 mana. Go gains 1 mana. Ann plays Echo, Boost and Go, and the designer rules
+  "Go on" whenever she can.
+- Right answer: play pauses once the chain "has grown by 100 effects", and can go on until it has
+  "reached 1,000" (README.md). Neither README.md nor NOTES.md counts a replaced effect twice, and in the
+  log it keeps its number.
+- What happened: at effect #50, play paused with "This chain has had 100 effects". At #500 it said
+  "This chain has had 1000 effects, and is too long to go on".
+- It happens with no loop, too. With 12 cards in play that each add 1 to a gain, one card with 8 gains
+  put a `long_chain` ruling on the trace: "This chain has had 100 effects, and may never end". It had 8.
+- src/rulebook.tests counts the same way, so the early pause may be meant. The number is still wrong
+  for whoever reads it.
+
+**2. While triggered effects are being ordered, `pending` puts those that will resolve first last.**
+- Input: `trigger_order` is `active_player_first`. On any `lose`, Heal gains 1 life and Tap gains 1 mana.
+  Ann plays Heal and Tap, and passes. Bo plays Heal, and then Spark, which makes Ann lose 1 life. Ann is
+  asked to order her two effects, and reads the table.
+- Right answer: Bo's #4 heads `pending`, since it's already settled that it resolves first. Once the
+  ordering is done, that list is always in the order of resolving. README.md doesn't give its order, but
+  src/view.stet says "The first resolves next".
+- What happened: `pending` was Ann's #2 (Heal), Ann's #3 (Tap), and then Bo's #4 (Heal). So she picks
+  while the table shows her effects ahead of his. Once she had picked, #4 resolved first.
+
+### For the owner to decide
+I tried each of these. NOTES.md allows or implies them.
+- **Two players can lock a designer out for good.** What they add to a log counts against her 100 MB.
+  In nine of her open playtests, of a plain design with four phases, two players passed 54,000 times in
+  16 seconds, until they got 409. She stopped them all, and a small new design then got 409, even after
+  a restart. Nothing can be deleted, so she'd need a new account.
+- **A card can be aimed at itself with nobody asked.** "Cancel an effect, and gain 1 mana", played when
+  nothing else is pending, cancels its own gain. A card that stays in play and destroys a card, played
+  on an empty table, destroys itself.
+- **Too few cards for a discard needs no ruling,** though too few for a draw does. Told to discard 5
+  cards from a hand of 1, Bo discards 1, and nothing goes on the trace. Rule 6 could be read against that.
+
+### What else I tried, on the built server
+- Old builds beside this one. I saved 540 random games with the builds of 7c7cfb5, 328a27b and fb7a1fb,
+  at every kind of prompt and at every issue but `chain_limit` and `huge_amount`. Then I played each on
+  in both builds, with 44,000 answers. The logs were the same, and so were the prompts, but for 2,350
+  that this build skipped. Each of those had offered only Pass.
+- The data folder, with a file cut short, damaged or missing, reached through a link, replaced while in
+  use, opened by a second server, and unable to grow. Each time the server kept all that it had
+  accepted, or refused to start. The exception is a journal cut short after a kill: it logs that it has
+  removed a torn end, and starts without the writes that were cut off.
+- 30 tables at once, with 9 kills and shutdowns, and each answer sent again with its `Idempotency-Key`.
+  All 9,000 counted once. A stop raced with a ruling, a revision with a start, and 100 starts with the
+  limit of 1,000 playtests.
+- One `Idempotency-Key` used by another person, in another game and after logging out, and one
+  playtest's cursor used in another. None showed anything that it shouldn't.
+- 1,920 shuffles of four cards, which were even. A full log and a list of 1,000, read in pages.
+- Floods of designs made of the smallest effects, at `STET_MEMORY=320M`. The limits held them.
+- Odd numbers, nulls and control characters in a design, odd names of counters, the longest note, and
+  a game that pauses or ends on the deal.
