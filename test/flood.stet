@@ -3,10 +3,11 @@
 import exec
 import io
 import json { Json }
+import uuid
 import web
 import ./built { Made, join, start }
 
-type Flood = designs | playtests | logs | rulings
+type Flood = designs | playtests | logs | rulings | passes
 
 data Refused { status: u16, reply: Text }
 data Seat is Json { name: Text }
@@ -62,8 +63,20 @@ fn many_cards() -> Text {
     + "]}"
 }
 
-fn post<T: Json + Owned>(client: web.Client, path: Url, body: Text) -> T {
-  :response(reply) = client.send(path, web.Request { method: "POST", body: :json(body) })
+// A pass adds one line to the log, but its reply has 28 KB.
+fn large_hands() -> Text {
+  cards = List.filled_by(120, at => json.object().put("name", long_name(at)).finish()).join(",")
+  `{"name":"Hands","starting_hand":120,"phases":[{"name":"`
+    + long_name(0)
+    + `","plays":1}],"cards":[`
+    + cards
+    + "]}"
+}
+
+fn post<T: Json + Owned>(client: web.Client, path: Url, body: Text, has_key: Bool = false) -> T {
+  key = "{uuid.v4(Random.bytes(16))}"
+  headers: List<(Str, Str)> = if has_key { [("idempotency-key", key)] } else { [] }
+  :response(reply) = client.send(path, web.Request { method: "POST", headers, body: :json(body) })
     else panic("the server didn't reply")
   if not reply.ok() {
     fail Refused { status: reply.status, reply: reply.lossy_text() }
@@ -74,10 +87,10 @@ fn post<T: Json + Owned>(client: web.Client, path: Url, body: Text) -> T {
 
 fn save(designer: web.Client, design: Text) -> Text { post<Made>(designer, "/designs", design).id }
 
-// Returns the id of a new playtest between Dee and Eve.
-fn begin(designer: web.Client, design_id: Str) -> Text {
-  players = [Seat { name: "dee" }, Seat { name: "eve" }]
-  new = json.object().put("design", design_id).put("instructor", "dee").put("players", players)
+// Returns the id of a new playtest between its designer, who has this name, and Eve.
+fn begin(designer: web.Client, design_id: Str, name: Str = "dee") -> Text {
+  players = [Seat { name }, Seat { name: "eve" }]
+  new = json.object().put("design", design_id).put("instructor", name).put("players", players)
   post<Made>(designer, "/playtests", new.finish()).id
 }
 
@@ -98,11 +111,17 @@ fn play(dee: web.Client, eve: web.Client, id: Str, cards: Int) {
   }
 }
 
+fn pass(player: web.Client, id: Str, prompt: Int) {
+  answer = json.encode(Answer { prompt, choice: 0, note: "" })
+  _ = post<View>(player, "/playtests/{id}/answers", answer, has_key: true)
+}
+
 fn Flood.design(self) -> Text {
   match self {
     :designs | :playtests => many_cards()
     :logs => long_log()
     :rulings => many_rulings()
+    :passes => large_hands()
   }
 }
 
@@ -114,6 +133,14 @@ fn Flood.pour(self, dee: web.Client, eve: web.Client, design_id: Str) -> Refused
       :playtests => _ = begin(dee, design_id)
       :logs => play(dee, eve, begin(dee, design_id), 22)
       :rulings => play(dee, eve, begin(dee, design_id), 0)
+      :passes => {
+        id = begin(dee, design_id)
+        for prompt in 1..=6_000 {
+          pass(if prompt % 2 == 1 { dee } else { eve }, id, prompt)
+        }
+
+        return Flood.logs.pour(dee, eve, save(dee, long_log()))
+      }
     } catch refused {
       return refused
     }
@@ -123,12 +150,15 @@ fn Flood.pour(self, dee: web.Client, eve: web.Client, design_id: Str) -> Refused
 fn Flood.is_contained(self) -> Bool {
   server = start([exec.EnvVar { name: "STET_MEMORY", value: "320M" }])
   (dee, eve, ann) = (join("dee"), join("eve"), join("ann"))
+  unrelated = begin(ann, save(ann, large_hands()), "ann")
   design_id = save(dee, @design())
   first = begin(dee, design_id)
   refused = @pour(dee, eve, design_id)
   is_contained = refused.status == 409 and refused.reply.contains("allowance")
   if is_contained {
-    _ = begin(ann, save(ann, @design()))
+    _ = begin(ann, save(ann, @design()), "ann")
+    pass(ann, unrelated, 1)
+    _ = post<json.RawJson>(ann, "/playtests/{unrelated}/stop", "\{}")
     _ = post<json.RawJson>(dee, "/playtests/{first}/stop", "\{}")
   } else {
     Console.print("her {@name} were only stopped by {refused.status} {refused.reply}")
