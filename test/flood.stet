@@ -1,5 +1,6 @@
-// One designer saves as much as she can on a small server, in each table that she can make grow.
-// Everyone else still has to be able to save, and she has to be able to stop her game.
+// One designer saves as much as she can on a small server, in each table that she can make grow,
+// with and without idempotency keys. Everyone else still has to be able to save, and she has to be
+// able to stop her game.
 import exec
 import io
 import json { Json }
@@ -9,11 +10,16 @@ import ./built { Made, join, start }
 
 type Flood = designs | playtests | logs | rulings | passes
 
+// Someone who `sends_keys` has a new idempotency key for each request.
+data Person { client: web.Client, sends_keys: Bool }
+
 data Refused { status: u16, reply: Text }
 data Seat is Json { name: Text }
 data Answer is Json { prompt: Int, choice: Int, note: Text }
 data View is Json { waiting_for: Waiting }
 data Waiting { player: Text?, kind: Text }
+
+const blank = `{"name":"Blank","phases":[{"name":"main","plays":1}]}`
 
 // The longest name there can be.
 fn long_name(number: Int) -> Text { "😀".repeat(57) + number.zero_pad(3) }
@@ -73,10 +79,10 @@ fn large_hands() -> Text {
     + "]}"
 }
 
-fn post<T: Json + Owned>(client: web.Client, path: Url, body: Text, has_key: Bool = false) -> T {
+fn send<T: Json + Owned>(person: Person, path: Url, body: Text, method: Str = "POST") -> T {
   key = "{uuid.v4(Random.bytes(16))}"
-  headers: List<(Str, Str)> = if has_key { [("idempotency-key", key)] } else { [] }
-  :response(reply) = client.send(path, web.Request { method: "POST", headers, body: :json(body) })
+  headers: List<(Str, Str)> = if person.sends_keys { [("idempotency-key", key)] } else { [] }
+  :response(reply) = person.client.send(path, web.Request { method, headers, body: :json(body) })
     else panic("the server didn't reply")
   if not reply.ok() {
     fail Refused { status: reply.status, reply: reply.lossy_text() }
@@ -85,23 +91,23 @@ fn post<T: Json + Owned>(client: web.Client, path: Url, body: Text, has_key: Boo
   reply.parse_json<T>() catch e { panic("{e}") }
 }
 
-fn save(designer: web.Client, design: Text) -> Text { post<Made>(designer, "/designs", design).id }
+fn save(designer: Person, design: Text) -> Text { send<Made>(designer, "/designs", design).id }
 
 // Returns the id of a new playtest between its designer, who has this name, and Eve.
-fn begin(designer: web.Client, design_id: Str, name: Str = "dee") -> Text {
+fn begin(designer: Person, design_id: Str, name: Str = "dee") -> Text {
   players = [Seat { name }, Seat { name: "eve" }]
   new = json.object().put("design", design_id).put("instructor", name).put("players", players)
-  post<Made>(designer, "/playtests", new.finish()).id
+  send<Made>(designer, "/playtests", new.finish()).id
 }
 
 // Plays the first `cards` cards, and then takes each prompt's first option, until the log is full.
-fn play(dee: web.Client, eve: web.Client, id: Str, cards: Int) {
+fn play(dee: Person, eve: Person, id: Str, cards: Int) {
   var waiting = Waiting { player: "dee", kind: "play" }, prompt = 1
   loop {
-    client = if waiting.player == "eve" { eve } else { dee }
+    person = if waiting.player == "eve" { eve } else { dee }
     note = if waiting.kind == "ruling" { "😀".repeat(2_000) } else { "" }
     answer = Answer { prompt, choice: if prompt <= cards { 1 } else { 0 }, note }
-    seen = post<View>(client, "/playtests/{id}/answers", json.encode(answer)) catch refused {
+    seen = send<View>(person, "/playtests/{id}/answers", json.encode(answer)) catch refused {
       if refused.reply.contains("log_full") { return }
       fail refused
     }
@@ -111,9 +117,9 @@ fn play(dee: web.Client, eve: web.Client, id: Str, cards: Int) {
   }
 }
 
-fn pass(player: web.Client, id: Str, prompt: Int) {
+fn pass(player: Person, id: Str, prompt: Int) {
   answer = json.encode(Answer { prompt, choice: 0, note: "" })
-  _ = post<View>(player, "/playtests/{id}/answers", answer, has_key: true)
+  _ = send<View>(player, "/playtests/{id}/answers", answer)
 }
 
 fn Flood.design(self) -> Text {
@@ -126,7 +132,7 @@ fn Flood.design(self) -> Text {
 }
 
 // Returns the refusal that ends it.
-fn Flood.pour(self, dee: web.Client, eve: web.Client, design_id: Str) -> Refused {
+fn Flood.pour(self, dee: Person, eve: Person, design_id: Str) -> Refused {
   loop {
     match self {
       :designs => _ = save(dee, @design())
@@ -147,32 +153,48 @@ fn Flood.pour(self, dee: web.Client, eve: web.Client, design_id: Str) -> Refused
   }
 }
 
-fn Flood.is_contained(self) -> Bool {
+// A revision adds no row, but its key is kept. So these have to be refused too, in the little room
+// that a flood leaves.
+fn revise_until_refused(dee: Person, design_id: Str) -> Refused {
+  for _ in 0..10_000 {
+    _ = send<Made>(dee, "/designs/{design_id}", blank, "PUT") catch refused { return refused }
+  }
+
+  Refused { status: 200, reply: "to each of 10,000 revisions" }
+}
+
+fn Refused.is_for_allowance(self) -> Bool { @status == 409 and @reply.contains("allowance") }
+
+fn Flood.is_contained(self, sends_keys: Bool) -> Bool {
   server = start([exec.EnvVar { name: "STET_MEMORY", value: "320M" }])
-  (dee, eve, ann) = (join("dee"), join("eve"), join("ann"))
+  person = ["dee", "eve", "ann"].map(name => Person { client: join(name), sends_keys })
+  (dee, eve, ann) = (person[0], person[1], person[2])
   unrelated = begin(ann, save(ann, large_hands()), "ann")
-  design_id = save(dee, @design())
+  (design_id, to_revise) = (save(dee, @design()), save(dee, blank))
   first = begin(dee, design_id)
-  refused = @pour(dee, eve, design_id)
-  is_contained = refused.status == 409 and refused.reply.contains("allowance")
-  if is_contained {
+  var refused = @pour(dee, eve, design_id)
+  if sends_keys and refused.is_for_allowance() { refused = revise_until_refused(dee, to_revise) }
+  if refused.is_for_allowance() {
     _ = begin(ann, save(ann, @design()), "ann")
     pass(ann, unrelated, 1)
-    _ = post<json.RawJson>(ann, "/playtests/{unrelated}/stop", "\{}")
-    _ = post<json.RawJson>(dee, "/playtests/{first}/stop", "\{}")
+    _ = send<json.RawJson>(ann, "/playtests/{unrelated}/stop", "\{}")
+    _ = send<json.RawJson>(dee, "/playtests/{first}/stop", "\{}")
   } else {
-    Console.print("her {@name} were only stopped by {refused.status} {refused.reply}")
+    keys = if sends_keys { "with" } else { "without" }
+    Console.print("her {@name} {keys} keys ended in {refused.status} {refused.reply}")
   }
 
   _ = exec.stop(server, :kill, 0s)
   io.remove_tree("data")
-  is_contained
+  refused.is_for_allowance()
 }
 
 fn main() -> u8 {
   var failures = 0
   for flood in Flood.all {
-    if not flood.is_contained() { failures += 1 }
+    for sends_keys in [false, true] {
+      if not flood.is_contained(sends_keys) { failures += 1 }
+    }
   }
 
   u8(failures)
