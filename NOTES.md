@@ -18,7 +18,7 @@
    That includes a loss below zero that wouldn't end the game, if neither its counter nor the design
    has an answer.
 7. Every ruling that was needed is on the instructor's trace, and nobody can change or remove it.
-8. One designer can't use up the room that everyone else needs.
+8. One designer can't use up the room that everyone else needs, with or without idempotency keys.
 9. A loss that would end the game is never canceled for going below zero, unless that counter's own
    rule says so.
 10. Everyone has just the seat and the role that the designer named.
@@ -93,5 +93,6 @@
   1,000 playtests. A playtest whose log has 50,000 entries can only be stopped.
 - A designer's designs and playtests may take about 100 MB in all, which is some 400,000 entries of
   log. A request that would take more gets 409, but a playtest can always be stopped.
+- Each revision that's sent with an `Idempotency-Key` takes 1 KB of that allowance, for good.
 - A design has at most 12 phases, 16 counters and 120 cards in a deck. A card has at most 8 effects,
   4 triggers, 4 replacements and 4 cost changes.

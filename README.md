@@ -62,6 +62,10 @@ and `message`, and `field` if one is at fault. Each player gets a shuffled copy 
 unless you stack their `deck` from the top down to set up a situation. Each of the table's `players`
 has `is_stacked`, which says if you did. A playtest that began before that was recorded leaves it out.
 
+A write that's sent again with its `Idempotency-Key` counts once. For a day, a repeat of a new design, a
+revision or a new playtest gets the first reply. An answer or a stop counts once with or without a key,
+so theirs are ignored: a repeat gets 409, `stale_prompt` or `game_over`, and you then read the playtest.
+
 ## Designs
 
 | Part | Fields (those after the semicolon are optional) |
@@ -212,8 +216,7 @@ A request that broke one of these would save nothing.
 - Only someone in a playtest changes its game, and only its designer decides a ruling.
 - A designer has at most 1,000 designs and 1,000 playtests.
 - Only a stop can take a designer's designs, logs and traces past 100 MB, by the server's own estimate.
-  That doesn't bound their memory, since it leaves out pending effects, and the replies that are kept
-  for requests with an `Idempotency-Key`. So one designer can fill a small server (REVIEWS.md).
+  That doesn't bound their memory, since it leaves out pending effects (REVIEWS.md).
 
 ### Only tested
 - What each effect does, the order of turns and responses, and when the other rulings are needed.
@@ -223,6 +226,6 @@ A request that broke one of these would save nothing.
   the log gives the true cause of each cancel and ending.
 - Who may read the trace or stop a game. That's tried at every table of 2 to 6 players, with the
   designer and the instructor in each seat or in none.
-- Which designs are refused, the limit on a log's length, and four ways of flooding a small server
-  (test/flood.stet).
+- Which designs are refused, the limit on a log's length, and the ways of flooding a small server in
+  test/flood.stet, with and without keys.
 - That an answer survives a crash, and counts once if it's sent again or by several people at once.

@@ -13,6 +13,10 @@ pub const max_bytes = 100_000_000
 const row_bytes = 200
 const item_bytes = 40
 
+// The longest reply that's kept with an idempotency key, and the memory that the two may take.
+pub const max_kept_reply = 512
+const key_bytes = 1_024
+
 // Adds what a change has stored to its designer's total, whoever made the change.
 pub fn count_change(before: State, edit after: State) {
   // A new table won't compile until it's listed here. Games aren't counted, since all that grows in
@@ -30,9 +34,15 @@ pub fn count_change(before: State, edit after: State) {
     by_designer.get_or_insert(designer, 0) += growth
   }
 
-  for designer, growth in by_designer {
-    after.stored_bytes.put(designer, (after.stored_bytes.get(designer) else 0) + growth)
-  }
+  for designer, growth in by_designer { charge(edit after, designer, growth) }
+}
+
+// `count_change` can't see the keys that the library keeps. So a route that keeps one, and that can
+// be called any number of times, has to call this.
+pub fn count_key(edit state: State, designer: Str) { charge(edit state, designer, key_bytes) }
+
+fn charge(edit state: State, designer: Str, bytes: Int) {
+  state.stored_bytes.put(designer, (state.stored_bytes.get(designer) else 0) + bytes)
 }
 
 // Adds the bytes that a table has gained to `growth`, under each row's owner.

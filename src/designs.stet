@@ -5,6 +5,7 @@ import server/http { Created, Reply, Request, Response, SignedIn }
 import server/private_rows { Private }
 import server/verbs { Verbs }
 import ./access
+import ./allowance
 import ./design { Design }
 import ./paging { Listing, Wanted }
 import ./state { database, State }
@@ -48,8 +49,10 @@ fn create(caller: SignedIn<Text>, request: Request, design: Design) -> Response 
 
 fn revise(caller: SignedIn<Text>, request: Request, id: Str, design: Design) -> Response {
   design.check()
+  has_key = request.header("idempotency-key") is not none
   database.write(request, caller, (state, tx) => {
     _ = find(state, caller, id)
+    if has_key { allowance.count_key(edit state, tx.user_id) }
     state.designs.put((tx.user_id, id), Private(tx.user_id, design))
     http.json_of(200, Summary { id, name: design.name })
   })

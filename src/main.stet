@@ -54,6 +54,7 @@ fn main() {
 
   http_config = http.Config {
     max_body: 262_144,
+    max_kept_response: allowance.max_kept_reply,
     logged_params: ["id"],  // The log shows each write's :id, so it mustn't be a secret.
   }
 
