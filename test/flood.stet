@@ -11,11 +11,11 @@ import ./built { Made, join, start }
 type Flood = designs | playtests | logs | rulings | passes
 
 // Someone who `sends_keys` has a new idempotency key for each request.
-data Person { client: web.Client, sends_keys: Bool }
+pub data Person { client: web.Client, sends_keys: Bool }
 
-data Refused { status: u16, reply: Text }
+pub data Refused { status: u16, reply: Text }
 data Seat is Json { name: Text }
-data Answer is Json { prompt: Int, choice: Int, note: Text }
+pub data Answer is Json { prompt: Int, choice: Int, note: Text }
 data View is Json { waiting_for: Waiting }
 data Waiting { player: Text?, kind: Text }
 
@@ -24,7 +24,7 @@ const blank = `{"name":"Blank","phases":[{"name":"main","plays":1}]}`
 // The longest name there can be.
 fn long_name(number: Int) -> Text { "😀".repeat(57) + number.zero_pad(3) }
 
-fn repeated(item: Str, count: Size) -> Text { "[" + List.filled(count, item).join(",") + "]" }
+pub fn repeated(item: Str, count: Size) -> Text { "[" + List.filled(count, item).join(",") + "]" }
 
 // Phases in which nobody plays, each with eight of this effect.
 fn busy_phases(effect: Str) -> Text {
@@ -79,7 +79,7 @@ fn large_hands() -> Text {
     + "]}"
 }
 
-fn send<T: Json + Owned>(person: Person, path: Url, body: Text, method: Str = "POST") -> T {
+pub fn send<T: Json + Owned>(person: Person, path: Url, body: Text, method: Str = "POST") -> T {
   key = "{uuid.v4(Random.bytes(16))}"
   headers: List<(Str, Str)> = if person.sends_keys { [("idempotency-key", key)] } else { [] }
   :response(reply) = person.client.send(path, web.Request { method, headers, body: :json(body) })
@@ -91,7 +91,7 @@ fn send<T: Json + Owned>(person: Person, path: Url, body: Text, method: Str = "P
   reply.parse_json<T>() catch e { panic("{e}") }
 }
 
-fn save(designer: Person, design: Text) -> Text { send<Made>(designer, "/designs", design).id }
+pub fn save(designer: Person, design: Text) -> Text { send<Made>(designer, "/designs", design).id }
 
 // Returns the id of a new playtest between its designer, who has this name, and Eve.
 fn begin(designer: Person, design_id: Str, name: Str = "dee") -> Text {
@@ -163,7 +163,7 @@ fn revise_until_refused(dee: Person, design_id: Str) -> Refused {
   Refused { status: 200, reply: "to each of 10,000 revisions" }
 }
 
-fn Refused.is_for_allowance(self) -> Bool { @status == 409 and @reply.contains("allowance") }
+pub fn Refused.is_for_allowance(self) -> Bool { @status == 409 and @reply.contains("allowance") }
 
 fn Flood.is_contained(self, sends_keys: Bool) -> Bool {
   server = start([exec.EnvVar { name: "STET_MEMORY", value: "320M" }])
