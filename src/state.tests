@@ -1,7 +1,11 @@
 // These tests break each rule in `State.rules` on purpose. The routes never do, so nothing else
 // would notice if a rule were weakened or removed.
+import random
 import ./design { Phase }
 import ./game { Stage }
+import ./playing
+import ./playtests
+import ./random_games
 import ./referee
 
 const duel = Design { name: "Duel", phases: [Phase { name: "main", plays: 1 }] }
@@ -144,4 +148,25 @@ test "all that's stored for a playtest counts for its designer, and a revision c
   expect bytes_added(edit state, it => add_playtest(edit it, "0")) > 0
   expect bytes_added(edit state, it => add_ruling(edit it, 1)) > 0
   expect bytes_added(edit state, it => decide(edit it, 1)) > 0
+}
+
+// A stop can't be refused, so what it stores has to have been counted while that still could be.
+test "wherever a game is stopped, that only adds its closing line to the total" (seed: u32) {
+  var rng = random.new(seed), played = random_games.start(edit rng), state = State {}
+  playtest = Playtest { setup: played.setup, designer: "dee", instructor: "ivy" }
+  state.roles.put(("dee", "0"), Role { is_designer: true })
+  state.playtests.put("0", Private("0", playtest))
+  for _ in 0..100 {
+    if played.board.stage is :over(_) { break }
+    _ = bytes_added(edit state, it => playtests.save(edit it, "0", played, Moment.epoch()))
+    played = referee.resume(played.setup, played.game())
+
+    var stopped = copy played, after_stop = copy state, after_line = copy state
+    stopped.stop()
+    closing = stopped.log.last() else panic("a stop is logged")
+    expect bytes_added(edit after_stop, it => playtests.save(edit it, "0", stopped, Moment.epoch()))
+      <= bytes_added(edit after_line, it => it.log.put(("0", 0), Private("0", closing)))
+
+    playing.give(edit played, random_games.any_answer(edit rng, playing.offered(played)))
+  }
 }

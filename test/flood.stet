@@ -11,7 +11,7 @@ import ./built { Made, join, start }
 type Flood = designs | playtests | logs | rulings | passes
 
 // Someone who `sends_keys` has a new idempotency key for each request.
-pub data Person { client: web.Client, sends_keys: Bool }
+pub data Person { name: Text, client: web.Client, sends_keys: Bool }
 
 pub data Refused { status: u16, reply: Text }
 data Seat is Json { name: Text }
@@ -19,7 +19,7 @@ pub data Answer is Json { prompt: Int, choice: Int, note: Text }
 data View is Json { waiting_for: Waiting }
 data Waiting { player: Text?, kind: Text }
 
-const blank = `{"name":"Blank","phases":[{"name":"main","plays":1}]}`
+pub const blank = `{"name":"Blank","phases":[{"name":"main","plays":1}]}`
 
 // The longest name there can be.
 fn long_name(number: Int) -> Text { "😀".repeat(57) + number.zero_pad(3) }
@@ -93,8 +93,9 @@ pub fn send<T: Json + Owned>(person: Person, path: Url, body: Text, method: Str 
 
 pub fn save(designer: Person, design: Text) -> Text { send<Made>(designer, "/designs", design).id }
 
-// Returns the id of a new playtest between its designer, who has this name, and Eve.
-fn begin(designer: Person, design_id: Str, name: Str = "dee") -> Text {
+// Returns the id of a new playtest between its designer and Eve.
+pub fn begin(designer: Person, design_id: Str) -> Text {
+  name = designer.name
   players = [Seat { name }, Seat { name: "eve" }]
   new = json.object().put("design", design_id).put("instructor", name).put("players", players)
   send<Made>(designer, "/playtests", new.finish()).id
@@ -102,7 +103,7 @@ fn begin(designer: Person, design_id: Str, name: Str = "dee") -> Text {
 
 // Plays the first `cards` cards, and then takes each prompt's first option, until the log is full.
 fn play(dee: Person, eve: Person, id: Str, cards: Int) {
-  var waiting = Waiting { player: "dee", kind: "play" }, prompt = 1
+  var waiting = Waiting { player: dee.name, kind: "play" }, prompt = 1
   loop {
     person = if waiting.player == "eve" { eve } else { dee }
     note = if waiting.kind == "ruling" { "😀".repeat(2_000) } else { "" }
@@ -145,12 +146,18 @@ fn Flood.pour(self, dee: Person, eve: Person, design_id: Str) -> Refused {
           pass(if prompt % 2 == 1 { dee } else { eve }, id, prompt)
         }
 
-        return Flood.logs.pour(dee, eve, save(dee, long_log()))
+        return fill_logs(dee, eve)
       }
     } catch refused {
       return refused
     }
   }
+}
+
+// Fills the logs of new playtests with Eve, and returns the refusal that ends it.
+pub fn fill_logs(designer: Person, eve: Person) -> Refused {
+  design_id = save(designer, long_log()) catch refused { return refused }
+  Flood.logs.pour(designer, eve, design_id)
 }
 
 // A revision adds no row, but its key is kept. So these have to be refused too, in the little room
@@ -167,15 +174,15 @@ pub fn Refused.is_for_allowance(self) -> Bool { @status == 409 and @reply.contai
 
 fn Flood.is_contained(self, sends_keys: Bool) -> Bool {
   server = start([exec.EnvVar { name: "STET_MEMORY", value: "320M" }])
-  person = ["dee", "eve", "ann"].map(name => Person { client: join(name), sends_keys })
+  person = ["dee", "eve", "ann"].map(name => Person { name, client: join(name), sends_keys })
   (dee, eve, ann) = (person[0], person[1], person[2])
-  unrelated = begin(ann, save(ann, large_hands()), "ann")
+  unrelated = begin(ann, save(ann, large_hands()))
   (design_id, to_revise) = (save(dee, @design()), save(dee, blank))
   first = begin(dee, design_id)
   var refused = @pour(dee, eve, design_id)
   if sends_keys and refused.is_for_allowance() { refused = revise_until_refused(dee, to_revise) }
   if refused.is_for_allowance() {
-    _ = begin(ann, save(ann, @design()), "ann")
+    _ = begin(ann, save(ann, @design()))
     pass(ann, unrelated, 1)
     _ = send<json.RawJson>(ann, "/playtests/{unrelated}/stop", "\{}")
     _ = send<json.RawJson>(dee, "/playtests/{first}/stop", "\{}")

@@ -1,10 +1,10 @@
 // One designer leaves as many of the largest chains pending as she can on a small server. She has
-// to be able to stop every one of those playtests.
+// to be able to stop every one of those playtests, and an ordinary one even if the server is full.
 import exec
 import io
 import json { Json }
 import ./built { Made, Seat, join, start }
-import ./flood { Answer, Person, Refused, repeated, save, send }
+import ./flood { Answer, Person, Refused, begin, blank, fill_logs, repeated, save, send }
 
 const players = 6
 const counters = 16
@@ -37,7 +37,7 @@ fn design(name: Str) -> Text {
 // `open` has the playtests that Dee has begun, and the first `chained` have their chain pending.
 type Class { dee: Person, seated: List<Person>, open: List<Text> = [], chained: Size = 0 }
 
-fn person(name: Str) -> Person { Person { client: join(name), sends_keys: false } }
+fn person(name: Str) -> Person { Person { name, client: join(name), sends_keys: false } }
 
 fn answer(asked: Person, id: Str, edit prompt: Int, choice: Int) {
   _ = send<json.RawJson>(asked, "/playtests/{id}/answers", json.encode(Answer {
@@ -99,28 +99,46 @@ fn Class.stop_all(self) {
 
 fn start_small() -> exec.Child { start([exec.EnvVar { name: "STET_MEMORY", value: "320M" }]) }
 
-fn stop_after_chains(name: Str, restarts: Bool) {
-  var server = start_small()
-  var class = Class {
-    dee: person("dee"),
-    seated: List.filled_by(players, seat => person("player{seat}")),
-  }
+fn enroll() -> Class {
+  Class { dee: person("dee"), seated: List.filled_by(players, seat => person("player{seat}")) }
+}
 
+fn expect_allowance(refused: Refused) {
+  if not refused.is_for_allowance() { panic("she ended with {refused.status} {refused.reply}") }
+}
+
+// If she `fills_up`, she spends the rest of her allowance on logs before she stops anything.
+fn stop_after_chains(name: Str, fills_up: Bool, restarts: Bool) {
+  var server = start_small(), class = enroll()
   refused = class.add_chains(name)
+  if fills_up { expect_allowance(fill_logs(class.dee, person("eve"))) }
   if restarts {
     _ = exec.stop(server, :kill, 0s)
     server = start_small()
   }
 
   class.stop_all()
-  if class.chained == 0 or not refused.is_for_allowance() {
-    panic("chain {class.chained + 1} got {refused.status} {refused.reply}")
-  }
+  expect_allowance(refused)
+  if class.chained == 0 { panic("her first chain should be accepted") }
+  _ = exec.stop(server, :kill, 0s)
+  io.remove_tree("data")
+}
 
+// It takes several designers to fill a server, after which nothing else can be saved.
+fn stop_when_full() {
+  var server = start_small(), class = enroll()
+  eve = person("eve")
+  design_id = save(class.dee, blank)
+  class.open = List.filled_by(100, _ => begin(class.dee, design_id))
+  var others = 0
+  while fill_logs(person("other{others}"), eve).is_for_allowance() { others += 1 }
+  class.stop_all()
   _ = exec.stop(server, :kill, 0s)
   io.remove_tree("data")
 }
 
 fn main() {
-  for restarts in [false, true] { stop_after_chains("n".repeat(60), restarts) }
+  for restarts in [false, true] { stop_after_chains("n".repeat(60), false, restarts) }
+  for name in ["n", "n".repeat(60), "é".repeat(60)] { stop_after_chains(name, true, false) }
+  stop_when_full()
 }
