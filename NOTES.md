@@ -29,6 +29,7 @@
 14. A player who could play a response is never skipped.
 15. With skips, a game reaches the same table, log and rulings as it would if those players had been
     asked and had passed.
+16. A playtest can always be stopped.
 
 ## Other rules
 - A chain begins with a played card or a phase, and ends when no effect is pending. Newer effects
@@ -92,7 +93,9 @@
 - Nothing can be deleted, so that a trace can't be. A designer may have 1,000 designs of 256 KB, and
   1,000 playtests. A playtest whose log has 50,000 entries can only be stopped.
 - A designer's designs and playtests may take about 100 MB in all, which is some 400,000 entries of
-  log. A request that would take more gets 409, but a playtest can always be stopped.
+  log. A request that would take more gets 409, unless it's a stop.
+- A game's current chain counts toward that allowance, as does the room to cancel each of its pending
+  effects. So the largest payment takes 40 to 100 MB, and with the very longest names it gets 409.
 - Each revision that's sent with an `Idempotency-Key` takes 1 KB of that allowance, for good.
 - A design has at most 12 phases, 16 counters and 120 cards in a deck. A card has at most 8 effects,
   4 triggers, 4 replacements and 4 cost changes.

@@ -215,8 +215,8 @@ A request that broke one of these would save nothing.
 - An effect only happens, or is canceled, while it's pending.
 - Only someone in a playtest changes its game, and only its designer decides a ruling.
 - A designer has at most 1,000 designs and 1,000 playtests.
-- Only a stop can take a designer's designs, logs and traces past 100 MB, by the server's own estimate.
-  That doesn't bound their memory, since it leaves out pending effects (REVIEWS.md).
+- Only a stop can take a designer's designs, logs, traces and chains past 100 MB, by the server's own
+  estimate. That includes the room to cancel every pending effect, and the keys of revisions.
 
 ### Only tested
 - What each effect does, the order of turns and responses, and when the other rulings are needed.
@@ -228,4 +228,7 @@ A request that broke one of these would save nothing.
   designer and the instructor in each seat or in none.
 - Which designs are refused, the limit on a log's length, and the ways of flooding a small server in
   test/flood.stet, with and without keys.
+- That a playtest can be stopped, even with the largest chain, or on a full server (test/stops.stet).
+  With both at once it can't: once several accounts have filled the server, a chain of thousands of
+  effects can't be loaded, and so stopped, until it's restarted with a larger `STET_MEMORY`.
 - That an answer survives a crash, and counts once if it's sent again or by several people at once.

@@ -3,6 +3,7 @@
 import json
 import server/private_rows { Private }
 import server/store
+import ./chain { Chain }
 import ./design { Design }
 import ./game { Entry }
 import ./state { Ruling, State }
@@ -13,15 +14,28 @@ pub const max_bytes = 100_000_000
 const row_bytes = 200
 const item_bytes = 40
 
+// The most that the log's line for canceling an effect at a stop takes, apart from its source's
+// name. That's a row, the name of a phase and a few words.
+const cancel_bytes = row_bytes + 240 + 60
+
 // The longest reply that's kept with an idempotency key, and the memory that the two may take.
 pub const max_kept_reply = 512
 const key_bytes = 1_024
 
 // Adds what a change has stored to its designer's total, whoever made the change.
 pub fn count_change(before: State, edit after: State) {
-  // A new table won't compile until it's listed here. Games aren't counted, since all that grows in
-  // one has its line in the log, and so no refusal depends on a hidden card.
-  State { designs, playtests, log, rulings, decisions, roles, games: _, stored_bytes: _ } = after
+  // A new table won't compile until it's listed here.
+  State {
+    designs,
+    playtests,
+    games,
+    log,
+    rulings,
+    decisions,
+    roles,
+    stored_bytes: _,
+    chain_bytes: _,
+  } = after
 
   var by_designer = Map<Text, Int>(), by_playtest = Map<Text, Int>()
   add_growth(edit by_designer, before.designs, designs, design_size)
@@ -29,12 +43,25 @@ pub fn count_change(before: State, edit after: State) {
   add_growth(edit by_playtest, before.log, log, entry_size)
   add_growth(edit by_playtest, before.rulings, rulings, ruling_size)
   add_growth(edit by_playtest, before.decisions, decisions, it => it.text.size + it.note.size)
+
+  // Only a game's chain can be large. That's public, so no refusal depends on a hidden card.
+  var chains = Map<Text, Int>()
+  _ = games.all_changes(before.games, (id, _, now) => {
+    if now is some(row) { chains[id] = chain_size(open(row).board.chain) }
+    true
+  })
+
+  for id, size in chains {
+    by_playtest.get_or_insert(id, 0) += size - (before.chain_bytes.get(id) else 0)
+  }
+
   for id, growth in by_playtest {
     ((designer, _), _) = roles.find(it => it.designed, id) else panic("a playtest has a designer")
     by_designer.get_or_insert(designer, 0) += growth
   }
 
   for designer, growth in by_designer { charge(edit after, designer, growth) }
+  for id, size in chains { after.chain_bytes.put(id, size) }
 }
 
 // `count_change` can't see the keys that the library keeps. So a route that keeps one, and that can
@@ -73,6 +100,15 @@ fn open<T>(row: Private<T>) -> read T {
 fn design_size(rules: Design) -> Int { 2 * json.encode(rules).size }
 
 fn entry_size(entry: Entry) -> Int { entry.phase.size + entry.text.size }
+
+// A stop can't be refused, so a pending effect also counts for the line that would cancel it.
+fn chain_size(effects: Chain) -> Int {
+  effects.links.sum(link => {
+    (source, counter) = (link.effect.source.size, link.effect.action.counter?.size else 0)
+    stop = if link.status is :ended(_) { 0 } else { cancel_bytes + source }
+    row_bytes + source + counter + stop
+  })
+}
 
 fn ruling_size(ruling: Ruling) -> Int {
   listed = (ruling.options + ruling.pending).sum(text => item_bytes + text.size)

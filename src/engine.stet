@@ -72,6 +72,7 @@ pub fn answer(
 pub fn stop(setup: Setup, take board: Board, take sizes: List<Sizes>) -> Progress {
   var engine = Engine { setup, board, sizes }
   engine.end_game("The designer stopped the playtest")
+  engine.board.chain.close()  // This makes room for the lines that canceled its effects.
   engine.progress()
 }
 

@@ -126,6 +126,7 @@ fn stop(caller: SignedIn<Text>, request: Request, id: Str) -> Response {
   database.write(request, without_key(caller), (state, tx) => {
     viewer = access.viewer_for(state, caller, id)
     viewer.must_be_designer()
+    tx.allow_when_full()
     var playing = resume(state, viewer)
     playing.stop() catch e { fail refused(e) }
     save(edit state, id, playing, tx.now)

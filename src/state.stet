@@ -55,6 +55,10 @@ pub type State {
   pub decisions: store.Table<(Text, Int), Private<Decision>> = store.Table(),
 
   pub stored_bytes: store.Table<Text, Int> = store.Table(),  // by designer
+
+  // How much of that is for each playtest's chain. One that was saved before chains were counted
+  // has no row until its game changes.
+  pub chain_bytes: store.Table<Text, Int> = store.Table(),
 }
 
 pub State is store.Tables
@@ -70,7 +74,17 @@ pub State is saved_state.Stored {
 
   fn rules(before: State, after: State, edit tx: Tx) {
     // A new table won't compile until it's listed here.
-    State { designs, roles, playtests, games, log, rulings, decisions, stored_bytes } = after
+    State {
+      designs,
+      roles,
+      playtests,
+      games,
+      log,
+      rulings,
+      decisions,
+      stored_bytes,
+      chain_bytes: _,
+    } = after
 
     only_own = designs.all_changes(before.designs, ((owner, _), _, _) => owner == tx.user_id)
       and designs.all_new_values(before.designs, row => row.owner, id => id == tx.user_id)

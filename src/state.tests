@@ -170,3 +170,14 @@ test "wherever a game is stopped, that only adds its closing line to the total" 
     playing.give(edit played, random_games.any_answer(edit rng, playing.offered(played)))
   }
 }
+
+test "a chain that was saved before chains were counted gives back no room when it ends" {
+  var state = State {}, spending = playing.deal(["Spend", "Blank"])
+  playing.say(edit spending, ["Spend"])
+  add_playtest(edit state, "0")
+  state.games.put("0", Private("0", spending.game()))
+  expect not spending.board.chain.is_over()
+
+  spending.stop()
+  expect bytes_added(edit state, it => it.games.put("0", Private("0", spending.game()))) == 0
+}
