@@ -81,6 +81,29 @@ const response_cards: List<Str> = [
   `{"name":"Spy","triggers":[{"when":{"event":"play","who":"opponent"},"effect":{"do":"gain","counter":"mana"}}]}`,
 ]
 
+// A duel of triggers and replacements, in which each player has 5 life and no mana, and 15 plays
+// from a hand of 14. The parameter is the design's `trigger_order`.
+pub fn chain_duel(trigger_order: Str? = none) -> Text {
+  `{"name":"Chains","starting_hand":14,"phases":[{"name":"main","plays":15}],`
+    + `"counters":[{"name":"life","start":5,"ends_at":0},{"name":"mana"}],"rules":`
+    + json.object().put("trigger_order", trigger_order).finish()
+    + `,"cards":[{"name":"Feast","effects":[`
+    + List.filled(8, `{"do":"gain","counter":"mana"}`).join(",")
+    + "]},"
+    + chain_cards.join(",")
+    + "]}"
+}
+
+const chain_cards: List<Str> = [
+  `{"name":"Go","effects":[{"do":"gain","counter":"mana"}]}`,
+  `{"name":"Echo","triggers":[{"when":{"event":"gain"},"effect":{"do":"gain","counter":"mana"}}]}`,
+  `{"name":"Boost","replacements":[{"when":{"event":"gain"},"instead":{"do":"gain","counter":"mana","amount":2}}]}`,
+  `{"name":"Plus","copies":12,"replacements":[{"when":{"event":"gain"},"instead":{"do":"gain","counter":"mana","of_event":{"plus":1}}}]}`,
+  `{"name":"Heal","triggers":[{"when":{"event":"lose"},"effect":{"do":"gain","counter":"life"}}]}`,
+  `{"name":"Tap","triggers":[{"when":{"event":"lose"},"effect":{"do":"gain","counter":"mana"}}]}`,
+  `{"name":"Spark","effects":[{"do":"lose","counter":"life","who":"chosen_opponent"}]}`,
+]
+
 // A design that uses every field, every kind of effect and every event.
 pub fn full_design(name: Str) -> Text {
   effects = `[{"do":"gain","counter":"life","amount":2,"who":"you"},`

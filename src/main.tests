@@ -671,6 +671,71 @@ test "a loop or a conflict is taken up again after a restart" with scenarios {
   })
 }
 
+// Starts a game of `cards.chain_duel`, in which Ann plays her cards. If Bo has any, she then passes
+// and he plays his. Returns the playtest's path.
+fn play_out(class: Class, ann_cards: Str, bo_cards: Str = "") -> Text {
+  decks = [ann_cards, bo_cards].map(named => named + " Go".repeat(14 - named.words().count()))
+  path = class.start(decks[0], decks[1])
+  for card in ann_cards.words() { _ = choose(class.ann, path, card) }
+  if bo_cards != "" { _ = choose(class.ann, path, "Pass") }
+  for card in bo_cards.words() { _ = choose(class.bo, path, card) }
+  path
+}
+
+// The pending effects' numbers, as in "#4 #2 #3".
+fn pending_in(seen: Reply) -> Text {
+  texts = List.filled_by(seen.int_at("pending.size"), at => seen.text_at("pending.{at}"))
+  texts.map(text => text.words().get(1) else panic("{text} has no number")).join(" ")
+}
+
+fn expect_pause(seen: Reply, pending: Str, mana: Int, question: Str) {
+  expect pending_in(seen) == pending and seen.int_at("players.0.counters.mana") == mana
+  expect seen.text_at("prompt.text") == "This chain has had {question}. What happens?"
+}
+
+test "a short chain needs no ruling, though each effect is replaced many times" with scenarios {
+  with_server(() => {
+    class = enroll_for(cards.chain_duel())
+    path = play_out(class, "Plus ".repeat(12) + "Feast")
+    seen = class.ann.get(path)
+    expect seen.int_at("players.0.counters.mana") == 104 and pending_in(seen) == ""
+    expect prompt_in(seen) == "14, play: Pass, Play Go"
+    expect class.ivy.get("{path}/trace").int_at("items.size") == 0
+  })
+}
+
+test "a replaced effect counts once toward a chain's pauses and its limit" with scenarios {
+  with_server(() => {
+    class = enroll_for(cards.chain_duel())
+    path = play_out(class, "Echo Boost Go")
+    expect_pause(class.dee.get(path), "#100", 198, "100 effects, and may never end")
+    expect_pause(choose(class.dee, path, "Go on"), "#200", 398, "200 effects, and may never end")
+    for _ in 0..8 { _ = choose(class.dee, path, "Go on") }
+    expect_pause(class.dee.get(path), "#1000", 1_998, "1000 effects, and is too long to go on")
+    expect class.ivy.get("{path}/trace").text_at("items.9.issue") == "chain_limit"
+  })
+}
+
+test "a chain pauses at each 1,000 replacements, even across a restart" with scenarios {
+  with_server(() => {
+    class = enroll_for(cards.chain_duel())
+    path = play_out(class, "Plus ".repeat(12) + "Echo Go")
+    first = class.dee.get(path)
+    expect_pause(first, "#84", 1_079, "84 effects and 1000 replacements, and may never end")
+    _ = choose(class.dee, path, "Go on")
+
+    kill()
+    start([])
+    second = class.dee.get(path)
+    expect_pause(second, "#167", 2_158, "167 effects and 2000 replacements, and may never end")
+    traced = class.ivy.get("{path}/trace")
+    for at, seen in [first, second] {
+      expect traced.text_at("items.{at}.issue") == "long_chain"
+      expect traced.text_at("items.{at}.question") == seen.text_at("prompt.text")
+    }
+  })
+}
+
 test "a playtest whose log has 50,000 entries can only be stopped" with scenarios {
   set_time_limit(2m)
   with_server(() => {
