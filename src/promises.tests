@@ -180,6 +180,50 @@ test "the log says truly why an effect was canceled or a game ended, in 200 fixe
   }
 }
 
+// Whatever a question says that its chain has had, the log has to show, and it has to be enough to
+// pause for. Returns how many of the questions gave a number of replacements.
+fn expect_true_counts(take duel: Referee, edit rng: Rng) -> Int {
+  var with_replacements = 0
+  for _ in 0..max_answers {
+    :asking(question) = duel.board.stage else break
+    if question is :designer(:long_chain | :chain_limit) {
+      lines = duel.log.filter(it => it.effect is some(at) and at >= duel.board.chain.first_number)
+      effects = lines.count(it => it.kind is :added | :triggered)
+      replacements = lines.count(it => it.kind is :replaced)
+      text = wording.question(duel.setup, duel.board, question)
+      expect text.contains("has had {effects} effect")
+      if text.contains("replacements") {
+        expect text.contains(" {replacements} replacements") and replacements >= 1_000
+        with_replacements += 1
+      } else {
+        expect effects >= if question is :designer(:long_chain) { 100 } else { 1_000 }
+      }
+    }
+
+    give(edit duel, random_games.any_answer(edit rng, offered(duel)))
+  }
+
+  with_replacements
+}
+
+test "a ruling on a long chain gives its true length" (seed: u32) {
+  var rng = random.new(seed)
+  duel = random_games.start(edit rng)
+  _ = expect_true_counts(duel, edit rng)
+}
+
+test "a ruling on a loop with many replacements gives the true count of both" {
+  set_time_limit(120s)
+  var with_replacements = 0
+  for seed in 0..6 {
+    var rng = random.new(seed)
+    (setup, decks) = random_games.deal_loops(edit rng)
+    with_replacements += expect_true_counts(referee.start(setup, decks), edit rng)
+  }
+
+  expect with_replacements > 0
+}
+
 // The same game, but with other cards in every deck and hand, apart from one that's being shown.
 fn with_other_cards(duel: Referee, choice: Choice, edit rng: Rng) -> Referee {
   sizes = duel.piles.sizes()

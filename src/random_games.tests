@@ -40,6 +40,34 @@ pub fn deal(edit rng: Rng) -> (Setup, List<List<CardId>>) {
   (setup, decks)
 }
 
+// The same for a game of loops that never repeat, in which each effect may be replaced up to 28
+// times. Only the first player has those cards, so their replacements never conflict.
+pub fn deal_loops(edit rng: Rng) -> (Setup, List<List<CardId>>) {
+  (when, gain) = (Pattern { event: :gain }, Effect { do: :gain, counter: "gold" })
+  replacements = List.filled_by(pick(edit rng, [2, 3, 4]), priority => Replacement {
+    when,
+    instead: gain,
+    priority,
+  })
+
+  rules = Design {
+    name: "Loops",
+    phases: [Phase { name: "day", plays: 3 }],
+    counters: [Counter { name: "gold" }],
+    cards: [
+      Card { name: "Swap", copies: 7, replacements },
+      Card { name: "Loop", triggers: [Trigger { when, effect: gain }] },
+      Card { name: "Coin", copies: 6, effects: [gain, gain] },
+      Card { name: "Blank", copies: 0 },
+    ],
+    starting_hand: deck_size,
+  }
+
+  rules.check()
+  setup = Setup { design: rules, players: copy playing.names[..2] }
+  (setup, [rules.deck(), List.filled(deck_size, CardId(3))])
+}
+
 pub fn start(edit rng: Rng) -> Referee {
   (setup, decks) = deal(edit rng)
   referee.start(setup, decks)

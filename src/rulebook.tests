@@ -3,13 +3,14 @@
 // with the same options, at the same table, and after the same things have happened.
 //
 // It shares the real referee's data types, and mustn't call any of its rules.
+import error
 import random { Rng }
 import ./action { Action, InPlay, Pending, Seat, Target }
 import ./choices { Choice }
 import ./design {
   CardId, Counter, Design, Effect, Happening, Name, Pattern, Replacement, Who, Whose,
 }
-import ./game { Ask, EntryKind, Player, Question, Role }
+import ./game { Ask, EntryKind, Player, Question, Role, Setup }
 import ./issues { Issue, Remedy }
 import ./playing
 import ./prices { Price }
@@ -38,7 +39,7 @@ type Rulebook {
   triggered: List<Size> = [],  // These have yet to be ordered.
   may_respond: Bool = false,
   replaced: Int = 0,
-  pause_at: Int = 100,
+  went_on_at: (Int, Int) = (0, 0),  // How many effects and replacements there had been by then.
   states: List<State> = [],
   history: List<(EntryKind, Int)> = [],
   entries_checked: Size = 0,
@@ -60,9 +61,12 @@ data Happened { what: Happening, to: Seat, counter: Name? = none, amount: Int = 
 type Interruption = chain_canceled | game_over | enough_answers
 
 // Returns the reasons for which players were skipped.
-fn play_beside_referee(seed: u32) -> Set<Skip> {
+fn play_beside_referee(
+  seed: u32,
+  deal: fn(edit Rng) -> (Setup, List<List<CardId>>) fails error.Error,
+) -> Set<Skip> {
   var rng = random.new(seed)
-  (setup, decks) = random_games.deal(edit rng)
+  (setup, decks) = deal(edit rng)
   dealt = setup.design.starting_hand
   var book = Rulebook {
     rules: setup.design,
@@ -83,14 +87,24 @@ fn play_beside_referee(seed: u32) -> Set<Skip> {
   book.skips
 }
 
-test "the referee agrees with a plain rulebook" (seed: u32) { _ = play_beside_referee(seed) }
+test "the referee agrees with a plain rulebook" (seed: u32) {
+  _ = play_beside_referee(seed, random_games.deal)
+}
 
 // promises.tests shows how much these seeds' designs cover.
 test "the referee agrees with a plain rulebook in 200 fixed games" {
   set_time_limit(120s)
   var skips = Set<Skip>()
-  for seed in 0..200 { skips.add_all(play_beside_referee(u32(seed))) }
+  for seed in 0..200 {
+    skips.add_all(play_beside_referee(u32(seed), random_games.deal))
+  }
+
   expect skips == Set.of(Skip.all)
+}
+
+test "the referee agrees with a plain rulebook on loops with many replacements" {
+  set_time_limit(120s)
+  for seed in 0..6 { _ = play_beside_referee(u32(seed), random_games.deal_loops) }
 }
 
 fn Rulebook.compare(edit self) {
@@ -325,7 +339,7 @@ fn Rulebook.run_chain(edit self) {
   @effects.clear()
   @states.clear()
   @replaced = 0
-  @pause_at = 100
+  @went_on_at = (0, 0)
   @may_respond = false
 }
 
@@ -369,11 +383,10 @@ fn Rulebook.might_hold(self, seat: Seat, id: CardId) -> Bool {
 }
 
 fn Rulebook.check_length(edit self) {
-  length = @effects.size + @replaced
-  if length >= 1_000 { _ = @rule_on(:chain_limit, [:cancel_chain, :end_game]) }
-  if length < @pause_at { return }
+  if @effects.size >= 1_000 { _ = @rule_on(:chain_limit, [:cancel_chain, :end_game]) }
+  if @effects.size - @went_on_at.0 < 100 and @replaced - @went_on_at.1 < 1_000 { return }
   _ = @rule_on(:long_chain, [:go_on, :cancel_chain, :end_game])
-  @pause_at = length + 100
+  @went_on_at = (@effects.size, @replaced)
 }
 
 fn Rulebook.order_triggered(edit self) {
