@@ -75,6 +75,10 @@
   of 0 triggers nothing and isn't replaced, and `of_event` never gives less than 0.
 - States are compared each time an effect is about to resolve. A state is the counters, every card's
   place and the pending effects in order. After "Resolve this effect anyway", the next repeat pauses too.
+- A replacement that prevents an effect doesn't count toward a chain's 1,000.
+- A playtest that was saved when replacements counted as effects keeps its open ruling, whose question
+  now has the true count, though the trace and the log keep the old one. If its chain had been told to
+  go on, the next pause for effects comes late, by one for each replacement before that ruling.
 - A ruling holds for that one time. To settle an issue for good, revise the design.
 - A loss that would end the game, judged after its replacements, needs no ruling on going below zero.
   It happens in full, unless its counter has its own `below_zero` or the design's is `stop_at_zero`.

@@ -110,8 +110,11 @@ Play pauses for these issues. A design can answer the first five ahead of time, 
 | `cost_triggers` | A payment would set off a trigger, if it counted as a loss or a discard | `trigger_effects`, `trigger_nothing` |
 | `replacement_order` | Replacements of the same priority apply to one effect | |
 | `repeat` | The game is in a state that it was in earlier in the chain | |
-| `long_chain`, `chain_limit` | A chain has grown by 100 effects, or reached 1,000 and can't go on | |
+| `long_chain`, `chain_limit` | A chain has grown by 100 effects or 1,000 replacements, or has 1,000 effects and can't go on | |
 | `huge_amount` | An effect's amount has grown past a billion | |
+
+An effect counts once in a chain, however often it's replaced. A pause for replacements gives both
+counts. After "Go on", play next pauses at 100 more effects or 1,000 more replacements.
 
 A loss that would end the game needs no `below_zero` ruling, and the design's `cancel_effect` doesn't
 apply to it. A counter's own `below_zero` takes the same three answers and outranks the design's. It

@@ -15,13 +15,17 @@ import ./piles { Sizes }
 const pause_every = 100
 const max_length = 1_000
 
+// An effect may be replaced thousands of times, so this keeps an answer from running long.
+const pause_every_replacements = 1_000
+
 pub type Fingerprint = [u8; 32]
 
 // `seen` has each state of the game in which one of this chain's effects was about to resolve.
 pub type Watch {
   pub readonly seen: Set<Fingerprint> = Set(),
-  replacements: Size = 0,
+  pub readonly replacements: Size = 0,
   pause_at: Int = pause_every,
+  pause_at_replacements: Int = pause_every_replacements,
 }
   claim every method {
     every state in old @seen { @seen.has(state) }
@@ -42,15 +46,17 @@ pub fn Watch.sees_again(edit self, state: Fingerprint) -> Bool {
 
 pub fn Watch.count_replacement(edit self) { @replacements += 1 }
 
-// The result of each replacement counts as another effect.
-pub fn Watch.length(self, watched: Chain) -> Int { watched.links.size + @replacements }
+pub fn Watch.has_many_replacements(self) -> Bool { @replacements >= @pause_at_replacements }
 
 pub fn Watch.length_issue(self, watched: Chain) -> Issue? {
-  length = @length(watched)
-  if length >= max_length { :chain_limit } else if length >= @pause_at { :long_chain } else { none }
+  if watched.links.size >= max_length { return :chain_limit }
+  if watched.links.size >= @pause_at or @has_many_replacements() { :long_chain } else { none }
 }
 
-pub fn Watch.allow_more(edit self, watched: Chain) { @pause_at = @length(watched) + pause_every }
+pub fn Watch.allow_more(edit self, watched: Chain) {
+  @pause_at = watched.links.size + pause_every
+  @pause_at_replacements = @replacements + pause_every_replacements
+}
 
 // All that can change within a chain, between one effect and the next.
 //

@@ -35,8 +35,14 @@ pub fn issue(setup: Setup, board: Board, open: Issue) -> Text {
     :empty_deck => "{resolving(setup, board)}, but the deck has too few. What happens?"
     :lost_target => "{resolving(setup, board)}, but that target is gone. What happens?"
     :repeat => "{resolving(setup, board)}, but the game was in this very state earlier in the chain. What happens?"
-    :long_chain => "This chain has had {board.watch.length(board.chain)} effects, and may never end. What happens?"
-    :chain_limit => "This chain has had {board.watch.length(board.chain)} effects, and is too long to go on. What happens?"
+    :long_chain if board.watch.has_many_replacements() => {
+      effects = board.chain.links.size.with_noun("effect", "effects")
+      "This chain has had {effects} and {board.watch.replacements} replacements, and may never end. What happens?"
+    }
+    :long_chain =>
+      "This chain has had {board.chain.links.size} effects, and may never end. What happens?"
+    :chain_limit =>
+      "This chain has had {board.chain.links.size} effects, and is too long to go on. What happens?"
     :huge_amount => "{resolving(setup, board)}, which is too much to keep count of. What happens?"
     :cost_triggers => {
       paid = board.payment()
