@@ -23,8 +23,10 @@ pub fn add_routes(edit router: http.Router<Text>) {
   router.read("GET /playtests/:id", show)
   router.read("GET /playtests/:id/design", show_design)
   router.read("GET /playtests/:id/log", show_log)
-  router.write("POST /playtests/:id/answers", answer)
   router.write("POST /playtests/:id/stop", stop)
+
+  // One answer may apply 1,000 replacements in each phase, and a game can't go on unless it ends.
+  router.with(http.Options { cpu: 5s }, group => group.write("POST /playtests/:id/answers", answer))
 }
 
 // Saves what the referee has done.
