@@ -736,6 +736,41 @@ test "a chain pauses at each 1,000 replacements, even across a restart" with sce
   })
 }
 
+test "while a player orders their effects, pending shows whose go first" with scenarios {
+  (rule, shown, resolved) = each(
+    ("active_player_first", "#4 #2 #3", "#1 #4 #3 #2"),
+    ("active_player_last", "#2 #3 #4", "#1 #3 #2 #4"),
+  )
+
+  with_server(() => {
+    class = enroll_for(cards.chain_duel(rule))
+    path = play_out(class, "Heal Tap", "Heal Spark")
+    asked = class.ann.get(path)
+    expect options(asked)
+      == ["ann's #2 (Heal): ann gains 1 life", "ann's #3 (Tap): ann gains 1 mana"]
+    expect pending_in(asked) == shown
+
+    _ = choose(class.ann, path, "Tap")
+    expect logged(class.ann, path, "resolved").map(line => line.cut(' ').0).join(" ") == resolved
+  })
+}
+
+test "pending follows a ruling on whose effects go first, and then each pick" with scenarios {
+  with_server(() => {
+    class = enroll_for(cards.chain_duel())
+    path = play_out(class, "Heal Tap", "Heal Tap Spark")
+    expect pending_in(class.dee.get(path)) == "#2 #3 #4 #5"
+
+    ruled = choose(class.dee, path, "The active player's first")
+    expect ruled.json_at("waiting_for") == `{"player":"bo","kind":"order"}`
+    expect pending_in(ruled) == "#4 #5 #2 #3"
+
+    picked = choose(class.bo, path, "Tap")
+    expect picked.json_at("waiting_for") == `{"player":"ann","kind":"order"}`
+    expect pending_in(picked) == "#5 #4 #2 #3"
+  })
+}
+
 test "a playtest whose log has 50,000 entries can only be stopped" with scenarios {
   set_time_limit(2m)
   with_server(() => {
