@@ -5,6 +5,7 @@ import ./choices { Choice }
 import ./design { Design }
 import ./game { EntryKind, Question, Role, Setup }
 import ./referee { Referee }
+import ./view
 import ./wording
 
 pub const names: List<Text> = ["ann", "bo", "cy", "di", "ed", "flo"]
@@ -70,6 +71,13 @@ pub fn say(edit duel: Referee, answers: [Str]) {
 
 pub fn logged(duel: Referee, kind: EntryKind) -> List<Text> {
   duel.log.filter(entry => entry.kind == kind).map(entry => entry.text)
+}
+
+// The numbers of the effects that the table shows as pending, as in "ann's #3 (Spark): …".
+pub fn pending(duel: Referee) -> List<Int> {
+  view.of(duel.setup, duel.game(), Role {}).pending.map(text => {
+    text.cut('#').1?.cut(' ').0.to_int() else panic("{text} has no number")
+  })
 }
 
 pub fn life(duel: Referee) -> List<Int> { duel.board.players.map(player => player.counters[0]) }

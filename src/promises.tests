@@ -180,6 +180,22 @@ test "the log says truly why an effect was canceled or a game ended, in 200 fixe
   }
 }
 
+// The first option of a prompt to order is the player's effect with the lowest number.
+test "effects that nobody moves up resolve in the order that pending showed, in 200 fixed games" {
+  set_time_limit(120s)
+  for seed in 0..200 {
+    _ = play(u32(seed), (before, _, _) => {
+      if before.board.stage is not :asking(:player(_, :order)) { return }
+      var duel = copy before
+      for _ in 0..10 { give(edit duel, offered(duel).first() else break) }
+
+      shown = playing.pending(before)
+      resolved = duel.log.filter(entry => entry.kind is :resolved).filter_map(entry => entry.effect)
+      expect resolved.filter(it => shown.has(it)) == shown.filter(it => resolved.has(it))
+    })
+  }
+}
+
 // Whatever a question says that its chain has had, the log has to show, and it has to be enough to
 // pause for. Returns how many of the questions gave a number of replacements.
 fn expect_true_counts(take duel: Referee, edit rng: Rng) -> Int {

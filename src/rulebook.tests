@@ -35,8 +35,9 @@ type Rulebook {
   phase: Name = "none",
   effects: List<Pending> = [],
   earlier_effects: Int = 0,
-  stack: List<Size> = [],      // The first resolves next.
+  stack: List<Size> = [],  // The first resolves next.
   triggered: List<Size> = [],  // These have yet to be ordered.
+  placed: Size = 0,  // While those are ordered, how many that came with them are on the stack.
   may_respond: Bool = false,
   replaced: Int = 0,
   went_on_at: (Int, Int) = (0, 0),  // How many effects and replacements there had been by then.
@@ -114,7 +115,8 @@ fn Rulebook.compare(edit self) {
   expect entries.map(entry => (entry.kind, entry.effect else 0)) == @history
   expect board.players == @players and board.in_play == @in_play
   expect board.active() == @active and @real.setup.phase(board).name == @phase
-  expect board.chain.pending() == @triggered + @stack
+  expect playing.pending(@real)
+    == (@stack[..@placed] + @triggered + @stack[@placed..]).map(id => @earlier_effects + id + 1)
   expect board.chain.links.map(link => link.effect) == @effects
   for seat, hand in @hands {
     expect @real.piles.hand(seat) == hand and @real.piles.sizes()[seat].deck == @decks[seat].size
@@ -397,7 +399,7 @@ fn Rulebook.order_triggered(edit self) {
     if @rule_on(:trigger_order, ways, @rules.rules.trigger_order) == ways[1] { seats.reverse() }
   }
 
-  var placed = 0
+  @triggered = seats.flat_map(seat => @triggered.filter(id => @effects[id].controller == seat))
   for seat in seats {
     loop {
       own = @triggered.filter(id => @effects[id].controller == seat)
@@ -408,10 +410,12 @@ fn Rulebook.order_triggered(edit self) {
       }
 
       @triggered.retain(id => id != next)
-      @stack.insert(placed, next)
-      placed += 1
+      @stack.insert(@placed, next)
+      @placed += 1
     }
   }
+
+  @placed = 0
 }
 
 fn Rulebook.choose_target(edit self, id: Size) {
