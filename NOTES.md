@@ -30,6 +30,7 @@
 15. With skips, a game reaches the same table, log and rulings as it would if those players had been
     asked and had passed.
 16. A playtest can always be stopped.
+17. What a ruling and `pending` say about a chain is true.
 
 ## Other rules
 - A chain begins with a played card or a phase, and ends when no effect is pending. Newer effects

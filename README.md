@@ -62,6 +62,11 @@ and `message`, and `field` if one is at fault. Each player gets a shuffled copy 
 unless you stack their `deck` from the top down to set up a situation. Each of the table's `players`
 has `is_stacked`, which says if you did. A playtest that began before that was recorded leaves it out.
 
+The table's `pending` lists effects in the order that they'll resolve, as far as that's settled. While
+a player is asked to order effects, it begins with the new ones that already have their place. The other
+new ones follow, player by player as `trigger_order` gave, and by number for each player. Older effects
+come last. At any other prompt, new effects that are yet to be ordered come first, by number.
+
 A write that's sent again with its `Idempotency-Key` counts once. For a day, a repeat of a new design, a
 revision or a new playtest gets the first reply. An answer or a stop counts once with or without a key,
 so theirs are ignored: a repeat gets 409, `stale_prompt` or `game_over`, and you then read the playtest.

@@ -106,7 +106,11 @@ pub fn Chain.stack(self) -> List<Size> {
   ordered.map(((_, at)) => at)
 }
 
-pub fn Chain.pending(self) -> List<Size> { @unordered() + @stack() }
+// Whether this effect has been stacked since the last one was added, and so goes before any that
+// are still unordered.
+pub fn Chain.is_newly_stacked(self, at: Size) -> Bool {
+  @links[at].status is :stacked(rank) and rank.batch == @links.size
+}
 
 // Returns the new effect's position.
 pub fn Chain.add(edit self, take effect: Pending) -> Size {

@@ -108,6 +108,15 @@ pub fn Board.unordered_of(self, seat: Seat) -> List<Size> {
   @chain.unordered().filter(at => @chain.links[at].effect.controller == seat)
 }
 
+// The pending effects in the order that they'll resolve, as far as that has been settled.
+pub fn Board.pending(self) -> List<Size> {
+  stack = @chain.stack()
+  placed = stack.count(at => @chain.is_newly_stacked(at))
+  by_player = @ordering.flat_map(seat => @unordered_of(seat))
+  unordered = if @ordering.is_empty() { @chain.unordered() } else { by_player }
+  stack[..placed] + unordered + stack[placed..]
+}
+
 pub fn Board.has_target(self, target: Target) -> Bool {
   match target {
     :unchosen(_) => false

@@ -40,7 +40,7 @@ fn effects_in(duel: Referee, kinds: [EntryKind]) -> List<Int> {
 test "every effect is resolved or canceled exactly once" (seed: u32) {
   var duel = play(seed, (_, _, after) => {
     if after.board.stage is :over(_) | :asking(:player(_, :play)) {
-      expect after.board.chain.pending().is_empty()
+      expect after.board.pending().is_empty()
     }
   })
 

@@ -32,7 +32,7 @@ fn ruling_on(issue: Issue, setup: Setup, board: Board, log_entry: Int, now: Mome
     question: wording.issue(setup, board, issue),
     options: offered.first_items(wording.max_listed)
       .map(choice => wording.choice(setup, board, choice)),
-    pending: board.chain.pending()
+    pending: board.pending()
       .first_items(wording.max_listed)
       .map(at => wording.effect(setup, board, at)),
     log_entry,

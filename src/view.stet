@@ -12,7 +12,7 @@ pub data View is Json {
   active_player: Text,
   phase: Text,
   players: List<PlayerView>,
-  pending: List<Text>,  // The first resolves next.
+  pending: List<Text>,  // The first resolves next, once their order is settled.
   hand: List<Text>,
   waiting_for: Waiting?,
   prompt: Prompt?,
@@ -46,7 +46,7 @@ fn build(setup: Setup, board: Board, sizes: [Sizes], role: Role, hand: [CardId])
     active_player: setup.players[board.active()],
     phase: setup.phase(board).name,
     players: List.filled_by(sizes.size, seat => player(setup, board, seat, sizes[seat])),
-    pending: board.chain.pending().map(at => wording.effect(setup, board, at)),
+    pending: board.pending().map(at => wording.effect(setup, board, at)),
     hand: card_names(setup, hand),
     waiting_for: question.map(open => waiting(setup, open)),
     prompt: if question is some(open) and open.is_for(role) {
