@@ -7,6 +7,7 @@ import server/scenarios { Reply, TestClient, anonymous, kill, start }
 import server/two_worlds
 import ./cards
 import ./client { Class, answer, choose, enroll, enroll_for, log_in, logged, options, sign_up }
+import ./issues { Remedy }
 
 fn with_server(scene: fn()) { scenarios.run(main, scene) }
 
@@ -323,6 +324,28 @@ test "any other rule for a counter is refused, with the field at fault" with sce
         expect reply.status() == 400 and reply.text_at("field") == "counters[1].below_zero"
       }
     }
+  })
+}
+
+// Expects a 400 for this field, whose message names these answers and no others.
+fn expect_advice(reply: Reply, field: Str, answers: Str) {
+  expect reply.status() == 400 and reply.text_at("field") == field
+  named = Remedy.all.map(it => it.name).filter(name => reply.text_at("message").contains(name))
+  expect named.sorted() == answers.words().list().sorted()
+}
+
+const answers_to_below_zero = "stop_at_zero go_below_zero cancel_effect"
+
+test "a mistyped rule is told the answers that would work" with scenarios {
+  with_server(() => {
+    dee = sign_up("dee")
+    for word in ["yes", "go_on"] {
+      reply = dee.post("/designs", mana_duel_with_rule(word))
+      expect_advice(reply, "rules.cost_triggers", "trigger_effects trigger_nothing")
+    }
+
+    reply = dee.post("/designs", cards.skirmish(life: "stop"))
+    expect_advice(reply, "counters[0].below_zero", answers_to_below_zero)
   })
 }
 
