@@ -349,6 +349,54 @@ test "a mistyped rule is told the answers that would work" with scenarios {
   })
 }
 
+// Each place where a design can answer an issue, with README.md's answers to it.
+const places_for_answers: List<(Str, Str)> = [
+  ("rules.trigger_order", "active_player_first active_player_last"),
+  ("rules.below_zero", answers_to_below_zero),
+  ("rules.empty_deck", "draw_what_is_left cancel_effect end_game"),
+  ("rules.lost_target", "cancel_effect choose_again"),
+  ("rules.cost_triggers", "trigger_effects trigger_nothing"),
+  ("counters[0].below_zero", answers_to_below_zero),
+  ("counters[1].below_zero", answers_to_below_zero),
+]
+
+fn design_with(field: Str, word: Str) -> Text {
+  match field.cut('.') {
+    ("rules", some(issue)) => with_rules(json.object().put(issue, word).finish())
+    ("counters[0]", _) => cards.skirmish(life: word)
+    _ => cards.skirmish(gold: word)
+  }
+}
+
+fn with_rules(rules: Str) -> Text { duel.replace(`"phases"`, `"rules":` + rules + `,"phases"`) }
+
+test "any word for any rule is either accepted, or told just the words that are" with scenarios {
+  (field, answers) = each(places_for_answers)
+  with_server(() => {
+    dee = sign_up("dee")
+    path = "/designs/" + dee.post("/designs", duel).text_at("id")
+    for word in Remedy.all.map(it => it.name) + ["", "yes", "Cancel_effect", "end_game "] {
+      design = design_with(field, word)
+      (saved, revised) = (dee.post("/designs", design), dee.put(path, design))
+      if answers.words().has(word) {
+        expect saved.status() == 201 and revised.status() == 200
+      } else {
+        for reply in [saved, revised] { expect_advice(reply, field, answers) }
+      }
+    }
+  })
+}
+
+test "a rule that's given twice, or that a design can't have, is told so" with scenarios {
+  with_server(() => {
+    dee = sign_up("dee")
+    twice = with_rules(`{"empty_deck":"end_game","empty_deck":"end_game"}`)
+    expect dee.post("/designs", twice).text_at("message") == "rules.empty_deck: appears twice"
+    expect dee.post("/designs", design_with("rules.repeat", "end_game")).text_at("message")
+      == "rules.repeat: isn't a known field"
+  })
+}
+
 const denys = "Deny Deny Deny Deny"
 
 test "a card is paid for before anyone responds, and isn't offered without its price"
