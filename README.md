@@ -104,7 +104,7 @@ copies are all in play or discarded. A skip counts as a pass, and uses no prompt
 asked, even if Pass is their only option, since skipping them would show what they hold.
 
 Play pauses for these issues. A design can answer the first five ahead of time, as in
-`"rules": {"empty_deck": "end_game"}`.
+`"rules": {"empty_deck": "end_game"}`. Any other word gets 400, with a list of that issue's answers.
 
 | Issue | When | Answers in `rules` |
 |-|-|-|

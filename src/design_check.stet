@@ -101,7 +101,30 @@ fn Design.check_counter(self, counter: Name?, path: Str) {
 
 fn check_answer(issue: Issue, answer: Remedy?, path: Str) {
   remedy = answer else return
-  demand(issue.remedies().has(remedy), path, "this doesn't answer that issue")
+  if not issue.remedies().has(remedy) { fail wrong_answer(issue, path) }
+}
+
+// When a design is read, an unknown word in a rule is told the answers to every issue. This narrows
+// them to its own, and leaves any other failure as it is.
+pub fn with_own_answers(take unread: error.Error) -> error.Error {
+  if not unread.public_message().contains(Remedy.all[0].name) { return unread }
+  path = Text(error.field_of(unread))
+  issue = Issue.from_name(path.cut_last('.').1 else "") else return unread
+  wrong_answer(issue, path)
+}
+
+fn wrong_answer(issue: Issue, path: Str) -> error.Error {
+  answers = issue.remedies()
+  var reason: Sentence = "must be {answers[0]}"
+  for at in 1..answers.size {
+    reason = if at + 1 < answers.size {
+      "{reason}, {answers[at]}"
+    } else {
+      "{reason} or {answers[at]}"
+    }
+  }
+
+  error.with_field(error.bad_request(reason), path)
 }
 
 fn check_unique(path: Str, names: [Name]) {

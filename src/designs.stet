@@ -1,16 +1,15 @@
 // The routes by which a designer enters and revises their games.
 import error
 import json { Json }
-import server/http { Created, Reply, Request, Response, SignedIn }
+import server/http { Created, Later, Reply, Request, Response, SignedIn }
 import server/private_rows { Private }
 import server/verbs { Verbs }
 import ./access
 import ./allowance
-import ./design { Design }
+import ./design { Design, with_own_answers }
 import ./paging { Listing, Wanted }
 import ./state { database, State }
 
-// allow(mass-assignment): every field of a design is its designer's to set.
 pub fn add_routes(edit router: http.Router<Text>) {
   router.read("GET /designs", list)
   router.read("GET /designs/:id", show)
@@ -38,8 +37,15 @@ fn show(caller: SignedIn<Text>, request: Request, id: Str) -> Design {
   database.read(request, state => find(state, caller, id))
 }
 
-fn create(caller: SignedIn<Text>, request: Request, design: Design) -> Response {
+// allow(mass-assignment): every field of a design is its designer's to set.
+fn checked(sent: Later<Design>) -> Design {
+  design = sent.read() catch e { fail with_own_answers(e) }
   design.check()
+  design
+}
+
+fn create(caller: SignedIn<Text>, request: Request, sent: Later<Design>) -> Response {
+  design = checked(sent)
   database.write(request, caller, (state, tx) => {
     id = tx.new_id()
     state.designs.insert((tx.user_id, id), Private(tx.user_id, design))
@@ -47,8 +53,8 @@ fn create(caller: SignedIn<Text>, request: Request, design: Design) -> Response 
   })
 }
 
-fn revise(caller: SignedIn<Text>, request: Request, id: Str, design: Design) -> Response {
-  design.check()
+fn revise(caller: SignedIn<Text>, request: Request, id: Str, sent: Later<Design>) -> Response {
+  design = checked(sent)
   has_key = request.header("idempotency-key") is not none
   database.write(request, caller, (state, tx) => {
     _ = find(state, caller, id)
