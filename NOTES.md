@@ -1,12 +1,7 @@
 # Notes
 
 ## Open questions
-- Should a player be skipped just because of what's in their hand? "Skip a player who can't respond"
-  asks for that, but who is asked would then tell the table who holds a response, against rules 4
-  and 13. Those rules are kept, so a player is only skipped if everyone can tell that they can't
-  respond. One who could pay for a response that they might hold is still asked, even if Pass is all
-  that they're offered. So where responses are cheap or free, many such prompts remain. To be rid of
-  them, the owner would have to relax those two rules, perhaps as a design's own choice.
+None.
 
 ## What must always hold
 1. Every triggered effect is resolved or canceled exactly once.
@@ -64,6 +59,7 @@
 - In a round of responses, a player is skipped unless they can pay, when their turn in it comes, for
   a response that they might hold. A skip counts as a pass, and uses no prompt number. Each round
   considers everyone afresh, and a response prompt that was saved stays open until it's answered.
+- Nobody is skipped for what's in their hand, since who is asked would then show it (rules 4 and 13).
 - A player with a shuffled deck might hold any card of which the design has more `copies` than they
   have in play and in their discards. One whose deck was stacked, or whose playtest doesn't say, might
   hold any of the design's cards. One with an empty hand holds none.
@@ -72,6 +68,8 @@
   it. An effect that the result triggers is a new one, and may be replaced afresh.
 - Of several replacements, the highest priority applies first. One player's copies of a card don't
   conflict. A replacement sees the amount as written, even if the deck or the hand has fewer cards.
+- Too few cards for a discard needs no ruling, though too few for a draw does. The player discards
+  what they hold.
 - A prevented effect counts as canceled, but only a `cancel` effect makes a `cancel` event. An amount
   of 0 triggers nothing and isn't replaced, and `of_event` never gives less than 0.
 - States are compared each time an effect is about to resolve. A state is the counters, every card's
