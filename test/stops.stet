@@ -124,14 +124,25 @@ fn stop_after_chains(name: Str, fills_up: Bool, restarts: Bool) {
   io.remove_tree("data")
 }
 
+fn fill_playtests(designer: Person) -> Refused {
+  design_id = save(designer, blank) catch refused { return refused }
+  loop {
+    _ = begin(designer, design_id) catch refused { return refused }
+  }
+}
+
 // It takes several designers to fill a server, after which nothing else can be saved.
 fn stop_when_full() {
   var server = start_small(), class = enroll()
-  eve = person("eve")
+  (eve, others) = (person("eve"), List.filled_by(30, at => person("other{at}")))
   design_id = save(class.dee, blank)
   class.open = List.filled_by(100, _ => begin(class.dee, design_id))
-  var others = 0
-  while fill_logs(person("other{others}"), eve).is_for_allowance() { others += 1 }
+  for other in others {
+    if not fill_logs(other, eve).is_for_allowance() { break }
+  }
+
+  // Those answers were large, so they leave room for small writes.
+  if others.all(it => fill_playtests(it).status == 409) { panic("the server isn't full") }
   class.stop_all()
   _ = exec.stop(server, :kill, 0s)
   io.remove_tree("data")
