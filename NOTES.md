@@ -1,7 +1,9 @@
 # Notes
 
 ## Open questions
-None.
+- Should the server limit what all designers store together? Each is held to 100 MB, so three can fill
+  320 MB. Ordinary playtests can still be stopped then, but one with thousands of effects pending can't
+  be loaded, and so stopped, until the server has more memory. That falls short of rule 16.
 
 ## What must always hold
 1. Every triggered effect is resolved or canceled exactly once.

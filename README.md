@@ -238,5 +238,8 @@ A request that broke one of these would save nothing.
   test/flood.stet, with and without keys.
 - That a playtest can be stopped, even with the largest chain, or on a full server (test/stops.stet).
   With both at once it can't: once several accounts have filled the server, a chain of thousands of
-  effects can't be loaded, and so stopped, until it's restarted with a larger `STET_MEMORY`.
+  effects can't be loaded, and so stopped, until it's restarted with a larger `STET_MEMORY`. The server's
+  estimate of memory is only tested too, at 320 MB.
+- That a ruling on a long chain gives the counts that the log shows, and that effects resolve in the
+  order that `pending` showed.
 - That an answer survives a crash, and counts once if it's sent again or by several people at once.

@@ -1,5 +1,7 @@
 # Reviews
 
+The four bugs below have since been fixed.
+
 ## 2027-01-09, of d08f5ae
 I found no bug in the rules of play, in who may see or do what, or in saving. I found two in the limits
 on memory. Both took extreme input and `STET_MEMORY=320M`, the size that test/flood.stet uses.
