@@ -1,10 +1,5 @@
 # Notes
 
-## Open questions
-- Should the server limit what all designers store together? Each is held to 100 MB, so three can fill
-  320 MB. Ordinary playtests can still be stopped then, but one with thousands of effects pending can't
-  be loaded, and so stopped, until the server has more memory. That falls short of rule 16.
-
 ## What must always hold
 1. Every triggered effect is resolved or canceled exactly once.
 2. A replacement never applies to its own result.
@@ -26,7 +21,8 @@
 14. A player who could play a response is never skipped.
 15. With skips, a game reaches the same table, log and rulings as it would if those players had been
     asked and had passed.
-16. A playtest can always be stopped.
+16. A playtest can always be stopped. The one limit is memory: on a full server, a chain of thousands
+    of effects can't be stopped until the server is given more.
 17. What a ruling and `pending` say about a chain is true.
 
 ## Other rules
