@@ -1,21 +1,21 @@
-// What the scripts in this folder share. Each runs in an empty folder, with the built server's path
-// in PROGRAM and its address in URL.
+// Starting and stopping the built server. Each script runs in an empty folder, with the server's
+// path in PROGRAM.
 import exec
-import json { Json }
+import io
 import settings
-import web
 
-pub data Made is Json { id: Text }
-pub data Seat is Json { name: Text, deck: List<Text> }
-pub data View is Json { prompt: Prompt?, pending: List<Text> }
-pub data Prompt { number: Int, text: Text, options: List<Option> }
-pub data Option { text: Text }
-data Answer is Json { prompt: Int, choice: Int }
-data Login is Json { name: Text, password: Text }
-data Joined is Json { token: Text }
+pub type Server { process: exec.Child, variables: List<exec.EnvVar> }
 
-// Starts the server with these settings, and waits until it says that it's ready.
-pub fn start(take variables: List<exec.EnvVar> = []) -> exec.Child {
+pub fn start() -> Server { Server { process: launch([]), variables: [] } }
+
+// A server with so little memory that three designers can fill it.
+pub fn start_small() -> Server {
+  variables: List<exec.EnvVar> = [exec.EnvVar { name: "STET_MEMORY", value: "320M" }]
+  Server { process: launch(variables), variables }
+}
+
+// Waits until the server says that it's ready.
+fn launch(take variables: List<exec.EnvVar>) -> exec.Child {
   program = settings.program("PROGRAM") else panic("PROGRAM isn't set")
   options = exec.Start {
     output: :pipe,
@@ -24,27 +24,22 @@ pub fn start(take variables: List<exec.EnvVar> = []) -> exec.Child {
     overrides: exec.any_environment(),
   }
 
-  :started(server) = exec.start(program, options) else panic("the server didn't start")
-  if Exec.stream(server, :output)?.next() is none { panic("the server didn't start") }
-  server
+  :started(process) = exec.start(program, options) else panic("the server didn't start")
+  if Exec.stream(process, :output)?.next() is none { panic("the server didn't start") }
+  process
 }
 
-pub fn join(name: Str) -> web.Client {
-  url = settings.url("URL") else panic("URL isn't set")
-  var api = web.Client { site: web.site(url) }
-  login = Login { name, password: "a long password" }
-  api.auth = web.bearer_from_secret(api.post_json<Joined>("/join", json.encode(login)).token, url)
-  api
+pub fn Server.kill_and_restart(edit self) {
+  _ = exec.stop(@process, :kill, 0s)
+  @process = launch(@variables)
 }
 
-// Answers the open prompt with the first option that starts with `words`.
-pub fn choose(client: web.Client, id: Str, words: Str) {
-  prompt =
-    client.get_json<View>("/playtests/{id}").prompt else panic("there's no prompt for {words}")
-  choice = prompt.options.find_where(option => option.text.starts_with(words))
-    else panic("{prompt.text} doesn't offer {words}")
-  _ = client.post_json<View>("/playtests/{id}/answers", json.encode(Answer {
-    prompt: prompt.number,
-    choice,
-  }))
+pub fn Server.shut_down(take self) {
+  if exec.stop(@process, :term, 10s) is not :exited(0) { panic("the server didn't stop cleanly") }
+}
+
+// Kills the server and removes its data, so that the next one starts afresh.
+pub fn Server.wipe(take self) {
+  _ = exec.stop(@process, :kill, 0s)
+  io.remove_tree("data")
 }

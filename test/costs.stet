@@ -1,10 +1,9 @@
 // Works out the most prices, and makes the largest payment, that the limits allow on the built
 // server.
-import exec
 import json
-import ./built { Made, Seat, View, choose, join, start }
+import ./built
+import ./people { enroll, max_players }
 
-const players = 6
 const counters = 16
 const engines = 118
 
@@ -48,32 +47,22 @@ fn largest_design() -> Text {
 }
 
 fn main() {
-  var server = start()
-  (dee, clients) = (join("dee"), List.filled_by(players, seat => join("player{seat}")))
-  design = dee.post_json<Made>("/designs", largest_design()).id
-  seats = List.filled_by(players, seat => Seat { name: "player{seat}", deck: card_names() })
-  new = json.object().put("design", design).put("instructor", "dee").put("players", seats).finish()
-  id = dee.post_json<Made>("/playtests", new).id
-  for client in clients {
-    for _ in 0..engines { choose(client, id, "Play Engine") }
-    choose(client, id, "Pass")
-  }
+  var server = built.start()
+  class = enroll()
+  id = class.begin(largest_design(), _ => card_names())
+  class.play_round(id, "Engine", engines)
 
   // The payment is really on the disk while it waits for its ruling.
-  choose(clients[0], id, "Play Ritual (1000000 counter 0, 1000000 counter 1,")
-  choose(clients[0], id, "Discard Blank")
-  _ = exec.stop(server, :kill, 0s)
-  server = start()
+  class.players[0].choose(id, "Play Ritual (1000000 counter 0, 1000000 counter 1,")
+  class.players[0].choose(id, "Discard Blank")
+  server.kill_and_restart()
 
   // Each counter that was paid triggers every engine four times.
-  choose(dee, id, "Paying triggers effects")
-  if dee.get_json<View>("/playtests/{id}").pending.size != counters * players * engines * 4 {
+  class.dee.choose(id, "Paying triggers effects")
+  if class.dee.view(id).pending.size != counters * max_players * engines * 4 {
     panic("effects are lost")
   }
 
-  if not dee.post_json<View>("/playtests/{id}/stop", "\{}").pending.is_empty() {
-    panic("effects are left pending")
-  }
-
-  if exec.stop(server, :term, 10s) is not :exited(0) { panic("the server didn't stop cleanly") }
+  if not class.dee.stop(id).pending.is_empty() { panic("effects are left pending") }
+  server.shut_down()
 }

@@ -1,12 +1,11 @@
 // Plays the largest game that the limits allow on the built server, with real sockets and files.
-import exec
 import json { Json }
-import ./built { Made, Seat, View, choose, join, start }
+import ./built
+import ./people { enroll, max_players }
 
 data Trace is Json { items: List<Traced> }
 data Traced { issue: Text, options: List<Text>, pending: List<Text> }
 
-const players = 6
 const engines = 118
 
 fn card_names() -> List<Text> {
@@ -39,40 +38,30 @@ fn largest_design() -> Text {
     + "]}"
 }
 
+// The first player holds Study and the second Coin, and the other card is left in the deck.
+fn deck(seat: Int) -> List<Text> {
+  var names = card_names()
+  if seat == 1 { names.swap(engines, engines + 1) }
+  names
+}
+
 fn main() {
-  var server = start()
-  (dee, clients) = (join("dee"), List.filled_by(players, seat => join("player{seat}")))
-  design = dee.post_json<Made>("/designs", largest_design()).id
-
-  // The first player holds Study and the second Coin, and the other card is left in the deck.
-  seats = List.filled_by(players, seat => {
-    var deck = card_names()
-    if seat == 1 { deck.swap(engines, engines + 1) }
-    Seat { name: "player{seat}", deck }
-  })
-
-  new = json.object().put("design", design).put("instructor", "dee").put("players", seats).finish()
-  id = dee.post_json<Made>("/playtests", new).id
-  for client in clients {
-    for _ in 0..engines { choose(client, id, "Play Engine") }
-    choose(client, id, "Pass")
-  }
+  var server = built.start()
+  class = enroll()
+  id = class.begin(largest_design(), deck)
+  class.play_round(id, "Engine", engines)
 
   // One draw triggers every engine four times, and the pause is really on the disk.
-  choose(clients[0], id, "Play Study")
-  _ = exec.stop(server, :kill, 0s)
-  server = start()
-  if dee.get_json<View>("/playtests/{id}").pending.size != players * engines * 4 {
-    panic("effects are lost")
-  }
-
-  choose(dee, id, "Cancel every")
-  choose(clients[0], id, "Pass")
+  class.players[0].choose(id, "Play Study")
+  server.kill_and_restart()
+  if class.dee.view(id).pending.size != max_players * engines * 4 { panic("effects are lost") }
+  class.dee.choose(id, "Cancel every")
+  class.players[0].choose(id, "Pass")
 
   // As many replacements conflict over one gain.
-  choose(clients[1], id, "Play Coin")
-  for _ in 0..10 { choose(dee, id, "player5") }
-  traced = dee.get_json<Trace>("/playtests/{id}/trace").items
+  class.players[1].choose(id, "Play Coin")
+  for _ in 0..10 { class.dee.choose(id, "player5") }
+  traced = class.dee.get<Trace>("/playtests/{id}/trace").items
   issues = traced.map(item => item.issue)
   if issues != ["chain_limit"] + List<Text>.filled(11, "replacement_order") {
     panic("the trace is {issues}")
@@ -82,6 +71,6 @@ fn main() {
     panic("a ruling should list its first 20 pending effects and options")
   }
 
-  _ = dee.post_json<View>("/playtests/{id}/stop", "\{}")
-  if exec.stop(server, :term, 10s) is not :exited(0) { panic("the server didn't stop cleanly") }
+  _ = class.dee.stop(id)
+  server.shut_down()
 }

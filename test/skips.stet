@@ -1,13 +1,9 @@
 // Makes one answer skip as many players as the limits allow on the built server, with as many
 // prices as there can be behind each skip.
-import exec
-import json { Json }
-import ./built { Made, Seat, View, choose, join, start }
+import json
+import ./built
+import ./people { enroll, max_players }
 
-data Table is Json { players: List<Player> }
-data Player { counters: Map<Text, Int> }
-
-const players = 6
 const counters = 16
 const phases = 12
 const charms = 118
@@ -56,28 +52,25 @@ fn largest_design() -> Text {
 }
 
 fn main() {
-  var server = start()
-  (dee, clients) = (join("dee"), List.filled_by(players, seat => join("player{seat}")))
-  design = dee.post_json<Made>("/designs", largest_design()).id
-  seats = List.filled_by(players, seat => Seat { name: "player{seat}", deck: card_names() })
-  new = json.object().put("design", design).put("instructor", "dee").put("players", seats).finish()
-  id = dee.post_json<Made>("/playtests", new).id
-  for seat, client in clients {
-    for _ in 0..charms { choose(client, id, "Play Charm") }
-    if seat == players - 1 { choose(client, id, "Play Fuse") }
-    choose(client, id, "Pass")
+  server = built.start()
+  class = enroll()
+  id = class.begin(largest_design(), _ => card_names())
+  for seat, player in class.players {
+    for _ in 0..charms { player.choose(id, "Play Charm") }
+    if seat == max_players - 1 { player.choose(id, "Play Fuse") }
+    player.choose(id, "Pass")
   }
 
   // That last pass ran every phase, and skipped every player in each of its rounds.
-  seen = clients[0].get_json<View>("/playtests/{id}")
-  if seen.prompt?.number != players * (charms + 1) + 2 or not seen.pending.is_empty() {
+  seen = class.players[0].view(id)
+  if seen.prompt?.number != max_players * (charms + 1) + 2 or not seen.pending.is_empty() {
     panic("the first player should be asked for their next play")
   }
 
-  gained = dee.get_json<Table>("/playtests/{id}").players[players - 1].counters.get(counter_name(0))
+  gained = class.dee.view(id).players[max_players - 1].counters.get(counter_name(0))
   if gained != phases * rounds * (rounds + 1) / 2 {
     panic("the Fuse didn't burn down in each phase")
   }
 
-  if exec.stop(server, :term, 10s) is not :exited(0) { panic("the server didn't stop cleanly") }
+  server.shut_down()
 }

@@ -1,15 +1,13 @@
 // One designer leaves as many of the largest chains pending as she can on a small server. She has
 // to be able to stop every one of those playtests, and an ordinary one even if the server is full.
-import exec
-import io
 import json { Json }
-import ./built { Made, Seat, join, start }
-import ./flood { Answer, Person, Refused, begin, blank, fill_logs, repeated, save, send }
+import ./built
+import ./filling { begin_with_eve, blank, fill_logs, repeated, until_refused }
+import ./people { Class, Person, Refused, enroll, join, max_players }
 
-const players = 6
 const counters = 16
 const engines = 119
-const largest_chain = counters * players * engines * 4
+const largest_chain = counters * max_players * engines * 4
 
 data Log is Json { items: List<Line>, next: Text? }
 data Line { kind: Text, effect: Int? }
@@ -34,73 +32,40 @@ fn design(name: Str) -> Text {
     + "]}]}"
 }
 
-// `open` has the playtests that Dee has begun, and the first `chained` have their chain pending.
-type Class { dee: Person, seated: List<Person>, open: List<Text> = [], chained: Size = 0 }
+// A playtest that Dee has begun, and how many effects it has pending.
+data Begun { id: Text, pending: Size = 0 }
 
-fn person(name: Str) -> Person { Person { name, client: join(name), sends_keys: false } }
-
-fn answer(asked: Person, id: Str, edit prompt: Int, choice: Int) {
-  _ = send<json.RawJson>(asked, "/playtests/{id}/answers", json.encode(Answer {
-    prompt,
-    choice,
-    note: "",
-  }))
-
-  prompt += 1
-}
-
-fn Class.add_chain(edit self, name: Str) {
-  deck = List<Text>.filled(engines, name) + ["Ritual"]
-  seats = List.filled_by(players, seat => Seat { name: "player{seat}", deck })
-  new = json.object().put("design", save(@dee, design(name))).put("instructor", "dee")
-  id = send<Made>(@dee, "/playtests", new.put("players", seats).finish()).id
-  @open.push(id)
-
-  var prompt = 1
-  for player in @seated {
-    for _ in 0..engines { answer(player, id, edit prompt, 1) }
-    answer(player, id, edit prompt, 0)
-  }
-
-  answer(@seated[0], id, edit prompt, 1)  // Play Ritual
-  answer(@dee, id, edit prompt, 0)        // Paying triggers effects
-  @chained += 1
-}
-
-// Returns the refusal that ends it.
-fn Class.add_chains(edit self, name: Str) -> Refused {
-  loop {
-    @add_chain(name) catch refused { return refused }
-  }
+// The playtest is added to `begun` even if its chain is refused, since it still has to be stopped.
+fn add_chain(class: Class, name: Str, edit begun: List<Begun>) {
+  id = class.begin(design(name), _ => List<Text>.filled(engines, name) + ["Ritual"])
+  at = begun.size
+  begun.push(Begun { id })
+  class.play_round(id, name, engines)
+  class.players[0].choose(id, "Play Ritual")
+  class.dee.choose(id, "Paying triggers effects")
+  begun[at].pending = largest_chain
 }
 
 // The numbers of the effects that the log says were canceled.
-fn Class.canceled(self, id: Str) -> List<Int> {
+fn canceled(dee: Person, id: Str) -> List<Int> {
   var found = List<Int>(), from = ""
   loop {
-    page = @dee.client.get_json<Log>("/playtests/{id}/log?limit=200&from={from}")
+    page = dee.get<Log>("/playtests/{id}/log?limit=200&from={from}")
     found.append(page.items.filter(line => line.kind == "canceled").filter_map(line => line.effect))
     from = page.next else return found
   }
 }
 
-fn Class.stop_all(self) {
-  for at, id in @open {
-    _ = send<json.RawJson>(@dee, "/playtests/{id}/stop", "\{}") catch refused {
-      panic("stop {at + 1} of {@open.size} got {refused.status} {refused.reply}")
+fn stop_all(dee: Person, begun: [Begun]) {
+  for at, playtest in begun {
+    _ = dee.stop(playtest.id) catch refused {
+      panic("stop {at + 1} of {begun.size} got {refused.status} {refused.reply}")
     }
 
-    pending = if at < @chained { largest_chain } else { 0 }
-    if @canceled(id) != List.filled_by(pending, number => number + 1) {
+    if canceled(dee, playtest.id) != List.filled_by(playtest.pending, number => number + 1) {
       panic("each pending effect should be canceled once")
     }
   }
-}
-
-fn start_small() -> exec.Child { start([exec.EnvVar { name: "STET_MEMORY", value: "320M" }]) }
-
-fn enroll() -> Class {
-  Class { dee: person("dee"), seated: List.filled_by(players, seat => person("player{seat}")) }
 }
 
 fn expect_allowance(refused: Refused) {
@@ -109,43 +74,37 @@ fn expect_allowance(refused: Refused) {
 
 // If she `fills_up`, she spends the rest of her allowance on logs before she stops anything.
 fn stop_after_chains(name: Str, fills_up: Bool, restarts: Bool) {
-  var server = start_small(), class = enroll()
-  refused = class.add_chains(name)
-  if fills_up { expect_allowance(fill_logs(class.dee, person("eve"))) }
-  if restarts {
-    _ = exec.stop(server, :kill, 0s)
-    server = start_small()
-  }
+  var server = built.start_small(), begun = List<Begun>()
+  class = enroll()
+  refused = until_refused(() => add_chain(class, name, edit begun))
+  if fills_up { expect_allowance(fill_logs(class.dee, join("eve"))) }
+  if restarts { server.kill_and_restart() }
 
-  class.stop_all()
+  stop_all(class.dee, begun)
   expect_allowance(refused)
-  if class.chained == 0 { panic("her first chain should be accepted") }
-  _ = exec.stop(server, :kill, 0s)
-  io.remove_tree("data")
+  if begun.all(it => it.pending == 0) { panic("her first chain should be accepted") }
+  server.wipe()
 }
 
 fn fill_playtests(designer: Person) -> Refused {
-  design_id = save(designer, blank) catch refused { return refused }
-  loop {
-    _ = begin(designer, design_id) catch refused { return refused }
-  }
+  design_id = designer.save(blank) catch refused { return refused }
+  until_refused(() => _ = begin_with_eve(designer, design_id))
 }
 
 // It takes several designers to fill a server, after which nothing else can be saved.
 fn stop_when_full() {
-  var server = start_small(), class = enroll()
-  (eve, others) = (person("eve"), List.filled_by(30, at => person("other{at}")))
-  design_id = save(class.dee, blank)
-  class.open = List.filled_by(100, _ => begin(class.dee, design_id))
+  server = built.start_small()
+  (dee, eve, others) = (join("dee"), join("eve"), List.filled_by(30, at => join("other{at}")))
+  design_id = dee.save(blank)
+  begun = List.filled_by(100, _ => Begun { id: begin_with_eve(dee, design_id) })
   for other in others {
     if not fill_logs(other, eve).is_for_allowance() { break }
   }
 
   // Those answers were large, so they leave room for small writes.
   if others.all(it => fill_playtests(it).status == 409) { panic("the server isn't full") }
-  class.stop_all()
-  _ = exec.stop(server, :kill, 0s)
-  io.remove_tree("data")
+  stop_all(dee, begun)
+  server.wipe()
 }
 
 fn main() {
