@@ -1,55 +1,48 @@
 // Works out the most prices, and makes the largest payment, that the limits allow on the built
 // server.
-import json
+import /src/design {
+  Amount, Card, Cost, CostChange, Counter, Design, Effect, Pattern, Phase, Trigger,
+}
 import ./built
+import ./names { card_names }
 import ./people { enroll, max_players }
 
 const counters = 16
 const engines = 118
 
-fn card_names() -> List<Text> {
-  List.filled_by(engines, at => "Engine {at} ".pad_end(60, '.')) + ["Ritual", "Blank"]
+fn cost_in_each_counter(amount: Amount) -> List<Cost> {
+  List.filled_by(counters, at => Cost { counter: "counter {at}", amount })
 }
 
-fn cost_of_each_counter(amount: Int) -> Text {
-  entries = List.filled_by(counters, at => {
-    json.object().put("counter", "counter {at}").put("amount", amount).finish()
-  })
-
-  `"cost":[` + entries.join(",") + "]"
+// It has four triggers on any loss, and four cost changes that add up to nothing.
+fn engine(number: Int) -> Card {
+  gain = Effect { do: :gain, counter: "counter 0" }
+  rise = CostChange { counter: "counter 15", plus: 1_000_000 }
+  fall = CostChange { ..rise, plus: -1_000_000 }
+  Card {
+    name: "Engine {number} ".pad_end(60, '.'),
+    triggers: List.filled(4, Trigger { when: Pattern { event: :lose }, effect: gain }),
+    cost: cost_in_each_counter(0),
+    cost_changes: [rise, fall, rise, fall],
+  }
 }
 
-// Each engine has four triggers on any loss, and four cost changes that add up to nothing. Only
-// Ritual has a price, which is in every counter.
-fn largest_design() -> Text {
-  trigger = `{"when":{"event":"lose"},"effect":{"do":"gain","counter":"counter 0"}}`
-  changes = `{"counter":"counter 15","plus":1000000},{"counter":"counter 15","plus":-1000000}`
-  powers = cost_of_each_counter(0)
-    + `,"triggers":[`
-    + List.filled(4, trigger).join(",")
-    + `],"cost_changes":[`
-    + List.filled(2, changes).join(",")
-    + "]}"
-  cards = card_names()[..engines].map(name => `{"name":"` + name + `",` + powers) + [
-    `{"name":"Ritual","discard_cost":1,` + cost_of_each_counter(1_000_000) + "}",
-    `{"name":"Blank"}`,
-  ]
-
-  each_counter = List.filled_by(counters, at => {
-    json.object().put("name", "counter {at}").put("start", 1_000_000).finish()
-  })
-
-  `{"name":"Dear","starting_hand":120,"phases":[{"name":"main","plays":120}],"counters":[`
-    + each_counter.join(",")
-    + `],"cards":[`
-    + cards.join(",")
-    + "]}"
+// Only Ritual has a price, which is in every counter.
+fn largest_design() -> Design {
+  ritual = Card { name: "Ritual", cost: cost_in_each_counter(1_000_000), discard_cost: 1 }
+  Design {
+    name: "Dear",
+    phases: [Phase { name: "main", plays: 120 }],
+    counters: List.filled_by(counters, at => Counter { name: "counter {at}", start: 1_000_000 }),
+    cards: List.filled_by(engines, engine) + [ritual, Card { name: "Blank" }],
+    starting_hand: 120,
+  }
 }
 
 fn main() {
   var server = built.start()
-  class = enroll()
-  id = class.begin(largest_design(), _ => card_names())
+  (class, design) = (enroll(), largest_design())
+  id = class.begin(design, _ => card_names(design))
   class.play_round(id, "Engine", engines)
 
   // The payment is really on the disk while it waits for its ruling.

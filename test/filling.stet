@@ -1,30 +1,28 @@
 // Ways for a designer to use up her allowance, which flood.stet and stops.stet both need.
+import /src/design { Card, Counter, Design, Effect, Pattern, Phase, Trigger }
 import ./names { long_name }
 import ./people { Person, Refused, Seat, Waiting }
 
-pub const blank = `{"name":"Blank","phases":[{"name":"main","plays":1}]}`
-
-pub fn repeated(item: Str, count: Size) -> Text { "[" + List.filled(count, item).join(",") + "]" }
+pub const blank = Design { name: "Blank", phases: [Phase { name: "main", plays: 1 }] }
 
 // Phases in which nobody plays, each with eight of this effect.
-pub fn busy_phases(effect: Str) -> Text {
-  List
-    .filled_by(11, at => `{"name":"` + long_name(at) + `","effects":` + repeated(effect, 8) + "}")
-    .join(",")
+pub fn busy_phases(effect: Effect) -> List<Phase> {
+  List.filled_by(11, at => Phase { name: long_name(at), effects: List.filled(8, effect) })
 }
 
+pub const long_log_hand = 22
+
 // Once the hand has been played, each pass adds 2,000 lines to the log.
-pub fn long_log() -> Text {
-  gain = `{"do":"gain","counter":"` + long_name(0) + `"}`
-  `{"name":"Log","starting_hand":22,"counters":[{"name":"`
-    + long_name(0)
-    + `"}],"phases":[{"name":"main","plays":22},`
-    + busy_phases(gain)
-    + `],"cards":[{"name":"`
-    + long_name(0)
-    + `","copies":22,"triggers":`
-    + repeated(`{"when":{"event":"phase"},"effect":` + gain + "}", 4)
-    + "}]}"
+pub fn long_log() -> Design {
+  gain = Effect { do: :gain, counter: long_name(0) }
+  triggers = List.filled(4, Trigger { when: Pattern { event: :phase }, effect: gain })
+  Design {
+    name: "Log",
+    phases: [Phase { name: "main", plays: long_log_hand }] + busy_phases(gain),
+    counters: [Counter { name: long_name(0) }],
+    cards: [Card { name: long_name(0), copies: long_log_hand, triggers }],
+    starting_hand: long_log_hand,
+  }
 }
 
 // Returns the id of a new playtest between its designer and Eve.
@@ -58,5 +56,5 @@ pub fn until_refused(send: fn() fails Refused) -> Refused {
 // Fills the logs of new playtests with Eve, and returns the refusal that ends it.
 pub fn fill_logs(designer: Person, eve: Person) -> Refused {
   design_id = designer.save(long_log()) catch refused { return refused }
-  until_refused(() => fill_log(designer, eve, begin_with_eve(designer, design_id), 22))
+  until_refused(() => fill_log(designer, eve, begin_with_eve(designer, design_id), long_log_hand))
 }

@@ -1,10 +1,12 @@
 // One designer saves as much as she can on a small server, in each table that she can make grow,
 // with and without idempotency keys. Everyone else still has to be able to save, and she has to be
 // able to stop her game.
-import json
+import /src/design {
+  Card, Cost, CostChange, Counter, Design, Effect, Pattern, Phase, Replacement, Trigger,
+}
 import ./built
 import ./filling {
-  begin_with_eve, blank, busy_phases, fill_log, fill_logs, long_log, repeated, until_refused,
+  begin_with_eve, blank, busy_phases, fill_log, fill_logs, long_log, long_log_hand, until_refused,
 }
 import ./names { long_name }
 import ./people { Person, Refused, join }
@@ -12,38 +14,46 @@ import ./people { Person, Refused, join }
 type Flood = designs | playtests | logs | rulings | passes
 
 // The decks are empty, so each draw needs a ruling.
-fn many_rulings() -> Text {
-  `{"name":"Rulings","phases":[{"name":"main","plays":1},` + busy_phases(`{"do":"draw"}`) + "]}"
+fn many_rulings() -> Design {
+  Design {
+    name: "Rulings",
+    phases: [Phase { name: "main", plays: 1 }] + busy_phases(Effect { do: :draw }),
+  }
 }
 
 // Every card has all that a card may have.
-fn many_cards() -> Text {
-  (gain, when) = (`{"do":"gain","counter":"a"}`, `{"event":"gain","counter":"a","phase":"a"}`)
-  powers = `","effects":`
-    + repeated(gain, 8)
-    + `,"triggers":`
-    + repeated(`{"when":` + when + `,"effect":` + gain + "}", 4)
-    + `,"replacements":`
-    + repeated(`{"when":` + when + `,"instead":` + gain + "}", 4)
-    + `,"cost":[{"counter":"a"}],"discard_cost":1,"cost_changes":`
-    + repeated(`{"counter":"a","plus":1}`, 4)
-  cards = List.filled_by(120, at => `{"name":"` + "{at}" + powers + "}").join(",")
-  `{"name":"Cards","counters":[{"name":"a"}],"phases":[{"name":"a","plays":1}],"cards":[`
-    + cards
-    + "]}"
+fn many_cards() -> Design {
+  gain = Effect { do: :gain, counter: "a" }
+  when = Pattern { event: :gain, counter: "a", phase: "a" }
+  cards = List.filled_by(120, at => Card {
+    name: "{at}",
+    effects: List.filled(8, gain),
+    triggers: List.filled(4, Trigger { when, effect: gain }),
+    replacements: List.filled(4, Replacement { when, instead: gain }),
+    cost: [Cost { counter: "a" }],
+    discard_cost: 1,
+    cost_changes: List.filled(4, CostChange { counter: "a", plus: 1 }),
+  })
+
+  Design {
+    name: "Cards",
+    phases: [Phase { name: "a", plays: 1 }],
+    counters: [Counter { name: "a" }],
+    cards,
+  }
 }
 
 // A pass adds one line to the log, but its reply has 28 KB.
-fn large_hands() -> Text {
-  cards = List.filled_by(120, at => json.object().put("name", long_name(at)).finish()).join(",")
-  `{"name":"Hands","starting_hand":120,"phases":[{"name":"`
-    + long_name(0)
-    + `","plays":1}],"cards":[`
-    + cards
-    + "]}"
+fn large_hands() -> Design {
+  Design {
+    name: "Hands",
+    phases: [Phase { name: long_name(0), plays: 1 }],
+    cards: List.filled_by(120, at => Card { name: long_name(at) }),
+    starting_hand: 120,
+  }
 }
 
-fn Flood.design(self) -> Text {
+fn Flood.design(self) -> Design {
   match self {
     :designs | :playtests => many_cards()
     :logs => long_log()
@@ -61,7 +71,7 @@ fn Flood.pour(self, dee: Person, eve: Person, design_id: Str) -> Refused {
   match self {
     :designs => until_refused(() => _ = dee.save(@design()))
     :playtests => until_refused(() => _ = begin_with_eve(dee, design_id))
-    :logs => until_refused(() => fill_log(dee, eve, begin_with_eve(dee, design_id), 22))
+    :logs => until_refused(() => fill_log(dee, eve, begin_with_eve(dee, design_id), long_log_hand))
     :rulings => until_refused(() => fill_log(dee, eve, begin_with_eve(dee, design_id), 0))
     :passes => {
       pass_many_times(dee, eve, design_id) catch refused { return refused }

@@ -1,6 +1,8 @@
 // Plays the largest game that the limits allow on the built server, with real sockets and files.
 import json { Json }
+import /src/design { Card, Counter, Design, Effect, Pattern, Phase, Replacement, Trigger }
 import ./built
+import ./names { card_names }
 import ./people { enroll, max_players }
 
 data Trace is Json { items: List<Traced> }
@@ -8,47 +10,44 @@ data Traced { issue: Text, options: List<Text>, pending: List<Text> }
 
 const engines = 118
 
-fn card_names() -> List<Text> {
-  List.filled_by(engines, at => "Engine {at} ".pad_end(60, '.')) + ["Study", "Coin"]
+const gain_life = Effect { do: :gain, counter: "life" }
+const gain_gold = Effect { do: :gain, counter: "gold" }
+
+// It has four triggers on a draw, and four replacements of a gain of gold.
+fn engine(number: Int) -> Card {
+  on_gold = Pattern { event: :gain, counter: "gold" }
+  Card {
+    name: "Engine {number} ".pad_end(60, '.'),
+    triggers: List.filled(4, Trigger { when: Pattern { event: :draw }, effect: gain_life }),
+    replacements: List.filled(4, Replacement { when: on_gold, instead: gain_gold }),
+  }
 }
 
-// Each engine has four triggers on a draw, and four replacements of a gain of gold. Each of the
-// last eleven phases has eight effects, which every engine is checked against.
-fn largest_design() -> Text {
-  trigger = `{"when":{"event":"draw"},"effect":{"do":"gain","counter":"life"}}`
-  replacement =
-    `{"when":{"event":"gain","counter":"gold"},"instead":{"do":"gain","counter":"gold"}}`
-  powers = `"triggers":[`
-    + List.filled(4, trigger).join(",")
-    + `],"replacements":[`
-    + List.filled(4, replacement).join(",")
-    + "]}"
-  cards = card_names()[..engines].map(name => `{"name":"` + name + `",` + powers) + [
-    `{"name":"Study","effects":[{"do":"draw"}]}`,
-    `{"name":"Coin","effects":[{"do":"gain","counter":"gold"}]}`,
-  ]
-
-  effects = List.filled(8, `{"do":"gain","counter":"life"}`).join(",")
-  phases = List.filled_by(11, at => `{"name":"p` + "{at}" + `","effects":[` + effects + "]}")
-  `{"name":"Large","starting_hand":119,"counters":[{"name":"life"},{"name":"gold"}],`
-    + `"phases":[{"name":"main","plays":120},`
-    + phases.join(",")
-    + `],"cards":[`
-    + cards.join(",")
-    + "]}"
+// Each of the last eleven phases has eight effects, which every engine is checked against.
+fn largest_design() -> Design {
+  busy = List.filled_by(11, at => Phase { name: "p{at}", effects: List.filled(8, gain_life) })
+  study = Card { name: "Study", effects: [Effect { do: :draw }] }
+  coin = Card { name: "Coin", effects: [gain_gold] }
+  Design {
+    name: "Large",
+    phases: [Phase { name: "main", plays: 120 }] + busy,
+    counters: [Counter { name: "life" }, Counter { name: "gold" }],
+    cards: List.filled_by(engines, engine) + [study, coin],
+    starting_hand: 119,
+  }
 }
 
 // The first player holds Study and the second Coin, and the other card is left in the deck.
-fn deck(seat: Int) -> List<Text> {
-  var names = card_names()
+fn deck(design: Design, seat: Int) -> List<Text> {
+  var names = card_names(design)
   if seat == 1 { names.swap(engines, engines + 1) }
   names
 }
 
 fn main() {
   var server = built.start()
-  class = enroll()
-  id = class.begin(largest_design(), deck)
+  (class, design) = (enroll(), largest_design())
+  id = class.begin(design, seat => deck(design, seat))
   class.play_round(id, "Engine", engines)
 
   // One draw triggers every engine four times, and the pause is really on the disk.

@@ -3,6 +3,7 @@ import json { Json }
 import settings
 import uuid
 import web
+import /src/design { Design }
 
 // Someone who `sends_keys` has a new idempotency key for each request.
 pub data Person { name: Text, client: web.Client, sends_keys: Bool }
@@ -59,10 +60,12 @@ fn Person.send<T: Json + Owned>(self, method: Str, path: Url, body: Text) -> T {
 }
 
 // Returns the new design's id.
-pub fn Person.save(self, design: Text) -> Text { @send<Made>("POST", "/designs", design).id }
+pub fn Person.save(self, design: Design) -> Text {
+  @send<Made>("POST", "/designs", json.encode(design)).id
+}
 
-pub fn Person.revise(self, design_id: Str, design: Text) {
-  _ = @send<Made>("PUT", "/designs/{design_id}", design)
+pub fn Person.revise(self, design_id: Str, design: Design) {
+  _ = @send<Made>("PUT", "/designs/{design_id}", json.encode(design))
 }
 
 // Returns the id of a new playtest, in which the designer is also the instructor.
@@ -98,7 +101,7 @@ pub fn enroll() -> Class {
 
 // Saves a design, and seats every player with the deck that's given for their seat. Returns the
 // playtest's id.
-pub fn Class.begin(self, design: Text, deck: fn(Int) -> List<Text>) -> Text {
+pub fn Class.begin(self, design: Design, deck: fn(Int) -> List<Text>) -> Text {
   seats = List.filled_by(max_players, seat => Seat { name: @players[seat].name, deck: deck(seat) })
   @dee.begin(@dee.save(design), seats)
 }

@@ -1,5 +1,6 @@
 // Makes one answer apply as many replacements as it can without a pause on the built server, with
 // as many others in play as the limits allow.
+import /src/design { Card, Counter, Design, Effect, Pattern, Phase, Replacement, Scale }
 import ./built
 import ./names { long_name }
 import ./people { enroll, max_players }
@@ -11,29 +12,36 @@ const effects = 8
 // Each has four replacements, so a phase's effects are replaced 992 times.
 const pluses = 31
 
-// Plus adds 1 to a gain four times. Idle is only ruled out by the last letter of its phase.
-fn largest_design() -> Text {
-  counter = `"counter":"` + long_name(0) + `"`
-  instead = `"instead":{"do":"gain","of_event":{"plus":1},` + counter + "}"
-  plus = List.filled_by(4, at => {
-    `{"when":{"event":"gain",` + counter + "}," + instead + `,"priority":` + "{at}" + "}"
-  })
+// It adds 1 to a gain four times.
+fn plus() -> Card {
+  when = Pattern { event: :gain, counter: long_name(0) }
+  instead = Effect { do: :gain, counter: long_name(0), of_event: Scale { plus: 1 } }
+  Card {
+    name: "Plus",
+    replacements: List.filled_by(4, priority => Replacement { when, instead, priority }),
+  }
+}
 
-  when = `"when":{"event":"gain","phase":"` + long_name(phases) + `",` + counter + "}"
-  idle = List.filled(4, "\{" + when + `,"priority":9}`)
-  gains = List.filled(effects, `{"do":"gain",` + counter + "}").join(",")
-  busy = List.filled_by(phases, at => `{"name":"` + long_name(at) + `","effects":[` + gains + "]}")
-  `{"name":"Replaced","starting_hand":120,"counters":[{"name":"`
-    + long_name(0)
-    + `"}],"phases":[{"plays":120,"name":"`
-    + long_name(phases)
-    + `"},`
-    + busy.join(",")
-    + `],"cards":[{"name":"Plus","replacements":[`
-    + plus.join(",")
-    + `]},{"name":"Idle","copies":119,"replacements":[`
-    + idle.join(",")
-    + "]}]}"
+// It's only ruled out by the last letter of its phase.
+fn idle() -> Card {
+  when = Pattern { event: :gain, counter: long_name(0), phase: long_name(phases) }
+  Card {
+    name: "Idle",
+    copies: 119,
+    replacements: List.filled(4, Replacement { when, priority: 9 }),
+  }
+}
+
+fn largest_design() -> Design {
+  gains = List.filled(effects, Effect { do: :gain, counter: long_name(0) })
+  busy = List.filled_by(phases, at => Phase { name: long_name(at), effects: gains })
+  Design {
+    name: "Replaced",
+    phases: [Phase { name: long_name(phases), plays: hand }] + busy,
+    counters: [Counter { name: long_name(0) }],
+    cards: [plus(), idle()],
+    starting_hand: hand,
+  }
 }
 
 // Only the last player has any Plus.

@@ -1,7 +1,10 @@
 // Makes one answer skip as many players as the limits allow on the built server, with as many
 // prices as there can be behind each skip.
-import json
+import /src/design {
+  Card, Cost, CostChange, Counter, Design, Effect, Name, Pattern, Phase, Scale, Trigger,
+}
 import ./built
+import ./names { card_names }
 import ./people { enroll, max_players }
 
 const counters = 16
@@ -11,50 +14,46 @@ const charms = 118
 // A chain pauses once it has 100 effects.
 const rounds = 98
 
-fn counter_name(at: Int) -> Text { "{at}".pad_start(60, '.') }
+fn counter_name(at: Int) -> Name { "{at}".pad_start(60, '.') }
 
-fn card_names() -> List<Text> {
-  List.filled_by(charms, at => "Charm {at}") + ["Fuse", "Blank"]
+// A response that costs 1 of every counter, and has four cost changes that add up to nothing.
+fn charm(number: Int) -> Card {
+  rise = CostChange { counter: counter_name(counters - 1), plus: 1 }
+  fall = CostChange { ..rise, plus: -1 }
+  Card {
+    name: "Charm {number}",
+    is_response: true,
+    cost: List.filled_by(counters, at => Cost { counter: counter_name(at) }),
+    cost_changes: [rise, fall, rise, fall],
+  }
 }
 
-// Each charm is a response that costs 1 of every counter, and has four cost changes that add up to
-// nothing. A player can pay for just one of each. Every phase lights the Fuse, which then triggers
-// itself until it has counted down to 0.
-fn largest_design() -> Text {
-  cost = List.filled_by(counters, at => json.object().put("counter", counter_name(at)).finish())
-  changes = [1, -1, 1, -1].map(plus => {
-    json.object().put("counter", counter_name(counters - 1)).put("plus", plus).finish()
-  })
+// A gain lights it, and it then triggers itself until it has counted down to 0.
+fn fuse() -> Card {
+  one_less = Effect { do: :gain, counter: counter_name(0), of_event: Scale { plus: -1 } }
+  Card { name: "Fuse", triggers: [Trigger { when: Pattern { event: :gain }, effect: one_less }] }
+}
 
-  powers =
-    `"is_response":true,"cost":[` + cost.join(",") + `],"cost_changes":[` + changes.join(",") + "]}"
-  gain = `{"do":"gain","counter":"` + counter_name(0) + `",`
-  fuse = `{"when":{"event":"gain"},"effect":` + gain + `"of_event":{"plus":-1}}}`
-  cards = card_names()[..charms].map(name => `{"name":"` + name + `",` + powers)
-    + [`{"name":"Fuse","triggers":[` + fuse + "]}", `{"name":"Blank"}`]
-
-  each_counter = List.filled_by(counters, at => {
-    json.object().put("name", counter_name(at)).put("start", charms).finish()
-  })
-
-  each_phase = List.filled_by(phases, at => {
-    name_and_plays = json.quote("p{at}") + `,"plays":` + if at == 0 { "120" } else { "0" }
-    `{"name":` + name_and_plays + `,"effects":[` + gain + `"amount":` + "{rounds}" + "}]}"
-  })
-
-  `{"name":"Quiet","starting_hand":120,"phases":[`
-    + each_phase.join(",")
-    + `],"counters":[`
-    + each_counter.join(",")
-    + `],"cards":[`
-    + cards.join(",")
-    + "]}"
+// A player can pay for just one of each charm, and every phase lights the Fuse.
+fn largest_design() -> Design {
+  light = Effect { do: :gain, counter: counter_name(0), amount: rounds }
+  Design {
+    name: "Quiet",
+    phases: List.filled_by(phases, at => Phase {
+      name: "p{at}",
+      effects: [light],
+      plays: if at == 0 { 120 } else { 0 },
+    }),
+    counters: List.filled_by(counters, at => Counter { name: counter_name(at), start: charms }),
+    cards: List.filled_by(charms, charm) + [fuse(), Card { name: "Blank" }],
+    starting_hand: 120,
+  }
 }
 
 fn main() {
   server = built.start()
-  class = enroll()
-  id = class.begin(largest_design(), _ => card_names())
+  (class, design) = (enroll(), largest_design())
+  id = class.begin(design, _ => card_names(design))
   for seat, player in class.players {
     for _ in 0..charms { player.choose(id, "Play Charm") }
     if seat == max_players - 1 { player.choose(id, "Play Fuse") }

@@ -1,8 +1,9 @@
 // One designer leaves as many of the largest chains pending as she can on a small server. She has
 // to be able to stop every one of those playtests, and an ordinary one even if the server is full.
 import json { Json }
+import /src/design { Card, Cost, Counter, Design, Effect, Pattern, Phase, Trigger }
 import ./built
-import ./filling { begin_with_eve, blank, fill_logs, repeated, until_refused }
+import ./filling { begin_with_eve, blank, fill_logs, until_refused }
 import ./people { Class, Person, Refused, enroll, join, max_players }
 
 const counters = 16
@@ -14,22 +15,19 @@ data Line { kind: Text, effect: Int? }
 
 // Paying for Ritual triggers each engine four times for each counter. The engine, the phase and the
 // first counter all have this name.
-fn design(name: Str) -> Text {
+fn largest_design(name: Str) -> Design {
   names = [Text(name)] + List.filled_by(counters - 1, at => "counter {at}")
-  each_counter = names.map(it => json.object().put("name", it).put("start", 9).finish())
-  cost = names.map(it => json.object().put("counter", it).finish())
-  trigger = `{"when":{"event":"lose"},"effect":{"do":"gain","counter":"` + name + `"}}`
-  `{"name":"Chains","starting_hand":120,"phases":[{"name":"`
-    + name
-    + `","plays":120}],"counters":[`
-    + each_counter.join(",")
-    + `],"cards":[{"name":"`
-    + name
-    + `","copies":119,"triggers":`
-    + repeated(trigger, 4)
-    + `},{"name":"Ritual","cost":[`
-    + cost.join(",")
-    + "]}]}"
+  trigger = Trigger { when: Pattern { event: :lose }, effect: Effect { do: :gain, counter: name } }
+  Design {
+    name: "Chains",
+    phases: [Phase { name, plays: 120 }],
+    counters: names.map(it => Counter { name: it, start: 9 }),
+    cards: [
+      Card { name, copies: engines, triggers: List.filled(4, trigger) },
+      Card { name: "Ritual", cost: names.map(it => Cost { counter: it }) },
+    ],
+    starting_hand: 120,
+  }
 }
 
 // A playtest that Dee has begun, and how many effects it has pending.
@@ -37,7 +35,7 @@ data Begun { id: Text, pending: Size = 0 }
 
 // The playtest is added to `begun` even if its chain is refused, since it still has to be stopped.
 fn add_chain(class: Class, name: Str, edit begun: List<Begun>) {
-  id = class.begin(design(name), _ => List<Text>.filled(engines, name) + ["Ritual"])
+  id = class.begin(largest_design(name), _ => List<Text>.filled(engines, name) + ["Ritual"])
   at = begun.size
   begun.push(Begun { id })
   class.play_round(id, name, engines)
