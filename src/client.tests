@@ -1,7 +1,7 @@
 // Helpers for tests that run the real server, on a simulated network, disk and clock.
 import json
 import server/scenarios { Reply, TestClient, anonymous, as_user }
-import ./cards
+import ./drafts { Draft }
 
 pub fn sign_up(name: Str) -> TestClient {
   as_user(name).with_login(anonymous().post("/join", "name={name}&password={name}+password", :form))
@@ -19,21 +19,20 @@ const class_cards = "Blank Idol Spark Heal Study Rob Smash Doom Spend Ebb Flow D
 
 pub fn enroll(prefix: Str = "", hand: Int = 2) -> Class {
   dee = sign_up("{prefix}dee")
-  design = cards.design(class_cards, `"starting_hand":` + "{hand}," + cards.one_phase)
-    .replace("Test", "{prefix}Test")
+  design = Draft { name: "{prefix}Test", cards: class_cards, starting_hand: hand }
   Class {
     dee,
     ivy: sign_up("{prefix}ivy"),
     ann: sign_up("{prefix}ann"),
     bo: sign_up("{prefix}bo"),
-    design: dee.post("/designs", design).text_at("id"),
+    design: dee.post("/designs", design.json()).text_at("id"),
   }
 }
 
 // The same people, with this design.
-pub fn enroll_for(design: Str) -> Class {
+pub fn enroll_for(design: Draft) -> Class {
   class = enroll()
-  Class { ..class, design: class.dee.post("/designs", design).text_at("id") }
+  Class { ..class, design: class.dee.post("/designs", design.json()).text_at("id") }
 }
 
 data Player is json.Json { name: Text, deck: List<Text>? }

@@ -6,6 +6,7 @@ import server/request_search
 import server/scenarios { Reply, TestClient, anonymous, kill, start }
 import server/two_worlds
 import ./cards
+import ./drafts { Draft, chain_duel, mana_duel, response_duel, skirmish }
 import ./client { Class, answer, choose, enroll, enroll_for, log_in, logged, options, sign_up }
 import ./issues { Remedy }
 
@@ -98,11 +99,16 @@ fn expect_parts_as_named(class: Class, seats: [(TestClient, Str)], people: [Test
 
 test "four players each get their own cards and turn, and no other role" with scenarios {
   with_server(() => {
-    class = enroll_for(cards.skirmish())
+    class = enroll_for(skirmish())
     (cy, dan) = (sign_up("cy"), sign_up("dan"))
     expect_parts_as_named(
       class,
-      [(class.ann, "Blast Blast"), (class.bo, "Spark Spark"), (cy, "Rob Rob"), (dan, "Fury Fury")],
+      [
+        (class.ann, "Blast Blast"),
+        (class.bo, "Spark Spark"),
+        (cy, "Steal Steal"),
+        (dan, "Fury Fury"),
+      ],
       [class.ann, class.bo, cy, dan, class.dee, class.ivy],
     )
   })
@@ -115,7 +121,7 @@ fn sign_up_eight() -> List<TestClient> {
 }
 
 const six_hands: List<Str> = [
-  "Blast Blast", "Spark Spark", "Rob Rob", "Fury Fury", "Blast Spark", "Rob Fury",
+  "Blast Blast", "Spark Spark", "Steal Steal", "Fury Fury", "Blast Spark", "Steal Fury",
 ]
 
 // The designer and the instructor each take every seat, or none, and may be the same person.
@@ -127,7 +133,7 @@ test "at every table of 2 to 6, everyone has just the seat and role they were na
     people = sign_up_eight()
     seats = List.filled_by(count, seat => (people[seat], six_hands[seat]))
     for dee in people[..count + 1] {
-      design = dee.post("/designs", cards.skirmish()).text_at("id")
+      design = dee.post("/designs", skirmish().json()).text_at("id")
       for ivy in people[..count + 2] {
         class = Class { dee, ivy, ann: people[0], bo: people[1], design }
         expect_parts_as_named(class, seats, people)
@@ -143,9 +149,9 @@ fn stacked_as_seen_by(person: TestClient, path: Str) -> List<Text> {
 
 test "everyone sees which decks were stacked, even after a restart" with scenarios {
   with_server(() => {
-    class = enroll_for(cards.skirmish())
+    class = enroll_for(skirmish())
     everyone = [class.ann, class.bo, class.dee, class.ivy]
-    path = class.start("Rob Blast", "")
+    path = class.start("Steal Blast", "")
     for person in everyone { expect stacked_as_seen_by(person, path) == ["true", "false"] }
 
     kill()
@@ -158,7 +164,7 @@ test "at every table of 2 to 6, just the players who were given a deck are marke
   with_server(() => {
     people = sign_up_eight()
     (dee, ivy) = (people[6], people[7])
-    design = dee.post("/designs", cards.skirmish()).text_at("id")
+    design = dee.post("/designs", skirmish().json()).text_at("id")
     class = Class { dee, ivy, ann: people[0], bo: people[1], design }
     for count in 2..=6 {
       for bits in 0..(1 << count) {
@@ -173,7 +179,7 @@ test "at every table of 2 to 6, just the players who were given a deck are marke
 
 test "a deck counts as stacked even if it's empty, or just what a shuffle gives" with scenarios {
   with_server(() => {
-    one_card = enroll_for(cards.design("Blank", cards.one_phase))
+    one_card = enroll_for(Draft { cards: "Blank" })
     expect stacked_as_seen_by(one_card.ivy, one_card.start("", "Blank")) == ["false", "true"]
     expect stacked_as_seen_by(one_card.ivy, one_card.start(" ", "")) == ["true", "false"]
   })
@@ -257,11 +263,11 @@ test "the trace has every ruling that was needed, even one that was never made" 
 
 test "the design's cancel_effect stops an overspend, but not a killing blow" with scenarios {
   with_server(() => {
-    class = enroll_for(cards.skirmish("cancel_effect"))
-    path = class.start("Rob Blast", "")
-    expect choose(class.ann, path, "Rob").int_at("players.1.counters.gold") == 1
+    class = enroll_for(skirmish().with_rule("below_zero", "cancel_effect"))
+    path = class.start("Steal Blast", "")
+    expect choose(class.ann, path, "Steal").int_at("players.1.counters.gold") == 1
     expect class.bo.get("{path}/log")
-      .contains("#1 (Rob) is canceled: that was the design's rule for below_zero")
+      .contains("#1 (Steal) is canceled: that was the design's rule for below_zero")
 
     seen = choose(class.ann, path, "Blast")
     expect seen.int_at("players.1.counters.life") == -2
@@ -273,7 +279,7 @@ test "the design's cancel_effect stops an overspend, but not a killing blow" wit
 
 test "whether a loss would end the game is judged after its replacements" with scenarios {
   with_server(() => {
-    class = enroll_for(cards.skirmish("cancel_effect"))
+    class = enroll_for(skirmish().with_rule("below_zero", "cancel_effect"))
     path = class.start("Fury Spark", "")
     _ = choose(class.ann, path, "Fury")
     seen = choose(class.ann, path, "Spark")
@@ -284,13 +290,13 @@ test "whether a loss would end the game is judged after its replacements" with s
 
 test "a counter's own rule can cancel a killing blow, and covers no other counter" with scenarios {
   with_server(() => {
-    class = enroll_for(cards.skirmish(life: "cancel_effect"))
-    path = class.start("Blast Rob", "")
+    class = enroll_for(skirmish().with_own_rule("life", "cancel_effect"))
+    path = class.start("Blast Steal", "")
     expect choose(class.ann, path, "Blast").int_at("players.1.counters.life") == 3
     expect class.bo.get("{path}/log")
       .contains("#1 (Blast) is canceled: that was the life counter's rule for below_zero")
 
-    expect choose(class.ann, path, "Rob").text_at("waiting_for.kind") == "ruling"
+    expect choose(class.ann, path, "Steal").text_at("waiting_for.kind") == "ruling"
     traced = class.ivy.get("{path}/trace")
     expect traced.int_at("items.size") == 1 and traced.text_at("items.0.issue") == "below_zero"
   })
@@ -298,7 +304,7 @@ test "a counter's own rule can cancel a killing blow, and covers no other counte
 
 test "a game can be won on an exact count" with scenarios {
   with_server(() => {
-    class = enroll_for(cards.skirmish(life: "cancel_effect").replace(`"start":3`, `"start":2`))
+    class = enroll_for(skirmish().with_own_rule("life", "cancel_effect").with_start("life", 2))
     path = class.start("Blast Spark", "")
     expect choose(class.ann, path, "Blast").int_at("players.1.counters.life") == 2
     expect choose(class.ann, path, "Spark").text_at("outcome") == "bo has 0 life"
@@ -307,9 +313,11 @@ test "a game can be won on an exact count" with scenarios {
 
 test "a counter's own rule outranks the design's" with scenarios {
   with_server(() => {
-    class = enroll_for(cards.skirmish("stop_at_zero", gold: "go_below_zero"))
-    path = class.start("Rob Blast", "")
-    expect choose(class.ann, path, "Rob").int_at("players.1.counters.gold") == -1
+    class = enroll_for(
+      skirmish().with_rule("below_zero", "stop_at_zero").with_own_rule("gold", "go_below_zero")
+    )
+    path = class.start("Steal Blast", "")
+    expect choose(class.ann, path, "Steal").int_at("players.1.counters.gold") == -1
     expect choose(class.ann, path, "Blast").text_at("outcome") == "bo has 0 life"
     expect class.ivy.get("{path}/trace").int_at("items.size") == 0
   })
@@ -318,8 +326,10 @@ test "a counter's own rule outranks the design's" with scenarios {
 test "any other rule for a counter is refused, with the field at fault" with scenarios {
   with_server(() => {
     dee = sign_up("dee")
-    path = "/designs/" + dee.post("/designs", cards.skirmish()).text_at("id")
-    for design in ["end_game", "nonesuch", ""].map(gold => cards.skirmish(gold: gold)) {
+    path = "/designs/" + dee.post("/designs", skirmish().json()).text_at("id")
+    for design in ["end_game", "nonesuch", ""].map(
+      gold => skirmish().with_own_rule("gold", gold).json()
+    ) {
       for reply in [dee.post("/designs", design), dee.put(path, design)] {
         expect reply.status() == 400 and reply.text_at("field") == "counters[1].below_zero"
       }
@@ -340,11 +350,11 @@ test "a mistyped rule is told the answers that would work" with scenarios {
   with_server(() => {
     dee = sign_up("dee")
     for word in ["yes", "go_on"] {
-      reply = dee.post("/designs", mana_duel_with_rule(word))
+      reply = dee.post("/designs", mana_duel().with_rule("cost_triggers", word).json())
       expect_advice(reply, "rules.cost_triggers", "trigger_effects trigger_nothing")
     }
 
-    reply = dee.post("/designs", cards.skirmish(life: "stop"))
+    reply = dee.post("/designs", skirmish().with_own_rule("life", "stop").json())
     expect_advice(reply, "counters[0].below_zero", answers_to_below_zero)
   })
 }
@@ -360,15 +370,16 @@ const places_for_answers: List<(Str, Str)> = [
   ("counters[1].below_zero", answers_to_below_zero),
 ]
 
+// A design that has this word in the field with this path.
 fn design_with(field: Str, word: Str) -> Text {
-  match field.cut('.') {
-    ("rules", some(issue)) => with_rules(json.object().put(issue, word).finish())
-    ("counters[0]", _) => cards.skirmish(life: word)
-    _ => cards.skirmish(gold: word)
+  draft = match field.cut('.') {
+    ("rules", some(issue)) => skirmish().with_rule(issue, word)
+    ("counters[0]", _) => skirmish().with_own_rule("life", word)
+    _ => skirmish().with_own_rule("gold", word)
   }
-}
 
-fn with_rules(rules: Str) -> Text { duel.replace(`"phases"`, `"rules":` + rules + `,"phases"`) }
+  draft.json()
+}
 
 test "any word for any rule is either accepted, or told just the words that are" with scenarios {
   (field, answers) = each(places_for_answers)
@@ -390,21 +401,21 @@ test "any word for any rule is either accepted, or told just the words that are"
 test "a rule that's given twice, or that a design can't have, is told so" with scenarios {
   with_server(() => {
     dee = sign_up("dee")
-    twice = with_rules(`{"empty_deck":"end_game","empty_deck":"end_game"}`)
+    twice = `{"name":"Duel","phases":[{"name":"main","plays":1}],"rules":{"empty_deck":"end_game","empty_deck":"end_game"}}`
     expect dee.post("/designs", twice).text_at("message") == "rules.empty_deck: appears twice"
     expect dee.post("/designs", design_with("rules.repeat", "end_game")).text_at("message")
       == "rules.repeat: isn't a known field"
   })
 }
 
-const denys = "Deny Deny Deny Deny"
+const vetoes = "Veto Veto Veto Veto"
 
 test "a card is paid for before anyone responds, and isn't offered without its price"
     with scenarios {
-  rule = each("", `,"below_zero":"go_below_zero"`)
+  design = each(mana_duel(), mana_duel().with_own_rule("mana", "go_below_zero"))
   with_server(() => {
-    class = enroll_for(cards.mana_duel().replace(`"start":4`, `"start":4` + rule))
-    path = class.start("Bolt Fireball Bolt Bolt", denys)
+    class = enroll_for(design)
+    path = class.start("Bolt Fireball Bolt Bolt", vetoes)
     first = class.ann.get(path)
     expect options(first) == ["Pass", "Play Bolt (1 mana)", "Play Fireball (4 mana)"]
     expect not first.contains("cannot_pay")
@@ -424,17 +435,17 @@ test "a card is paid for before anyone responds, and isn't offered without its p
 
 test "a response has its price too, and a canceled card isn't refunded" with scenarios {
   with_server(() => {
-    class = enroll_for(cards.mana_duel())
-    path = class.start("Fireball Deny Deny Deny", denys)
+    class = enroll_for(mana_duel())
+    path = class.start("Fireball Veto Veto Veto", vetoes)
     _ = choose(class.ann, path, "Fireball")
 
-    // Ann holds Deny, but has no mana left for it.
-    asked = choose(class.bo, path, "Play Deny (2 mana)")
+    // Ann holds Veto, but has no mana left for it.
+    asked = choose(class.bo, path, "Play Veto (2 mana)")
     expect asked.json_at("waiting_for") == `{"player":"bo","kind":"respond"}`
 
     seen = choose(class.bo, path, "Pass")
     expect logged(class.bo, path, "canceled")
-      == ["#1 (Fireball) is canceled: #2 (Deny) canceled it"]
+      == ["#1 (Fireball) is canceled: #2 (Veto) canceled it"]
     expect seen.json_at("players.0.counters") == `{"life":5,"mana":0}`
     expect seen.json_at("players.1.counters") == `{"life":5,"mana":2}`
     expect class.ivy.get("{path}/trace").int_at("items.size") == 0
@@ -443,9 +454,9 @@ test "a response has its price too, and a canceled card isn't refunded" with sce
 
 test "a card's discards are picked before anyone responds, even across a restart" with scenarios {
   with_server(() => {
-    class = enroll_for(cards.mana_duel())
-    path = class.start("Ward Pact Pact Bolt", denys)
-    _ = choose(class.ann, path, "Ward")
+    class = enroll_for(mana_duel())
+    path = class.start("Shield Pact Pact Bolt", vetoes)
+    _ = choose(class.ann, path, "Shield")
     asked = choose(class.ann, path, "Play Pact (2 life, 1 card)")
     expect asked.int_at("players.0.counters.life") == 3
     expect options(asked) == ["Discard Pact", "Discard Bolt"]
@@ -466,16 +477,16 @@ test "a card's discards are picked before anyone responds, even across a restart
 
 test "a card isn't offered if paying for it would end the game" with scenarios {
   with_server(() => {
-    class = enroll_for(cards.mana_duel().replace(`"start":5`, `"start":2`))
-    seen = class.ann.get(class.start("Ward Pact Pact Bolt", denys))
+    class = enroll_for(mana_duel().with_start("life", 2))
+    seen = class.ann.get(class.start("Shield Pact Pact Bolt", vetoes))
     expect seen.json_at("prompt.cannot_pay") == `["Pact (2 life, 1 card)"]`
   })
 }
 
 test "each copy of a card in play lowers its owner's prices, but not its own" with scenarios {
   with_server(() => {
-    class = enroll_for(cards.mana_duel())
-    path = class.start("Lens Lens Fireball Bolt", denys)
+    class = enroll_for(mana_duel())
+    path = class.start("Lens Lens Fireball Bolt", vetoes)
     expect options(choose(class.ann, path, "Play Lens (1 mana)")).has("Play Lens")
     seen = choose(class.ann, path, "Play Lens")
     expect logged(class.bo, path, "paid") == ["ann pays 1 mana"]
@@ -486,24 +497,24 @@ test "each copy of a card in play lowers its owner's prices, but not its own" wi
 
 test "a card in play can raise opponents' prices, even for a free card" with scenarios {
   with_server(() => {
-    class = enroll_for(cards.mana_duel())
-    path = class.start("Tax Tax Tax Tax", "Lens Ward Fireball Fireball")
+    class = enroll_for(mana_duel())
+    path = class.start("Tax Tax Tax Tax", "Lens Shield Fireball Fireball")
     for words in ["Tax", "Tax", "Pass"] { _ = choose(class.ann, path, words) }
     expect logged(class.bo, path, "paid") == []
 
     seen = class.bo.get(path)
-    expect options(seen) == ["Pass", "Play Lens (3 mana)", "Play Ward (2 mana)"]
+    expect options(seen) == ["Pass", "Play Lens (3 mana)", "Play Shield (2 mana)"]
     expect seen.json_at("prompt.cannot_pay") == `["Fireball (6 mana)"]`
-    expect options(choose(class.bo, path, "Lens")) == ["Pass", "Play Ward (1 mana)"]
+    expect options(choose(class.bo, path, "Lens")) == ["Pass", "Play Shield (1 mana)"]
   })
 }
 
 test "the designer says whether paying triggers effects, if it could" with scenarios {
   (ruling, life) = each(("Paying triggers effects", 7), ("Paying triggers nothing", 5))
   with_server(() => {
-    class = enroll_for(cards.mana_duel())
-    path = class.start("Leech Leech Leech Leech", "Pact Bolt Bolt Bolt")
-    for words in ["Leech", "Pass"] { _ = choose(class.ann, path, words) }
+    class = enroll_for(mana_duel())
+    path = class.start("Siphon Siphon Siphon Siphon", "Pact Bolt Bolt Bolt")
+    for words in ["Siphon", "Pass"] { _ = choose(class.ann, path, words) }
     for words in ["Pact", "Bolt"] { _ = choose(class.bo, path, words) }
 
     kill()
@@ -523,37 +534,32 @@ test "the designer says whether paying triggers effects, if it could" with scena
 
 test "a payment that no trigger is about needs no ruling" with scenarios {
   with_server(() => {
-    class = enroll_for(cards.mana_duel())
-    path = class.start("Leech Leech Leech Leech", "Pact Bolt Bolt Bolt")
-    for words in ["Leech", "Pass"] { _ = choose(class.ann, path, words) }
+    class = enroll_for(mana_duel())
+    path = class.start("Siphon Siphon Siphon Siphon", "Pact Bolt Bolt Bolt")
+    for words in ["Siphon", "Pass"] { _ = choose(class.ann, path, words) }
     expect class.choose_unopposed(class.bo, path, "Bolt").int_at("players.0.counters.life") == 4
     expect class.ivy.get("{path}/trace").int_at("items.size") == 0
   })
 }
 
-fn mana_duel_with_rule(cost_triggers: Str) -> Text {
-  rules = json.object().put("cost_triggers", cost_triggers).finish()
-  cards.mana_duel().replace(`"cards":`, `"rules":` + rules + `,"cards":`)
-}
-
 test "what a payment triggers is ordered together with what the play triggered" with scenarios {
   with_server(() => {
-    class = enroll_for(mana_duel_with_rule("trigger_effects"))
-    path = class.start("Leech Spy Spy Spy", "Pact Bolt Bolt Bolt")
-    for words in ["Leech", "Spy", "Pass"] { _ = choose(class.ann, path, words) }
+    class = enroll_for(mana_duel().with_rule("cost_triggers", "trigger_effects"))
+    path = class.start("Siphon Spy Spy Spy", "Pact Bolt Bolt Bolt")
+    for words in ["Siphon", "Spy", "Pass"] { _ = choose(class.ann, path, words) }
     for words in ["Pact", "Bolt"] { _ = choose(class.bo, path, words) }
     seen = class.ann.get(path)
     expect seen.text_at("waiting_for.kind") == "order"
     expect options(seen)
-      == ["ann's #2 (Spy): ann gains 1 mana", "ann's #3 (Leech): ann gains 2 life"]
+      == ["ann's #2 (Spy): ann gains 1 mana", "ann's #3 (Siphon): ann gains 2 life"]
     expect class.ivy.get("{path}/trace").int_at("items.size") == 0
   })
 }
 
 test "a card doesn't trigger on its own cost, but another copy of it does" with scenarios {
   with_server(() => {
-    class = enroll_for(mana_duel_with_rule("trigger_effects"))
-    path = class.start("Scar Scar Scar Scar", denys)
+    class = enroll_for(mana_duel().with_rule("cost_triggers", "trigger_effects"))
+    path = class.start("Scar Scar Scar Scar", vetoes)
     _ = class.choose_unopposed(class.ann, path, "Scar")
     seen = class.choose_unopposed(class.ann, path, "Scar")
     expect seen.json_at("players.0.counters") == `{"life":3,"mana":5}`
@@ -572,24 +578,24 @@ test "a bad cost is refused, with the field at fault" with scenarios {
       (`"mana","plus":-1`, `"gold","plus":-1`, "cards[4].cost_changes[0].counter"),
       (`"cards":`, `"rules":{"cost_triggers":"cancel_effect"},"cards":`, "rules.cost_triggers"),
     ] {
-      reply = dee.post("/designs", cards.mana_duel().replace(good, bad))
+      reply = dee.post("/designs", mana_duel().json().replace(good, bad))
       expect reply.status() == 400 and reply.text_at("field") == field
     }
   })
 }
 
 const three_bolts = "Bolt Bolt Bolt"
-const three_denys = "Deny Deny Deny"
+const three_vetoes = "Veto Veto Veto"
 
-// The prompt in this view, as in "3, respond: Pass, Play Deny (1 mana)".
+// The prompt in this view, as in "3, respond: Pass, Play Veto (1 mana)".
 fn prompt_in(seen: Reply) -> Text {
   "{seen.int_at("prompt.number")}, {seen.text_at("waiting_for.kind")}: {options(seen).join(", ")}"
 }
 
 test "nobody is asked to respond if nobody could pay for a response" with scenarios {
   with_server(() => {
-    class = enroll_for(cards.response_duel())
-    path = class.start(three_bolts, three_denys)
+    class = enroll_for(response_duel())
+    path = class.start(three_bolts, three_vetoes)
     seen = choose(class.ann, path, "Bolt")
     expect seen.int_at("players.1.counters.life") == 4 and seen.json_at("pending") == "[]"
     expect prompt_in(seen) == "2, play: Pass"
@@ -604,14 +610,14 @@ test "nobody is asked to respond if nobody could pay for a response" with scenar
 test "only the player who can pay is asked, whether they pass or respond" with scenarios {
   (words, counters, canceled) = each(
     ("Pass", `{"life":4,"mana":2}`, ""),
-    ("Deny", `{"life":5,"mana":0}`, "#1 (Bolt) is canceled: #2 (Deny) canceled it"),
+    ("Veto", `{"life":5,"mana":0}`, "#1 (Bolt) is canceled: #2 (Veto) canceled it"),
   )
 
   with_server(() => {
-    class = enroll_for(cards.response_duel(mana: 2))
-    path = class.start(three_bolts, three_denys)
+    class = enroll_for(response_duel().with_start("mana", 2))
+    path = class.start(three_bolts, three_vetoes)
     _ = choose(class.ann, path, "Bolt")
-    expect prompt_in(class.bo.get(path)) == "2, respond: Pass, Play Deny (2 mana)"
+    expect prompt_in(class.bo.get(path)) == "2, respond: Pass, Play Veto (2 mana)"
     expect choose(class.bo, path, words).json_at("players.1.counters") == counters
     expect logged(class.bo, path, "canceled").join("") == canceled
     expect prompt_in(class.ann.get(path)) == "3, play: Pass, Play Bolt (1 mana)"
@@ -620,8 +626,8 @@ test "only the player who can pay is asked, whether they pass or respond" with s
 
 test "a player is skipped if a cost change puts every response out of reach" with scenarios {
   with_server(() => {
-    class = enroll_for(cards.response_duel(mana: 2))
-    path = class.start("Tax Bolt Bolt", three_denys)
+    class = enroll_for(response_duel().with_start("mana", 2))
+    path = class.start("Tax Bolt Bolt", three_vetoes)
     _ = choose(class.ann, path, "Tax")
     seen = choose(class.ann, path, "Bolt")
     expect seen.int_at("players.1.counters.life") == 4
@@ -631,11 +637,11 @@ test "a player is skipped if a cost change puts every response out of reach" wit
 
 test "a round goes on past a player who was skipped, even across a restart" with scenarios {
   with_server(() => {
-    class = enroll_for(cards.response_duel())
-    path = class.start("Lens Bolt Deny", three_denys)
-    _ = choose(class.ann, path, "Lens")
+    class = enroll_for(response_duel())
+    path = class.start("Prism Bolt Veto", three_vetoes)
+    _ = choose(class.ann, path, "Prism")
     asked = choose(class.ann, path, "Bolt")
-    expect prompt_in(asked) == "3, respond: Pass, Play Deny (1 mana)"
+    expect prompt_in(asked) == "3, respond: Pass, Play Veto (1 mana)"
 
     kill()
     start([])
@@ -646,13 +652,16 @@ test "a round goes on past a player who was skipped, even across a restart" with
 
 test "of three players, only the one who can pay is asked" with scenarios {
   with_server(() => {
-    (class, cy) = (enroll_for(cards.response_duel()), sign_up("cy"))
-    path =
-      class.start_table([(class.ann, three_bolts), (class.bo, three_denys), (cy, "Lens Deny Deny")])
+    (class, cy) = (enroll_for(response_duel()), sign_up("cy"))
+    path = class.start_table([
+      (class.ann, three_bolts),
+      (class.bo, three_vetoes),
+      (cy, "Prism Veto Veto"),
+    ])
     for player in [class.ann, class.bo] { _ = choose(player, path, "Pass") }
-    for words in ["Lens", "Pass"] { _ = choose(cy, path, words) }
+    for words in ["Prism", "Pass"] { _ = choose(cy, path, words) }
     for words in ["Bolt", "bo"] { _ = choose(class.ann, path, words) }
-    expect prompt_in(cy.get(path)) == "7, respond: Pass, Play Deny (1 mana)"
+    expect prompt_in(cy.get(path)) == "7, respond: Pass, Play Veto (1 mana)"
     expect choose(cy, path, "Pass").int_at("players.1.counters.life") == 4
     expect prompt_in(class.ann.get(path)) == "8, play: Pass"
   })
@@ -660,27 +669,27 @@ test "of three players, only the one who can pay is asked" with scenarios {
 
 test "gaining mana begins no round, but a skipped player is asked in the next" with scenarios {
   with_server(() => {
-    class = enroll_for(cards.response_duel())
-    path = class.start("Spark Spark Spark", "Spy Deny Deny")
+    class = enroll_for(response_duel())
+    path = class.start("Jab Jab Jab", "Spy Veto Veto")
     _ = choose(class.ann, path, "Pass")
     for words in ["Spy", "Pass"] { _ = choose(class.bo, path, words) }
-    seen = choose(class.ann, path, "Spark")
+    seen = choose(class.ann, path, "Jab")
     expect seen.json_at("players.1.counters") == `{"life":4,"mana":2}`
-    expect prompt_in(seen) == "5, play: Pass, Play Spark"
+    expect prompt_in(seen) == "5, play: Pass, Play Jab"
 
-    _ = choose(class.ann, path, "Spark")
-    expect prompt_in(class.bo.get(path)) == "6, respond: Pass, Play Deny (2 mana)"
+    _ = choose(class.ann, path, "Jab")
+    expect prompt_in(class.bo.get(path)) == "6, respond: Pass, Play Veto (2 mana)"
   })
 }
 
 test "a player is asked if they hold enough cards to pay for a response" with scenarios {
   with_server(() => {
-    class = enroll_for(cards.response_duel(bribe_cost: `"discard_cost":2`))
-    path = class.start(three_bolts, "Bribe Deny Deny")
+    class = enroll_for(response_duel("Bribe"))
+    path = class.start(three_bolts, "Bribe Veto Veto")
     _ = choose(class.ann, path, "Bolt")
     asked = class.bo.get(path)
     expect prompt_in(asked) == "2, respond: Pass, Play Bribe (2 cards)"
-    expect asked.json_at("prompt.cannot_pay") == `["Deny (2 mana)"]`
+    expect asked.json_at("prompt.cannot_pay") == `["Veto (2 mana)"]`
 
     _ = choose(class.bo, path, "Pass")
     expect prompt_in(class.ann.get(path)) == "3, play: Pass"
@@ -688,19 +697,19 @@ test "a player is asked if they hold enough cards to pay for a response" with sc
 }
 
 test "a player is skipped if paying would take too many cards, or end the game" with scenarios {
-  bribe_cost = each(`"discard_cost":3`, `"cost":[{"counter":"life","amount":5}]`)
+  response = each("Ransom", "Martyr")
   with_server(() => {
-    class = enroll_for(cards.response_duel(1, bribe_cost))
-    path = class.start(three_bolts, "Bribe Deny Deny")
+    class = enroll_for(response_duel(response))
+    path = class.start(three_bolts, "{response} Veto Veto")
     seen = choose(class.ann, path, "Bolt")
     expect prompt_in(seen) == "2, play: Pass" and seen.int_at("players.1.counters.life") == 4
   })
 }
 
-// Skipping Bo here would tell everyone that he holds no Deny.
+// Skipping Bo here would tell everyone that he holds no Veto.
 test "a player who could pay for a response is asked, even if they hold none" with scenarios {
   with_server(() => {
-    class = enroll_for(cards.response_duel(mana: 2))
+    class = enroll_for(response_duel().with_start("mana", 2))
     path = class.start(three_bolts, three_bolts)
     _ = choose(class.ann, path, "Bolt")
     expect prompt_in(class.bo.get(path)) == "2, respond: Pass"
@@ -711,8 +720,7 @@ test "a player who could pay for a response is asked, even if they hold none" wi
 test "a player is skipped once every response of a shuffled deck has been seen" with scenarios {
   bo_deck = each("", "Deny Spark Spark")
   with_server(() => {
-    design = cards.design("Deny Spark", `"starting_hand":3,` + cards.one_phase)
-    class = enroll_for(design.replace(`"Spark",`, `"Spark","copies":2,`))
+    class = enroll_for(Draft { cards: "Spark Spark Deny", starting_hand: 3 })
     path = class.start("", bo_deck)
     _ = choose(class.ann, path, "Spark")
     _ = class.choose_unopposed(class.bo, path, "Deny")
@@ -742,7 +750,7 @@ test "a loop or a conflict is taken up again after a restart" with scenarios {
   })
 }
 
-// Starts a game of `cards.chain_duel`, in which Ann plays her cards. If Bo has any, she then passes
+// Starts a game of `chain_duel`, in which Ann plays her cards. If Bo has any, she then passes
 // and he plays his. Returns the playtest's path.
 fn play_out(class: Class, ann_cards: Str, bo_cards: Str = "") -> Text {
   decks = [ann_cards, bo_cards].map(named => named + " Go".repeat(14 - named.words().count()))
@@ -766,7 +774,7 @@ fn expect_pause(seen: Reply, pending: Str, mana: Int, question: Str) {
 
 test "a short chain needs no ruling, though each effect is replaced many times" with scenarios {
   with_server(() => {
-    class = enroll_for(cards.chain_duel())
+    class = enroll_for(chain_duel())
     path = play_out(class, "Plus ".repeat(12) + "Feast")
     seen = class.ann.get(path)
     expect seen.int_at("players.0.counters.mana") == 104 and pending_in(seen) == ""
@@ -777,7 +785,7 @@ test "a short chain needs no ruling, though each effect is replaced many times" 
 
 test "a replaced effect counts once toward a chain's pauses and its limit" with scenarios {
   with_server(() => {
-    class = enroll_for(cards.chain_duel())
+    class = enroll_for(chain_duel())
     path = play_out(class, "Echo Boost Go")
     expect_pause(class.dee.get(path), "#100", 198, "100 effects, and may never end")
     expect_pause(choose(class.dee, path, "Go on"), "#200", 398, "200 effects, and may never end")
@@ -789,7 +797,7 @@ test "a replaced effect counts once toward a chain's pauses and its limit" with 
 
 test "a chain pauses at each 1,000 replacements, even across a restart" with scenarios {
   with_server(() => {
-    class = enroll_for(cards.chain_duel())
+    class = enroll_for(chain_duel())
     path = play_out(class, "Plus ".repeat(12) + "Echo Go")
     first = class.dee.get(path)
     expect_pause(first, "#84", 1_079, "84 effects and 1000 replacements, and may never end")
@@ -814,11 +822,11 @@ test "while a player orders their effects, pending shows whose go first" with sc
   )
 
   with_server(() => {
-    class = enroll_for(cards.chain_duel(rule))
-    path = play_out(class, "Heal Tap", "Heal Spark")
+    class = enroll_for(chain_duel().with_rule("trigger_order", rule))
+    path = play_out(class, "Mend Tap", "Mend Jab")
     asked = class.ann.get(path)
     expect options(asked)
-      == ["ann's #2 (Heal): ann gains 1 life", "ann's #3 (Tap): ann gains 1 mana"]
+      == ["ann's #2 (Mend): ann gains 1 life", "ann's #3 (Tap): ann gains 1 mana"]
     expect pending_in(asked) == shown
 
     _ = choose(class.ann, path, "Tap")
@@ -828,8 +836,8 @@ test "while a player orders their effects, pending shows whose go first" with sc
 
 test "pending follows a ruling on whose effects go first, and then each pick" with scenarios {
   with_server(() => {
-    class = enroll_for(cards.chain_duel())
-    path = play_out(class, "Heal Tap", "Heal Tap Spark")
+    class = enroll_for(chain_duel())
+    path = play_out(class, "Mend Tap", "Mend Tap Jab")
     expect pending_in(class.dee.get(path)) == "#2 #3 #4 #5"
 
     ruled = choose(class.dee, path, "The active player's first")
@@ -847,9 +855,9 @@ test "a playtest whose log has 50,000 entries can only be stopped" with scenario
   with_server(() => {
     // The log begins with one entry, and each pass adds 188: 12 phases, and 2 for each of 88
     // effects.
-    effects = List.filled(8, `{"do":"gain","counter":"gold"}`).join(",")
-    busy = List.filled_by(11, at => `{"name":"` + "p{at}" + `","effects":[` + effects + "]}")
-    design = cards.design("", `"phases":[{"name":"main","plays":1},` + busy.join(",") + "]")
+    effects = cards.repeated(8, `{"do":"gain","counter":"gold"}`)
+    busy = List.filled_by(11, at => `{"name":"` + "p{at}" + `","effects":` + effects + "}")
+    design = Draft { phases: `[{"name":"main","plays":1},` + busy.join(",") + "]" }.json()
     class = enroll()
     expect class.dee.put("/designs/{class.design}", design).status() == 200
 
@@ -982,11 +990,11 @@ test "nobody else can tell what Bo holds" with scenarios {
 test "nobody else can tell what Bo can pay for" with scenarios {
   set_time_limit(3m)
   two_worlds.run(with_server, worlds => {
-    class = enroll_for(cards.mana_duel().replace(`"start":4`, `"start":3`))
+    class = enroll_for(mana_duel().with_start("mana", 3))
     started = worlds.secretly_either(
       owner: class.bo,
       outsiders: [class.ann, class.dee, class.ivy, anonymous()],
-      () => class.post_playtest("Bolt Bolt Bolt Bolt", denys),
+      () => class.post_playtest("Bolt Bolt Bolt Bolt", vetoes),
       () => class.post_playtest("Bolt Bolt Bolt Bolt", "Fireball Fireball Fireball Fireball"),
     )
 
@@ -996,15 +1004,15 @@ test "nobody else can tell what Bo can pay for" with scenarios {
   })
 }
 
-// In both worlds Bo could pay for Deny, but in one he holds nothing that he could respond with.
+// In both worlds Bo could pay for Veto, but in one he holds nothing that he could respond with.
 test "nobody else can tell from the skips whether Bo holds a response" with scenarios {
   set_time_limit(3m)
   two_worlds.run(with_server, worlds => {
-    class = enroll_for(cards.response_duel(mana: 2))
+    class = enroll_for(response_duel().with_start("mana", 2))
     started = worlds.secretly_either(
       owner: class.bo,
       outsiders: [class.ann, class.dee, class.ivy, anonymous()],
-      () => class.post_playtest(three_bolts, three_denys),
+      () => class.post_playtest(three_bolts, three_vetoes),
       () => class.post_playtest(three_bolts, three_bolts),
     )
 
@@ -1017,7 +1025,7 @@ test "nobody else can tell from the skips whether Bo holds a response" with scen
 // The next two tests find each route by themselves, and copy the requests that are sent here.
 fn set_up_customer(name: Str) -> Customer {
   class = enroll(name)
-  save_and_revise(class.dee, cards.full_design(name))
+  save_and_revise(class.dee, drafts.full_design(name))
   for is_stopped in [false, true] {
     path = class.start("Spend Heal", "")
     _ = choose(class.ann, path, "Spend")

@@ -1,8 +1,8 @@
 // Helpers for tests that play a game by the words of its prompts.
 import json
-import ./cards
 import ./choices { Choice }
 import ./design { Design }
+import ./drafts { Draft }
 import ./game { EntryKind, Question, Role, Setup }
 import ./referee { Referee }
 import ./view
@@ -10,10 +10,12 @@ import ./wording
 
 pub const names: List<Text> = ["ann", "bo", "cy", "di", "ed", "flo"]
 
-// Starts a game in which each player has 10 life, and holds the cards that are named for them,
-// as in "Spark Spark". Any cards after a "/" are their deck. `more` adds members to the design.
-pub fn deal(held: [Str], more: Str = cards.one_phase) -> Referee {
-  var design = json.decode_strict<Design>(cards.design(held.join(" "), more))
+// Starts a game in which each player holds the cards that are named for them, as in "Spark Spark".
+// Any cards after a "/" are their deck. The design has one copy of each, after the draft's own.
+pub fn deal(held: [Str], draft: Draft = Draft {}) -> Referee {
+  named = "{draft.cards} {held.join(" ")}".replace("/", " ")
+  cards = Set.of(named.words().map(name => Text(name))).keys().join(" ")
+  var design = json.decode_strict<Design>(Draft { ..draft, cards }.json())
   design.check()
   design.starting_hand = held[0].cut('/').0.words().count()
   decks = held.map(list => list.replace("/", " ").words().map(name => {
@@ -83,6 +85,3 @@ pub fn pending(duel: Referee) -> List<Int> {
 pub fn life(duel: Referee) -> List<Int> { duel.board.players.map(player => player.counters[0]) }
 
 pub fn gold(duel: Referee) -> List<Int> { duel.board.players.map(player => player.counters[1]) }
-
-// The members of a design that has these rules.
-pub fn with_rules(rules: Str) -> Text { cards.one_phase + `,"rules":{` + rules + "}" }

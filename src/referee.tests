@@ -1,9 +1,10 @@
-import ./playing { asked, deal, gold, life, logged, options, say, with_rules }
+import ./playing { asked, deal, gold, life, logged, options, say }
 import ./action { InPlay }
+import ./drafts { Draft }
 
 test "turns go round the table, and stop at each phase that allows plays" {
-  phases = `"phases":[{"name":"dawn"},{"name":"day","plays":2},{"name":"dusk","plays":1}]`
-  var duel = deal(["Blank Blank Blank", "Blank Blank Blank"], phases)
+  phases = `[{"name":"dawn"},{"name":"day","plays":2},{"name":"dusk","plays":1}]`
+  var duel = deal(["Blank Blank Blank", "Blank Blank Blank"], Draft { phases })
   expect asked(duel) == "ann: play" and options(duel) == ["Pass", "Play Blank"]
 
   say(edit duel, ["Blank", "Blank"])
@@ -72,12 +73,14 @@ test "a destroyed card is discarded, and an effect with no target is canceled" {
   say(edit duel, ["Smash", "Idol", "Smash"])
   expect logged(duel, :canceled) == ["#1 (Smash) is canceled: it has no target"]
   expect logged(duel, :resolved) == ["#2 (Smash) resolves: destroy ann's Idol (card 2)"]
-  expect duel.board.in_play.is_empty() and duel.board.players[0].discards == [2, 2, 1]
+  expect duel.board.in_play.is_empty()
+  expect duel.board.players[0].discards.map(card => duel.setup.card_name(card))
+    == ["Smash", "Smash", "Idol"]
 }
 
 test "a phase's effects are the active player's" {
-  phases = `"phases":[{"name":"main","plays":1,"effects":[{"do":"gain","counter":"life"}]}]`
-  var duel = deal(["Blank", "Blank"], phases)
+  phases = `[{"name":"main","plays":1,"effects":[{"do":"gain","counter":"life"}]}]`
+  var duel = deal(["Blank", "Blank"], Draft { phases })
   expect life(duel) == [11, 10]
   say(edit duel, ["Pass"])
   expect life(duel) == [11, 11]
@@ -141,8 +144,8 @@ test "a cancel can be canceled" {
 }
 
 test "nobody responds to a phase's own effects" {
-  phases = `"phases":[{"name":"main","plays":1,"effects":[{"do":"gain","counter":"life"}]}]`
-  var duel = deal(["Blank", "Deny"], phases)
+  phases = `[{"name":"main","plays":1,"effects":[{"do":"gain","counter":"life"}]}]`
+  var duel = deal(["Blank", "Deny"], Draft { phases })
   say(edit duel, ["Blank"])
   expect asked(duel) == "bo: play" and life(duel) == [11, 11]
 }
@@ -161,7 +164,7 @@ test "a counter that would go below zero waits for the designer, unless the desi
   say(edit duel, [ruling])
   expect gold(duel) == [left, 0] and asked(duel) == "ann: play"
 
-  var ruled = deal(["Spend", "Blank"], with_rules(`"below_zero":"` + rule + `"`))
+  var ruled = deal(["Spend", "Blank"], Draft {}.with_rule("below_zero", rule))
   say(edit ruled, ["Spend"])
   expect gold(ruled) == [left, 0] and logged(ruled, :paused).is_empty()
 }
@@ -194,7 +197,7 @@ test "when the design's rule cancels a draw or ends the game, the log says so" {
     ("end_game", "The game was ended at #1 (Study) by the design's rule for empty_deck"),
   )
 
-  var duel = deal(["Study / Blank", "Blank"], with_rules(`"empty_deck":"` + rule + `"`))
+  var duel = deal(["Study / Blank", "Blank"], Draft {}.with_rule("empty_deck", rule))
   say(edit duel, ["Study"])
   expect duel.log.map(entry => entry.text).has(line)
 }
@@ -231,8 +234,8 @@ test "the design or its designer says whose triggered effects go first" {
   )
 
   has_rule = each(true, false)
-  rules = with_rules(if has_rule { `"trigger_order":"` + rule + `"` } else { "" })
-  var three = deal(["Toll Blank", "Toll Spark", "Toll Blank"], rules)
+  draft = if has_rule { Draft {}.with_rule("trigger_order", rule) } else { Draft {} }
+  var three = deal(["Toll Blank", "Toll Spark", "Toll Blank"], draft)
   say(edit three, ["Toll", "Pass", "Toll", "Pass", "Toll", "Pass", "Pass", "Spark", "ann"])
   if not has_rule {
     expect asked(three) == "designer: trigger_order" and gold(three) == [0, 0, 0]
@@ -277,8 +280,8 @@ test "an exact repeat pauses play, at the first state that comes round again" {
 }
 
 test "a repeat is noticed across prompts, and when a cancel aims at a new effect each time" {
-  var duel = deal(["Echo Fizzle", "Blank"])
-  say(edit duel, ["Echo", "Fizzle", "cancel an effect"])
+  var duel = deal(["Backlash Fizzle", "Blank"])
+  say(edit duel, ["Backlash", "Fizzle", "cancel an effect"])
   expect asked(duel) == "ann: order"
   say(edit duel, ["cancel an effect"])
   expect asked(duel) == "designer: repeat" and logged(duel, :resolved).size == 2
@@ -289,8 +292,8 @@ test "the same counters aren't a repeat if other effects are pending, or in anot
   say(edit duel, ["Seesaw"])
   expect gold(duel) == [1, 0] and asked(duel) == "ann: play"
 
-  idle = `"phases":[{"name":"main","plays":1,"effects":[{"do":"draw","amount":0}]}]`
-  var quiet = deal(["Blank", "Blank"], idle)
+  idle = `[{"name":"main","plays":1,"effects":[{"do":"draw","amount":0}]}]`
+  var quiet = deal(["Blank", "Blank"], Draft { phases: idle })
   say(edit quiet, ["Pass", "Pass", "Pass"])
   expect logged(quiet, :resolved).size == 4 and logged(quiet, :paused).is_empty()
 }
@@ -407,7 +410,8 @@ test "a price is shown and paid in the design's order, and nothing replaces a pa
 }
 
 test "a debt only stops a card that needs that counter, and no payment may end the game" {
-  var duel = deal(["Spend Tithe Bleed Bleed", "Blank"], with_rules(`"below_zero":"go_below_zero"`))
+  var duel =
+    deal(["Spend Tithe Bleed Bleed", "Blank"], Draft {}.with_rule("below_zero", "go_below_zero"))
   say(edit duel, ["Spend"])
   expect gold(duel) == [-2, 0] and options(duel) == ["Pass", "Play Bleed (5 life)"]
   say(edit duel, ["Bleed"])
@@ -446,7 +450,7 @@ test "one ruling covers a whole payment, whose effects are made in the order pai
 }
 
 test "the design can say that paying triggers nothing" {
-  var duel = deal(["Leech Bleed", "Blank"], with_rules(`"cost_triggers":"trigger_nothing"`))
+  var duel = deal(["Leech Bleed", "Blank"], Draft {}.with_rule("cost_triggers", "trigger_nothing"))
   say(edit duel, ["Leech", "Bleed"])
   expect life(duel) == [5, 10] and asked(duel) == "ann: play" and logged(duel, :paused).is_empty()
 }

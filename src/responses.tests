@@ -17,7 +17,7 @@ fn may_ann_respond(is_stacked: List<Bool>?, change: fn(edit Board)) -> Bool {
   may_respond(Setup { ..duel.setup, is_stacked }, board, 0)
 }
 
-const deny = 1
+const deny = 0  // It's the first card that's dealt.
 
 test "a player's own copies in play and in their discards count, and nobody else's" {
   shuffled: List<Bool> = [false, true]
