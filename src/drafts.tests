@@ -54,6 +54,9 @@ fn Draft.counter(self, name: Str) -> edit Counter {
   @counters.first_where(it => it.name == name) else panic("no counter is named {name}")
 }
 
+// The smallest design that can be played, as JSON.
+pub const duel = `{"name":"Duel","phases":[{"name":"main","plays":1}]}`
+
 // A short game, in which a loss soon goes below zero.
 pub fn skirmish() -> Draft {
   Draft {

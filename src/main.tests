@@ -1,210 +1,14 @@
 // These tests run the real server on a simulated network, disk and clock.
-import json
 import tasks
 import server/access_test { Customer }
 import server/request_search
 import server/scenarios { Reply, TestClient, anonymous, kill, start }
 import server/two_worlds
 import ./cards
-import ./drafts { Draft, chain_duel, mana_duel, response_duel, skirmish }
-import ./client { Class, answer, choose, enroll, enroll_for, log_in, logged, options, sign_up }
-import ./issues { Remedy }
-
-fn with_server(scene: fn()) { scenarios.run(main, scene) }
-
-const duel = `{"name":"Duel","phases":[{"name":"main","plays":1}]}`
-
-test "a design can be revised by its designer alone, and survives a crash" with scenarios {
-  with_server(() => {
-    (dee, bo) = (sign_up("dee"), sign_up("bo"))
-    path = "/designs/" + dee.post("/designs", duel).text_at("id")
-    expect dee.put(path, duel.replace("Duel", "Duel 2")).status() == 200
-    expect bo.put(path, duel).status() == 404 and bo.get(path).status() == 404
-    expect dee.put(path, duel.replace(`"plays":1`, `"plays":0`)).status() == 400
-
-    kill()
-    start([])
-    expect dee.get(path).text_at("phases.0.name") == "main"
-    expect dee.get("/designs").text_at("items.0.name") == "Duel 2"
-    expect bo.get("/designs").int_at("items.size") == 0
-  })
-}
-
-test "a design that can't be played is refused, with the field at fault" with scenarios {
-  with_server(() => {
-    reply = sign_up("dee").post("/designs", `{"name":"Duel","phases":[{"name":"main"}]}`)
-    expect reply.status() == 400 and reply.text_at("field") == "phases"
-  })
-}
-
-test "each player is dealt a hand, and the first is asked to play" with scenarios {
-  with_server(() => {
-    class = enroll()
-    path = class.start("Spark Heal Doom", "")
-    seen = class.ann.get(path)
-    expect seen.json_at("hand") == `["Spark","Heal"]` and seen.int_at("players.1.hand_size") == 2
-    expect seen.text_at("prompt.options.1.text") == "Play Spark"
-    expect seen.int_at("players.0.counters.life") == 10
-
-    expect class.ann.get("/playtests").json_at("items.0.waits_for_you") == "true"
-    expect class.ivy.get("/playtests").json_at("items.0.waits_for_you") == "false"
-    eve = sign_up("eve")
-    for page in ["", "/design", "/log", "/trace"] { expect eve.get(path + page).status() == 404 }
-  })
-}
-
-test "decks are shuffled" with scenarios {
-  with_server(() => {
-    class = enroll()
-    hands = List.filled_by(8, _ => class.ann.get(class.start("", "")).json_at("hand"))
-    expect Set.of(hands).size > 4
-  })
-}
-
-// Starts a playtest, and expects each of `people` to have just the part that they were named for.
-// Each deck is one hand, and no two are alike.
-fn expect_parts_as_named(class: Class, seats: [(TestClient, Str)], people: [TestClient]) {
-  path = class.start_table(seats)
-  players = seats.map(((player, _)) => player.name)
-  staff = [class.dee.name, class.ivy.name]
-  for person in people.filter(it => not (players + staff).has(it.name)) {
-    expect person.get(path).status() == 404
-  }
-
-  named = people.filter(it => (players + staff).has(it.name))
-  for person in named {
-    seen = person.get(path)
-    hand = if players.find(person.name) is some(seat) { seats[seat].1 } else { "" }
-    expect seen.json_at("hand") == json.encode(hand.words().map(card => Text(card)))
-    expect List.filled_by(seen.int_at("players.size"), at => seen.text_at("players.{at}.name"))
-      == players
-    expect person.get("{path}/trace").status() == if staff.has(person.name) { 200 } else { 403 }
-    if person.name != class.dee.name { expect person.post("{path}/stop", "").status() == 403 }
-  }
-
-  for seat, (player, _) in seats {
-    pass = answer(seat + 1, 0)
-    for other in named.filter(it => it.name != player.name) {
-      expect other.post("{path}/answers", pass).text_at("error") == "not_asked"
-    }
-
-    expect player.post("{path}/answers", pass).text_at("waiting_for.player")
-      == players[(seat + 1) % players.size]
-  }
-
-  listed = class.ivy.get("/playtests?limit=1")
-  expect [listed.text_at("items.0.designer"), listed.text_at("items.0.instructor")] == staff
-  expect class.dee.post("{path}/stop", "").status() == 200
-}
-
-test "four players each get their own cards and turn, and no other role" with scenarios {
-  with_server(() => {
-    class = enroll_for(skirmish())
-    (cy, dan) = (sign_up("cy"), sign_up("dan"))
-    expect_parts_as_named(
-      class,
-      [
-        (class.ann, "Blast Blast"),
-        (class.bo, "Spark Spark"),
-        (cy, "Steal Steal"),
-        (dan, "Fury Fury"),
-      ],
-      [class.ann, class.bo, cy, dan, class.dee, class.ivy],
-    )
-  })
-}
-
-// These are in neither the order of their names nor that of their accounts.
-fn sign_up_eight() -> List<TestClient> {
-  people = ["ann", "bo", "cy", "dan", "dee", "ed", "flo", "ivy"].map(name => sign_up(name))
-  [3, 0, 6, 2, 5, 1, 4, 7].map(at => people[at])
-}
-
-const six_hands: List<Str> = [
-  "Blast Blast", "Spark Spark", "Steal Steal", "Fury Fury", "Blast Spark", "Steal Fury",
-]
-
-// The designer and the instructor each take every seat, or none, and may be the same person.
-test "at every table of 2 to 6, everyone has just the seat and role they were named for"
-    with scenarios {
-  set_time_limit(3m)
-  count = each(2..=6)
-  with_server(() => {
-    people = sign_up_eight()
-    seats = List.filled_by(count, seat => (people[seat], six_hands[seat]))
-    for dee in people[..count + 1] {
-      design = dee.post("/designs", skirmish().json()).text_at("id")
-      for ivy in people[..count + 2] {
-        class = Class { dee, ivy, ann: people[0], bo: people[1], design }
-        expect_parts_as_named(class, seats, people)
-      }
-    }
-  })
-}
-
-fn stacked_as_seen_by(person: TestClient, path: Str) -> List<Text> {
-  seen = person.get(path)
-  List.filled_by(seen.int_at("players.size"), seat => seen.json_at("players.{seat}.is_stacked"))
-}
-
-test "everyone sees which decks were stacked, even after a restart" with scenarios {
-  with_server(() => {
-    class = enroll_for(skirmish())
-    everyone = [class.ann, class.bo, class.dee, class.ivy]
-    path = class.start("Steal Blast", "")
-    for person in everyone { expect stacked_as_seen_by(person, path) == ["true", "false"] }
-
-    kill()
-    start([])
-    for person in everyone { expect stacked_as_seen_by(person, path) == ["true", "false"] }
-  })
-}
-
-test "at every table of 2 to 6, just the players who were given a deck are marked" with scenarios {
-  with_server(() => {
-    people = sign_up_eight()
-    (dee, ivy) = (people[6], people[7])
-    design = dee.post("/designs", skirmish().json()).text_at("id")
-    class = Class { dee, ivy, ann: people[0], bo: people[1], design }
-    for count in 2..=6 {
-      for bits in 0..(1 << count) {
-        given = List.filled_by(count, seat => (bits >> seat) % 2 == 1)
-        seats =
-          List.filled_by(count, at => (people[at], if given[at] { six_hands[at] } else { "" }))
-        expect stacked_as_seen_by(ivy, class.start_table(seats)) == given.map(it => "{it}")
-      }
-    }
-  })
-}
-
-test "a deck counts as stacked even if it's empty, or just what a shuffle gives" with scenarios {
-  with_server(() => {
-    one_card = enroll_for(Draft { cards: "Blank" })
-    expect stacked_as_seen_by(one_card.ivy, one_card.start("", "Blank")) == ["false", "true"]
-    expect stacked_as_seen_by(one_card.ivy, one_card.start(" ", "")) == ["true", "false"]
-  })
-}
-
-test "revising a design doesn't change a playtest that has begun" with scenarios {
-  with_server(() => {
-    class = enroll()
-    path = class.start("", "")
-    expect class.dee.put("/designs/{class.design}", duel).status() == 200
-    expect class.bo.get("{path}/design").text_at("name") == "Test"
-  })
-}
-
-test "a playtest needs real people, different players and decks of real cards" with scenarios {
-  with_server(() => {
-    class = enroll()
-    expect class.post_playtest("Spark", "").text_at("field") == "players[0].deck"
-    expect class.post_playtest("", "Spark Nonesuch").text_at("field") == "players[1].deck"
-    expect Class { ..class, bo: class.ann }.post_playtest("", "").text_at("field")
-      == "players[1].name"
-    expect Class { ..class, ivy: anonymous() }.post_playtest("", "").text_at("field")
-      == "instructor"
-    expect Class { ..class, dee: class.ann }.post_playtest("", "").status() == 404
-  })
+import ./drafts { Draft, chain_duel, duel, mana_duel, response_duel, skirmish }
+import ./scenes/client {
+  Class, answer, choose, enroll, enroll_for, log_in, logged, options, prompt_in, save_and_revise,
+  sign_up, with_server,
 }
 
 test "a game goes on from its open prompt after a crash, until it's stopped" with scenarios {
@@ -320,91 +124,6 @@ test "a counter's own rule outranks the design's" with scenarios {
     expect choose(class.ann, path, "Steal").int_at("players.1.counters.gold") == -1
     expect choose(class.ann, path, "Blast").text_at("outcome") == "bo has 0 life"
     expect class.ivy.get("{path}/trace").int_at("items.size") == 0
-  })
-}
-
-test "any other rule for a counter is refused, with the field at fault" with scenarios {
-  with_server(() => {
-    dee = sign_up("dee")
-    path = "/designs/" + dee.post("/designs", skirmish().json()).text_at("id")
-    for design in ["end_game", "nonesuch", ""].map(
-      gold => skirmish().with_own_rule("gold", gold).json()
-    ) {
-      for reply in [dee.post("/designs", design), dee.put(path, design)] {
-        expect reply.status() == 400 and reply.text_at("field") == "counters[1].below_zero"
-      }
-    }
-  })
-}
-
-// Expects a 400 for this field, whose message names these answers and no others.
-fn expect_advice(reply: Reply, field: Str, answers: Str) {
-  expect reply.status() == 400 and reply.text_at("field") == field
-  named = Remedy.all.map(it => it.name).filter(name => reply.text_at("message").contains(name))
-  expect named.sorted() == answers.words().list().sorted()
-}
-
-const answers_to_below_zero = "stop_at_zero go_below_zero cancel_effect"
-
-test "a mistyped rule is told the answers that would work" with scenarios {
-  with_server(() => {
-    dee = sign_up("dee")
-    for word in ["yes", "go_on"] {
-      reply = dee.post("/designs", mana_duel().with_rule("cost_triggers", word).json())
-      expect_advice(reply, "rules.cost_triggers", "trigger_effects trigger_nothing")
-    }
-
-    reply = dee.post("/designs", skirmish().with_own_rule("life", "stop").json())
-    expect_advice(reply, "counters[0].below_zero", answers_to_below_zero)
-  })
-}
-
-// Each place where a design can answer an issue, with README.md's answers to it.
-const places_for_answers: List<(Str, Str)> = [
-  ("rules.trigger_order", "active_player_first active_player_last"),
-  ("rules.below_zero", answers_to_below_zero),
-  ("rules.empty_deck", "draw_what_is_left cancel_effect end_game"),
-  ("rules.lost_target", "cancel_effect choose_again"),
-  ("rules.cost_triggers", "trigger_effects trigger_nothing"),
-  ("counters[0].below_zero", answers_to_below_zero),
-  ("counters[1].below_zero", answers_to_below_zero),
-]
-
-// A design that has this word in the field with this path.
-fn design_with(field: Str, word: Str) -> Text {
-  draft = match field.cut('.') {
-    ("rules", some(issue)) => skirmish().with_rule(issue, word)
-    ("counters[0]", _) => skirmish().with_own_rule("life", word)
-    _ => skirmish().with_own_rule("gold", word)
-  }
-
-  draft.json()
-}
-
-test "any word for any rule is either accepted, or told just the words that are" with scenarios {
-  (field, answers) = each(places_for_answers)
-  with_server(() => {
-    dee = sign_up("dee")
-    path = "/designs/" + dee.post("/designs", duel).text_at("id")
-    for word in Remedy.all.map(it => it.name) + ["", "yes", "Cancel_effect", "end_game "] {
-      design = design_with(field, word)
-      (saved, revised) = (dee.post("/designs", design), dee.put(path, design))
-      if answers.words().has(word) {
-        expect saved.status() == 201 and revised.status() == 200
-      } else {
-        for reply in [saved, revised] { expect_advice(reply, field, answers) }
-      }
-    }
-  })
-}
-
-test "a rule that's given twice, or that a design can't have, is told so" with scenarios {
-  with_server(() => {
-    dee = sign_up("dee")
-    twice = `{"name":"Duel","phases":[{"name":"main","plays":1}],"rules":{"empty_deck":"end_game","empty_deck":"end_game"}}`
-    expect dee.post("/designs", twice).text_at("message") == "rules.empty_deck: appears twice"
-    expect dee.post("/designs", design_with("rules.repeat", "end_game")).text_at("message")
-      == "rules.repeat: isn't a known field"
   })
 }
 
@@ -567,30 +286,8 @@ test "a card doesn't trigger on its own cost, but another copy of it does" with 
   })
 }
 
-test "a bad cost is refused, with the field at fault" with scenarios {
-  with_server(() => {
-    dee = sign_up("dee")
-    bolt = `"Bolt","cost":[{"counter":"mana"}]`
-    for (good, bad, field) in [
-      (bolt, `"Bolt","cost":[{"counter":"gold"}]`, "cards[0].cost[0].counter"),
-      (bolt, `"Bolt","cost":[{"counter":"mana"},{"counter":"mana"}]`, "cards[0].cost[1].counter"),
-      (bolt, `"Bolt","discard_cost":-1`, "cards[0].discard_cost"),
-      (`"mana","plus":-1`, `"gold","plus":-1`, "cards[4].cost_changes[0].counter"),
-      (`"cards":`, `"rules":{"cost_triggers":"cancel_effect"},"cards":`, "rules.cost_triggers"),
-    ] {
-      reply = dee.post("/designs", mana_duel().json().replace(good, bad))
-      expect reply.status() == 400 and reply.text_at("field") == field
-    }
-  })
-}
-
 const three_bolts = "Bolt Bolt Bolt"
 const three_vetoes = "Veto Veto Veto"
-
-// The prompt in this view, as in "3, respond: Pass, Play Veto (1 mana)".
-fn prompt_in(seen: Reply) -> Text {
-  "{seen.int_at("prompt.number")}, {seen.text_at("waiting_for.kind")}: {options(seen).join(", ")}"
-}
 
 test "nobody is asked to respond if nobody could pay for a response" with scenarios {
   with_server(() => {
@@ -872,17 +569,6 @@ test "a playtest whose log has 50,000 entries can only be stopped" with scenario
   })
 }
 
-test "a designer who plays gets both kinds of prompt, and sees no other hand" with scenarios {
-  with_server(() => {
-    enrolled = enroll()
-    class = Class { ..enrolled, ann: enrolled.dee }
-    path = class.start("Spend Blank", "Doom Doom")
-    paused = choose(class.dee, path, "Spend")
-    expect paused.text_at("prompt.options.0.text") == "Stop at zero" and not paused.contains("Doom")
-    expect choose(class.dee, path, "Stop at zero").text_at("prompt.options.1.text") == "Play Blank"
-  })
-}
-
 test "of several answers at once to one prompt, only one counts" with scenarios {
   with_server(() => {
     class = enroll()
@@ -959,11 +645,6 @@ test "an answer or a stop that's sent again with its key counts once, with nothi
     expect stopped.status() == 409 and stopped.text_at("error") == "game_over"
     expect logged(class.bo, path, "over").size == 1
   })
-}
-
-fn save_and_revise(designer: TestClient, design: Str) {
-  path = "/designs/" + designer.post("/designs", design).text_at("id")
-  expect designer.put(path, design.replace("main", "day")).status() == 200
 }
 
 // The two worlds differ in Bo's hidden cards. Everyone else then tries every route.

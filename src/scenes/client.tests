@@ -1,7 +1,11 @@
-// Helpers for tests that run the real server, on a simulated network, disk and clock.
+// What the tests in this folder share. Each runs the real server, on a simulated network, disk and
+// clock.
 import json
 import server/scenarios { Reply, TestClient, anonymous, as_user }
-import ./drafts { Draft }
+import /src/drafts { Draft }
+import /src/main
+
+pub fn with_server(scene: fn()) { scenarios.run(main.main, scene) }
 
 pub fn sign_up(name: Str) -> TestClient {
   as_user(name).with_login(anonymous().post("/join", "name={name}&password={name}+password", :form))
@@ -99,4 +103,14 @@ pub fn Class.choose_unopposed(self, client: TestClient, path: Str, words: Str) -
   }
 
   client.get(path)
+}
+
+// The prompt in this view, as in "3, respond: Pass, Play Veto (1 mana)".
+pub fn prompt_in(seen: Reply) -> Text {
+  "{seen.int_at("prompt.number")}, {seen.text_at("waiting_for.kind")}: {options(seen).join(", ")}"
+}
+
+pub fn save_and_revise(designer: TestClient, design: Str) {
+  path = "/designs/" + designer.post("/designs", design).text_at("id")
+  expect designer.put(path, design.replace("main", "day")).status() == 200
 }
