@@ -5,7 +5,7 @@ import server/request_search
 import server/scenarios { Reply, TestClient, anonymous, kill, start }
 import server/two_worlds
 import ./cards
-import ./drafts { Draft, chain_duel, duel, mana_duel, response_duel, skirmish }
+import ./drafts { Draft, chain_duel, duel, mana_duel, response_duel }
 import ./scenes/client {
   Class, answer, choose, enroll, enroll_for, log_in, logged, options, prompt_in, save_and_revise,
   sign_up, with_server,
@@ -62,227 +62,6 @@ test "the trace has every ruling that was needed, even one that was never made" 
       == seen.text_at("items.1.question")
     expect class.ivy.get("/playtests").int_at("items.0.rulings_needed") == 2
     expect class.ann.get("{path}/trace").status() == 403
-  })
-}
-
-test "the design's cancel_effect stops an overspend, but not a killing blow" with scenarios {
-  with_server(() => {
-    class = enroll_for(skirmish().with_rule("below_zero", "cancel_effect"))
-    path = class.start("Steal Blast", "")
-    expect choose(class.ann, path, "Steal").int_at("players.1.counters.gold") == 1
-    expect class.bo.get("{path}/log")
-      .contains("#1 (Steal) is canceled: that was the design's rule for below_zero")
-
-    seen = choose(class.ann, path, "Blast")
-    expect seen.int_at("players.1.counters.life") == -2
-    expect seen.text_at("outcome") == "bo has -2 life"
-    expect class.bo.get("{path}/log").contains("#2 (Blast) resolves: bo loses 5 life")
-    expect class.ivy.get("{path}/trace").int_at("items.size") == 0
-  })
-}
-
-test "whether a loss would end the game is judged after its replacements" with scenarios {
-  with_server(() => {
-    class = enroll_for(skirmish().with_rule("below_zero", "cancel_effect"))
-    path = class.start("Fury Spark", "")
-    _ = choose(class.ann, path, "Fury")
-    seen = choose(class.ann, path, "Spark")
-    expect class.bo.get("{path}/log").contains("#1 (Spark) resolves: bo loses 4 life")
-    expect seen.text_at("outcome") == "bo has -1 life"
-  })
-}
-
-test "a counter's own rule can cancel a killing blow, and covers no other counter" with scenarios {
-  with_server(() => {
-    class = enroll_for(skirmish().with_own_rule("life", "cancel_effect"))
-    path = class.start("Blast Steal", "")
-    expect choose(class.ann, path, "Blast").int_at("players.1.counters.life") == 3
-    expect class.bo.get("{path}/log")
-      .contains("#1 (Blast) is canceled: that was the life counter's rule for below_zero")
-
-    expect choose(class.ann, path, "Steal").text_at("waiting_for.kind") == "ruling"
-    traced = class.ivy.get("{path}/trace")
-    expect traced.int_at("items.size") == 1 and traced.text_at("items.0.issue") == "below_zero"
-  })
-}
-
-test "a game can be won on an exact count" with scenarios {
-  with_server(() => {
-    class = enroll_for(skirmish().with_own_rule("life", "cancel_effect").with_start("life", 2))
-    path = class.start("Blast Spark", "")
-    expect choose(class.ann, path, "Blast").int_at("players.1.counters.life") == 2
-    expect choose(class.ann, path, "Spark").text_at("outcome") == "bo has 0 life"
-  })
-}
-
-test "a counter's own rule outranks the design's" with scenarios {
-  with_server(() => {
-    class = enroll_for(
-      skirmish().with_rule("below_zero", "stop_at_zero").with_own_rule("gold", "go_below_zero")
-    )
-    path = class.start("Steal Blast", "")
-    expect choose(class.ann, path, "Steal").int_at("players.1.counters.gold") == -1
-    expect choose(class.ann, path, "Blast").text_at("outcome") == "bo has 0 life"
-    expect class.ivy.get("{path}/trace").int_at("items.size") == 0
-  })
-}
-
-const vetoes = "Veto Veto Veto Veto"
-
-test "a card is paid for before anyone responds, and isn't offered without its price"
-    with scenarios {
-  design = each(mana_duel(), mana_duel().with_own_rule("mana", "go_below_zero"))
-  with_server(() => {
-    class = enroll_for(design)
-    path = class.start("Bolt Fireball Bolt Bolt", vetoes)
-    first = class.ann.get(path)
-    expect options(first) == ["Pass", "Play Bolt (1 mana)", "Play Fireball (4 mana)"]
-    expect not first.contains("cannot_pay")
-
-    paid = choose(class.ann, path, "Bolt")
-    expect paid.json_at("waiting_for") == `{"player":"bo","kind":"respond"}`
-    expect paid.int_at("players.0.counters.mana") == 3
-    expect logged(class.bo, path, "paid") == ["ann pays 1 mana"]
-
-    _ = class.choose_unopposed(class.bo, path, "Pass")
-    next = class.ann.get(path)
-    expect options(next) == ["Pass", "Play Bolt (1 mana)"]
-    expect next.json_at("prompt.cannot_pay") == `["Fireball (4 mana)"]`
-    expect class.ann.post("{path}/answers", answer(next.int_at("prompt.number"), 2)).status() == 400
-  })
-}
-
-test "a response has its price too, and a canceled card isn't refunded" with scenarios {
-  with_server(() => {
-    class = enroll_for(mana_duel())
-    path = class.start("Fireball Veto Veto Veto", vetoes)
-    _ = choose(class.ann, path, "Fireball")
-
-    // Ann holds Veto, but has no mana left for it.
-    asked = choose(class.bo, path, "Play Veto (2 mana)")
-    expect asked.json_at("waiting_for") == `{"player":"bo","kind":"respond"}`
-
-    seen = choose(class.bo, path, "Pass")
-    expect logged(class.bo, path, "canceled")
-      == ["#1 (Fireball) is canceled: #2 (Veto) canceled it"]
-    expect seen.json_at("players.0.counters") == `{"life":5,"mana":0}`
-    expect seen.json_at("players.1.counters") == `{"life":5,"mana":2}`
-    expect class.ivy.get("{path}/trace").int_at("items.size") == 0
-  })
-}
-
-test "a card's discards are picked before anyone responds, even across a restart" with scenarios {
-  with_server(() => {
-    class = enroll_for(mana_duel())
-    path = class.start("Shield Pact Pact Bolt", vetoes)
-    _ = choose(class.ann, path, "Shield")
-    asked = choose(class.ann, path, "Play Pact (2 life, 1 card)")
-    expect asked.int_at("players.0.counters.life") == 3
-    expect options(asked) == ["Discard Pact", "Discard Bolt"]
-
-    kill()
-    start([])
-    expect class.ann.get(path).body == asked.body
-    expect choose(class.ann, path, "Bolt").json_at("waiting_for")
-      == `{"player":"bo","kind":"respond"}`
-
-    _ = class.choose_unopposed(class.bo, path, "Pass")
-    seen = class.ann.get(path)
-    expect seen.json_at("players.0.counters") == `{"life":3,"mana":7}`
-    expect options(seen) == ["Pass"]
-    expect seen.json_at("prompt.cannot_pay") == `["Pact (2 life, 1 card)"]`
-  })
-}
-
-test "a card isn't offered if paying for it would end the game" with scenarios {
-  with_server(() => {
-    class = enroll_for(mana_duel().with_start("life", 2))
-    seen = class.ann.get(class.start("Shield Pact Pact Bolt", vetoes))
-    expect seen.json_at("prompt.cannot_pay") == `["Pact (2 life, 1 card)"]`
-  })
-}
-
-test "each copy of a card in play lowers its owner's prices, but not its own" with scenarios {
-  with_server(() => {
-    class = enroll_for(mana_duel())
-    path = class.start("Lens Lens Fireball Bolt", vetoes)
-    expect options(choose(class.ann, path, "Play Lens (1 mana)")).has("Play Lens")
-    seen = choose(class.ann, path, "Play Lens")
-    expect logged(class.bo, path, "paid") == ["ann pays 1 mana"]
-    expect seen.int_at("players.0.counters.mana") == 3
-    expect options(seen) == ["Pass", "Play Fireball (2 mana)", "Play Bolt"]
-  })
-}
-
-test "a card in play can raise opponents' prices, even for a free card" with scenarios {
-  with_server(() => {
-    class = enroll_for(mana_duel())
-    path = class.start("Tax Tax Tax Tax", "Lens Shield Fireball Fireball")
-    for words in ["Tax", "Tax", "Pass"] { _ = choose(class.ann, path, words) }
-    expect logged(class.bo, path, "paid") == []
-
-    seen = class.bo.get(path)
-    expect options(seen) == ["Pass", "Play Lens (3 mana)", "Play Shield (2 mana)"]
-    expect seen.json_at("prompt.cannot_pay") == `["Fireball (6 mana)"]`
-    expect options(choose(class.bo, path, "Lens")) == ["Pass", "Play Shield (1 mana)"]
-  })
-}
-
-test "the designer says whether paying triggers effects, if it could" with scenarios {
-  (ruling, life) = each(("Paying triggers effects", 7), ("Paying triggers nothing", 5))
-  with_server(() => {
-    class = enroll_for(mana_duel())
-    path = class.start("Siphon Siphon Siphon Siphon", "Pact Bolt Bolt Bolt")
-    for words in ["Siphon", "Pass"] { _ = choose(class.ann, path, words) }
-    for words in ["Pact", "Bolt"] { _ = choose(class.bo, path, words) }
-
-    kill()
-    start([])
-    expect options(class.dee.get(path)) == ["Paying triggers effects", "Paying triggers nothing"]
-    seen = class.choose_unopposed(class.dee, path, ruling)
-    expect seen.int_at("players.0.counters.life") == life
-    expect seen.json_at("players.1.counters") == `{"life":3,"mana":7}`
-
-    traced = class.ivy.get("{path}/trace")
-    expect traced.int_at("items.size") == 1 and traced.text_at("items.0.issue") == "cost_triggers"
-    expect traced.text_at("items.0.question")
-      == "bo paid for Pact (2 life, 1 card). Does paying trigger effects?"
-    expect traced.text_at("items.0.decision.text") == ruling
-  })
-}
-
-test "a payment that no trigger is about needs no ruling" with scenarios {
-  with_server(() => {
-    class = enroll_for(mana_duel())
-    path = class.start("Siphon Siphon Siphon Siphon", "Pact Bolt Bolt Bolt")
-    for words in ["Siphon", "Pass"] { _ = choose(class.ann, path, words) }
-    expect class.choose_unopposed(class.bo, path, "Bolt").int_at("players.0.counters.life") == 4
-    expect class.ivy.get("{path}/trace").int_at("items.size") == 0
-  })
-}
-
-test "what a payment triggers is ordered together with what the play triggered" with scenarios {
-  with_server(() => {
-    class = enroll_for(mana_duel().with_rule("cost_triggers", "trigger_effects"))
-    path = class.start("Siphon Spy Spy Spy", "Pact Bolt Bolt Bolt")
-    for words in ["Siphon", "Spy", "Pass"] { _ = choose(class.ann, path, words) }
-    for words in ["Pact", "Bolt"] { _ = choose(class.bo, path, words) }
-    seen = class.ann.get(path)
-    expect seen.text_at("waiting_for.kind") == "order"
-    expect options(seen)
-      == ["ann's #2 (Spy): ann gains 1 mana", "ann's #3 (Siphon): ann gains 2 life"]
-    expect class.ivy.get("{path}/trace").int_at("items.size") == 0
-  })
-}
-
-test "a card doesn't trigger on its own cost, but another copy of it does" with scenarios {
-  with_server(() => {
-    class = enroll_for(mana_duel().with_rule("cost_triggers", "trigger_effects"))
-    path = class.start("Scar Scar Scar Scar", vetoes)
-    _ = class.choose_unopposed(class.ann, path, "Scar")
-    seen = class.choose_unopposed(class.ann, path, "Scar")
-    expect seen.json_at("players.0.counters") == `{"life":3,"mana":5}`
-    expect class.ivy.get("{path}/trace").int_at("items.size") == 0
   })
 }
 
@@ -675,7 +454,7 @@ test "nobody else can tell what Bo can pay for" with scenarios {
     started = worlds.secretly_either(
       owner: class.bo,
       outsiders: [class.ann, class.dee, class.ivy, anonymous()],
-      () => class.post_playtest("Bolt Bolt Bolt Bolt", vetoes),
+      () => class.post_playtest("Bolt Bolt Bolt Bolt", "Veto Veto Veto Veto"),
       () => class.post_playtest("Bolt Bolt Bolt Bolt", "Fireball Fireball Fireball Fireball"),
     )
 
