@@ -1,68 +1,12 @@
-// These tests run the real server on a simulated network, disk and clock.
-import tasks
+// These tests find each route by themselves, and copy the requests that `set_up_customer` sends.
+// The server's other tests are in scenes/, by subject.
 import server/access_test { Customer }
 import server/request_search
-import server/scenarios { Reply, TestClient, anonymous, kill, start }
+import server/scenarios { anonymous, kill, start }
 import server/two_worlds
-import ./cards
-import ./drafts { Draft, chain_duel, duel, mana_duel, response_duel }
+import ./drafts { Draft, duel, mana_duel, response_duel }
 import ./scenes/client {
-  Class, answer, choose, enroll, enroll_for, log_in, logged, options, prompt_in, save_and_revise,
-  sign_up, with_server,
-}
-
-test "a game goes on from its open prompt after a crash, until it's stopped" with scenarios {
-  with_server(() => {
-    class = enroll()
-    path = class.start("Spark Heal", "Blank Blank")
-    expect choose(class.ann, path, "Heal").text_at("waiting_for.kind") == "target"
-
-    kill()
-    start([])
-    expect class.bo.post("{path}/answers", answer(2, 0)).text_at("error") == "not_asked"
-    expect class.ann.post("{path}/answers", answer(1, 0)).text_at("error") == "stale_prompt"
-    expect class.ann.post("{path}/answers", answer(2, 2)).text_at("error") == "no_such_choice"
-    expect choose(class.ann, path, "bo").int_at("players.1.counters.life") == 11
-
-    first = class.ivy.get("{path}/log?limit=4")
-    rest = class.ivy.get("{path}/log?from={first.text_at("next")}")
-    expect rest.text_at("items.0.text") == "#1 (Heal) resolves: bo gains 1 life"
-
-    expect class.ann.post("{path}/stop", "").status() == 403
-    expect class.dee.post("{path}/stop", "").text_at("outcome").contains("stopped")
-    expect class.ann.post("{path}/answers", answer(3, 0)).text_at("error") == "game_over"
-  })
-}
-
-test "the trace has every ruling that was needed, even one that was never made" with scenarios {
-  with_server(() => {
-    class = enroll()
-    path = class.start("Spend Study", "Blank Blank")
-    expect choose(class.ann, path, "Spend").text_at("waiting_for.kind") == "ruling"
-    ruling = `{"prompt":2,"choice":1,"note":"Debts are fun."}`
-    expect class.ann.post("{path}/answers", ruling).status() == 403
-    expect class.ivy.post("{path}/answers", ruling).status() == 403
-    expect class.dee.post("{path}/answers", ruling).int_at("players.0.counters.gold") == -2
-    expect class.ann.post("{path}/answers", `{"prompt":3,"choice":0,"note":"a"}`).status() == 400
-    _ = choose(class.ann, path, "Study")
-    _ = class.dee.post("{path}/stop", "")
-
-    kill()
-    start([])
-    seen = class.ivy.get("{path}/trace")
-    expect seen.int_at("items.size") == 2 and seen.text_at("items.0.issue") == "below_zero"
-    expect seen.text_at("items.0.decision.text") == "Go below zero"
-    expect seen.text_at("items.0.decision.note") == "Debts are fun."
-    expect seen.text_at("items.1.issue") == "empty_deck"
-      and seen.int_at("items.1.pending.size") == 2
-    expect not seen.json_at("items.1").contains("decision")
-
-    entry = seen.int_at("items.1.log_entry") - 1
-    expect class.ivy.get("{path}/log").text_at("items.{entry}.text")
-      == seen.text_at("items.1.question")
-    expect class.ivy.get("/playtests").int_at("items.0.rulings_needed") == 2
-    expect class.ann.get("{path}/trace").status() == 403
-  })
+  choose, enroll, enroll_for, log_in, logged, prompt_in, save_and_revise, sign_up, with_server,
 }
 
 const three_bolts = "Bolt Bolt Bolt"
@@ -208,224 +152,6 @@ test "a player is skipped once every response of a shuffled deck has been seen" 
   })
 }
 
-test "a loop or a conflict is taken up again after a restart" with scenarios {
-  with_server(() => {
-    class = enroll(hand: 3)
-    looping = class.start("Ebb Flow Heal", "")
-    replacing = class.start("Double Armor Spark", "")
-    for words in ["Ebb", "Flow", "Heal", "bo"] { _ = choose(class.ann, looping, words) }
-    for words in ["Double", "Armor", "Spark"] { _ = choose(class.ann, replacing, words) }
-
-    kill()
-    start([])
-    _ = choose(class.dee, looping, "anyway")
-    expect class.ivy.get("{looping}/trace").text_at("items.1.issue") == "repeat"
-    expect class.ivy.get("{looping}/trace").int_at("items.1.log_entry")
-      == class.ivy.get("{looping}/trace").int_at("items.0.log_entry") + 4
-    expect choose(class.dee, replacing, "Double").int_at("players.1.counters.life") == 7
-  })
-}
-
-// Starts a game of `chain_duel`, in which Ann plays her cards. If Bo has any, she then passes
-// and he plays his. Returns the playtest's path.
-fn play_out(class: Class, ann_cards: Str, bo_cards: Str = "") -> Text {
-  decks = [ann_cards, bo_cards].map(named => named + " Go".repeat(14 - named.words().count()))
-  path = class.start(decks[0], decks[1])
-  for card in ann_cards.words() { _ = choose(class.ann, path, card) }
-  if bo_cards != "" { _ = choose(class.ann, path, "Pass") }
-  for card in bo_cards.words() { _ = choose(class.bo, path, card) }
-  path
-}
-
-// The pending effects' numbers, as in "#4 #2 #3".
-fn pending_in(seen: Reply) -> Text {
-  texts = List.filled_by(seen.int_at("pending.size"), at => seen.text_at("pending.{at}"))
-  texts.map(text => text.words().get(1) else panic("{text} has no number")).join(" ")
-}
-
-fn expect_pause(seen: Reply, pending: Str, mana: Int, question: Str) {
-  expect pending_in(seen) == pending and seen.int_at("players.0.counters.mana") == mana
-  expect seen.text_at("prompt.text") == "This chain has had {question}. What happens?"
-}
-
-test "a short chain needs no ruling, though each effect is replaced many times" with scenarios {
-  with_server(() => {
-    class = enroll_for(chain_duel())
-    path = play_out(class, "Plus ".repeat(12) + "Feast")
-    seen = class.ann.get(path)
-    expect seen.int_at("players.0.counters.mana") == 104 and pending_in(seen) == ""
-    expect prompt_in(seen) == "14, play: Pass, Play Go"
-    expect class.ivy.get("{path}/trace").int_at("items.size") == 0
-  })
-}
-
-test "a replaced effect counts once toward a chain's pauses and its limit" with scenarios {
-  with_server(() => {
-    class = enroll_for(chain_duel())
-    path = play_out(class, "Echo Boost Go")
-    expect_pause(class.dee.get(path), "#100", 198, "100 effects, and may never end")
-    expect_pause(choose(class.dee, path, "Go on"), "#200", 398, "200 effects, and may never end")
-    for _ in 0..8 { _ = choose(class.dee, path, "Go on") }
-    expect_pause(class.dee.get(path), "#1000", 1_998, "1000 effects, and is too long to go on")
-    expect class.ivy.get("{path}/trace").text_at("items.9.issue") == "chain_limit"
-  })
-}
-
-test "a chain pauses at each 1,000 replacements, even across a restart" with scenarios {
-  with_server(() => {
-    class = enroll_for(chain_duel())
-    path = play_out(class, "Plus ".repeat(12) + "Echo Go")
-    first = class.dee.get(path)
-    expect_pause(first, "#84", 1_079, "84 effects and 1000 replacements, and may never end")
-    _ = choose(class.dee, path, "Go on")
-
-    kill()
-    start([])
-    second = class.dee.get(path)
-    expect_pause(second, "#167", 2_158, "167 effects and 2000 replacements, and may never end")
-    traced = class.ivy.get("{path}/trace")
-    for at, seen in [first, second] {
-      expect traced.text_at("items.{at}.issue") == "long_chain"
-      expect traced.text_at("items.{at}.question") == seen.text_at("prompt.text")
-    }
-  })
-}
-
-test "while a player orders their effects, pending shows whose go first" with scenarios {
-  (rule, shown, resolved) = each(
-    ("active_player_first", "#4 #2 #3", "#1 #4 #3 #2"),
-    ("active_player_last", "#2 #3 #4", "#1 #3 #2 #4"),
-  )
-
-  with_server(() => {
-    class = enroll_for(chain_duel().with_rule("trigger_order", rule))
-    path = play_out(class, "Mend Tap", "Mend Jab")
-    asked = class.ann.get(path)
-    expect options(asked)
-      == ["ann's #2 (Mend): ann gains 1 life", "ann's #3 (Tap): ann gains 1 mana"]
-    expect pending_in(asked) == shown
-
-    _ = choose(class.ann, path, "Tap")
-    expect logged(class.ann, path, "resolved").map(line => line.cut(' ').0).join(" ") == resolved
-  })
-}
-
-test "pending follows a ruling on whose effects go first, and then each pick" with scenarios {
-  with_server(() => {
-    class = enroll_for(chain_duel())
-    path = play_out(class, "Mend Tap", "Mend Tap Jab")
-    expect pending_in(class.dee.get(path)) == "#2 #3 #4 #5"
-
-    ruled = choose(class.dee, path, "The active player's first")
-    expect ruled.json_at("waiting_for") == `{"player":"bo","kind":"order"}`
-    expect pending_in(ruled) == "#4 #5 #2 #3"
-
-    picked = choose(class.bo, path, "Tap")
-    expect picked.json_at("waiting_for") == `{"player":"ann","kind":"order"}`
-    expect pending_in(picked) == "#5 #4 #2 #3"
-  })
-}
-
-test "a playtest whose log has 50,000 entries can only be stopped" with scenarios {
-  set_time_limit(2m)
-  with_server(() => {
-    // The log begins with one entry, and each pass adds 188: 12 phases, and 2 for each of 88
-    // effects.
-    effects = cards.repeated(8, `{"do":"gain","counter":"gold"}`)
-    busy = List.filled_by(11, at => `{"name":"` + "p{at}" + `","effects":` + effects + "}")
-    design = Draft { phases: `[{"name":"main","plays":1},` + busy.join(",") + "]" }.json()
-    class = enroll()
-    expect class.dee.put("/designs/{class.design}", design).status() == 200
-
-    path = class.start("", "")
-    for prompt in 1..=266 {
-      player = if prompt % 2 == 1 { class.ann } else { class.bo }
-      expect player.post("{path}/answers", answer(prompt, 0)).status() == 200
-    }
-
-    expect class.ann.post("{path}/answers", answer(267, 0)).text_at("error") == "log_full"
-    expect class.dee.post("{path}/stop", "").status() == 200
-  })
-}
-
-test "of several answers at once to one prompt, only one counts" with scenarios {
-  with_server(() => {
-    class = enroll()
-    path = class.start("Spark Spark", "Blank Blank")
-    statuses = simulate(only: [], () => {
-      tasks.map(
-        [class.ann, class.ann, class.bo],
-        it => it.post("{path}/answers", answer(1, 1)).status(),
-      )
-    })
-
-    expect statuses[..2].sorted() == [200, 409] and statuses[2] is 403 | 409
-    expect class.bo.get(path).int_at("players.0.hand_size") == 1
-  })
-}
-
-test "whatever fails, an answer that's sent again takes effect once" with scenarios {
-  with_server(() => {
-    class = enroll()
-    path = class.start("Heal Heal", "Blank Blank")
-    _ = choose(class.ann, path, "Heal")
-    first = simulate(() => class.ann.post("{path}/answers", answer(2, 1)))
-
-    again = class.ann.post("{path}/answers", answer(2, 1)).status()
-    expect again == 409 or (again == 200 and first.end is not :status(200))
-    expect class.bo.get(path).int_at("players.1.counters.life") == 11
-    expect class.bo.get("{path}/log").int_at("items.size") == 5
-  })
-}
-
-fn with_key(client: TestClient, key: Str) -> TestClient {
-  client.with_header("idempotency-key", key)
-}
-
-test "a design, a revision or a start that's sent again with its key gets its first reply"
-    with scenarios {
-  with_server(() => {
-    class = enroll()
-
-    // JSON takes six bytes for each of these, so no reply is longer.
-    design = duel.replace("Duel", `\u0001`.repeat(60))
-    saved = with_key(class.dee, "save").post("/designs", design)
-    path = "/designs/" + saved.text_at("id")
-    revised = with_key(class.dee, "revise").put(path, design)
-    expect class.dee.put(path, duel).status() == 200
-    starting = Class { ..class, dee: with_key(class.dee, "start") }
-    started = starting.start("", "")
-
-    kill()
-    start([])
-    expect with_key(class.dee, "save").post("/designs", design).body == saved.body
-    expect with_key(class.dee, "revise").put(path, design).body == revised.body
-    expect starting.start("", "") == started
-    expect class.dee.get("/designs").int_at("items.size") == 2
-    expect class.dee.get(path).text_at("name") == "Duel"
-    expect class.dee.get("/playtests").int_at("items.size") == 1
-  })
-}
-
-// These replies have no bound on their size, and a stop mustn't need any room for its key.
-test "an answer or a stop that's sent again with its key counts once, with nothing kept for it"
-    with scenarios {
-  with_server(() => {
-    class = enroll()
-    path = class.start("Spark Spark", "Blank Blank")
-    (ann, dee) = (with_key(class.ann, "play"), with_key(class.dee, "stop"))
-    expect ann.post("{path}/answers", answer(1, 1)).status() == 200
-    again = ann.post("{path}/answers", answer(1, 1))
-    expect again.status() == 409 and again.text_at("error") == "stale_prompt"
-    expect logged(class.bo, path, "played") == ["ann plays Spark"]
-
-    expect dee.post("{path}/stop", "").status() == 200
-    stopped = dee.post("{path}/stop", "")
-    expect stopped.status() == 409 and stopped.text_at("error") == "game_over"
-    expect logged(class.bo, path, "over").size == 1
-  })
-}
-
 // The two worlds differ in Bo's hidden cards. Everyone else then tries every route.
 test "nobody else can tell what Bo holds" with scenarios {
   set_time_limit(3m)
@@ -482,7 +208,6 @@ test "nobody else can tell from the skips whether Bo holds a response" with scen
   })
 }
 
-// The next two tests find each route by themselves, and copy the requests that are sent here.
 fn set_up_customer(name: Str) -> Customer {
   class = enroll(name)
   save_and_revise(class.dee, drafts.full_design(name))
