@@ -17,6 +17,8 @@ const places_for_answers: List<(Str, Str)> = [
   ("counters[1].below_zero", answers_to_below_zero),
 ]
 
+const typos: List<Str> = ["", "yes", "stop", "nonesuch", "Cancel_effect", "end_game "]
+
 // A design that has this word in the field with this path.
 fn design_with(field: Str, word: Str) -> Text {
   draft = match field.cut('.') {
@@ -67,39 +69,12 @@ test "a design that can't be played is refused, with the field at fault" with sc
   })
 }
 
-test "any other rule for a counter is refused, with the field at fault" with scenarios {
-  with_server(() => {
-    dee = sign_up("dee")
-    path = "/designs/" + dee.post("/designs", skirmish().json()).text_at("id")
-    for design in ["end_game", "nonesuch", ""].map(
-      gold => skirmish().with_own_rule("gold", gold).json()
-    ) {
-      for reply in [dee.post("/designs", design), dee.put(path, design)] {
-        expect reply.status() == 400 and reply.text_at("field") == "counters[1].below_zero"
-      }
-    }
-  })
-}
-
-test "a mistyped rule is told the answers that would work" with scenarios {
-  with_server(() => {
-    dee = sign_up("dee")
-    for word in ["yes", "go_on"] {
-      reply = dee.post("/designs", mana_duel().with_rule("cost_triggers", word).json())
-      expect_advice(reply, "rules.cost_triggers", "trigger_effects trigger_nothing")
-    }
-
-    reply = dee.post("/designs", skirmish().with_own_rule("life", "stop").json())
-    expect_advice(reply, "counters[0].below_zero", answers_to_below_zero)
-  })
-}
-
 test "any word for any rule is either accepted, or told just the words that are" with scenarios {
   (field, answers) = each(places_for_answers)
   with_server(() => {
     dee = sign_up("dee")
     path = "/designs/" + dee.post("/designs", duel).text_at("id")
-    for word in Remedy.all.map(it => it.name) + ["", "yes", "Cancel_effect", "end_game "] {
+    for word in Remedy.all.map(it => it.name) + typos {
       design = design_with(field, word)
       (saved, revised) = (dee.post("/designs", design), dee.put(path, design))
       if answers.words().has(word) {
