@@ -9,6 +9,7 @@ fn powers(name: Str) -> Text {
     "Blank" => ""
     "Blast" => `"effects":[{"do":"lose","counter":"life","amount":5,"who":"chosen_opponent"}]`
     "Coin" => `"effects":[{"do":"gain","counter":"gold"}]`
+    "Cram" => `"effects":[{"do":"draw","amount":5}]`
     "Doom" => `"effects":[{"do":"lose","counter":"life","amount":10},{"do":"draw"}]`
     "Feast" => `"effects":` + repeated(8, `{"do":"gain","counter":"mana"}`)
     "Fizzle" => `"effects":[{"do":"cancel"},{"do":"draw"}]`
@@ -16,6 +17,7 @@ fn powers(name: Str) -> Text {
     "Heal" => `"effects":[{"do":"gain","counter":"life","who":"chosen_player"}]`
     "Jab" => `"effects":[{"do":"lose","counter":"life","who":"chosen_opponent"}]`
     "Rob" => `"effects":[{"do":"discard","amount":2,"who":"chosen_opponent"}]`
+    "Ruin" => `"effects":[{"do":"lose","counter":"life","amount":1000000,"who":"chosen_opponent"}]`
     "Seesaw" => `"effects":[{"do":"gain","counter":"gold"},{"do":"lose","counter":"gold"},{"do":"gain","counter":"gold"}]`
     "Smash" => `"effects":[{"do":"destroy"}]`
     "Spark" => `"effects":[{"do":"lose","counter":"life","amount":2,"who":"chosen_opponent"}]`
@@ -51,6 +53,8 @@ fn powers(name: Str) -> Text {
     "Rags" => `"triggers":[{"when":{"event":"discard"},"effect":{"do":"gain","counter":"gold","of_event":{}}}]`
     "Siphon" => `"triggers":[{"when":{"event":"lose","who":"opponent","counter":"life"},"effect":{"do":"gain","counter":"life","of_event":{}}}]`
     "Spy" => `"triggers":[{"when":{"event":"play","who":"opponent"},"effect":{"do":"gain","counter":"mana"}}]`
+    "Swarm" => `"triggers":`
+      + repeated(4, `{"when":{"event":"lose"},"effect":{"do":"gain","counter":"mana"}}`)
     "Tap" => `"triggers":[{"when":{"event":"lose"},"effect":{"do":"gain","counter":"mana"}}]`
     "Toll" => `"triggers":[{"when":{"event":"lose"},"effect":{"do":"gain","counter":"gold"}}]`
     "Trap" => `"triggers":[{"when":{"event":"play"},"effect":{"do":"gain","counter":"gold","who":"chosen_player"}}]`
@@ -62,18 +66,21 @@ fn powers(name: Str) -> Text {
     "Boost" => `"replacements":[{"when":{"event":"gain"},"instead":{"do":"gain","counter":"mana","amount":2}}]`
     "Curse" => `"replacements":[{"when":{"event":"gain"},"instead":{"do":"lose","counter":"life","who":"that_player"}}]`
     "Double" => `"replacements":[{"when":{"event":"lose"},"instead":{"do":"lose","counter":"life","who":"that_player","of_event":{"times":2}}}]`
+    "Frenzy" => `"replacements":[{"when":{"event":"lose"},"instead":{"do":"lose","counter":"life","who":"that_player","of_event":{"times":100}}}]`
     "Fury" => `"replacements":[{"when":{"event":"lose","who":"opponent","counter":"life"},"instead":{"do":"lose","counter":"life","who":"that_player","of_event":{"times":2}}}]`
     "Gamble" => `"replacements":[{"when":{"event":"lose"}},{"when":{"event":"lose"},"instead":{"do":"gain","counter":"gold"}}]`
     "Plus" => `"replacements":[{"when":{"event":"gain"},"instead":{"do":"gain","counter":"mana","of_event":{"plus":1}}}]`
     "Rage" => `"replacements":[{"when":{"event":"lose"},"instead":{"do":"lose","counter":"life","who":"that_player","of_event":{"times":2}}},{"when":{"event":"lose"},"instead":{"do":"lose","counter":"life","who":"that_player","of_event":{"plus":2}}}]`
     "Rooted" => `"replacements":[{"when":{"event":"destroy","who":"you"}}]`
     "Shield" => `"replacements":[{"when":{"event":"lose","who":"you","counter":"life"}}]`
+    "Trade" => `"replacements":[{"when":{"event":"draw"},"instead":{"do":"gain","counter":"mana","of_event":{}}}]`
     "Ward" => `"replacements":[{"when":{"event":"lose"},"priority":1}]`
 
     // Cards with a cost
     "Bleed" => `"cost":[{"counter":"life","amount":5},{"counter":"gold","amount":0}]`
     "Bolt" => `"cost":[{"counter":"mana"}],"effects":[{"do":"lose","counter":"life","who":"chosen_opponent"}]`
     "Fireball" => `"cost":[{"counter":"mana","amount":4}],"effects":[{"do":"lose","counter":"life","amount":3,"who":"chosen_opponent"}]`
+    "Oath" => `"cost":[{"counter":"life","amount":2}],"discard_cost":2,"effects":[{"do":"gain","counter":"mana","amount":3}]`
     "Pact" => `"cost":[{"counter":"life","amount":2}],"discard_cost":1,"effects":[{"do":"gain","counter":"mana","amount":3}]`
     "Ritual" => `"cost":[{"counter":"gold"},{"counter":"life"}],"discard_cost":2`
     "Scar" => `"cost":[{"counter":"life"}],"triggers":[{"when":{"event":"lose","who":"you","counter":"life"},"effect":{"do":"gain","counter":"mana"}}]`

@@ -91,7 +91,8 @@ pub fn response_duel(more_cards: Str = "") -> Draft {
 // A duel of triggers and replacements, in which a player can play their whole hand in one turn.
 pub fn chain_duel() -> Draft {
   Draft {
-    cards: "Feast Go Echo Boost Mend Tap Jab" + " Plus".repeat(12),
+    cards: "Blank ".repeat(14)
+      + "Go Feast Jab Ruin Cram Oath Echo Mend Tap Swarm Boost Plus Frenzy Trade",
     starting_hand: 14,
     phases: one_phase(15),
     counters: [life(5), Counter { name: "mana" }],

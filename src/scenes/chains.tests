@@ -1,23 +1,17 @@
-// Long chains, loops, and the order of pending effects.
+// Long chains, loops, replacements and the order of pending effects.
 import server/scenarios { Reply, kill, start }
 import /src/drafts { chain_duel }
-import ./client { Class, choose, enroll, enroll_for, logged, options, prompt_in, with_server }
+import ./client { choose, enroll, enroll_for, logged, options, prompt_in, with_server }
 
-// Starts a game of `chain_duel`, in which Ann plays her cards. If Bo has any, she then passes
-// and he plays his. Returns the playtest's path.
-fn play_out(class: Class, ann_cards: Str, bo_cards: Str = "") -> Text {
-  decks = [ann_cards, bo_cards].map(named => named + " Go".repeat(14 - named.words().count()))
-  path = class.start(decks[0], decks[1])
-  for card in ann_cards.words() { _ = choose(class.ann, path, card) }
-  if bo_cards != "" { _ = choose(class.ann, path, "Pass") }
-  for card in bo_cards.words() { _ = choose(class.bo, path, card) }
-  path
+// The numbers of the pending effects in a view or a ruling, as in "#4 #2 #3".
+fn pending_in(seen: Reply, field: Str = "pending") -> Text {
+  texts = List.filled_by(seen.int_at("{field}.size"), at => seen.text_at("{field}.{at}"))
+  texts.map(text => text.words().get(1) else panic("{text} has no number")).join(" ")
 }
 
-// The pending effects' numbers, as in "#4 #2 #3".
-fn pending_in(seen: Reply) -> Text {
-  texts = List.filled_by(seen.int_at("pending.size"), at => seen.text_at("pending.{at}"))
-  texts.map(text => text.words().get(1) else panic("{text} has no number")).join(" ")
+// The same for these consecutive effects.
+fn numbers(first: Int, last: Int) -> Text {
+  List.filled_by(last - first + 1, at => "#{first + at}").join(" ")
 }
 
 fn expect_pause(seen: Reply, pending: Str, mana: Int, question: Str) {
@@ -46,10 +40,10 @@ test "a loop or a conflict is taken up again after a restart" with scenarios {
 test "a short chain needs no ruling, though each effect is replaced many times" with scenarios {
   with_server(() => {
     class = enroll_for(chain_duel())
-    path = play_out(class, "Plus ".repeat(12) + "Feast")
+    path = class.play_out("Plus ".repeat(12) + "Feast")
     seen = class.ann.get(path)
     expect seen.int_at("players.0.counters.mana") == 104 and pending_in(seen) == ""
-    expect prompt_in(seen) == "14, play: Pass, Play Go"
+    expect prompt_in(seen) == "14, play: Pass, Play Blank"
     expect class.ivy.get("{path}/trace").int_at("items.size") == 0
   })
 }
@@ -57,7 +51,7 @@ test "a short chain needs no ruling, though each effect is replaced many times" 
 test "a replaced effect counts once toward a chain's pauses and its limit" with scenarios {
   with_server(() => {
     class = enroll_for(chain_duel())
-    path = play_out(class, "Echo Boost Go")
+    path = class.play_out("Echo Boost Go")
     expect_pause(class.dee.get(path), "#100", 198, "100 effects, and may never end")
     expect_pause(choose(class.dee, path, "Go on"), "#200", 398, "200 effects, and may never end")
     for _ in 0..8 { _ = choose(class.dee, path, "Go on") }
@@ -69,7 +63,7 @@ test "a replaced effect counts once toward a chain's pauses and its limit" with 
 test "a chain pauses at each 1,000 replacements, even across a restart" with scenarios {
   with_server(() => {
     class = enroll_for(chain_duel())
-    path = play_out(class, "Plus ".repeat(12) + "Echo Go")
+    path = class.play_out("Plus ".repeat(12) + "Echo Go")
     first = class.dee.get(path)
     expect_pause(first, "#84", 1_079, "84 effects and 1000 replacements, and may never end")
     _ = choose(class.dee, path, "Go on")
@@ -86,6 +80,30 @@ test "a chain pauses at each 1,000 replacements, even across a restart" with sce
   })
 }
 
+test "ending the game at a pause for replacements cancels the effect that was resolving"
+    with scenarios {
+  with_server(() => {
+    class = enroll_for(chain_duel())
+    path = class.play_out("Plus ".repeat(12) + "Echo Go")
+    expect class.ivy.get("{path}/trace").text_at("items.0.issue") == "long_chain"
+
+    seen = choose(class.dee, path, "End the game")
+    expect seen.text_at("outcome") == "The game was ended at #84 (Echo) by the designer's ruling"
+    expect seen.int_at("players.0.counters.mana") == 1_079
+    expect logged(class.ann, path, "canceled") == ["#84 (Echo) is canceled: the game is over"]
+  })
+}
+
+test "a draw that's replaced needs no ruling on an empty deck" with scenarios {
+  with_server(() => {
+    class = enroll_for(chain_duel())
+    path = class.play_out("Trade Cram")
+    seen = class.ann.get(path)
+    expect seen.int_at("players.0.deck_size") == 0 and seen.int_at("players.0.counters.mana") == 5
+    expect class.ivy.get("{path}/trace").int_at("items.size") == 0
+  })
+}
+
 test "while a player orders their effects, pending shows whose go first" with scenarios {
   (rule, shown, resolved) = each(
     ("active_player_first", "#4 #2 #3", "#1 #4 #3 #2"),
@@ -94,7 +112,7 @@ test "while a player orders their effects, pending shows whose go first" with sc
 
   with_server(() => {
     class = enroll_for(chain_duel().with_rule("trigger_order", rule))
-    path = play_out(class, "Mend Tap", "Mend Jab")
+    path = class.play_out("Mend Tap", "Mend Jab")
     asked = class.ann.get(path)
     expect options(asked)
       == ["ann's #2 (Mend): ann gains 1 life", "ann's #3 (Tap): ann gains 1 mana"]
@@ -108,7 +126,7 @@ test "while a player orders their effects, pending shows whose go first" with sc
 test "pending follows a ruling on whose effects go first, and then each pick" with scenarios {
   with_server(() => {
     class = enroll_for(chain_duel())
-    path = play_out(class, "Mend Tap", "Mend Tap Jab")
+    path = class.play_out("Mend Tap", "Mend Tap Jab")
     expect pending_in(class.dee.get(path)) == "#2 #3 #4 #5"
 
     ruled = choose(class.dee, path, "The active player's first")
@@ -118,5 +136,19 @@ test "pending follows a ruling on whose effects go first, and then each pick" wi
     picked = choose(class.bo, path, "Tap")
     expect picked.json_at("waiting_for") == `{"player":"ann","kind":"order"}`
     expect pending_in(picked) == "#5 #4 #2 #3"
+  })
+}
+
+test "a ruling lists 20 of the pending effects, and the table lists them all" with scenarios {
+  with_server(() => {
+    class = enroll_for(chain_duel())
+    path = class.play_out("Swarm Swarm Swarm", "Swarm Swarm Swarm Jab")
+    (seen, traced) = (class.dee.get(path), class.ivy.get("{path}/trace"))
+    expect pending_in(seen) == numbers(2, 25)
+    expect seen.text_at("prompt.text").ends_with("#21 (Swarm) and 4 more. Whose resolve first?")
+
+    expect traced.text_at("items.0.issue") == "trigger_order"
+    expect traced.text_at("items.0.question") == seen.text_at("prompt.text")
+    expect pending_in(traced, "items.0.pending") == numbers(2, 21)
   })
 }

@@ -67,6 +67,17 @@ pub fn Class.start_table(self, seats: [(TestClient, Str)]) -> Text {
   "/playtests/" + @post_table(seats).text_at("id")
 }
 
+// Starts a game of `chain_duel`, with each deck filled up with Blank, in which Ann plays her cards.
+// If Bo has any, she then passes and he plays his. Returns the playtest's path.
+pub fn Class.play_out(self, ann_cards: Str, bo_cards: Str = "") -> Text {
+  decks = [ann_cards, bo_cards].map(named => named + " Blank".repeat(14 - named.words().count()))
+  path = @start(decks[0], decks[1])
+  for card in ann_cards.words() { _ = choose(@ann, path, card) }
+  if bo_cards != "" { _ = choose(@ann, path, "Pass") }
+  for card in bo_cards.words() { _ = choose(@bo, path, card) }
+  path
+}
+
 pub fn answer(prompt: Int, choice: Int) -> Text {
   json.object().put("prompt", prompt).put("choice", choice).finish()
 }
@@ -76,13 +87,17 @@ pub fn options(seen: Reply) -> List<Text> {
   List.filled_by(seen.int_at("prompt.options.size"), at => seen.text_at("prompt.options.{at}.text"))
 }
 
-// The words of the log's entries of this kind.
+data LogPage is json.Json { items: List<Line>, next: Text? }
+data Line { kind: Text, text: Text }
+
+// The words of the log's entries of this kind, from all of its pages.
 pub fn logged(client: TestClient, path: Str, kind: Str) -> List<Text> {
-  log = client.get("{path}/log")
-  List
-    .filled_by(log.int_at("items.size"), at => "items.{at}")
-    .filter(item => log.text_at("{item}.kind") == kind)
-    .map(item => log.text_at("{item}.text"))
+  var found = List<Text>(), from = ""
+  loop {
+    page = json.decode<LogPage>(client.get("{path}/log?from={from}").body)
+    found.append(page.items.filter(line => line.kind == kind).map(line => line.text))
+    from = page.next else return found
+  }
 }
 
 // Answers the client's open prompt with the first option that contains `words`.

@@ -1,6 +1,6 @@
 // Prices, payments and what paying triggers.
 import server/scenarios { kill, start }
-import /src/drafts { mana_duel }
+import /src/drafts { chain_duel, mana_duel }
 import ./client { answer, choose, enroll_for, logged, options, with_server }
 
 const vetoes = "Veto Veto Veto Veto"
@@ -67,6 +67,22 @@ test "a card's discards are picked before anyone responds, even across a restart
     expect seen.json_at("players.0.counters") == `{"life":3,"mana":7}`
     expect options(seen) == ["Pass"]
     expect seen.json_at("prompt.cannot_pay") == `["Pact (2 life, 1 card)"]`
+  })
+}
+
+test "a playtest can be stopped while a discard is owed, and nothing is refunded" with scenarios {
+  with_server(() => {
+    class = enroll_for(chain_duel())
+    path = class.play_out("Mend Oath")
+    _ = choose(class.ann, path, "Discard Blank")
+
+    stopped = class.dee.post("{path}/stop", "")
+    expect stopped.status() == 200
+    expect stopped.json_at("players.0.counters") == `{"life":3,"mana":0}`
+    expect stopped.int_at("players.0.hand_size") == 11
+    expect stopped.json_at("players.0.discards") == `["Oath","Blank"]`
+    expect logged(class.ann, path, "canceled") == ["#1 (Oath) is canceled: the game is over"]
+    expect class.ivy.get("{path}/trace").int_at("items.size") == 0
   })
 }
 

@@ -1,6 +1,6 @@
 // Which answer applies to a loss that would go below zero.
 import server/scenarios
-import /src/drafts { skirmish }
+import /src/drafts { chain_duel, skirmish }
 import ./client { choose, enroll_for, with_server }
 
 test "the design's cancel_effect stops an overspend, but not a killing blow" with scenarios {
@@ -62,5 +62,20 @@ test "a counter's own rule outranks the design's" with scenarios {
     expect choose(class.ann, path, "Steal").int_at("players.1.counters.gold") == -1
     expect choose(class.ann, path, "Blast").text_at("outcome") == "bo has 0 life"
     expect class.ivy.get("{path}/trace").int_at("items.size") == 0
+  })
+}
+
+test "a loss of more than a billion pauses before its counter's own rule is looked at"
+    with scenarios {
+  with_server(() => {
+    class = enroll_for(chain_duel().with_own_rule("life", "stop_at_zero"))
+    expect class.ann.get(class.play_out("Frenzy Ruin")).text_at("outcome") == "bo has 0 life"
+
+    path = class.play_out("Frenzy Frenzy Ruin")
+    seen = class.dee.get(path)
+    expect class.ivy.get("{path}/trace").text_at("items.0.issue") == "huge_amount"
+    expect seen.int_at("players.1.counters.life") == 5
+    expect seen.text_at("prompt.text")
+      == "#1 (Ruin) says: bo loses 10000000000 life, which is too much to keep count of. What happens?"
   })
 }
