@@ -1,6 +1,6 @@
 // Saving and revising a design, and what its designer is told if it's refused.
 import server/scenarios { Reply, kill, start }
-import /src/drafts { duel, mana_duel, skirmish }
+import /src/drafts { Draft, duel, mana_duel, skirmish }
 import /src/issues { Remedy }
 import ./client { enroll, sign_up, with_server }
 
@@ -28,6 +28,11 @@ fn design_with(field: Str, word: Str) -> Text {
   }
 
   draft.json()
+}
+
+// A design whose `rules` are this JSON, for what a Draft can't say.
+fn design_with_raw_rules(rules: Str) -> Text {
+  duel.replace(`"phases"`, `"rules":` + rules + `,"phases"`)
 }
 
 // Expects a 400 for this field, whose message names these answers and no others.
@@ -86,10 +91,36 @@ test "any word for any rule is either accepted, or told just the words that are"
   })
 }
 
+test "a rule that isn't a word is told its own answers too, and null is no rule" with scenarios {
+  with_server(() => {
+    dee = sign_up("dee")
+    for rules in [`{"empty_deck":5}`, `{"empty_deck":true}`] {
+      reply = dee.post("/designs", design_with_raw_rules(rules))
+      expect reply.status() == 400
+      expect reply.text_at("message")
+        == "rules.empty_deck: must be draw_what_is_left, cancel_effect or end_game"
+    }
+
+    for rules in [`{"empty_deck":null}`, `{}`] {
+      expect dee.post("/designs", design_with_raw_rules(rules)).status() == 201
+    }
+  })
+}
+
+test "a rule's answer in an effect's place is told the words for an effect" with scenarios {
+  with_server(() => {
+    design = Draft { cards: "Coin" }.json().replace(`"do":"gain"`, `"do":"cancel_effect"`)
+    reply = sign_up("dee").post("/designs", design)
+    expect reply.status() == 400
+    expect reply.text_at("message")
+      == "cards[0].effects[0].do: must be gain, lose, draw, discard, destroy or cancel"
+  })
+}
+
 test "a rule that's given twice, or that a design can't have, is told so" with scenarios {
   with_server(() => {
     dee = sign_up("dee")
-    twice = `{"name":"Duel","phases":[{"name":"main","plays":1}],"rules":{"empty_deck":"end_game","empty_deck":"end_game"}}`
+    twice = design_with_raw_rules(`{"empty_deck":"end_game","empty_deck":"end_game"}`)
     expect dee.post("/designs", twice).text_at("message") == "rules.empty_deck: appears twice"
     expect dee.post("/designs", design_with("rules.repeat", "end_game")).text_at("message")
       == "rules.repeat: isn't a known field"

@@ -1,7 +1,7 @@
 // Writes that are sent again with an idempotency key.
 import server/scenarios { TestClient, kill, start }
 import /src/drafts { duel }
-import ./client { Class, answer, enroll, logged, with_server }
+import ./client { Class, answer, enroll, logged, sign_up, with_server }
 
 fn with_key(client: TestClient, key: Str) -> TestClient {
   client.with_header("idempotency-key", key)
@@ -29,6 +29,19 @@ test "a design, a revision or a start that's sent again with its key gets its fi
     expect class.dee.get("/designs").int_at("items.size") == 2
     expect class.dee.get(path).text_at("name") == "Duel"
     expect class.dee.get("/playtests").int_at("items.size") == 1
+  })
+}
+
+test "a key can't be used for a different design, except by someone else" with scenarios {
+  with_server(() => {
+    (dee, bo) = (with_key(sign_up("dee"), "save"), with_key(sign_up("bo"), "save"))
+    expect dee.post("/designs", duel).status() == 201
+
+    other = duel.replace("Duel", "Duel 2")
+    reused = dee.post("/designs", other)
+    expect reused.status() == 409 and reused.text_at("error") == "key_reused"
+    expect dee.get("/designs").int_at("items.size") == 1
+    expect bo.post("/designs", other).status() == 201
   })
 }
 

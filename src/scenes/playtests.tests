@@ -1,9 +1,10 @@
 // Answering and stopping a playtest, and its log and trace.
+import json
 import tasks
 import server/scenarios { kill, start }
 import /src/cards
-import /src/drafts { Draft }
-import ./client { answer, choose, enroll, with_server }
+import /src/drafts { Draft, chain_duel }
+import ./client { answer, choose, enroll, enroll_for, with_server }
 
 test "a game goes on from its open prompt after a crash, until it's stopped" with scenarios {
   with_server(() => {
@@ -56,6 +57,38 @@ test "the trace has every ruling that was needed, even one that was never made" 
       == seen.text_at("items.1.question")
     expect class.ivy.get("/playtests").int_at("items.0.rulings_needed") == 2
     expect class.ann.get("{path}/trace").status() == 403
+  })
+}
+
+test "a page has 50 items, unless it's given a limit of 1 to 200" with scenarios {
+  with_server(() => {
+    class = enroll_for(chain_duel())
+    log = class.play_out("Echo Go") + "/log"
+    first = class.ann.get(log)
+    expect first.int_at("items.size") == 50 and first.text_at("next") != ""
+    for limit in [1, 200] {
+      expect class.ann.get("{log}?limit={limit}").int_at("items.size") == limit
+    }
+
+    for limit in [0, 201] {
+      refused = class.ann.get("{log}?limit={limit}")
+      expect refused.status() == 400 and refused.text_at("field") == "limit"
+    }
+  })
+}
+
+test "a ruling's note has at most 2,000 characters, however many bytes they take" with scenarios {
+  with_server(() => {
+    class = enroll_for(chain_duel())
+    path = class.play_out("Echo Go")
+    ruling = json.object().put("prompt", 3).put("choice", 0)
+    refused = class.dee.post("{path}/answers", ruling.put("note", "é".repeat(2_001)).finish())
+    expect refused.status() == 400 and refused.text_at("field") == "note"
+    expect not class.ivy.get("{path}/trace").json_at("items.0").contains("decision")
+
+    note = "é".repeat(2_000)
+    expect class.dee.post("{path}/answers", ruling.put("note", note).finish()).status() == 200
+    expect class.ivy.get("{path}/trace").text_at("items.0.decision.note") == note
   })
 }
 
