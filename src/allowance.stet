@@ -22,17 +22,32 @@ const cancel_bytes = row_bytes + 240 + 60
 pub const max_kept_reply = 512
 const key_bytes = 1_024
 
+// The bytes that a change adds, under the owner of each row. They're negative if it frees some.
+data Growth { by_designer: Map<Text, Int>, by_playtest: Map<Text, Int> }
+
 // Adds what a change has stored to its designer's total, whoever made the change.
 pub fn count_change(before: State, edit after: State) {
+  var growth = growth_of_rows(before, after)
+  recount_chains(before, edit after, edit growth.by_playtest)
+  for id, bytes in growth.by_playtest {
+    growth.by_designer.get_or_insert(designer_of(after, id), 0) += bytes
+  }
+
+  for designer, bytes in growth.by_designer { charge(edit after, designer, bytes) }
+}
+
+// Each of these rows has counted in full since it was saved, so a change adds its new size less its
+// old one.
+fn growth_of_rows(before: State, after: State) -> Growth {
   // A new table won't compile until it's listed here.
   State {
     designs,
     playtests,
-    games,
     log,
     rulings,
     decisions,
-    roles,
+    games: _,  // `recount_chains` counts these.
+    roles: _,
     stored_bytes: _,
     chain_bytes: _,
   } = after
@@ -43,25 +58,29 @@ pub fn count_change(before: State, edit after: State) {
   add_growth(edit by_playtest, before.log, log, entry_size)
   add_growth(edit by_playtest, before.rulings, rulings, ruling_size)
   add_growth(edit by_playtest, before.decisions, decisions, it => it.text.size + it.note.size)
+  Growth { by_designer, by_playtest }
+}
 
-  // Only a game's chain can be large. That's public, so no refusal depends on a hidden card.
-  var chains = Map<Text, Int>()
-  _ = games.all_changes(before.games, (id, _, now) => {
-    if now is some(row) { chains[id] = chain_size(open(row).board.chain) }
-    true
+// Only a game's chain can be large. That's public, so no refusal depends on a hidden card.
+//
+// A game's old row doesn't show what it was charged, since older builds didn't count chains. So
+// `chain_bytes` keeps that, and a chain gives back only what it took.
+fn recount_chains(before: State, edit after: State, edit by_playtest: Map<Text, Int>) {
+  var sizes = Map<Text, Int>()
+  each_change(before.games, after.games, (id, _, now) => {
+    if now is some(row) { sizes[id] = chain_size(open(row).board.chain) }
   })
 
-  for id, size in chains {
+  for id, size in sizes {
     by_playtest.get_or_insert(id, 0) += size - (before.chain_bytes.get(id) else 0)
+    after.chain_bytes.put(id, size)
   }
+}
 
-  for id, growth in by_playtest {
-    ((designer, _), _) = roles.find(it => it.designed, id) else panic("a playtest has a designer")
-    by_designer.get_or_insert(designer, 0) += growth
-  }
-
-  for designer, growth in by_designer { charge(edit after, designer, growth) }
-  for id, size in chains { after.chain_bytes.put(id, size) }
+fn designer_of(state: State, id: Text) -> Text {
+  ((designer, _), _) =
+    state.roles.find(it => it.designed, id) else panic("a playtest has a designer")
+  designer
 }
 
 // `count_change` can't see the keys that the library keeps. So a route that keeps one, and that can
@@ -79,7 +98,7 @@ fn add_growth<K: store.SavedKey, T: Copy + Owned + Equal>(
   after: store.Table<K, Private<T>>,
   size: fn(T) -> Int,
 ) {
-  _ = after.all_changes(before, (_, was, now) => {
+  each_change(before, after, (_, was, now) => {
     if was is some(row) {
       growth.get_or_insert(row.owner, 0) -= row_bytes + size(open(row))
     }
@@ -87,7 +106,18 @@ fn add_growth<K: store.SavedKey, T: Copy + Owned + Equal>(
     if now is some(row) {
       growth.get_or_insert(row.owner, 0) += row_bytes + size(open(row))
     }
+  })
+}
 
+// Visits each row that a change added, edited or removed, with its key, old value and new value.
+// The store has no loop over those, but `all_changes` makes one when its test is always true.
+fn each_change<K: store.SavedKey, V: Copy + Owned + Equal>(
+  before: store.Table<K, V>,
+  after: store.Table<K, V>,
+  visit: fn(K, V?, V?),
+) {
+  _ = after.all_changes(before, (key, was, now) => {
+    visit(key, was, now)
     true
   })
 }
