@@ -18,10 +18,6 @@ const item_bytes = 40
 // name. That's a row, the name of a phase and a few words.
 const cancel_bytes = row_bytes + 240 + 60
 
-// The longest reply that's kept with an idempotency key, and the memory that the two may take.
-pub const max_kept_reply = 512
-const key_bytes = 1_024
-
 // The bytes that a change adds, under the owner of each row. They're negative if it frees some.
 data Growth { by_designer: Map<Text, Int>, by_playtest: Map<Text, Int> }
 
@@ -83,11 +79,7 @@ fn designer_of(state: State, id: Text) -> Text {
   designer
 }
 
-// `count_change` can't see the keys that the library keeps. So a route that keeps one, and that can
-// be called any number of times, has to call this.
-pub fn count_key(edit state: State, designer: Str) { charge(edit state, designer, key_bytes) }
-
-fn charge(edit state: State, designer: Str, bytes: Int) {
+pub fn charge(edit state: State, designer: Str, bytes: Int) {
   state.stored_bytes.put(designer, (state.stored_bytes.get(designer) else 0) + bytes)
 }
 

@@ -5,8 +5,8 @@ import server/http { Created, Later, Reply, Request, Response, SignedIn }
 import server/private_rows { Private }
 import server/verbs { Verbs }
 import ./access
-import ./allowance
 import ./design { Design, with_own_answers }
+import ./idempotency
 import ./paging { Listing, Wanted }
 import ./state { database, State }
 
@@ -55,10 +55,9 @@ fn create(caller: SignedIn<Text>, request: Request, sent: Later<Design>) -> Resp
 
 fn revise(caller: SignedIn<Text>, request: Request, id: Str, sent: Later<Design>) -> Response {
   design = checked(sent)
-  has_key = request.header("idempotency-key") is not none
   database.write(request, caller, (state, tx) => {
     _ = find(state, caller, id)
-    if has_key { allowance.count_key(edit state, tx.user_id) }
+    idempotency.count_key(edit state, tx.user_id, request)
     state.designs.put((tx.user_id, id), Private(tx.user_id, design))
     http.json_of(200, Summary { id, name: design.name })
   })

@@ -13,6 +13,7 @@ import ./access
 import ./accounts
 import ./allowance
 import ./designs
+import ./idempotency
 import ./piles
 import ./playtests
 import ./referee
@@ -54,7 +55,7 @@ fn main() {
 
   http_config = http.Config {
     max_body: 262_144,
-    max_kept_response: allowance.max_kept_reply,
+    max_kept_response: idempotency.max_kept_reply,
     logged_params: ["id"],  // The log shows each write's :id, so it mustn't be a secret.
   }
 

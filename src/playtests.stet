@@ -5,12 +5,12 @@ import error
 import json { Json }
 import server/http { Request, Response, SignedIn }
 import server/private_rows { Private }
-import server/rules
 import server/store
 import server/verbs { Verbs }
 import ./access { Viewer }
 import ./design { Design }
 import ./game { Entry, EntryKind, Game }
+import ./idempotency { without_key }
 import ./piles { Piles }
 import ./paging { Listing, Wanted }
 import ./referee { Referee, Refusal }
@@ -104,12 +104,6 @@ fn log_for(state: State, caller: SignedIn<Text>, id: Str, wanted: Wanted) -> Lis
 
 // With a ruling, `note` tells the instructor why.
 data Answer is Json { prompt: Int, choice: Int, note: Note = "" }
-
-// A prompt is only answered once and a game only stopped once, so neither needs its idempotency key
-// to be kept. That would take room, which the allowance doesn't count and a stop may not have.
-fn without_key(caller: SignedIn<Text>) -> rules.Actor<Text> {
-  rules.caller(caller).ignore_idempotency_key()
-}
 
 fn answer(caller: SignedIn<Text>, request: Request, id: Str, given: Answer) -> Response {
   database.write(request, without_key(caller), (state, tx) => {
