@@ -6,9 +6,14 @@ import server/store
 import ./chain { Chain }
 import ./design { Design }
 import ./game { Entry }
+import ./row_changes { each_change }
 import ./state { Ruling, State }
 
 pub const max_bytes = 100_000_000
+
+// A rule's message has to be a literal, so a test keeps it in step with the limit.
+pub const used_up: Literal = "The designer has used up their allowance of 100 MB."
+expect used_up.ends_with(" {max_bytes / 1_000_000} MB.")
 
 // Roughly the memory that a row or a listed text takes, apart from its words.
 const row_bytes = 200
@@ -98,19 +103,6 @@ fn add_growth<K: store.SavedKey, T: Copy + Owned + Equal>(
     if now is some(row) {
       growth.get_or_insert(row.owner, 0) += row_bytes + size(open(row))
     }
-  })
-}
-
-// Visits each row that a change added, edited or removed, with its key, old value and new value.
-// The store has no loop over those, but `all_changes` makes one when its test is always true.
-fn each_change<K: store.SavedKey, V: Copy + Owned + Equal>(
-  before: store.Table<K, V>,
-  after: store.Table<K, V>,
-  visit: fn(K, V?, V?),
-) {
-  _ = after.all_changes(before, (key, was, now) => {
-    visit(key, was, now)
-    true
   })
 }
 

@@ -1,4 +1,6 @@
 // The stored data, and the rules that every change to it has to pass.
+part state_rules
+
 import server/private_rows { Private }
 import server/saved_state { Tx }
 import server/store
@@ -6,6 +8,7 @@ import ./allowance
 import ./design { Design }
 import ./game { Entry, Game, Role, Setup }
 import ./issues { Issue }
+import ./row_changes { each_change }
 
 // `setup` has its own copy of the design, so a revision doesn't change a game in play.
 pub data Playtest { setup: Setup, designer: Text, instructor: Text }
@@ -72,89 +75,61 @@ pub State is saved_state.Stored {
     allowance.count_change(before, edit after)
   }
 
+  // This names each rule, and state_rules.stet says what it tests.
   fn rules(before: State, after: State, edit tx: Tx) {
-    // A new table won't compile until it's listed here.
+    // A new table won't compile until it's listed here, so decide whether it needs a rule.
     State {
-      designs,
-      roles,
-      playtests,
-      games,
-      log,
-      rulings,
-      decisions,
-      stored_bytes,
+      designs: _,
+      roles: _,
+      playtests: _,
+      games: _,
+      log: _,
+      rulings: _,
+      decisions: _,
+      stored_bytes: _,
       chain_bytes: _,
     } = after
 
-    only_own = designs.all_changes(before.designs, ((owner, _), _, _) => owner == tx.user_id)
-      and designs.all_new_values(before.designs, row => row.owner, id => id == tx.user_id)
+    only_own = changes_only_own_designs(before, after, tx.user_id)
     kept_only_own = tx.keeps_rule("a designer can change only their own designs", only_own)
     proved require kept_only_own
 
     tx.guard_rule(
       "a designer has at most 1,000 designs",
-      designs.count_under(tx.user_id) <= 1_000,
+      after.designs.count_under(tx.user_id) <= 1_000,
       message: "You have too many designs.",
     )
 
-    is_fixed = playtests.all_old_rows(before.playtests, _ => false)
-      and roles.all_changes(before.roles, ((_, id), _, _) => not before.playtests.has(id))
+    is_fixed = keeps_setups(before, after)
     kept_is_fixed = tx.keeps_rule("a playtest's design and people never change", is_fixed)
     proved require kept_is_fixed
 
-    by_participant = games.all_changes(before.games, (id, _, _) => roles.has((tx.user_id, id)))
+    by_participant = changes_only_own_games(before, after, tx.user_id)
     tx.guard_rule("only someone in a playtest can change its game", by_participant)
 
-    kept_log = tx.keeps_rule("the log is only added to", log.all_old_rows(before.log, _ => false))
+    kept_log = tx.keeps_rule("the log is only added to", only_adds_to_log(before, after))
     proved require kept_log
 
-    trace_is_kept = rulings.all_old_rows(before.rulings, _ => false)
-      and decisions.all_old_rows(before.decisions, _ => false)
-    kept_trace = tx.keeps_rule("the trace is only added to", trace_is_kept)
+    kept_trace = tx.keeps_rule("the trace is only added to", only_adds_to_trace(before, after))
     proved require kept_trace
 
-    by_designer = decisions.all_changes(before.decisions, (key, _, _) => {
-      before.rulings.has(key) and roles.get((tx.user_id, key.0)) is some(role) and role.is_designer
-    })
-
+    by_designer = decides_only_own_rulings(before, after, tx.user_id)
     tx.guard_rule("only the designer decides a ruling", by_designer)
 
-    // A game whose prompt has moved on from a pause got its answer.
-    is_traced = games.all_changes(before.games, (id, was, now) => {
-      reader = private_rows.read_as(id)
-      board = now?.read(reader)?.board else return false
-      is_paused = board.stage is :asking(:designer(_))
-      was_decided = was?.read(reader)?.board is some(earlier)
-        and earlier.stage is :asking(:designer(_))
-        and earlier.prompt != board.prompt
-      (not is_paused or rulings.has((id, board.prompt)))
-        and (not was_decided or decisions.has((id, board.prompt - 1)))
-    })
-
+    is_traced = traces_every_ruling(before, after)
     kept_is_traced = tx.keeps_rule("every pause and every decision is on the trace", is_traced)
     proved require kept_is_traced
 
     tx.guard_rule(
       "a designer has at most 1,000 playtests",
-      roles.count_by(it => it.designer, tx.user_id) <= 1_000,
+      after.roles.count_by(it => it.designer, tx.user_id) <= 1_000,
       message: "You have too many playtests.",
     )
 
-    // A game that ends without an answer was stopped, and that's always allowed.
-    is_stop = not games.all_changes(before.games, (id, was, now) => {
-      reader = private_rows.read_as(id)
-      board = now?.read(reader)?.board else return true
-      board.stage is not :over(_) or was?.read(reader)?.board.prompt != board.prompt
-    })
-
-    fits = stored_bytes.all_changes(before.stored_bytes, (_, was, now) => {
-      (now else 0) <= max(was else 0, allowance.max_bytes)
-    })
-
     tx.guard_rule(
       "a designer stores no more than their allowance",
-      fits or is_stop,
-      message: "The designer has used up their allowance of 100 MB.",
+      fits_allowance(before, after) or stops_a_game(before, after),
+      message: allowance.used_up,
     )
   }
 }
