@@ -65,7 +65,11 @@ pub fn Referee.answer(edit self, role: Role, prompt: Int, choice: Int) {
     engine.Engine.apply,
     engine.Engine.continue_resolving,
   ]
-  claim never uses engine.Engine.remedy except [engine.Engine.apply, engine.Engine.settle]
+  claim never uses engine.Engine.remedy except [
+    engine.Engine.apply,
+    engine.Engine.settle,
+    engine.Engine.settle_below_zero,
+  ]
   claim never uses engine.Engine.announce_payment except [engine.Engine.remedy]
   claim never uses engine.Engine.aim except [engine.Engine.apply, engine.Engine.find_target]
   claim never uses engine.Engine.decline except [engine.Engine.apply, engine.Engine.offer_response]

@@ -136,7 +136,9 @@ fn Engine.continue_resolving(edit self) {
   if not @board.has_target(done.target) { return @settle(:lost_target) }
   if done.amount > max_amount { return @pause(:huge_amount) }
   match @setup.replacers(@board) {
-    [] => if @obstacle(done) is some(issue) { @settle(issue) } else { @perform(done) }
+    [] if @overdraws_deck(done) => @settle(:empty_deck)
+    [] if @goes_below_zero(done) => @settle_below_zero(done)
+    [] => @perform(done)
     [only] => @replace(only)
     _ => @pause(:replacement_order)
   }

@@ -1,24 +1,42 @@
 // Pausing for the designer, and doing what they or the design's rules say.
 part of engine
 
-// Follows the counter's own rule for this issue, or else the design's, or else pauses.
+// Follows the design's rule for this issue, or else pauses.
 fn Engine.settle(edit self, issue: Issue) {
-  spec own = if issue is :below_zero { (old self).counter_at_stake().below_zero } else { none }
-  spec answer = own else (old @setup).design.rules.remedy_for(issue)
+  spec answer = (old @setup).design.rules.remedy_for(issue)
   claim before Engine.remedy(_, remedy, _) { answer == remedy }
 
   claim if answer is none {
     identical(@board, Board { ..old @board, stage: :asking(:designer(issue)) })
   }
 
-  if issue is :below_zero and @counter_at_stake().below_zero is some(remedy) {
-    return @remedy(remedy, "the {@counter_at_stake().name} counter's rule for below_zero")
-  }
-
   match @setup.design.rules.remedy_for(issue) {
     some(remedy) => @remedy(remedy, "the design's rule for {issue.name}")
     none => @pause(issue)
   }
+}
+
+// The whole rule for a loss that would leave its counter below zero.
+fn Engine.settle_below_zero(edit self, loss: Action) {
+  spec own = (old self).counter_at_stake(loss).below_zero
+  spec answer = own else (old @setup).design.rules.below_zero
+  claim before Engine.remedy(_, remedy, _) { answer == remedy }
+
+  claim if answer is none and not (old self).is_fatal(loss) {
+    identical(@board, Board { ..old @board, stage: :asking(:designer(:below_zero)) })
+  }
+
+  // The counter's own answer comes first, even for a loss that ends the game.
+  if @counter_at_stake(loss).below_zero is some(remedy) {
+    return @remedy(remedy, "the {@counter_at_stake(loss).name} counter's rule for below_zero")
+  }
+
+  // Otherwise such a loss needs no ruling, and the design's answer can only stop it at zero.
+  if @is_fatal(loss) and @setup.design.rules.below_zero is not some(:stop_at_zero) {
+    return @perform(loss)
+  }
+
+  @settle(:below_zero)
 }
 
 fn Engine.pause(edit self, issue: Issue) {
@@ -58,24 +76,23 @@ fn Engine.remedy(edit self, remedy: Remedy, cause: Str) {
   }
 }
 
-// Returns what keeps this action from being carried out as it's written.
-fn Engine.obstacle(self, done: Action) -> Issue? {
-  :player(seat) = done.target else return none
-  if done.verb is :draw and done.amount > @sizes[seat].deck { return :empty_deck }
-  if done.verb is not :lose or done.amount == 0 { return none }
-
-  left = @counter_value(done) - done.amount
-  if left >= 0 { return none }
-
-  // A loss that ends the game needs no ruling, and the design's rule can only stop it at zero.
-  counter = @counter_at_stake()
-  has_rule = counter.below_zero is not none or @setup.design.rules.below_zero is some(:stop_at_zero)
-  if has_rule or not counter.ends_game(left) { :below_zero } else { none }
+fn Engine.overdraws_deck(self, done: Action) -> Bool {
+  done.verb is :draw and done.target is :player(seat) and done.amount > @sizes[seat].deck
 }
 
-// The counter that the resolving gain or loss would change, after the replacements so far.
-fn Engine.counter_at_stake(self) -> read Counter {
-  @setup.design.counters[@setup.counter_of(@board.resolution().action)]
+fn Engine.goes_below_zero(self, done: Action) -> Bool {
+  done.verb is :lose
+    and done.target is :player(_)
+    and done.amount > 0
+    and done.amount > @counter_value(done)
+}
+
+fn Engine.is_fatal(self, loss: Action) -> Bool {
+  @counter_at_stake(loss).ends_game(@counter_value(loss) - loss.amount)
+}
+
+fn Engine.counter_at_stake(self, change: Action) -> read Counter {
+  @setup.design.counters[@setup.counter_of(change)]
 }
 
 fn Engine.counter_value(self, change: Action) -> Int {
