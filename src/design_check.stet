@@ -104,13 +104,32 @@ fn check_answer(issue: Issue, answer: Remedy?, path: Str) {
   if not issue.remedies().has(remedy) { fail wrong_answer(issue, path) }
 }
 
-// When a design is read, an unknown word in a rule is told the answers to every issue. This narrows
-// them to its own, and leaves any other failure as it is.
+// Takes the failure to read a design. If a rule's value was at fault, it's told just that issue's
+// answers, and any other failure is left as it is.
+//
+// Every rule is a `Remedy`, so the library refuses any other value before `Design.check` can see
+// it, and lists the answers to all issues. We mend that afterward because the ways to prevent it
+// cost more. A type for each issue's answers would change how designs are saved, and reading the
+// rules as plain JSON would take a second copy of `Design`.
 pub fn with_own_answers(take unread: error.Error) -> error.Error {
-  if not unread.public_message().contains(Remedy.all[0].name) { return unread }
+  if not lists_remedies(unread) { return unread }
   path = Text(error.field_of(unread))
-  issue = Issue.from_name(path.cut_last('.').1 else "") else return unread
+  issue = issue_answered_at(path) else return unread
   wrong_answer(issue, path)
+}
+
+// The library's message names every case of the type that it wanted, and no other type in a design
+// shares a `Remedy`'s first case. The path alone wouldn't tell, since a rule that's given twice
+// fails at the same path. If the library rewords its message, scenes/designs.tests will fail.
+fn lists_remedies(unread: error.Error) -> Bool {
+  unread.public_message().contains(Remedy.all[0].name)
+}
+
+// A field that holds an answer is named for its issue, as in "rules.empty_deck" or
+// "counters[0].below_zero".
+fn issue_answered_at(path: Str) -> Issue? {
+  (_, field) = path.cut_last('.')
+  Issue.from_name(try field)
 }
 
 fn wrong_answer(issue: Issue, path: Str) -> error.Error {
