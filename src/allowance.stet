@@ -111,7 +111,7 @@ fn open<T>(row: Private<T>) -> read T {
 }
 
 // A design takes about twice as much memory as its JSON.
-fn design_size(rules: Design) -> Int { 2 * json.encode(rules).size }
+fn design_size(design: Design) -> Int { 2 * json.encode(design).size }
 
 fn entry_size(entry: Entry) -> Int { entry.phase.size + entry.text.size }
 

@@ -96,11 +96,11 @@ pub fn quotes(setup: Setup, board: Board, question: Question, hand: [CardId]) ->
   :player(seat, ask) = question else return []
   if ask is not (:play | :respond) { return [] }
 
-  (rules, held) = (setup.design, board.players[seat].counters)
-  changes = prices.changes_for(rules, board.in_play, seat)
-  Set.of(hand.filter(card => ask is :play or rules.cards[card].is_response)).map(card => {
-    price = prices.of(rules, card, changes)
-    Quote { card, price, is_payable: price.is_payable(rules, held, hand.size - 1) }
+  (design, held) = (setup.design, board.players[seat].counters)
+  changes = prices.changes_for(design, board.in_play, seat)
+  Set.of(hand.filter(card => ask is :play or design.cards[card].is_response)).map(card => {
+    price = prices.of(design, card, changes)
+    Quote { card, price, is_payable: price.is_payable(design, held, hand.size - 1) }
   })
 }
 

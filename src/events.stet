@@ -79,8 +79,8 @@ pub fn react(effect: Effect, owner: Seat, event: Event) -> Action {
 pub spec data Armed { held: InPlay, trigger: Trigger }
 
 // Each trigger on each card in play that's about this event.
-pub spec fn fired(rules: Design, in_play: [InPlay], event: Event) -> [Armed] {
-  in_play.flat_map(held => fired_on(held, rules.cards.get(held.card)?.triggers else [], event))
+pub spec fn fired(design: Design, in_play: [InPlay], event: Event) -> [Armed] {
+  in_play.flat_map(held => fired_on(held, design.cards.get(held.card)?.triggers else [], event))
 }
 
 pub spec fn fired_on(held: InPlay, triggers: [Trigger], event: Event) -> [Armed] {
@@ -98,18 +98,18 @@ pub spec fn are_made_by(effects: [Pending], triggers: [Armed], event: Event) -> 
 }
 
 // One effect for each trigger on each card in play that's about this event.
-pub fn triggered(rules: Design, in_play: [InPlay], event: Event) -> List<Pending> {
-  claim are_made_by(result, fired(rules, in_play, event), event)
+pub fn triggered(design: Design, in_play: [InPlay], event: Event) -> List<Pending> {
+  claim are_made_by(result, fired(design, in_play, event), event)
 
   var found = List<Pending>()
   for at, held in in_play {
-    invariant are_made_by(found, fired(rules, in_play[..at], event), event)
+    invariant are_made_by(found, fired(design, in_play[..at], event), event)
 
-    card = rules.cards[held.card]
+    card = design.cards[held.card]
     for index, trigger in card.triggers {
       invariant are_made_by(
         found,
-        fired(rules, in_play[..at], event) + fired_on(held, card.triggers[..index], event),
+        fired(design, in_play[..at], event) + fired_on(held, card.triggers[..index], event),
         event,
       )
 

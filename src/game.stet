@@ -189,15 +189,15 @@ pub spec fn Board.may_apply(self, replacer: Replacer) -> Bool {
 // This is the card's price for that player, who can pay it if they hold `other_cards` besides.
 pub spec fn Board.may_charge(
   self,
-  rules: Design,
+  design: Design,
   seat: Seat,
   card: CardId,
   price: Price,
   other_cards: Int,
 ) -> Bool {
-  price.is_right(rules, @in_play, seat, card)
+  price.is_right(design, @in_play, seat, card)
     and @players.get(seat) is some(player)
-    and price.is_within(rules, player.counters, other_cards)
+    and price.is_within(design, player.counters, other_cards)
 }
 
 // No effect is left pending when the game is over, or when a player is asked for their next play.

@@ -10,26 +10,26 @@ pub data Price { counters: List<Size>, discards: Size }
 
 // What the cards in play add to this player's prices, in each counter. It's the same for all of
 // their cards, so a prompt works it out once.
-pub fn changes_for(rules: Design, in_play: [InPlay], seat: Seat) -> List<Int> {
-  claim result.size == rules.counters.size
-  claim every at, counter in rules.counters {
-    result[at] == surcharge(rules, in_play, seat, counter.name)
+pub fn changes_for(design: Design, in_play: [InPlay], seat: Seat) -> List<Int> {
+  claim result.size == design.counters.size
+  claim every at, counter in design.counters {
+    result[at] == surcharge(design, in_play, seat, counter.name)
   }
 
-  rules.counters.map(counter => change_in(rules, in_play, seat, counter.name))
+  design.counters.map(counter => change_in(design, in_play, seat, counter.name))
 }
 
-fn change_in(rules: Design, in_play: [InPlay], seat: Seat, counter: Name) -> Int {
-  claim result == surcharge(rules, in_play, seat, counter)
+fn change_in(design: Design, in_play: [InPlay], seat: Seat, counter: Name) -> Int {
+  claim result == surcharge(design, in_play, seat, counter)
 
   var total = 0
   for at, held in in_play {
-    invariant total == surcharge(rules, in_play[..at], seat, counter)
+    invariant total == surcharge(design, in_play[..at], seat, counter)
 
-    changes = rules.cards[held.card].cost_changes
+    changes = design.cards[held.card].cost_changes
     for index, change in changes {
       invariant total
-        == surcharge(rules, in_play[..at], seat, counter)
+        == surcharge(design, in_play[..at], seat, counter)
           + surcharge_of(changes[..index], held.owner == seat, counter)
 
       if change.counter == counter and events.fits(change.who, held.owner, seat) {
@@ -41,11 +41,11 @@ fn change_in(rules: Design, in_play: [InPlay], seat: Seat, counter: Name) -> Int
   total
 }
 
-pub fn of(rules: Design, id: CardId, changes: [Int]) -> Price {
-  card = rules.cards[id]
-  counters = List.filled_by(rules.counters.size, at => {
+pub fn of(design: Design, id: CardId, changes: [Int]) -> Price {
+  card = design.cards[id]
+  counters = List.filled_by(design.counters.size, at => {
     cost =
-      card.cost.sum(it => if it.counter == rules.counters[at].name { Int(it.amount) } else { 0 })
+      card.cost.sum(it => if it.counter == design.counters[at].name { Int(it.amount) } else { 0 })
     Size(max(cost + changes[at], 0))
   })
 
@@ -59,15 +59,15 @@ pub type PriceList { in_play: List<InPlay> = [], by_seat: Map<Seat, List<Price>>
 pub fn PriceList.new() -> PriceList { PriceList {} }
 
 // Works out this player's prices, unless they're already known.
-pub fn PriceList.update(edit self, rules: Design, in_play: [InPlay], seat: Seat) {
-  proved require @is_for(rules)
-  claim @is_for(rules) and are_right(@for_seat(seat), rules, in_play, seat)
+pub fn PriceList.update(edit self, design: Design, in_play: [InPlay], seat: Seat) {
+  proved require @is_for(design)
+  claim @is_for(design) and are_right(@for_seat(seat), design, in_play, seat)
 
   if @in_play != in_play { self = PriceList { in_play: copy in_play } }
   if @by_seat.has(seat) { return }
 
-  changes = changes_for(rules, in_play, seat)
-  @by_seat[seat] = List.filled_by(rules.cards.size, id => of(rules, id, changes))
+  changes = changes_for(design, in_play, seat)
+  @by_seat[seat] = List.filled_by(design.cards.size, id => of(design, id, changes))
 }
 
 // This player's price for each of the design's cards.
@@ -76,12 +76,12 @@ pub fn PriceList.for_seat(self, seat: Seat) -> [Price] {
 }
 
 // `held` is the player's counters, and `other_cards` is the rest of their hand.
-pub fn Price.is_payable(self, rules: Design, held: [Int], other_cards: Int) -> Bool {
-  claim result == @is_within(rules, held, other_cards)
+pub fn Price.is_payable(self, design: Design, held: [Int], other_cards: Int) -> Bool {
+  claim result == @is_within(design, held, other_cards)
 
   for at, amount in @counters {
     if amount == 0 { continue }
-    if held[at] < amount or rules.counters[at].ends_game(held[at] - amount) { return false }
+    if held[at] < amount or design.counters[at].ends_game(held[at] - amount) { return false }
   }
 
   @discards <= other_cards

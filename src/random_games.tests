@@ -22,10 +22,10 @@ const phase_names: List<Text> = ["dawn", "day", "dusk"]
 
 // A checked design and its players, and each player's deck from the top down.
 pub fn deal(edit rng: Rng) -> (Setup, List<List<CardId>>) {
-  rules = any_design(edit rng)
-  rules.check()
+  design = any_design(edit rng)
+  design.check()
   count = pick(edit rng, [2, 2, 2, 3, 3, 4, 5, 6])
-  var decks = List.filled_by(count, _ => rng.sample(rules.deck(), deck_size))
+  var decks = List.filled_by(count, _ => rng.sample(design.deck(), deck_size))
 
   // A stacked deck may have any number of each card. Some games don't say which decks are stacked.
   is_stacked = List.filled_by(count, _ => rng.chance(0.25))
@@ -35,7 +35,7 @@ pub fn deal(edit rng: Rng) -> (Setup, List<List<CardId>>) {
     }
   }
 
-  var setup = Setup { design: rules, players: copy playing.names[..count] }
+  var setup = Setup { design, players: copy playing.names[..count] }
   if rng.chance(0.8) { setup.is_stacked = is_stacked }
   (setup, decks)
 }
@@ -50,7 +50,7 @@ pub fn deal_loops(edit rng: Rng) -> (Setup, List<List<CardId>>) {
     priority,
   })
 
-  rules = Design {
+  design = Design {
     name: "Loops",
     phases: [Phase { name: "day", plays: 3 }],
     counters: [Counter { name: "gold" }],
@@ -63,9 +63,9 @@ pub fn deal_loops(edit rng: Rng) -> (Setup, List<List<CardId>>) {
     starting_hand: deck_size,
   }
 
-  rules.check()
-  setup = Setup { design: rules, players: copy playing.names[..2] }
-  (setup, [rules.deck(), List.filled(deck_size, CardId(3))])
+  design.check()
+  setup = Setup { design, players: copy playing.names[..2] }
+  (setup, [design.deck(), List.filled(deck_size, CardId(3))])
 }
 
 pub fn start(edit rng: Rng) -> Referee {

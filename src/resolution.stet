@@ -24,12 +24,12 @@ pub fn Resolution.new(at: Size, take action: Action) -> Resolution {
   Resolution { at, action, applied: Set() }
 }
 
-pub fn Replacer.rule(self, rules: Design) -> read Replacement {
-  rules.cards[@held.card].replacements[@index]
+pub fn Replacer.rule(self, design: Design) -> read Replacement {
+  design.cards[@held.card].replacements[@index]
 }
 
-pub spec fn Replacer.priority(self, rules: Design) -> Int {
-  rules.cards.get(@held.card)?.replacements.get(@index)?.priority else 0
+pub spec fn Replacer.priority(self, design: Design) -> Int {
+  design.cards.get(@held.card)?.replacements.get(@index)?.priority else 0
 }
 
 // The same replacement on two of one player's copies of a card, so that either may go first.
@@ -41,13 +41,13 @@ pub spec fn Replacer.is_like(self, other: Replacer) -> Bool {
 pub spec fn Resolution.is_open_to(
   self,
   replacer: Replacer,
-  rules: Design,
+  design: Design,
   in_play: [InPlay],
   event: Event,
 ) -> Bool {
   in_play.has(replacer.held)
     and not @applied.has(replacer)
-    and rules.cards.get(replacer.held.card) is some(card)
+    and design.cards.get(replacer.held.card) is some(card)
     and card.replacements.get(replacer.index) is some(rule)
     and events.is_about(rule.when, replacer.held.owner, event)
 }
@@ -56,19 +56,19 @@ pub spec fn Resolution.is_open_to(
 // than one is a conflict. One player's copies of a card count as one, since any may go first.
 pub fn Resolution.candidates(
   self,
-  rules: Design,
+  design: Design,
   in_play: [InPlay],
   event: Event,
 ) -> List<Replacer> {
-  claim every replacer in result { @is_open_to(replacer, rules, in_play, event) }
+  claim every replacer in result { @is_open_to(replacer, design, in_play, event) }
 
   // None is left out, unless it's outranked or one like it is there.
   claim every other: Replacer {
-    if @is_open_to(other, rules, in_play, event) {
+    if @is_open_to(other, design, in_play, event) {
       not result.is_empty()
-        and (every listed in result { listed.priority(rules) >= other.priority(rules) })
+        and (every listed in result { listed.priority(design) >= other.priority(design) })
         and any listed in result {
-          listed.is_like(other) or listed.priority(rules) > other.priority(rules)
+          listed.is_like(other) or listed.priority(design) > other.priority(design)
         }
     }
   }
@@ -80,21 +80,21 @@ pub fn Resolution.candidates(
 
   var found = List<Replacer>(), kinds = Set<(CardId, Size, Size)>(), priority = 0
   for at, held in in_play {
-    invariant are_highest(found, kinds, priority, rules)
-    invariant every listed in found { @is_open_to(listed, rules, in_play, event) }
+    invariant are_highest(found, kinds, priority, design)
+    invariant every listed in found { @is_open_to(listed, design, in_play, event) }
     invariant every other: Replacer {
-      if in_play[..at].has(other.held) and @is_open_to(other, rules, in_play, event) {
-        other.priority(rules) < priority or kinds.has(other.kind())
+      if in_play[..at].has(other.held) and @is_open_to(other, design, in_play, event) {
+        other.priority(design) < priority or kinds.has(other.kind())
       }
     }
 
-    for index, rule in rules.cards[held.card].replacements {
-      invariant are_highest(found, kinds, priority, rules)
-      invariant every listed in found { @is_open_to(listed, rules, in_play, event) }
+    for index, rule in design.cards[held.card].replacements {
+      invariant are_highest(found, kinds, priority, design)
+      invariant every listed in found { @is_open_to(listed, design, in_play, event) }
       invariant every other: Replacer {
         if (in_play[..at].has(other.held) or (other.held == held and other.index < index))
-            and @is_open_to(other, rules, in_play, event) {
-          other.priority(rules) < priority or kinds.has(other.kind())
+            and @is_open_to(other, design, in_play, event) {
+          other.priority(design) < priority or kinds.has(other.kind())
         }
       }
 
@@ -119,18 +119,18 @@ spec fn are_highest(
   found: [Replacer],
   kinds: Set<(CardId, Size, Size)>,
   priority: Int,
-  rules: Design,
+  design: Design,
 ) -> Bool {
   (priority == 0 or not found.is_empty())
     and (every listed in found {
-      listed.priority(rules) == priority and kinds.has(listed.kind())
+      listed.priority(design) == priority and kinds.has(listed.kind())
     })
     and (every i in 0..found.size {
       every j in 0..i { not found[j].is_like(found[i]) }
     })
     and every other: Replacer {
       if kinds.has(other.kind()) {
-        other.priority(rules) < priority or any listed in found { listed.is_like(other) }
+        other.priority(design) < priority or any listed in found { listed.is_like(other) }
       }
     }
 }

@@ -85,14 +85,14 @@ fn Engine.begin_resolving(edit self, at: Size) {
 fn Engine.continue_resolving(edit self) {
   spec open = (old @board).resolution()
   spec event = (old @setup).event_of(old @board, open.action)
-  spec rules = (old @setup).design
+  spec design = (old @setup).design
   spec in_play = (old @board).in_play
 
   // The referee only picks a replacement that applies, and has no rival.
   claim before Engine.replace(_, chosen) {
-    open.is_open_to(chosen, rules, in_play, event) and every other: Replacer {
-      if open.is_open_to(other, rules, in_play, event) {
-        other.is_like(chosen) or other.priority(rules) < chosen.priority(rules)
+    open.is_open_to(chosen, design, in_play, event) and every other: Replacer {
+      if open.is_open_to(other, design, in_play, event) {
+        other.is_like(chosen) or other.priority(design) < chosen.priority(design)
       }
     }
   }
@@ -100,7 +100,7 @@ fn Engine.continue_resolving(edit self) {
   // If it doesn't pick one, the designer is asked.
   claim every other: Replacer {
     if (old @board).has_target(open.action.target)
-        and open.is_open_to(other, rules, in_play, event) {
+        and open.is_open_to(other, design, in_play, event) {
       Engine.replace called or @board.stage is :asking(:designer(_))
     }
   }
@@ -108,7 +108,7 @@ fn Engine.continue_resolving(edit self) {
   // An effect doesn't happen while a replacement could still apply to it.
   claim before Engine.perform(_, _) {
     if (old @board).has_target(open.action.target) {
-      every other: Replacer { not open.is_open_to(other, rules, in_play, event) }
+      every other: Replacer { not open.is_open_to(other, design, in_play, event) }
     }
   }
 
@@ -123,7 +123,7 @@ fn Engine.continue_resolving(edit self) {
   // Any loss below zero gets its counter's answer, or else the design's, or else waits.
   claim if short is some(loss) {
     (fate, value) = (@board.chain.fate(open.at), loss.value_on(@board))
-    match loss.counter.below_zero else rules.rules.below_zero {
+    match loss.counter.below_zero else design.rules.below_zero {
       some(:stop_at_zero) => fate == Fate.resolved and value == min(loss.had, 0)
       some(:go_below_zero) => fate == Fate.resolved and value == loss.left
       _ if loss.is_killing_blow() and loss.counter.below_zero is none => value == loss.left

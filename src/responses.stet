@@ -22,22 +22,22 @@ pub fn are_possible(
 
   if hand_size == 0 { return false }
 
-  (rules, held) = (setup.design, board.players[seat].counters)
-  shown = copies_shown(rules, board, seat)
-  for id, card in rules.cards {
+  (design, held) = (setup.design, board.players[seat].counters)
+  shown = copies_shown(design, board, seat)
+  for id, card in design.cards {
     if not card.is_response or (setup.is_shuffled(seat) and shown[id] >= card.copies) { continue }
-    if priced[id].is_payable(rules, held, hand_size - 1) { return true }
+    if priced[id].is_payable(design, held, hand_size - 1) { return true }
   }
 
   false
 }
 
 // How many copies of each card this player has in play or in their discards.
-fn copies_shown(rules: Design, board: Board, seat: Seat) -> List<Int> {
-  claim result.size == rules.cards.size
+fn copies_shown(design: Design, board: Board, seat: Seat) -> List<Int> {
+  claim result.size == design.cards.size
   claim every id, count in result { count == times_shown(board, seat, id) }
 
-  var shown = List.filled(rules.cards.size, 0)
+  var shown = List.filled(design.cards.size, 0)
   for held in board.in_play {
     if held.owner == seat { shown[held.card] += 1 }
   }

@@ -23,7 +23,7 @@ const max_answers = 200
 
 // An effect is named by its position in `effects`, which has all of this chain's.
 type Rulebook {
-  rules: Design,
+  design: Design,
   real: Referee,
   rng: Rng,
   players: List<Player>,
@@ -70,7 +70,7 @@ fn play_beside_referee(
   (setup, decks) = deal(edit rng)
   dealt = setup.design.starting_hand
   var book = Rulebook {
-    rules: setup.design,
+    design: setup.design,
     real: referee.start(setup, decks),
     rng,
     players: decks.map(_ => Player { counters: setup.design.counters.map(it => Int(it.start)) }),
@@ -161,10 +161,10 @@ fn Rulebook.seats_from(self, first: Int) -> List<Seat> {
 fn Rulebook.cards_held(self, seat: Seat) -> List<CardId> { Set.of(@hands[seat]).keys() }
 
 fn Rulebook.price(self, seat: Seat, id: CardId) -> Price {
-  var totals = List.filled(@rules.counters.size, 0)
-  for cost in @rules.cards[id].cost { totals[@counter_at(cost.counter)] += cost.amount }
+  var totals = List.filled(@design.counters.size, 0)
+  for cost in @design.cards[id].cost { totals[@counter_at(cost.counter)] += cost.amount }
   for held in @in_play {
-    for change in @rules.cards[held.card].cost_changes {
+    for change in @design.cards[held.card].cost_changes {
       if change.who == if held.owner == seat { Whose.opponent } else { Whose.you } { continue }
       totals[@counter_at(change.counter)] += change.plus
     }
@@ -172,14 +172,14 @@ fn Rulebook.price(self, seat: Seat, id: CardId) -> Price {
 
   Price {
     counters: totals.map(total => Size(max(total, 0))),
-    discards: @rules.cards[id].discard_cost,
+    discards: @design.cards[id].discard_cost,
   }
 }
 
 fn Rulebook.can_pay(self, seat: Seat, id: CardId) -> Bool {
   for at, amount in @price(seat, id).counters {
     left = @players[seat].counters[at] - amount
-    if amount > 0 and (left < 0 or has_reached_end(@rules.counters[at], left)) { return false }
+    if amount > 0 and (left < 0 or has_reached_end(@design.counters[at], left)) { return false }
   }
 
   @hands[seat].size > @price(seat, id).discards
@@ -189,9 +189,9 @@ fn Rulebook.with_price(self, seat: Seat, id: CardId) -> Text {
   price = @price(seat, id)
   parts = List.filled_by(
     price.counters.size,
-    at => "{price.counters[at]} {@rules.counters[at].name}",
+    at => "{price.counters[at]} {@design.counters[at].name}",
   ) + [if price.discards == 1 { "1 card" } else { "{price.discards} cards" }]
-  "{@rules.cards[id].name} ({parts.filter(part => not part.starts_with("0")).join(", ")})"
+  "{@design.cards[id].name} ({parts.filter(part => not part.starts_with("0")).join(", ")})"
 }
 
 // Asks for a play or a response, and returns whether a card was played.
@@ -199,7 +199,7 @@ fn Rulebook.offer(edit self, seat: Seat, ask: Ask) -> Bool {
   var options: List<Choice> = [if ask is :play { :pass } else { :decline }]
   var too_dear = List<Text>()
   for id in @cards_held(seat) {
-    if ask is :respond and not @rules.cards[id].is_response { continue }
+    if ask is :respond and not @design.cards[id].is_response { continue }
     if not @can_pay(seat, id) {
       too_dear.push(@with_price(seat, id))
     } else if ask is :play {
@@ -222,7 +222,7 @@ fn Rulebook.offer(edit self, seat: Seat, ask: Ask) -> Bool {
 
 fn Rulebook.take_turns(edit self) {
   loop {
-    for phase in copy @rules.phases {
+    for phase in copy @design.phases {
       @phase = phase.name
       @add_own_effects(phase.name, @active, phase.effects)
       @trigger(Happened { what: :phase, to: @active })
@@ -242,7 +242,7 @@ fn Rulebook.leave_hand(edit self, seat: Seat, card: CardId) {
 }
 
 fn Rulebook.play(edit self, seat: Seat, id: CardId) {
-  card = copy @rules.cards[id]
+  card = copy @design.cards[id]
   price = @price(seat, id)
   others = copy @in_play
   @leave_hand(seat, id)
@@ -264,18 +264,18 @@ fn Rulebook.pay(edit self, seat: Seat, price: Price, others: [InPlay]) {
   var paid = List<Happened>()
   for at, amount in price.counters {
     @players[seat].counters[at] -= amount
-    paid.push(Happened { what: :lose, to: seat, counter: @rules.counters[at].name, amount })
+    paid.push(Happened { what: :lose, to: seat, counter: @design.counters[at].name, amount })
   }
 
   @choose_discards(seat, price.discards)
   paid.push(Happened { what: :discard, to: seat, amount: price.discards })
-  matters = others.any(held => @rules.cards[held.card].triggers.any(trigger => {
+  matters = others.any(held => @design.cards[held.card].triggers.any(trigger => {
     paid.any(event => @is_about(trigger.when, held.owner, event))
   }))
 
   if not matters { return }
   ways: List<Remedy> = [:trigger_effects, :trigger_nothing]
-  if @rule_on(:cost_triggers, ways, @rules.rules.cost_triggers) is :trigger_nothing { return }
+  if @rule_on(:cost_triggers, ways, @design.rules.cost_triggers) is :trigger_nothing { return }
   for event in paid { @trigger_among(others, event) }
 }
 
@@ -322,7 +322,7 @@ fn Rulebook.trigger(edit self, event: Happened) { @trigger_among(@in_play, event
 
 fn Rulebook.trigger_among(edit self, cards: [InPlay], event: Happened) {
   for held in cards {
-    card = copy @rules.cards[held.card]
+    card = copy @design.cards[held.card]
     for trigger in card.triggers {
       if not @is_about(trigger.when, held.owner, event) { continue }
       id = @add(:triggered, card.name, held.owner, action_of(trigger.effect, held.owner, event))
@@ -353,7 +353,7 @@ fn Rulebook.respond_or_resolve(edit self) {
   if @may_respond {
     for seat in @seats_from(@effects[next].controller + 1) {
       if @reason_to_skip(seat) is some(reason) {
-        if @rules.cards.any(card => card.is_response) { @skips.add(reason) }
+        if @design.cards.any(card => card.is_response) { @skips.add(reason) }
 
         // Had they been asked, they could only have passed.
         expect not @hands[seat].any(id => @can_respond_with(seat, id))
@@ -368,12 +368,12 @@ fn Rulebook.respond_or_resolve(edit self) {
 }
 
 fn Rulebook.can_respond_with(self, seat: Seat, id: CardId) -> Bool {
-  @rules.cards[id].is_response and @can_pay(seat, id)
+  @design.cards[id].is_response and @can_pay(seat, id)
 }
 
 fn Rulebook.reason_to_skip(self, seat: Seat) -> Skip? {
   if @hands[seat].is_empty() { return :empty_hand }
-  every_card = List.filled_by(@rules.cards.size, id => CardId(id))
+  every_card = List.filled_by(@design.cards.size, id => CardId(id))
   payable = every_card.filter(id => @can_respond_with(seat, id))
   if payable.is_empty() { return :cannot_pay }
   if payable.any(id => @might_hold(seat, id)) { none } else { :all_seen }
@@ -396,7 +396,7 @@ fn Rulebook.order_triggered(edit self) {
     @seats_from(@active).filter(seat => @triggered.any(id => @effects[id].controller == seat))
   if seats.size > 1 {
     ways: List<Remedy> = [:active_player_first, :active_player_last]
-    if @rule_on(:trigger_order, ways, @rules.rules.trigger_order) == ways[1] { seats.reverse() }
+    if @rule_on(:trigger_order, ways, @design.rules.trigger_order) == ways[1] { seats.reverse() }
   }
 
   @triggered = seats.flat_map(seat => @triggered.filter(id => @effects[id].controller == seat))
@@ -469,7 +469,7 @@ fn Rulebook.resolve(edit self, id: Size) {
   is_lost = (action.target is :card(card) and not @in_play.has(card))
     or (action.target is :effect(other) and not @stack.has(other))
   if is_lost {
-    remedy = @rule_on(:lost_target, [:cancel_effect, :choose_again], @rules.rules.lost_target)
+    remedy = @rule_on(:lost_target, [:cancel_effect, :choose_again], @design.rules.lost_target)
     if remedy is :cancel_effect { return @end(id, :canceled) }
     @effects[id].action.target = :unchosen(if action.verb is :cancel { :effects } else { :cards })
     return
@@ -494,13 +494,13 @@ fn Rulebook.event_of(self, action: Action) -> Happened {
 }
 
 fn Rulebook.replacement(self, it: Replacer) -> Replacement {
-  @rules.cards[it.held.card].replacements[it.index]
+  @design.cards[it.held.card].replacements[it.index]
 }
 
 // Returns what the effect does in the end, or none if it's canceled.
 fn Rulebook.apply_replacements(edit self, id: Size, take action: Action) -> Action? {
   var unused = @in_play.flat_map(held => {
-    List.filled_by(@rules.cards[held.card].replacements.size, index => Replacer { held, index })
+    List.filled_by(@design.cards[held.card].replacements.size, index => Replacer { held, index })
   })
 
   loop {
@@ -535,7 +535,7 @@ fn has_reached_end(counter: Counter, value: Int) -> Bool {
 }
 
 fn Rulebook.counter_at(self, name: Name?) -> Size {
-  @rules.counters.find_where(it => name == it.name) else panic("there's no such counter")
+  @design.counters.find_where(it => name == it.name) else panic("there's no such counter")
 }
 
 // Cuts an action down to what there is to take. Returns none if it's canceled instead.
@@ -544,17 +544,17 @@ fn Rulebook.fit(edit self, take action: Action) -> Action? {
   if action.verb is :discard { action.amount = min(action.amount, @hands[seat].size) }
   if action.verb is :draw and action.amount > @decks[seat].size {
     ways: List<Remedy> = [:draw_what_is_left, :cancel_effect, :end_game]
-    if @rule_on(:empty_deck, ways, @rules.rules.empty_deck) is :cancel_effect { return none }
+    if @rule_on(:empty_deck, ways, @design.rules.empty_deck) is :cancel_effect { return none }
     action.amount = @decks[seat].size
   }
 
   if action.verb is :lose {
     at = @counter_at(action.counter)
     had = max(@players[seat].counters[at], 0)
-    is_final = has_reached_end(@rules.counters[at], @players[seat].counters[at] - action.amount)
-    var general = @rules.rules.below_zero
+    is_final = has_reached_end(@design.counters[at], @players[seat].counters[at] - action.amount)
+    var general = @design.rules.below_zero
     if is_final and general == Remedy.cancel_effect { general = none }
-    rule = @rules.counters[at].below_zero else general
+    rule = @design.counters[at].below_zero else general
     if action.amount <= had or (is_final and rule is none) { return action }
     remedy = @rule_on(:below_zero, [:stop_at_zero, :go_below_zero, :cancel_effect], rule)
     if remedy is :cancel_effect { return none }
@@ -570,7 +570,7 @@ fn Rulebook.carry_out(edit self, action: Action) {
   if action.verb is :gain | :lose {
     at = @counter_at(action.counter)
     @players[seat].counters[at] += if action.verb is :gain { event.amount } else { -event.amount }
-    if has_reached_end(@rules.counters[at], @players[seat].counters[at]) {
+    if has_reached_end(@design.counters[at], @players[seat].counters[at]) {
       fail Interruption.game_over
     }
   }

@@ -12,10 +12,10 @@ spec fn is_charged(before: Board, after: Board, seat: Seat, amounts: [Size]) -> 
 }
 
 // No counter that has changed is below zero, or at a value that ends the game.
-spec fn are_left_safe(rules: Design, before: Board, after: Board) -> Bool {
+spec fn are_left_safe(design: Design, before: Board, after: Board) -> Bool {
   every who, player in after.players {
     every at, value in player.counters {
-      before.players.get(who)?.counters.get(at) == value or prices.is_safe(rules, at, value)
+      before.players.get(who)?.counters.get(at) == value or prices.is_safe(design, at, value)
     }
   }
 }
