@@ -155,7 +155,7 @@ fn Engine.step(edit self) {
   if @board.discarding is some(owed) { return @ask(:player(owed.seat, :discard)) }
   if @board.paying is not none { return @finish_paying() }
   if @board.chain.is_over() { return @continue_turn() }
-  if @board.watch.length_issue(@board.chain) is some(issue) { return @pause(issue) }
+  if @board.watch.count_issue(@board.chain) is some(issue) { return @pause(issue) }
   if @board.resolving is not none { return @continue_resolving() }
   if not @board.chain.unordered().is_empty() { return @order_triggers() }
 

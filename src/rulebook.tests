@@ -346,7 +346,7 @@ fn Rulebook.run_chain(edit self) {
 }
 
 fn Rulebook.respond_or_resolve(edit self) {
-  @check_length()
+  @check_counts()
   @order_triggered()
   for id in copy @stack { @choose_target(id) }
   next = @stack.first() else return
@@ -384,7 +384,7 @@ fn Rulebook.might_hold(self, seat: Seat, id: CardId) -> Bool {
   @real.setup.is_stacked?.get(seat) is not some(false) or (@hands[seat] + @decks[seat]).has(id)
 }
 
-fn Rulebook.check_length(edit self) {
+fn Rulebook.check_counts(edit self) {
   if @effects.size >= 1_000 { _ = @rule_on(:chain_limit, [:cancel_chain, :end_game]) }
   if @effects.size - @went_on_at.0 < 100 and @replaced - @went_on_at.1 < 1_000 { return }
   _ = @rule_on(:long_chain, [:go_on, :cancel_chain, :end_game])
@@ -526,7 +526,7 @@ fn Rulebook.apply_replacements(edit self, id: Size, take action: Action) -> Acti
     action = action_of(try @replacement(next).instead, next.held.owner, event)
     @note(:replaced, id)
     @replaced += 1
-    @check_length()
+    @check_counts()
   }
 }
 

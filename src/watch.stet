@@ -11,27 +11,30 @@ import ./issues { Issue }
 import ./piles { Sizes }
 
 // A loop that changes something each time round never repeats exactly. So a chain also pauses each
-// time it has grown by `pause_every` effects, and can't go on once it has `max_length`.
-const pause_every = 100
-const max_length = 1_000
+// time it has grown by this many effects, and can't go on once it has `max_effects`.
+const pause_every_effects = 100
+const max_effects = 1_000
 
 // An effect may be replaced thousands of times, so this keeps an answer from running long.
 const pause_every_replacements = 1_000
+
+// What a chain has had so far. An effect counts once, however often it's replaced.
+pub data Counts { effects: Size, replacements: Size }
 
 pub type Fingerprint = [u8; 32]
 
 // `seen` has each state of the game in which one of this chain's effects was about to resolve.
 pub type Watch {
   pub readonly seen: Set<Fingerprint> = Set(),
-  pub readonly replacements: Size = 0,
-  pause_at: Int = pause_every,
+  replacements: Size = 0,
+  pause_at_effects: Int = pause_every_effects,
   pause_at_replacements: Int = pause_every_replacements,
 }
   claim every method {
     every state in old @seen { @seen.has(state) }
   }
 
-pub Watch is store.Row
+pub Watch is store.Row { pause_at_effects as "pause_at" }
 
 pub fn Watch.new() -> Watch { Watch {} }
 
@@ -46,16 +49,23 @@ pub fn Watch.sees_again(edit self, state: Fingerprint) -> Bool {
 
 pub fn Watch.count_replacement(edit self) { @replacements += 1 }
 
+pub fn Watch.counts(self, watched: Chain) -> Counts {
+  Counts { effects: watched.links.size, replacements: @replacements }
+}
+
 pub fn Watch.has_many_replacements(self) -> Bool { @replacements >= @pause_at_replacements }
 
-pub fn Watch.length_issue(self, watched: Chain) -> Issue? {
-  if watched.links.size >= max_length { return :chain_limit }
-  if watched.links.size >= @pause_at or @has_many_replacements() { :long_chain } else { none }
+// The ruling that either of the chain's counts calls for, if any.
+pub fn Watch.count_issue(self, watched: Chain) -> Issue? {
+  effects = @counts(watched).effects
+  if effects >= max_effects { return :chain_limit }
+  if effects >= @pause_at_effects or @has_many_replacements() { :long_chain } else { none }
 }
 
 pub fn Watch.allow_more(edit self, watched: Chain) {
-  @pause_at = watched.links.size + pause_every
-  @pause_at_replacements = @replacements + pause_every_replacements
+  counts = @counts(watched)
+  @pause_at_effects = counts.effects + pause_every_effects
+  @pause_at_replacements = counts.replacements + pause_every_replacements
 }
 
 // All that can change within a chain, between one effect and the next.

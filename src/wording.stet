@@ -6,6 +6,7 @@ import ./game { Board, Question, Setup }
 import ./issues { Issue, Remedy }
 import ./prices { Price }
 import ./resolution { Replacer }
+import ./watch { Counts }
 
 // The most effects or options that one ruling keeps a list of, so that the trace stays small.
 pub const max_listed = 20
@@ -35,20 +36,27 @@ pub fn issue(setup: Setup, board: Board, open: Issue) -> Text {
     :empty_deck => "{resolving(setup, board)}, but the deck has too few. What happens?"
     :lost_target => "{resolving(setup, board)}, but that target is gone. What happens?"
     :repeat => "{resolving(setup, board)}, but the game was in this very state earlier in the chain. What happens?"
-    :long_chain if board.watch.has_many_replacements() => {
-      effects = board.chain.links.size.with_noun("effect", "effects")
-      "This chain has had {effects} and {board.watch.replacements} replacements, and may never end. What happens?"
-    }
-    :long_chain =>
-      "This chain has had {board.chain.links.size} effects, and may never end. What happens?"
-    :chain_limit =>
-      "This chain has had {board.chain.links.size} effects, and is too long to go on. What happens?"
+    :long_chain | :chain_limit => long_chain(board, open)
     :huge_amount => "{resolving(setup, board)}, which is too much to keep count of. What happens?"
     :cost_triggers => {
       paid = board.payment()
       "{setup.players[paid.seat]} paid for {priced(setup, paid.card, paid.price)}. Does paying trigger effects?"
     }
   }
+}
+
+// The replacements are only mentioned if there are enough of them to pause for.
+fn long_chain(board: Board, open: Issue) -> Text {
+  Counts { effects, replacements } = board.watch.counts(board.chain)
+  had = if open is :chain_limit {
+    "{effects} effects, and is too long to go on"
+  } else if board.watch.has_many_replacements() {
+    "{effects.with_noun("effect", "effects")} and {replacements} replacements, and may never end"
+  } else {
+    "{effects} effects, and may never end"
+  }
+
+  "This chain has had {had}. What happens?"
 }
 
 fn resolving(setup: Setup, board: Board) -> Text {
