@@ -112,8 +112,16 @@ pub fn Board.unordered_of(self, seat: Seat) -> List<Size> {
 pub fn Board.pending(self) -> List<Size> {
   stack = @chain.stack()
   placed = stack.count(at => @chain.is_newly_stacked(at))
-  by_player = @ordering.flat_map(seat => @unordered_of(seat))
-  unordered = if @ordering.is_empty() { @chain.unordered() } else { by_player }
+
+  // `ordering` lists the players who still have effects to order, but only once that's settled.
+  // It's empty before then, and stays so if just one player has any. Their effects are pending all
+  // the same, so they go by number.
+  unordered = if @ordering.is_empty() {
+    @chain.unordered()
+  } else {
+    @ordering.flat_map(seat => @unordered_of(seat))
+  }
+
   stack[..placed] + unordered + stack[placed..]
 }
 

@@ -9,7 +9,6 @@ import ./choices
 import ./game { Board, Setup }
 import ./issues { Issue }
 import ./paging { Listing, Wanted }
-import ./referee { Referee }
 import ./state { database, Decision, Note, Ruling, State }
 import ./wording
 
