@@ -1,4 +1,4 @@
-// The rules for prices in NOTES.md, as the terms in which prompts and payments are claimed.
+// The rules for prices in README.md, as the terms in which prompts and payments are claimed.
 part of prices
 
 // In each counter it's the card's cost, plus each change in play that fits the player, or zero.

@@ -1,4 +1,4 @@
-// The rules for skips in NOTES.md, as the terms in which they're claimed, and a proof that a skip
+// The rules for skips in README.md, as the terms in which they're claimed, and a proof that a skip
 // costs its player nothing.
 part of responses
 

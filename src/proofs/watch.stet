@@ -1,7 +1,7 @@
 // Proofs that a fingerprint covers the whole state of a game, and nothing else.
 part of watch
 
-// NOTES.md: a state is the counters, every card's place and the pending effects in order. The
+// A state is the counters, every card's place and the pending effects in order. The
 // stacks have the positions of each board's pending effects.
 pub spec fn is_same_state(
   one: Board,
