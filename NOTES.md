@@ -16,7 +16,7 @@
 11. Every card that's played is paid for once, at the price that its option showed, before anyone
     responds to it or any of its effects resolves. Paying never takes a counter below zero, and never
     ends the game.
-12. A player who could play a response is never skipped, so a game reaches the same table, log and
+12. A player who could play a response is never skipped. A game reaches the same table, log and
     rulings as it would if those who were skipped had been asked and had passed.
 13. A playtest can always be stopped. The one limit is memory: on a full server, a chain of thousands
     of effects can't be stopped until the server is given more.

@@ -118,8 +118,8 @@ revision or a new playtest gets the first reply. An answer or a stop counts once
 so theirs are ignored: a repeat gets 409, `stale_prompt` or `game_over`, and you then read the playtest.
 
 A designer's *allowance* is about 100 MB, for all their designs and playtests. It covers the logs, the
-traces, each game's pending effects with the room to cancel them, and the keys of revisions. A request
-that would take more gets 409, unless it's a stop.
+traces, the keys of revisions, and each game's current chain with the room to cancel its pending
+effects. A request that would take more gets 409, unless it's a stop.
 
 ## Designs
 
