@@ -88,6 +88,12 @@ fn Engine.goes_below_zero(self, done: Action) -> Bool {
 }
 
 fn Engine.is_fatal(self, loss: Action) -> Bool {
+  // No mark is below zero, so a loss below zero passes any that the counter counts down to.
+  spec counter = @counter_at_stake(loss)
+  claim if loss.amount > @counter_value(loss) {
+    result == (counter.ends_at is some(mark) and mark < counter.start)
+  }
+
   @counter_at_stake(loss).ends_game(@counter_value(loss) - loss.amount)
 }
 
