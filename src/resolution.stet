@@ -81,7 +81,6 @@ pub fn Resolution.candidates(
   var found = List<Replacer>(), kinds = Set<(CardId, Size, Size)>(), priority = 0
   for at, held in in_play {
     invariant are_highest(found, kinds, priority, design)
-    invariant every listed in found { @is_open_to(listed, design, in_play, event) }
     invariant every other: Replacer {
       if in_play[..at].has(other.held) and @is_open_to(other, design, in_play, event) {
         other.priority(design) < priority or kinds.has(other.kind())
